@@ -1,0 +1,85 @@
+// One cubic meter of passage, and how the water in it boils and condenses. Masses are whole grams
+// and heat is whole calories, so that nothing is lost to rounding.
+import ./boiling { bar, boiling_point, degree, meter_of_water }
+
+// This many grams of water fill a cell.
+pub const full = 1_000_000
+
+// Boiling a gram of water takes this many calories, and condensing it gives them back.
+pub const latent_heat = 540
+
+// In the open air, steam takes this many times the room of its water. Real steam takes 1,600 times,
+// which would need far shorter steps.
+pub const expansion = 120
+
+// The cell's walls hold as much heat as this many grams of water, so an empty cell has a
+// temperature.
+pub const lining = 30_000
+
+// Water gives this many cubic centimeters for each bar. It's far softer than real water, for the
+// same reason as above.
+const give = 20_000
+
+// Each step closes this fraction of the gap to the boiling point. Any faster, and the new steam's
+// own pressure would overshoot it.
+const settling_steps = 150
+
+// `heat` is what a thermometer feels, counted from freezing. It leaves out the steam's latent heat.
+pub data Cell { water: Size = 0, steam: Size = 0, heat: Size = 0 }
+
+pub fn Cell.mass(self) -> Int { @water + @steam }
+
+pub fn Cell.energy(self) -> Int { @heat + @steam * latent_heat }
+
+// The calories that it takes to warm the cell by a degree.
+pub fn Cell.heat_capacity(self) -> Int { @water + @steam + lining }
+
+pub fn Cell.temperature(self) -> Int { @heat * degree / @heat_capacity() }
+
+// A cell that has room to spare feels only its own water's weight. Once it's full, it pushes back
+// like a gas in whatever room the water leaves. The weight above is felt by how it packs the cell.
+pub fn Cell.pressure(self) -> Size {
+  excess = max(@water + @steam * expansion - full, 0)
+  room = max(full - @water, 0)
+  excess * bar / (room + give) + (full - room) * meter_of_water / (2 * full)
+}
+
+// Boils a little water if the cell is above its boiling point, or condenses some steam if it's
+// below.
+pub fn Cell.change_phase(edit self) {
+  spec boils_at = boiling_point(old @pressure())
+  claim @water + @steam == old @water + old @steam
+  claim old @heat - @heat == (@steam - old @steam) * 540
+  claim if @steam > old @steam { old @temperature() > boils_at }
+  claim if @steam < old @steam { old @temperature() < boils_at }
+
+  // Whatever the pressure, water never boils itself cooler than a kettle.
+  claim if @steam > old @steam { @heat >= 100 * (@water + @steam) }
+
+  superheat = @temperature() - boiling_point(@pressure())
+  spare_heat = superheat * @heat_capacity() / degree
+  boiled = (spare_heat / (latent_heat * settling_steps)).clamp(-@steam, @water)
+  @water -= boiled
+  @steam += boiled
+  @heat -= boiled * latent_heat
+}
+
+// Removes this much water and steam, or all that there is, along with their share of the heat.
+pub fn Cell.draw_off(edit self, water: Size, steam: Size) -> Cell {
+  claim result.water == min(water, old @water) and result.steam == min(steam, old @steam)
+  claim @water + result.water == old @water and @steam + result.steam == old @steam
+  claim @heat + result.heat == old @heat
+
+  (water_out, steam_out) = (min(water, @water), min(steam, @steam))
+  heat_out = @heat * (water_out + steam_out) / @heat_capacity()
+  @water -= water_out
+  @steam -= steam_out
+  @heat -= heat_out
+  Cell { water: water_out, steam: steam_out, heat: heat_out }
+}
+
+pub fn Cell.pour_in(edit self, parcel: Cell) {
+  @water += parcel.water
+  @steam += parcel.steam
+  @heat += parcel.heat
+}

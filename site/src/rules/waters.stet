@@ -1,0 +1,103 @@
+// All the water in the world: in the passages, in the aquifer that feeds them, and in the open air.
+// Other modules can only change it through these methods, so the totals hold whatever they do.
+import ./boiling { boiling_point }
+import ./cell { Cell, lining }
+import ./grid { Place, cell_count }
+
+// In grams. It's enough to fill every cell about twenty-five times.
+pub const total_water = 100_000_000_000
+
+pub const groundwater_celsius = 10
+
+const empty = Cell { heat: groundwater_celsius * lining }
+
+// `energy_received` is all that the rock and the groundwater have given the cells, less all that
+// has gone to the rock and the air.
+pub type Waters {
+  pub readonly cells: List<Cell>,
+  pub readonly aquifer: Size,
+  pub readonly air: Size,
+  energy_received: Int,
+} where cells.size == cell_count
+  // Water and steam keep an exact total.
+  claim @cells.sum(mass) + @aquifer + @air == total_water
+  // No round of boiling, moving and condensing can make or lose a calorie.
+  claim @cells.sum(energy) == @energy_received
+
+fn mass(cell: Cell) -> Int { cell.mass() }
+fn energy(cell: Cell) -> Int { cell.energy() }
+spec fn all_steam(cells: [Cell]) -> Int { cells.sum(cell => cell.steam) }
+
+pub fn Waters.new() -> Waters {
+  Waters {
+    cells: List.filled(cell_count, empty),
+    aquifer: total_water,
+    air: 0,
+    energy_received: cell_count * empty.heat,
+  }
+}
+
+// This is the only method that makes steam, as the claims of the others show.
+pub fn Waters.change_phase(edit self, place: Place) {
+  spec before = old @cells[place]
+  claim if all_steam(@cells) > all_steam(old @cells) {
+    before.temperature() > boiling_point(before.pressure())
+  }
+
+  @cells[place].change_phase()
+}
+
+// Moves this much water and steam, or all that there is, with its heat.
+pub fn Waters.move(edit self, from: Place, to: Place, water: Size, steam: Size) {
+  claim all_steam(@cells) == all_steam(old @cells)
+
+  parcel = @cells[from].draw_off(water, steam)
+  @cells[to].pour_in(parcel)
+}
+
+pub fn Waters.conduct(edit self, from: Place, to: Place, calories: Size) {
+  claim all_steam(@cells) == all_steam(old @cells)
+
+  moved = min(calories, @cells[from].heat)
+  @cells[from].heat -= moved
+  @cells[to].heat += moved
+}
+
+// Adds heat from the rock or the air, or gives them some if `calories` is negative.
+pub fn Waters.warm(edit self, place: Place, calories: Int) {
+  claim all_steam(@cells) == all_steam(old @cells)
+
+  gained = max(calories, -@cells[place].heat)
+  @cells[place].heat += gained
+  @energy_received += gained
+}
+
+// Lets cold water in from the aquifer.
+pub fn Waters.seep(edit self, place: Place, grams: Size) {
+  claim all_steam(@cells) == all_steam(old @cells)
+
+  water = min(grams, @aquifer)
+  heat = water * groundwater_celsius
+  @aquifer -= water
+  @cells[place].pour_in(Cell { water, heat })
+  @energy_received += heat
+}
+
+// Lets water and steam out into the air, and returns what left.
+pub fn Waters.release(edit self, place: Place, water: Size, steam: Size) -> Cell {
+  claim all_steam(@cells) == all_steam(old @cells) - result.steam
+
+  parcel = @cells[place].draw_off(water, steam)
+  @air += parcel.mass()
+  @energy_received -= parcel.energy()
+  parcel
+}
+
+// Lets some of what has erupted soak back into the aquifer.
+pub fn Waters.soak_in(edit self, grams: Size) {
+  claim @cells == old @cells
+
+  water = min(grams, @air)
+  @air -= water
+  @aquifer += water
+}

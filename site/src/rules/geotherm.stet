@@ -22,7 +22,7 @@ pub fn survey(rock: Rock) -> List<Surroundings> {
     warmth = from_depth + headroom * heat[place] * heat[place] / 10_000
 
     // The last few meters before hot rock are baked nearly dry.
-    baked = max(heat[place] - 85, 0) * 5
+    baked = max(heat[place] - 78, 0) * 4
     Surroundings {
       celsius: groundwater_celsius + warmth * (100 - gravel[place]) / 100,
       wetness: 100 - baked + 3 * gravel[place],

@@ -10,7 +10,7 @@ fn row_after(tool: Tool) -> List<Surroundings> {
 
 test "heat fades evenly on both sides of hot rock, which is dry" {
   row = row_after(:heat)
-  expect row[50] == Surroundings { celsius: 400, wetness: 25 }
+  expect row[50] == Surroundings { celsius: 400, wetness: 12 }
   expect row[40] == row[60] and row[55].celsius > row[60].celsius > row[70].celsius
   expect row[90] == Surroundings { celsius: 70, wetness: 100 }
 }

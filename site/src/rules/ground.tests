@@ -1,0 +1,82 @@
+import ./boiling { degree, meter_of_water }
+import ./cell { expansion, full }
+import ./grid { Place }
+import ./rock { Tool }
+import ./samples { dig, mouth, throat_and_chamber, wide_shaft }
+import ./waters { total_water }
+
+fn under_mouth(depth: Int) -> Place { depth * columns + mouth }
+
+// Returns all that came out of the mouth.
+fn Ground.run(edit self, seconds: Int) -> Discharge {
+  var total = Discharge {}
+  for _ in 0..seconds * ticks_per_second { total.add(@tick()[mouth]) }
+  total
+}
+
+test "groundwater fills a cold shaft, and the pressure is the weight of the water above" {
+  var ground = Ground(throat_and_chamber(28, rock: Rock()))
+  expect ground.run(50).steam == 0
+  expect ground.waters.cells[mouth].water > full * 9 / 10
+  for depth in [5, 15, 28] {
+    pressure = ground.waters.cells[under_mouth(depth)].pressure()
+
+    // The water has warmed a little, which makes it a few percent lighter.
+    expect depth * meter_of_water * 95 / 100 <= pressure <= (depth + 1) * meter_of_water
+  }
+}
+
+test "deep water passes 100 degrees unboiled, then flashes as the pressure falls" {
+  var ground = Ground(throat_and_chamber(28))
+  chamber = under_mouth(28)
+  var was_held_down = false, has_flashed = false
+  for _ in 0..45 * ticks_per_second {
+    speed = ground.tick()[mouth].speed
+    cell = ground.waters.cells[chamber]
+    is_under_weight = cell.pressure() > 25 * meter_of_water
+    if is_under_weight and cell.steam == 0 and cell.temperature() > 125 * degree {
+      was_held_down = true
+    }
+
+    if was_held_down
+        and not is_under_weight
+        and cell.steam * expansion > full / 2
+        and speed > 30.0 {
+      has_flashed = true
+    }
+  }
+
+  expect was_held_down and has_flashed
+}
+
+test "a wide shaft of the same depth carries its heat to the surface, and never erupts" {
+  var ground = Ground(wide_shaft())
+  expect ground.run(120).speed < 5.0
+  expect ground.waters.cells[mouth].temperature() > 50 * degree
+}
+
+test "a passage at the corners of the grid holds water" {
+  var rock = Rock()
+  dig(edit rock, :throat, (0, 0), (columns - 1, grid.rows - 1))
+  var ground = Ground(rock)
+  _ = ground.run(20)
+  expect ground.waters.cells[grid.cell_count - 1].water > full
+}
+
+data Stroke { tool: Tool, from: Place, to: Place }
+type Strokes = List<Stroke> where it.size <= 6
+
+test "however an erupting geyser is recarved, no water is lost or left in rock" (strokes: Strokes) {
+  var ground = Ground(throat_and_chamber(33))
+  _ = ground.run(7)
+  for stroke in strokes {
+    var rock = ground.rock
+    (from, to) = (stroke.from, stroke.to)
+    dig(edit rock, stroke.tool, (from % columns, from / columns), (to % columns, to / columns))
+    ground.reshape(rock)
+    _ = ground.run(1)
+
+    in_passages = ground.hollows.sum(hollow => ground.waters.cells[hollow.place].mass())
+    expect in_passages + ground.waters.aquifer + ground.waters.air == total_water
+  }
+}

@@ -1,0 +1,133 @@
+// Names a vent from its record. Nothing here can see the shape of the plumbing.
+import ./record { Activity, Record, least_eruption_height, samples_per_second }
+
+pub table Kind | label: Str {
+  unknown      | "Being watched"
+  geyser       | "Geyser"
+  spouter      | "Perpetual spouter"
+  steam_vent   | "Steam vent"
+  pool         | "Quiet pool"
+  hole         | "Dry hole"
+}
+
+pub table Character | kind: Kind  | noun: Str | epithets: [Str; 3] {
+  unknown           | :unknown    | "Vent"    | ["New", "Nameless", "Untried"]
+  young_geyser      | :geyser     | "Geyser"  | ["Surprise", "Newborn", "Upstart"]
+  giant_geyser      | :geyser     | "Geyser"  | ["Giant", "Monarch", "Colossus"]
+  quick_geyser      | :geyser     | "Geyser"  | ["Hiccup", "Chatterbox", "Eager"]
+  steady_geyser     | :geyser     | "Geyser"  | ["Clockwork", "Faithful", "Metronome"]
+  fitful_geyser     | :geyser     | "Geyser"  | ["Fitful", "Caprice", "Moody"]
+  spouter           | :spouter    | "Spouter" | ["Tireless", "Endless", "Restless"]
+  loud_steam        | :steam_vent | "Vent"    | ["Roaring", "Dragon", "Growler"]
+  soft_steam        | :steam_vent | "Vent"    | ["Whisper", "Sighing", "Kettle"]
+  hot_pool          | :pool       | "Pool"    | ["Sapphire", "Simmering", "Cauldron"]
+  warm_pool         | :pool       | "Pool"    | ["Emerald", "Drowsy", "Gentle"]
+  cold_pool         | :pool       | "Pool"    | ["Shiver", "Mirror", "Snowmelt"]
+  hole              | :hole       | "Hole"    | ["Thirsty", "Echo", "Dusty"]
+}
+
+// A vent that isn't erupting is judged by this many of its latest seconds.
+const watch_seconds = 20
+
+// A jet that plays for longer than this isn't going to stop.
+const longest_eruption = 40 * samples_per_second
+
+// Until a vent has erupted twice, nobody knows how long to wait for it.
+const guessed_interval = 50 * samples_per_second
+
+pub fn character_of(record: Record) -> Character {
+  // Nothing is called a geyser until an eruption has been seen to stop.
+  claim if result.kind == :geyser {
+    any eruption in record.eruptions { eruption.end + 10 < record.age }
+  }
+
+  // Nobody is told that a pool is quiet within twenty seconds of a jet.
+  claim if result.kind == :pool {
+    every sample in record.latest(20) { sample.height < least_eruption_height }
+  }
+
+  if share_of(record, :steaming) >= 90 {
+    return if highest_lately(record) >= 100 { :loud_steam } else { :soft_steam }
+  }
+
+  if record.current_eruption() is some(jet) and jet.end - jet.start > longest_eruption {
+    return if share_of(record, :steaming) >= 50 { :loud_steam } else { :spouter }
+  }
+
+  if geyser_character(record) is some(geyser) { return geyser }
+  has_jetted = record.latest(watch_seconds).any(sample => sample.height >= least_eruption_height)
+  if has_jetted { :unknown } else { quiet_character(record) }
+}
+
+// This is none if the vent has never finished an eruption, or has missed its turn by a long way.
+fn geyser_character(record: Record) -> Character? {
+  eruption = try record.last_finished_eruption()
+  intervals = record.intervals()
+  interval = intervals.last() else guessed_interval
+  patience = max(2 * (intervals.max() else guessed_interval), watch_seconds * samples_per_second)
+  if record.age - eruption.end > patience and record.current_eruption() is none { return none }
+
+  if intervals.is_empty() { return :young_geyser }
+  if eruption.end - eruption.start > 16 * samples_per_second and eruption.height > 180 {
+    return :giant_geyser
+  }
+
+  before = intervals.get(intervals.size - 2) else interval
+  if (interval - before).abs() * 4 > interval { return :fitful_geyser }
+  if interval < 16 * samples_per_second { :quick_geyser } else { :steady_geyser }
+}
+
+fn quiet_character(record: Record) -> Character {
+  if share_of(record, :brimming) >= 75 {
+    celsius = mean_celsius(record)
+    return if celsius >= 60 { :hot_pool } else if celsius >= 25 { :warm_pool } else { :cold_pool }
+  }
+
+  has_had_time_to_fill = record.age > 2 * watch_seconds * samples_per_second
+  if has_had_time_to_fill and share_of(record, :dry) >= 90 { :hole } else { :unknown }
+}
+
+// The percentage of a whole watch that was spent this way.
+fn share_of(record: Record, activity: Activity) -> Int {
+  matching = record.latest(watch_seconds).count(sample => sample.activity == activity)
+  matching * 100 / (watch_seconds * samples_per_second)
+}
+
+fn highest_lately(record: Record) -> Int {
+  record.latest(watch_seconds).map(sample => sample.height).max() else 0
+}
+
+fn mean_celsius(record: Record) -> Int {
+  samples = record.latest(watch_seconds)
+  samples.sum(sample => sample.celsius) / max(samples.size, 1)
+}
+
+// The first name for this character that no other vent has.
+pub fn name_for(character: Character, taken: [Text]) -> Text {
+  claim not taken.has(result)
+
+  var round = 1
+  loop {
+    for epithet in character.epithets {
+      name = "{epithet} {character.noun}" + (if round == 1 { "" } else { " {round}" })
+      if not taken.has(name) { return name }
+    }
+
+    round += 1
+  }
+}
+
+// The evidence for a name, in a few words.
+pub fn evidence(record: Record) -> Text {
+  kind = character_of(record).kind
+  match kind {
+    :geyser => {
+      meters = (record.last_finished_eruption()?.height else 0) / 10
+      interval = record.intervals().last() else return "{kind.label}, {meters} m, seen once"
+      "{kind.label}, {meters} m, every {interval / samples_per_second} s"
+    }
+    :spouter => "{kind.label}, {highest_lately(record) / 10} m"
+    :steam_vent | :pool => "{kind.label}, {mean_celsius(record)} °C"
+    :unknown | :hole => kind.label
+  }
+}

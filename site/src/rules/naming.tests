@@ -1,0 +1,56 @@
+import ./record { Sample, samples_kept }
+
+const jet = Sample { activity: :spouting, height: 125, celsius: 99 }
+const calm = Sample { activity: :brimming, celsius: 70 }
+
+// Each part is a sample, and the seconds that it lasts.
+fn record_of(parts: [(Sample, Int)]) -> Record {
+  var record = Record()
+  for (sample, seconds) in parts {
+    for _ in 0..seconds * samples_per_second { record.add(sample) }
+  }
+
+  record
+}
+
+fn judge(parts: [(Sample, Int)]) -> Character { character_of(record_of(parts)) }
+
+test judge {
+  []                                         => :unknown
+  [(calm, 10)]                               => :unknown
+  [(calm, 20)]                               => :hot_pool
+  [(Sample { ..calm, celsius: 40 }, 20)]     => :warm_pool
+  [(Sample { ..calm, celsius: 12 }, 20)]     => :cold_pool
+  [(Sample { activity: :dry }, 30)]          => :unknown
+  [(Sample { activity: :dry }, 50)]          => :hole
+  [(Sample { activity: :steaming }, 20)]     => :soft_steam
+  [(jet, 3), (Sample { activity: :steaming, height: 200 }, 20)] => :loud_steam
+  [(calm, 20), (jet, 5)]                     => :unknown
+  [(jet, 45)]                                => :spouter
+  [(jet, 5), (calm, 20)]                     => :young_geyser
+  [(jet, 5), (calm, 1), (jet, 5), (calm, 20)] => :young_geyser
+  [(jet, 5), (calm, 20), (jet, 5), (calm, 21), (jet, 1)] => :steady_geyser
+  [(jet, 5), (calm, 20), (jet, 5), (calm, 45), (jet, 1)] => :fitful_geyser
+  [(jet, 3), (calm, 8), (jet, 3), (calm, 8)] => :quick_geyser
+  [(jet, 5), (calm, 40), (Sample { ..jet, height: 200 }, 20), (calm, 5)] => :giant_geyser
+  [(jet, 5), (calm, 20), (jet, 5), (calm, 60)] => :hot_pool
+  [(jet, 5), (calm, 300), (jet, 5), (calm, 300)] => :steady_geyser
+}
+
+test "the evidence gives the height and the interval, or the temperature" {
+  expect evidence(record_of([(jet, 5), (calm, 20)])) == "Geyser, 12 m, seen once"
+  expect evidence(record_of([(jet, 5), (calm, 20), (jet, 5)])) == "Geyser, 12 m, every 25 s"
+  expect evidence(record_of([(jet, 50)])) == "Perpetual spouter, 12 m"
+  expect evidence(record_of([(calm, 30)])) == "Quiet pool, 70 °C"
+}
+
+test "names are numbered once they run out" {
+  var names = List<Text>()
+  for _ in 0..4 { names.push(name_for(:loud_steam, names)) }
+  expect names == ["Roaring Vent", "Dragon Vent", "Growler Vent", "Roaring Vent 2"]
+}
+
+test "a record doesn't grow without limit" {
+  record = record_of(List.filled_by(100, k => (if k % 2 == 0 { jet } else { calm }, 5)))
+  expect record.samples.size == samples_kept and record.eruptions.size == 6
+}

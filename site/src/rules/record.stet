@@ -1,0 +1,61 @@
+// What has been seen at a vent: its last two minutes in detail, and its last few eruptions.
+
+pub const samples_per_second = 5
+pub const samples_kept = 120 * samples_per_second
+const eruptions_kept = 6
+
+// A jet has to reach this many decimeters to count as an eruption.
+pub const least_eruption_height = 30
+
+// A jet that comes back within this many samples is still the same eruption.
+const longest_pause = 2 * samples_per_second
+
+pub type Activity = dry | brimming | steaming | spouting
+
+// `height` is the jet's, in decimeters.
+pub data Sample { activity: Activity, height: Int = 0, celsius: Int = 0 }
+
+// `start` and `end` count samples from when the vent opened.
+pub data Eruption { start: Int, end: Int, height: Int }
+
+// `age` is how many samples there have ever been. Both lists have the newest last.
+pub type Record {
+  pub readonly age: Size = 0,
+  pub readonly samples: List<Sample> = [],
+  pub readonly eruptions: List<Eruption> = [],
+}
+
+pub fn Record.new() -> Record { Record {} }
+
+pub fn Record.add(edit self, sample: Sample) {
+  if sample.height >= least_eruption_height { @note_jet(sample.height) }
+  @age += 1
+  @samples.push(sample)
+  if @samples.size > samples_kept { @samples.remove(0) }
+}
+
+fn Record.note_jet(edit self, height: Int) {
+  if @current_eruption() is none { @eruptions.push(Eruption { start: @age, end: @age, height }) }
+  edit eruption = @eruptions[@eruptions.size - 1]
+  eruption.end = @age
+  eruption.height = max(eruption.height, height)
+  if @eruptions.size > eruptions_kept { @eruptions.remove(0) }
+}
+
+pub fn Record.current_eruption(self) -> Eruption? {
+  latest = try @eruptions.last()
+  if @age - latest.end <= longest_pause { latest } else { none }
+}
+
+pub fn Record.last_finished_eruption(self) -> Eruption? {
+  @eruptions.last_where(eruption => @age - eruption.end > longest_pause)
+}
+
+// The samples from the start of each eruption to the start of the next.
+pub fn Record.intervals(self) -> List<Int> {
+  List.filled_by(max(@eruptions.size - 1, 0), k => @eruptions[k + 1].start - @eruptions[k].start)
+}
+
+pub fn Record.latest(self, seconds: Size) -> [Sample] {
+  @samples[max(@samples.size - seconds * samples_per_second, 0)..]
+}

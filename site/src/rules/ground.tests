@@ -2,7 +2,7 @@ import ./boiling { degree, meter_of_water }
 import ./cell { expansion, full }
 import ./grid { Place }
 import ./rock { Tool }
-import ./samples { dig, mouth, throat_and_chamber, wide_shaft }
+import ./samples { mouth, throat_and_chamber, wide_shaft }
 import ./waters { total_water }
 
 fn under_mouth(depth: Int) -> Place { depth * columns + mouth }
@@ -57,7 +57,7 @@ test "a wide shaft of the same depth carries its heat to the surface, and never 
 
 test "a passage at the corners of the grid holds water" {
   var rock = Rock()
-  dig(edit rock, :throat, (0, 0), (columns - 1, grid.rows - 1))
+  rock.trace(:throat, [(0, 0), (columns - 1, grid.rows - 1)])
   var ground = Ground(rock)
   _ = ground.run(20)
   expect ground.waters.cells[grid.cell_count - 1].water > full
@@ -72,7 +72,7 @@ test "however an erupting geyser is recarved, no water is lost or left in rock" 
   for stroke in strokes {
     var rock = ground.rock
     (from, to) = (stroke.from, stroke.to)
-    dig(edit rock, stroke.tool, (from % columns, from / columns), (to % columns, to / columns))
+    rock.trace(stroke.tool, [(from % columns, from / columns), (to % columns, to / columns)])
     ground.reshape(rock)
     _ = ground.run(1)
 

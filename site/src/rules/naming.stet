@@ -46,15 +46,15 @@ pub fn character_of(record: Record) -> Character {
     every sample in record.latest(20) { sample.height < least_eruption_height }
   }
 
-  if share_of(record, :steaming) >= 90 {
-    return if highest_lately(record) >= 100 { :loud_steam } else { :soft_steam }
-  }
-
   if record.current_eruption() is some(jet) and jet.end - jet.start > longest_eruption {
     return if share_of(record, :steaming) >= 50 { :loud_steam } else { :spouter }
   }
 
   if geyser_character(record) is some(geyser) { return geyser }
+  if share_of(record, :steaming) >= 90 {
+    return if highest_lately(record) >= 100 { :loud_steam } else { :soft_steam }
+  }
+
   has_jetted = record.latest(watch_seconds).any(sample => sample.height >= least_eruption_height)
   if has_jetted { :unknown } else { quiet_character(record) }
 }

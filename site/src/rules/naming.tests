@@ -26,6 +26,7 @@ test judge {
   [(Sample { activity: :steaming }, 20)]     => :soft_steam
   [(jet, 3), (Sample { activity: :steaming, height: 200 }, 20)] => :loud_steam
   [(calm, 20), (jet, 5)]                     => :unknown
+  [(jet, 5), (calm, 20), (Sample { activity: :steaming, height: 200 }, 25)] => :steady_geyser
   [(jet, 45)]                                => :spouter
   [(jet, 5), (calm, 20)]                     => :young_geyser
   [(jet, 5), (calm, 1), (jet, 5), (calm, 20)] => :young_geyser

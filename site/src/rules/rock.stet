@@ -51,6 +51,12 @@ pub fn Rock.stroke(edit self, tool: Tool, from: Spot, to: Spot) {
   }
 }
 
+// Drags a tool through each of these columns and rows in turn.
+pub fn Rock.trace(edit self, tool: Tool, path: [(Int, Int)]) {
+  spots = path.map(((column, row)) => Spot { column, row })
+  for k in 1..spots.size { @stroke(tool, spots[k - 1], spots[k]) }
+}
+
 fn Rock.dab(edit self, tool: Tool, center: Spot) {
   for down in -longest_reach..=longest_reach {
     for across in -longest_reach..=longest_reach {

@@ -1,0 +1,19 @@
+// The whole simulation, with nothing about how it's drawn.
+import ./ground { Ground }
+import ./rock { Rock }
+import ./vents { Vents }
+
+pub type Park { pub readonly ground: Ground, pub readonly vents: Vents }
+
+pub fn Park.new(take rock: Rock) -> Park { Park { vents: Vents(rock), ground: Ground(rock) } }
+
+pub fn Park.reshape(edit self, take rock: Rock) {
+  if rock == @ground.rock { return }
+  @vents.follow(rock)
+  @ground.reshape(rock)
+}
+
+pub fn Park.tick(edit self) {
+  discharges = @ground.tick()
+  @vents.watch(discharges, @ground.waters.cells)
+}

@@ -1,0 +1,116 @@
+// The openings at the surface, each of which is watched and named.
+import ./boiling { degree }
+import ./cell { Cell, expansion, full }
+import ./flow { Discharge }
+import ./grid { Column, columns }
+import ./ground { ticks_per_second }
+import ./naming { Character }
+import ./record { Activity, Record, Sample, least_eruption_height, samples_per_second }
+import ./rock { Rock }
+
+const ticks_per_sample = ticks_per_second / samples_per_second
+
+// Fewer grams of steam than this in a sample are only a wisp.
+const least_steam = 1500
+
+// A vent is a run of open cells in the top row, from column `first` to column `last`. `outflow` is
+// what left it in the latest tick, and `unrecorded` is all that has left since the latest sample.
+pub type Vent {
+  pub readonly id: Int,
+  pub readonly first: Column,
+  pub readonly last: Column,
+  pub readonly record: Record = Record(),
+  pub readonly character: Character = :unknown,
+  pub readonly name: Text = "",
+  pub readonly outflow: Discharge = Discharge {},
+  unrecorded: Discharge = Discharge {},
+}
+
+pub fn Vent.width(self) -> Int { @last - @first + 1 }
+
+// In meters from the left edge of the grid.
+pub fn Vent.center(self) -> F64 { F64(@first + @last + 1) / 2.0 }
+
+pub fn Vent.latest(self) -> Sample { @record.samples.last() else Sample { activity: :dry } }
+
+// The air slows a fast jet more than a slow one, so its height grows only in step with its speed.
+pub fn jet_meters(speed: F64) -> F64 { speed * 0.35 }
+
+fn Vent.take_sample(edit self, cells: [Cell]) {
+  out = replace(edit @unrecorded, Discharge {})
+  has_jet = out.water + out.steam * expansion > full / 5
+  height = if has_jet { (jet_meters(out.speed) * 10.0).to_int_clamped() } else { 0 }
+  throat = cells[(@first + @last) / 2]
+  activity: Activity = if out.steam > least_steam and out.steam * 5 > out.water {
+    :steaming
+  } else if height >= least_eruption_height {
+    :spouting
+  } else if throat.water > full / 4 {
+    :brimming
+  } else {
+    :dry
+  }
+
+  @record.add(Sample { activity, height, celsius: throat.temperature() / degree })
+}
+
+// `all` runs from left to right.
+pub type Vents { pub readonly all: List<Vent> = [], next_id: Int = 0, ticks: Int = 0 }
+
+pub fn Vents.new(rock: Rock) -> Vents {
+  var vents = Vents {}
+  vents.follow(rock)
+  vents
+}
+
+// Finds the vents after the rock has changed. One that's widened or narrowed keeps its record.
+pub fn Vents.follow(edit self, rock: Rock) {
+  var former = replace(edit @all, [])
+  for (first, last) in openings(rock) {
+    if former.find_where(vent => vent.first <= last and first <= vent.last) is some(same) {
+      @all.push(Vent { ..former.remove(same), first, last })
+    } else {
+      @all.push(Vent { id: @next_id, first, last })
+      @next_id += 1
+    }
+  }
+
+  @rename()
+}
+
+fn openings(rock: Rock) -> List<(Column, Column)> {
+  var runs = List<(Column, Column)>()
+  for column in 0..columns {
+    if not rock.is_open(column) { continue }
+    if rock.is_open(grid.left_of(column)) {
+      runs[runs.size - 1].1 = column
+    } else {
+      runs.push((column, column))
+    }
+  }
+
+  runs
+}
+
+// Takes in one tick's discharges, of which there's one for each column.
+pub fn Vents.watch(edit self, discharges: [Discharge], cells: [Cell]) {
+  for edit vent in @all {
+    vent.outflow = Discharge {}
+    for column in vent.first..=vent.last { vent.outflow.add(discharges[column]) }
+    vent.unrecorded.add(vent.outflow)
+  }
+
+  @ticks += 1
+  if @ticks % ticks_per_sample != 0 { return }
+  for edit vent in @all { vent.take_sample(cells) }
+  @rename()
+}
+
+fn Vents.rename(edit self) {
+  for k in 0..@all.size {
+    character = naming.character_of(@all[k].record)
+    if character == @all[k].character and not @all[k].name.is_empty() { continue }
+    @all[k].character = character
+    @all[k].name = naming.name_for(character, @all.map(vent => vent.name))
+  }
+}

@@ -1,0 +1,52 @@
+import test_tabs { BrowserTab, TestColor, css, open_blank_tab, wait }
+
+with test_tabs
+
+// The GPU is drawn in software, so it's left off until a test asks to look.
+fn open_park() -> BrowserTab {
+  tab = open_blank_tab()
+  tab.add_gpu()
+  tab.resize(900, 400)
+  tab.set_frame_rate(10)
+  tab.set_gpu_drawing(false)
+  tab.visit("/")
+  tab
+}
+
+fn look(tab: BrowserTab, check: fn()) {
+  tab.set_gpu_drawing(true)
+  wait(200ms)
+  check()
+  tab.set_gpu_drawing(false)
+}
+
+// A wide window shows from 29 meters above the surface to 37.5 below, centered on column 56.
+fn pixel_of(tab: BrowserTab, x: F64, y: F64) -> (F64, F64) {
+  box = tab.bounding_box(css("canvas"))
+  scale = box.height / 66.5
+  (box.width / 2.0 + (x - 56.0) * scale, (y + 29.0) * scale)
+}
+
+fn color(tab: BrowserTab, x: F64, y: F64) -> TestColor {
+  (across, down) = pixel_of(tab, x, y)
+  tab.color_at(css("canvas"), across, down)
+}
+
+fn is_blue(color: TestColor) -> Bool { color.b > color.r + 50 }
+fn is_red(color: TestColor) -> Bool { color.r > color.b + 20 }
+fn is_white(color: TestColor) -> Bool { min(color.r, min(color.g, color.b)) > 175 }
+
+test "the cut shows stone, hot rock, cool water, superheated water and steam" {
+  set_time_limit(3m)
+  tab = open_park()
+  wait(14s)
+  look(tab, () => {
+    (stone, hot_rock) = (color(tab, 35.0, 20.0), color(tab, 35.0, 36.5))
+    expect is_red(stone) and stone.r < 140
+    expect hot_rock.r > 150 and hot_rock.b < 90
+    expect is_blue(color(tab, 17.0, 3.0))
+    superheated = color(tab, 52.0, 29.0)
+    expect is_red(superheated) and superheated.r > 200
+    expect is_white(color(tab, 98.0, 26.0))
+  })
+}

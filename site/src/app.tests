@@ -50,3 +50,15 @@ test "the cut shows stone, hot rock, cool water, superheated water and steam" {
     expect is_white(color(tab, 98.0, 26.0))
   })
 }
+
+test "the sky is blue by day, over a green forest and a pale basin" {
+  set_time_limit(3m)
+  tab = open_park()
+  wait(1s)
+  look(tab, () => {
+    expect is_blue(color(tab, 80.0, -20.0))
+    forest = color(tab, 75.0, -5.4)
+    expect forest.g > forest.r and forest.g < 130
+    expect color(tab, 75.0, -0.5).r > 160
+  })
+}

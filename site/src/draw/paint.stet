@@ -1,9 +1,10 @@
 // Small tools that all the shaders share.
 import shading { Camera2d, Rgb, Vec2, floor, noise, random, saturate, smoothstep, vec2 }
+import ./daylight { Daylight }
 
 // What every shader knows about the frame. Places are in meters, with y running down from the
 // surface. `pixel` is a pixel's size in meters.
-pub data Stage { camera: Camera2d, pixel: F32, time: F32 }
+pub data Stage { camera: Camera2d, pixel: F32, time: F32, day: Daylight }
 
 // How much of a pixel a shape covers, given the distance to its outline, which is negative inside.
 pub fn Stage.cover(self, distance: F32) -> F32 { saturate(0.5 - distance / @pixel) }

@@ -1,23 +1,23 @@
 // Draws one frame of the park.
 import browser
 import graphics { Frame }
-import shading { Camera2d, black, srgb }
+import shading { Camera2d, black }
 import ../rules/park { Park }
+import ./daylight { Daylight }
+import ./landscape
 import ./maps { Maps }
 import ./paint { Stage }
 import ./underground
 
-const sky = srgb(0x8fc1e8)
-
 pub fn draw(canvas: HTMLCanvasElement, camera: Camera2d, time: F32, park: Park) {
   frame = Frame.new(canvas)
-  stage = Stage { camera, pixel: camera.size.y / F32(frame.height), time }
+  stage = Stage { camera, pixel: camera.size.y / F32(frame.height), time, day: Daylight.at(time) }
   maps = Maps(park.ground)
   frame.render_to_screen(black, (edit pass) => {
     pass.camera = camera
     pass.fill(pixel => {
       at = pixel.position_2d()
-      if at.y < 0 { sky } else { underground.color_at(stage, maps, at) }
+      if at.y < 0 { landscape.color_at(stage, at) } else { underground.color_at(stage, maps, at) }
     })
   })
 }

@@ -1,5 +1,5 @@
 // The cut face of the rock: its layers, its gravel and its glowing depths.
-import shading { Rgb, Vec2, fract, noise, rgb, saturate, sin, smoothstep, srgb, vec2 }
+import shading { Rgb, Vec2, fract, noise, rgb, saturate, sin, smoothstep, srgb, vec2, white }
 import ./maps { RockSample }
 import ./paint { Stage, band, billows, hash, ramp, tile_at }
 
@@ -15,7 +15,10 @@ const cold_water = srgb(0x1c5d9c)
 
 pub fn color_at(stage: Stage, at: Vec2, rock: RockSample) -> Rgb {
   roughness = billows(at * 0.45) - 0.5
-  stone = heated(stage, at, layers(stage, at, roughness), rock, roughness)
+
+  // The cut is a diagram as well as a place, so it's never as dark as the night.
+  light = stage.day.light.mix(white, 0.15 + smoothstep(0, 30, at.y) * 0.5)
+  stone = heated(stage, at, layers(stage, at, roughness) * light, rock, roughness)
   if rock.gravel < 0.05 { return stone }
   stone.mix(gravel(stage, at), smoothstep(0.4, 0.5, rock.gravel + roughness * 0.5))
 }

@@ -35,7 +35,7 @@ task play {
     last_frame = now
     graphics.resize_to_display(canvas)
     aspect = F32(max(canvas.width, 1)) / F32(max(canvas.height, 1))
-    picture.draw(canvas, camera.fit(aspect), F32(world.seconds), world.park)
+    picture.draw(canvas, camera.fit(aspect), world)
   }
 }
 

@@ -62,3 +62,23 @@ test "the sky is blue by day, over a green forest and a pale basin" {
     expect color(tab, 75.0, -0.5).r > 160
   })
 }
+
+// Spray is patchy, so this looks at a few points across a plume.
+fn is_white_over(tab: BrowserTab, x: F64, y: F64) -> Bool {
+  [-0.6, 0.0, 0.6, 1.2].any(offset => is_white(color(tab, x + offset, y)))
+}
+
+test "the geyser throws a white column and then stops, while the steam vent goes on" {
+  set_time_limit(3m)
+  tab = open_park()
+  wait(23s)
+  look(tab, () => {
+    expect is_white_over(tab, 50.5, -8.0) and is_white_over(tab, 94.5, -8.0)
+    expect not is_white_over(tab, 17.0, -8.0)
+  })
+
+  wait(16s)
+  look(tab, () => {
+    expect not is_white_over(tab, 50.5, -8.0) and is_white_over(tab, 94.5, -8.0)
+  })
+}

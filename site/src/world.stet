@@ -1,4 +1,7 @@
 // The park as a visitor meets it, with time running at the pace of the frames.
+import shading { vec2 }
+import ./draw/motes { Motes }
+import ./draw/plumes { Plumes }
 import ./rules/ground { ticks_per_second }
 import ./rules/park { Park }
 import ./rules/scenes { Scene }
@@ -12,6 +15,8 @@ const most_ticks_per_frame = 20
 // that are left of a scene's opening time-lapse.
 pub type World {
   pub readonly park: Park,
+  pub readonly plumes: Plumes = Plumes(),
+  pub readonly motes: Motes = Motes(),
   pub readonly seconds: F64 = 0.0,
   owed_ticks: F64 = 0.0,
   head_start: Int,
@@ -25,6 +30,17 @@ pub fn World.new(scene: Scene) -> World {
 pub fn World.advance(edit self, seconds: F64) {
   for _ in 0..@take_ticks(seconds) { @park.tick() }
   @seconds += seconds
+  @animate(F32(seconds))
+}
+
+// Moves the things that are only seen, none of which can affect the park.
+fn World.animate(edit self, seconds: F32) {
+  time = F32(@seconds)
+  @motes.drift(@park.ground, seconds)
+  @plumes.drift(time, seconds)
+  for vent in @park.vents.all {
+    @plumes.feed(vent, vec2(F32(vent.center()), 0), time, seconds)
+  }
 }
 
 fn World.take_ticks(edit self, seconds: F64) -> Int {

@@ -2,14 +2,15 @@
 import browser
 import graphics { Frame }
 import shading { Camera2d, black }
-import ../rules/park { Park }
+import ../world { World }
 import ./daylight { Daylight }
 import ./landscape
 import ./maps { Maps }
 import ./paint { Stage }
 import ./underground
 
-pub fn draw(canvas: HTMLCanvasElement, camera: Camera2d, time: F32, park: Park) {
+pub fn draw(canvas: HTMLCanvasElement, camera: Camera2d, world: World) {
+  (park, time) = (world.park, F32(world.seconds))
   frame = Frame.new(canvas)
   stage = Stage { camera, pixel: camera.size.y / F32(frame.height), time, day: Daylight.at(time) }
   maps = Maps(park.ground)
@@ -19,5 +20,8 @@ pub fn draw(canvas: HTMLCanvasElement, camera: Camera2d, time: F32, park: Park) 
       at = pixel.position_2d()
       if at.y < 0 { landscape.color_at(stage, at) } else { underground.color_at(stage, maps, at) }
     })
+
+    world.motes.draw(edit pass, stage, maps)
+    world.plumes.draw(edit pass, stage)
   })
 }

@@ -3,7 +3,7 @@ import ./rock { Rock }
 
 // `head_start` is how many seconds are run as a time-lapse, so that there's soon something to see.
 pub table Scene | title: Str         | head_start: Int {
-  neighbors     | "Three neighbors"  | 56
+  neighbors     | "Three neighbors"  | 60
   twins         | "Shared plumbing"  | 30
   giant         | "Sleeping giant"   | 40
   organ         | "Organ pipes"      | 25

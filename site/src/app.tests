@@ -82,3 +82,28 @@ test "the geyser throws a white column and then stops, while the steam vent goes
     expect not is_white_over(tab, 50.5, -8.0) and is_white_over(tab, 94.5, -8.0)
   })
 }
+
+// The colors every half meter along a line across the picture.
+fn colors_along(tab: BrowserTab, from: F64, to: F64, y: F64) -> List<TestColor> {
+  List.filled_by(((to - from) * 2.0).to_int_clamped(0, 99), k => color(tab, from + F64(k) / 2.0, y))
+}
+
+fn is_yellow(color: TestColor) -> Bool { color.g > color.b + 90 and color.r > color.g }
+fn is_rusty(color: TestColor) -> Bool { color.r > color.g + 60 }
+
+test "a bare basin gains iron terraces, a sulfur mound, and a pool with an orange ring" {
+  set_time_limit(3m)
+  tab = open_park()
+  look(tab, () => {
+    expect not colors_along(tab, 56.0, 59.0, -0.4).any(is_rusty)
+    expect not colors_along(tab, 93.0, 96.0, -2.5).any(is_yellow)
+  })
+
+  wait(30s)
+  look(tab, () => {
+    expect colors_along(tab, 56.0, 59.0, -0.4).any(is_rusty)
+    expect colors_along(tab, 93.0, 96.0, -2.5).any(is_yellow)
+    expect is_blue(color(tab, 17.5, -0.6))
+    expect colors_along(tab, 26.0, 29.0, -0.4).any(is_rusty)
+  })
+}

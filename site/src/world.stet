@@ -1,5 +1,5 @@
 // The park as a visitor meets it, with time running at the pace of the frames.
-import shading { vec2 }
+import ./draw/ledges
 import ./draw/motes { Motes }
 import ./draw/plumes { Plumes }
 import ./rules/ground { ticks_per_second }
@@ -39,7 +39,7 @@ fn World.animate(edit self, seconds: F32) {
   @motes.drift(@park.ground, seconds)
   @plumes.drift(time, seconds)
   for vent in @park.vents.all {
-    @plumes.feed(vent, vec2(F32(vent.center()), 0), time, seconds)
+    @plumes.feed(vent, ledges.mouth_of(vent, @park.terraces), time, seconds)
   }
 }
 

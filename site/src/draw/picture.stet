@@ -5,8 +5,10 @@ import shading { Camera2d, black }
 import ../world { World }
 import ./daylight { Daylight }
 import ./landscape
+import ./ledges
 import ./maps { Maps }
 import ./paint { Stage }
+import ./pools
 import ./underground
 
 pub fn draw(canvas: HTMLCanvasElement, camera: Camera2d, world: World) {
@@ -22,6 +24,8 @@ pub fn draw(canvas: HTMLCanvasElement, camera: Camera2d, world: World) {
     })
 
     world.motes.draw(edit pass, stage, maps)
+    pools.draw(edit pass, stage, park.vents.all)
+    ledges.draw(edit pass, stage, park.terraces)
     world.plumes.draw(edit pass, stage)
   })
 }

@@ -77,12 +77,12 @@ fn Plumes.simmer(edit self, vent: Vent, mouth: Vec2, seconds: F32) {
   warmth = smoothstep(20, 90, F32(vent.latest().celsius))
   rate = sqrt(warmth * F32(vent.width())) * 3 * room_left(@puffs.size, most_puffs)
   for _ in 0..@dice.round(rate * seconds) {
-    at = @somewhere_in(vent, mouth) - vec2(0, 0.5)
+    at = @somewhere_in(vent, mouth) - vec2(0, 1)
     @puffs.push(Puff {
       at,
       velocity: Vec2.zero(),
-      radius: 0.3,
-      density: 0.2,
+      radius: 1.2,
+      density: 0.16,
       life: @dice.between(3, 5),
     })
   }
@@ -133,7 +133,10 @@ fn Puff.color_at(self, pixel: Fragment, stage: Stage) -> Rgba? {
   sunward = saturate(
     0.3 + offset.dot((stage.day.sun - @at).normalize_or_zero() - vec2(0, 0.7)) * 0.6 + lumps * 0.7
   )
-  fade = (1 - @age).powi(2) * smoothstep(0.2, -0.4, pixel.position_2d().y)
+
+  // A slow puff gathers gradually, so that it doesn't pop into view.
+  gathered = saturate(@age * 4 - @velocity.y * 0.15)
+  fade = gathered * (1 - @age).powi(2) * smoothstep(0.2, -0.4, pixel.position_2d().y)
   lit_mist(stage, sunward).with_alpha(body * fade * @density)
 }
 

@@ -79,7 +79,7 @@ fn geyser_character(record: Record) -> Character? {
 
 fn quiet_character(record: Record) -> Character {
   if share_of(record, :brimming) >= 75 {
-    celsius = mean_celsius(record)
+    celsius = record.mean_celsius(watch_seconds)
     return if celsius >= 60 { :hot_pool } else if celsius >= 25 { :warm_pool } else { :cold_pool }
   }
 
@@ -95,11 +95,6 @@ fn share_of(record: Record, activity: Activity) -> Int {
 
 fn highest_lately(record: Record) -> Int {
   record.latest(watch_seconds).map(sample => sample.height).max() else 0
-}
-
-fn mean_celsius(record: Record) -> Int {
-  samples = record.latest(watch_seconds)
-  samples.sum(sample => sample.celsius) / max(samples.size, 1)
 }
 
 // The first name for this character that no other vent has.
@@ -127,7 +122,7 @@ pub fn evidence(record: Record) -> Text {
       "{kind.label}, {meters} m, every {interval / samples_per_second} s"
     }
     :spouter => "{kind.label}, {highest_lately(record) / 10} m"
-    :steam_vent | :pool => "{kind.label}, {mean_celsius(record)} °C"
+    :steam_vent | :pool => "{kind.label}, {record.mean_celsius(watch_seconds)} °C"
     :unknown | :hole => kind.label
   }
 }

@@ -1,19 +1,26 @@
 // The whole simulation, with nothing about how it's drawn.
 import ./ground { Ground }
 import ./rock { Rock }
+import ./terraces { Terraces }
 import ./vents { Vents }
 
-pub type Park { pub readonly ground: Ground, pub readonly vents: Vents }
+pub type Park {
+  pub readonly ground: Ground,
+  pub readonly vents: Vents,
+  pub readonly terraces: Terraces = Terraces(),
+}
 
 pub fn Park.new(take rock: Rock) -> Park { Park { vents: Vents(rock), ground: Ground(rock) } }
 
 pub fn Park.reshape(edit self, take rock: Rock) {
   if rock == @ground.rock { return }
   @vents.follow(rock)
+  @terraces.undermine(rock)
   @ground.reshape(rock)
 }
 
 pub fn Park.tick(edit self) {
   discharges = @ground.tick()
   @vents.watch(discharges, @ground.waters.cells)
+  for vent in @vents.all { @terraces.catch_spray(vent, @ground.rock) }
 }

@@ -59,3 +59,8 @@ pub fn Record.intervals(self) -> List<Int> {
 pub fn Record.latest(self, seconds: Size) -> [Sample] {
   @samples[max(@samples.size - seconds * samples_per_second, 0)..]
 }
+
+pub fn Record.mean_celsius(self, seconds: Size) -> Int {
+  samples = @latest(seconds)
+  samples.sum(sample => sample.celsius) / max(samples.size, 1)
+}

@@ -1,0 +1,101 @@
+// The mineral terraces that erupted water leaves where it lands.
+import ./grid { columns }
+import ./rock { Rock }
+import ./vents { Vent, jet_meters }
+
+// The surface is divided into sites, each of which grows its own stack of ledges.
+pub const site_width = 2
+const site_count = columns / site_width
+const most_ledges = 6
+
+// Cooler water than this carries no minerals.
+const least_celsius = 80
+
+pub type Mineral = silica | sulfur | ochre | iron | copper
+
+// `grams` is how much water has run over the ledge.
+pub data Ledge { mineral: Mineral, grams: Int = 0 }
+
+// Each stack has its lowest ledge first.
+pub type Terraces { pub readonly stacks: List<List<Ledge>> }
+
+// What a vent threw in one tick. `reach` is how many meters it spreads on each side of `center`.
+data Splash { center: F64, reach: F64, grams: Int, celsius: Int, is_steamy: Bool }
+
+pub fn Terraces.new() -> Terraces { Terraces { stacks: List.filled(site_count, List<Ledge>()) } }
+
+// Higher ledges take much more water, so a mound appears quickly and then grows for a long time.
+fn grams_to_finish(tier: Int) -> Int { 500_000 * (1 + tier * tier * 2) }
+
+// How much of the ledge has been built, from 0.0 to 1.0.
+pub fn Ledge.growth(self, tier: Int) -> F64 { min(F64(@grams) / F64(grams_to_finish(tier)), 1.0) }
+
+pub fn site_center(site: Int) -> F64 { (F64(site) + 0.5) * F64(site_width) }
+
+// How many ledges high the mound is over a vent.
+pub fn Terraces.tiers_over(self, vent: Vent) -> F64 {
+  stack = @stacks[(vent.first + vent.last) / 2 / site_width]
+  top = stack.last() else return 0.0
+  F64(stack.size - 1) + top.growth(stack.size - 1)
+}
+
+pub fn Terraces.catch_spray(edit self, vent: Vent, rock: Rock) {
+  is_steamy = vent.latest().activity == :steaming
+  thrown = if is_steamy { 0.0 } else { jet_meters(vent.outflow.speed) * 0.8 }
+  splash = Splash {
+    center: vent.center(),
+    reach: F64(vent.width()) / 2.0 + 5.0 + thrown,
+    grams: if is_steamy { vent.outflow.water / 4 } else { vent.outflow.water },
+    celsius: vent.latest().celsius,
+    is_steamy,
+  }
+
+  @deposit(splash, rock)
+}
+
+fn Terraces.deposit(edit self, splash: Splash, rock: Rock) {
+  if splash.grams == 0 or splash.celsius < least_celsius { return }
+  for site, edit stack in @stacks {
+    nearness = max(1.0 - (site_center(site) - splash.center).abs() / splash.reach, 0.0)
+    share = 1.5 * nearness * nearness * F64(site_width) / splash.reach
+    grams = (F64(splash.grams) * share).to_int_clamped()
+    if grams > 0 and has_footing(site, rock) {
+      build(edit stack, splash.mineral_at(nearness), grams)
+    }
+  }
+}
+
+// Water cools as it runs outward, and leaves a different mineral at each temperature.
+fn Splash.mineral_at(self, nearness: F64) -> Mineral {
+  if @is_steamy and nearness > 0.4 { return :sulfur }
+  mineral_left_at((F64(@celsius) * nearness).to_int_clamped(0, 100))
+}
+
+table mineral_left_at(celsius: Int) -> Mineral {
+  0..=24  => :copper
+  25..=44 => :iron
+  45..=64 => :ochre
+  else    => :silica
+}
+
+// A ledge keeps the mineral that it began with.
+fn build(edit stack: List<Ledge>, mineral: Mineral, grams: Int) {
+  if stack.is_empty() or stack[stack.size - 1].growth(stack.size - 1) == 1.0 {
+    if stack.size == most_ledges { return }
+    stack.push(Ledge { mineral })
+  }
+
+  stack[stack.size - 1].grams += grams
+}
+
+// Ledges can bridge a narrow throat, but not a pool.
+fn has_footing(site: Int, rock: Rock) -> Bool {
+  not rock.is_open(site * site_width) or not rock.is_open(site * site_width + 1)
+}
+
+// Removes the ledges whose ground has been carved away.
+pub fn Terraces.undermine(edit self, rock: Rock) {
+  for site, edit stack in @stacks {
+    if not has_footing(site, rock) { stack.clear() }
+  }
+}

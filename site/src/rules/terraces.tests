@@ -1,0 +1,44 @@
+const boiling_splash = Splash {
+  center: 41.0,
+  reach: 10.0,
+  grams: 100_000,
+  celsius: 100,
+  is_steamy: false,
+}
+
+fn after_splashes(count: Int, splash: Splash) -> Terraces {
+  rock = Rock()
+  var terraces = Terraces()
+  for _ in 0..count { terraces.deposit(splash, rock) }
+  terraces
+}
+
+test "minerals lie in bands, from the hottest at the vent to the coolest at the edge" {
+  minerals = after_splashes(1, boiling_splash).stacks.map(stack => stack.first()?.mineral)
+  expect minerals[20..26] == [:silica, :silica, :ochre, :iron, :copper, none]
+  expect minerals[15..21].reversed() == minerals[20..26]
+}
+
+test "cold water leaves nothing" {
+  expect after_splashes(9, Splash { ..boiling_splash, celsius: 30 }) == Terraces()
+}
+
+test "steam leaves sulfur" {
+  terraces = after_splashes(1, Splash { ..boiling_splash, is_steamy: true })
+  expect terraces.stacks[20][0].mineral == :sulfur
+}
+
+test "a mound is highest at the vent, and stops growing at six ledges" {
+  expect after_splashes(300, boiling_splash).stacks[20..26].map(stack => stack.size)
+    == [4, 3, 3, 2, 1, 0]
+  expect after_splashes(20_000, boiling_splash).stacks[20].size == 6
+}
+
+test "carving a pool removes the ledges over it, and none grow there again" {
+  var rock = Rock()
+  rock.trace(:throat, [(40, 0), (42, 0)])
+  var terraces = after_splashes(300, boiling_splash)
+  terraces.undermine(rock)
+  terraces.deposit(boiling_splash, rock)
+  expect terraces.stacks[19..22].map(stack => stack.size) == [3, 0, 3]
+}

@@ -1,51 +1,31 @@
-// The page: it moves the world on and draws it on each frame.
+// The page: a picture of the park, with the controls under it.
 import browser
-import gpu
-import graphics
-import ./draw/camera
-import ./draw/picture
-import ./world { World }
-
-var screen: HTMLCanvasElement? = none
-var has_gpu: Bool? = none
-
-// A browser may take its GPU away, as after a long sleep, and then have none for a while.
-task find_gpu {
-  loop {
-    @has_gpu = await gpu.start()
-    if @has_gpu == true {
-      await gpu.lost()
-      @has_gpu = none
-    }
-
-    await sleep(2s)
-  }
-}
-
-task play {
-  run while @has_gpu == true and @screen is some(canvas)
-
-  var world = World(:neighbors)
-  var last_frame = await Window.next_frame()
-  loop {
-    now = await Window.next_frame()
-
-    // A hidden tab gets no frames, so the gap is limited.
-    world.advance(min(now - last_frame, 100.0) / 1000.0)
-    last_frame = now
-    graphics.resize_to_display(canvas)
-    aspect = F32(max(canvas.width, 1)) / F32(max(canvas.height, 1))
-    picture.draw(canvas, camera.fit(aspect), world)
-  }
-}
+import widgets/tooltips { Tooltips }
+import ./views/toolbar { Toolbar }
+import ./visit
 
 view Page() {
-  <main>
-    <canvas
-      role="img"
-      aria-label="A slice through a geyser basin"
-      on.mount={@screen = element}
-    ></canvas>
-    if @has_gpu == false { <p>"This page needs WebGPU."</p> }
+  <main class="dark">
+    <section class="park">
+      <canvas
+        role="img"
+        aria-label="A slice through a geyser basin, above hot rock. Drag underground to carve passages."
+        on.mount={visit.show_on(element)}
+        on.pointerdown={visit.press(event)}
+        on.pointermove={visit.move(event)}
+        on.pointerup={visit.lift(event, has_left: event.touch)}
+        on.pointerleave={visit.lift(event, has_left: true)}
+        on.pointercancel={visit.lift(event, has_left: true)}
+      ></canvas>
+      <hgroup>
+        <h1>"Plumbing for a Geyser"</h1>
+        <p>"Drag a throat down from the surface, and carve a chamber above the hot rock."</p>
+      </hgroup>
+      if visit.has_gpu == false {
+        <p class="alert warning">"This page needs WebGPU to draw the park."</p>
+      }
+    </section>
+    <Toolbar/>
+    <Tooltips/>
   </main>
 }

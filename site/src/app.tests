@@ -6,7 +6,7 @@ with test_tabs
 fn open_park() -> BrowserTab {
   tab = open_blank_tab()
   tab.add_gpu()
-  tab.resize(900, 400)
+  tab.resize(900, 450)
   tab.set_frame_rate(10)
   tab.set_gpu_drawing(false)
   tab.visit("/")
@@ -105,5 +105,51 @@ test "a bare basin gains iron terraces, a sulfur mound, and a pool with an orang
     expect colors_along(tab, 93.0, 96.0, -2.5).any(is_yellow)
     expect is_blue(color(tab, 17.5, -0.6))
     expect colors_along(tab, 26.0, 29.0, -0.4).any(is_rusty)
+  })
+}
+
+fn point(tab: BrowserTab, x: F64, y: F64) {
+  (across, down) = pixel_of(tab, x, y)
+  tab.point_at(css("canvas"), across, down)
+}
+
+fn drag(tab: BrowserTab, tool: Str, from: (F64, F64), to: (F64, F64)) {
+  tab.click(tool)
+  point(tab, from.0, from.1)
+  tab.pointer_down()
+  point(tab, to.0, to.1)
+  tab.pointer_up()
+}
+
+fn is_dark(color: TestColor) -> Bool { max(color.r, max(color.g, color.b)) < 70 }
+
+test "a new chamber is dark under the tool's ring, fills with cold water, and can be undone" {
+  set_time_limit(3m)
+  tab = open_park()
+  wait(16s)
+  expect tab.is_disabled("Undo")
+  drag(tab, "Chamber", (70.5, 6.5), (74.5, 6.5))
+  look(tab, () => {
+    expect is_dark(color(tab, 70.5, 7.5)) and is_dark(color(tab, 74.5, 7.5))
+    expect is_white(color(tab, 71.9, 6.5))
+  })
+
+  wait(15s)
+  look(tab, () => { expect is_blue(color(tab, 70.5, 7.5)) })
+  tab.click("Undo")
+  look(tab, () => { expect is_red(color(tab, 70.5, 7.5)) })
+}
+
+test "hot rock, gravel and fill appear where they're painted" {
+  set_time_limit(3m)
+  tab = open_park()
+  drag(tab, "Hot rock", (30.5, 20.5), (36.5, 20.5))
+  drag(tab, "Wet gravel", (70.5, 10.5), (76.5, 10.5))
+  drag(tab, "Fill", (10.5, 10.5), (24.5, 10.5))
+  look(tab, () => {
+    expect color(tab, 33.0, 20.5).r > 150
+    gravel = color(tab, 73.0, 10.5)
+    expect gravel.b > gravel.r
+    expect is_red(color(tab, 17.0, 10.5))
   })
 }

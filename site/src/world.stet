@@ -2,8 +2,10 @@
 import ./draw/ledges
 import ./draw/motes { Motes }
 import ./draw/plumes { Plumes }
+import ./hand { Hand }
 import ./rules/ground { ticks_per_second }
 import ./rules/park { Park }
+import ./rules/rock { Spot, Tool }
 import ./rules/scenes { Scene }
 
 // A frame ticks no more than this many cells, so that a park that's all cave runs slowly and the
@@ -11,10 +13,13 @@ import ./rules/scenes { Scene }
 const cells_per_frame = 4500
 const most_ticks_per_frame = 20
 
+pub type Request = pick_up(Tool) | press(Spot) | move(Spot) | lift | withdraw | undo
+
 // `owed_ticks` is time that has passed and hasn't been simulated yet, and `head_start` is the ticks
 // that are left of a scene's opening time-lapse.
 pub type World {
   pub readonly park: Park,
+  pub readonly hand: Hand = Hand(),
   pub readonly plumes: Plumes = Plumes(),
   pub readonly motes: Motes = Motes(),
   pub readonly seconds: F64 = 0.0,
@@ -24,6 +29,17 @@ pub type World {
 
 pub fn World.new(scene: Scene) -> World {
   World { park: Park(scene.rock()), head_start: scene.head_start * ticks_per_second }
+}
+
+pub fn World.grant(edit self, request: Request) {
+  match request {
+    :pick_up(tool) => @hand.tool = tool
+    :press(spot) => @hand.press(spot, edit @park)
+    :move(spot) => @hand.move(spot, edit @park)
+    :lift => @hand.lift()
+    :withdraw => @hand.withdraw()
+    :undo => @hand.undo(edit @park)
+  }
 }
 
 // Moves the world on by one frame.

@@ -3,6 +3,7 @@ import browser
 import graphics { Frame }
 import shading { Camera2d, black }
 import ../world { World }
+import ./cursor
 import ./daylight { Daylight }
 import ./landscape
 import ./ledges
@@ -27,5 +28,6 @@ pub fn draw(canvas: HTMLCanvasElement, camera: Camera2d, world: World) {
     pools.draw(edit pass, stage, park.vents.all)
     ledges.draw(edit pass, stage, park.terraces)
     world.plumes.draw(edit pass, stage)
+    cursor.draw(edit pass, stage, world.hand)
   })
 }

@@ -1,0 +1,53 @@
+// The row of controls under the picture.
+import icons { Icon }
+import ../rules/rock { Tool }
+import ../visit
+
+pub data ToolTag { label: Str, tip: Str }
+
+pub fn tag_of(tool: Tool) -> ToolTag {
+  match tool {
+    :throat => ToolTag { label: "Throat", tip: "A narrow passage, which traps heat below it" }
+    :chamber => ToolTag { label: "Chamber", tip: "A wide hollow, where water can circulate" }
+    :fill => ToolTag { label: "Fill", tip: "Put plain stone back" }
+    :heat => ToolTag { label: "Hot rock", tip: "Heats and dries the ground around it" }
+    :gravel => ToolTag { label: "Wet gravel", tip: "Lets cold groundwater in quickly" }
+  }
+}
+
+pub view Toolbar() {
+  <div class="toolbar row">
+    <div class="segmented" role="group" aria-label="Tool">
+      for tool in Tool.all { <ToolButton tool={tool}/> }
+    </div>
+    <button
+      class="ghost icon"
+      aria-label="Undo"
+      data-tip="Undo"
+      disabled={not visit.can_undo}
+      on.click={visit.undo()}
+    >
+      <Icon name={icons.undo_2}/>
+    </button>
+  </div>
+}
+
+view ToolButton(tool: Tool) {
+  tag = tag_of(tool)
+
+  <button
+    aria-label={tag.label}
+    aria-pressed={visit.tool == tool}
+    data-tip={tag.tip}
+    on.click={visit.pick_up(tool)}
+  >
+    match tool {
+      :throat => <Icon name={icons.pickaxe}/>
+      :chamber => <Icon name={icons.circle_dashed}/>
+      :fill => <Icon name={icons.brick_wall}/>
+      :heat => <Icon name={icons.flame}/>
+      :gravel => <Icon name={icons.droplets}/>
+    }
+    <span class="tool-name">{tag.label}</span>
+  </button>
+}

@@ -1,0 +1,95 @@
+// The page's state. The world itself lives in the `play` task, since it changes on every frame. The
+// views send it requests, and read what it publishes here.
+import browser
+import gpu
+import graphics
+import shading { vec2 }
+import ./draw/camera
+import ./draw/picture
+import ./hand { spot_at }
+import ./rules/rock { Spot, Tool }
+import ./world { Request, World }
+
+// Every pixel runs a long shader, so a very dense screen is drawn a little softer.
+const most_pixels = 2_400_000
+
+pub var has_gpu: Bool? = none
+pub var tool = Tool.throat
+pub var can_undo = false
+
+var screen: HTMLCanvasElement? = none
+var requests: List<Request> = []
+
+// The pointer that's carving. Any other is ignored, or a second finger would cut a line to the
+// first.
+var carver: Int? = none
+
+pub fn show_on(canvas: HTMLCanvasElement) { @screen = canvas }
+
+pub fn pick_up(chosen: Tool) {
+  @tool = chosen
+  @requests.push(:pick_up(chosen))
+}
+
+pub fn undo() { @requests.push(:undo) }
+
+pub fn press(event: PointerEvent) {
+  if event.button != 0 or is_bystander(event) { return }
+  @carver = event.id
+  @requests.push(:press(spot_under(event)))
+}
+
+pub fn move(event: PointerEvent) {
+  if not is_bystander(event) { @requests.push(:move(spot_under(event))) }
+}
+
+pub fn lift(event: PointerEvent, has_left: Bool) {
+  if is_bystander(event) { return }
+  @carver = none
+  @requests.push(if has_left { :withdraw } else { :lift })
+}
+
+fn is_bystander(event: PointerEvent) -> Bool { @carver is some(id) and id != event.id }
+
+fn spot_under(event: PointerEvent) -> Spot {
+  size = vec2(F32(max(event.width, 1.0)), F32(max(event.height, 1.0)))
+  shown = camera.fit(size.x / size.y)
+  spot_at(shown.top_left + vec2(F32(event.x), F32(event.y)) / size * shown.size)
+}
+
+// A browser may take its GPU away, as after a long sleep, and then have none for a while. Nothing
+// is kept on the GPU between frames, so the park carries on.
+task find_gpu {
+  loop {
+    @has_gpu = await gpu.start()
+    if @has_gpu == true {
+      await gpu.lost()
+      @has_gpu = none
+    }
+
+    await sleep(2s)
+  }
+}
+
+task play {
+  var world = World(:neighbors)
+  var last_frame = await Window.next_frame()
+  loop {
+    now = await Window.next_frame()
+    for request in replace(edit @requests, []) { world.grant(request) }
+
+    // A hidden tab gets no frames, so the gap is limited.
+    world.advance(min(now - last_frame, 100.0) / 1000.0)
+    last_frame = now
+    publish(world)
+    if @has_gpu == true and @screen is some(canvas) { draw(world, canvas) }
+  }
+}
+
+fn publish(world: World) { @can_undo = world.hand.can_undo() }
+
+fn draw(world: World, canvas: HTMLCanvasElement) {
+  graphics.resize_to_display(canvas, most_pixels: most_pixels)
+  if canvas.width == 0 or canvas.height == 0 { return }
+  picture.draw(canvas, camera.fit(F32(canvas.width) / F32(canvas.height)), world)
+}

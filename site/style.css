@@ -1,7 +1,7 @@
 @import "stet/look";
 @palette { color: #f0a03e; gray: warm }
 
-:root { --font-size: 14px; --font-heading: "Iowan Old Style", Palatino, Georgia, serif; }
+:root { --names: 21rem; --font-size: 14px; --font-heading: "Iowan Old Style", Palatino, Georgia, serif; }
 
 html, body { margin: 0; height: 100%; overflow: hidden; }
 main { display: flex; flex-direction: column; height: 100dvh; background: #17111a; }
@@ -15,6 +15,33 @@ main { display: flex; flex-direction: column; height: 100dvh; background: #17111
 .park .alert { top: 50%; left: 50%; translate: -50% -50%; }
 
 .toolbar { padding: 0.5rem 0.75rem; --gap: 0.4rem; }
+
+.kind-unknown, .kind-hole { --kind: #b3a8b5; }
+.kind-geyser { --kind: #ffb454; }
+.kind-spouter { --kind: #ff8f7a; }
+.kind-steam_vent { --kind: #eef0fa; }
+.kind-pool { --kind: #52d6d0; }
+.marker { display: grid; place-items: center; width: 1.15rem; height: 1.15rem; border-radius: 50%; font-size: 0.7rem; line-height: 1; color: #17111a; background: var(--kind); }
+
+.sign { display: flex; align-items: center; translate: 0.8rem 0; border-radius: 1rem; font: 0.8rem/1 var(--font-heading); white-space: nowrap; background: #17111acc; }
+.sign span { padding: 0 0.55rem 0 0.35rem; }
+.gauge { display: grid; translate: 3rem -110%; padding: 0.3rem 0.6rem; border-radius: 0.4rem; white-space: nowrap; font-variant-numeric: tabular-nums; background: #17111ae0; }
+.gauge.flipped { translate: calc(-100% - 2.2rem) -110%; }
+
+/* The height is fixed, so that the picture doesn't move under the pointer when a vent opens. */
+.traces { display: grid; grid-auto-rows: minmax(1.2rem, 1fr); gap: 3px; height: min(7.5rem, 20dvh); padding: 0 0.75rem; overflow-y: auto; }
+.traces > p { place-self: center; text-align: center; }
+.lane { display: grid; grid-template: minmax(0, 1fr) / 1.65rem calc(var(--names) - 1.65rem) 1fr; align-items: center; }
+.lane > div { display: flex; flex-wrap: wrap; align-items: baseline; column-gap: 0.5rem; line-height: 1.15; }
+.lane strong { font-family: var(--font-heading); color: var(--kind); }
+.lane svg { width: 100%; height: 100%; border-radius: 3px; background: #ffffff0a; }
+.lane path { fill: currentColor; }
+.lane .heat { fill: none; stroke: currentColor; vector-effect: non-scaling-stroke; }
+.water { color: #35b6e0; }
+.steam { color: #aeb2c6; }
+.heat { color: #ff8a4c; }
+.axis { display: flex; justify-content: space-between; margin: 0.15rem 0.75rem 0.25rem; padding-left: var(--names); font-size: 0.7rem; }
+.axis i { display: inline-block; width: 0.5rem; height: 0.5rem; margin: 0 0.25rem 0 0.6rem; background: currentColor; }
 
 @media (max-width: 1100px) {
   [aria-pressed="false"] > .tool-name { display: none; }

@@ -1,7 +1,9 @@
 // The page: a picture of the park, with the controls under it.
 import browser
 import widgets/tooltips { Tooltips }
+import ./views/overlays { Gauge, Signs }
 import ./views/toolbar { Toolbar }
+import ./views/traces { Traces }
 import ./visit
 
 view Page() {
@@ -21,11 +23,14 @@ view Page() {
         <h1>"Plumbing for a Geyser"</h1>
         <p>"Drag a throat down from the surface, and carve a chamber above the hot rock."</p>
       </hgroup>
+      <Signs/>
+      <Gauge/>
       if visit.has_gpu == false {
         <p class="alert warning">"This page needs WebGPU to draw the park."</p>
       }
     </section>
     <Toolbar/>
+    <Traces/>
     <Tooltips/>
   </main>
 }

@@ -6,7 +6,7 @@ with test_tabs
 fn open_park() -> BrowserTab {
   tab = open_blank_tab()
   tab.add_gpu()
-  tab.resize(900, 450)
+  tab.resize(900, 600)
   tab.set_frame_rate(10)
   tab.set_gpu_drawing(false)
   tab.visit("/")
@@ -152,4 +152,26 @@ test "hot rock, gravel and fill appear where they're painted" {
     expect gravel.b > gravel.r
     expect is_red(color(tab, 17.0, 10.5))
   })
+}
+
+test "each vent is named, signposted and traced, and the gauge reads what's under the pointer" {
+  set_time_limit(3m)
+  tab = open_park()
+  wait(24s)
+  names: List<Text> = ["Emerald Pool", "Clockwork Geyser", "Roaring Vent"]
+  expect tab.texts(css(".lane strong")) == names and tab.texts(css(".sign span")) == names
+  expect tab.texts(css(".lane small"))
+    == ["Quiet pool, 44 °C", "Geyser, 21 m, every 31 s", "Steam vent, 92 °C"]
+
+  sign = tab.bounding_box(css(".sign.kind-geyser"))
+  expect pixel_of(tab, 51.0, 0.0).0 < sign.x < pixel_of(tab, 55.0, 0.0).0
+
+  lane_height = tab.bounding_box(css(".kind-geyser svg")).height
+  expect tab.bounding_box(css(".kind-geyser path.water")).height > lane_height * 0.9
+  expect tab.bounding_box(css(".kind-steam_vent path.steam")).height > lane_height * 0.5
+  expect tab.attribute(css(".kind-pool path.steam"), "d")?.ends_with(" 110H600V110") == true
+
+  point(tab, 35.5, 5.5)
+  wait(200ms)
+  expect tab.texts(css(".gauge > *")) == ["Stone, 25 °C", "5 m down"]
 }

@@ -7,15 +7,21 @@ import shading { vec2 }
 import ./draw/camera
 import ./draw/picture
 import ./hand { spot_at }
+import ./report { Lane, Reading }
 import ./rules/rock { Spot, Tool }
 import ./world { Request, World }
 
 // Every pixel runs a long shader, so a very dense screen is drawn a little softer.
 const most_pixels = 2_400_000
 
+const trace_milliseconds = 100.0
+
 pub var has_gpu: Bool? = none
 pub var tool = Tool.throat
 pub var can_undo = false
+pub var lanes: List<Lane> = []
+pub var reading: Reading? = none
+pub var shown = camera.fit(2)
 
 var screen: HTMLCanvasElement? = none
 var requests: List<Request> = []
@@ -53,8 +59,7 @@ fn is_bystander(event: PointerEvent) -> Bool { @carver is some(id) and id != eve
 
 fn spot_under(event: PointerEvent) -> Spot {
   size = vec2(F32(max(event.width, 1.0)), F32(max(event.height, 1.0)))
-  shown = camera.fit(size.x / size.y)
-  spot_at(shown.top_left + vec2(F32(event.x), F32(event.y)) / size * shown.size)
+  spot_at(@shown.top_left + vec2(F32(event.x), F32(event.y)) / size * @shown.size)
 }
 
 // A browser may take its GPU away, as after a long sleep, and then have none for a while. Nothing
@@ -74,6 +79,7 @@ task find_gpu {
 task play {
   var world = World(:neighbors)
   var last_frame = await Window.next_frame()
+  var last_traced = last_frame - trace_milliseconds
   loop {
     now = await Window.next_frame()
     for request in replace(edit @requests, []) { world.grant(request) }
@@ -82,14 +88,23 @@ task play {
     world.advance(min(now - last_frame, 100.0) / 1000.0)
     last_frame = now
     publish(world)
+    if now - last_traced >= trace_milliseconds {
+      @lanes = report.lanes(world.park.vents.all)
+      last_traced = now
+    }
+
     if @has_gpu == true and @screen is some(canvas) { draw(world, canvas) }
   }
 }
 
-fn publish(world: World) { @can_undo = world.hand.can_undo() }
+fn publish(world: World) {
+  @can_undo = world.hand.can_undo()
+  @reading = if world.hand.spot is some(spot) { report.reading(world.park.ground, spot) } else { none }
+}
 
 fn draw(world: World, canvas: HTMLCanvasElement) {
   graphics.resize_to_display(canvas, most_pixels: most_pixels)
   if canvas.width == 0 or canvas.height == 0 { return }
-  picture.draw(canvas, camera.fit(F32(canvas.width) / F32(canvas.height)), world)
+  @shown = camera.fit(F32(canvas.width) / F32(canvas.height))
+  picture.draw(canvas, @shown, world)
 }

@@ -1,0 +1,30 @@
+// The traces along the bottom, with a lane for each vent.
+import ../report { Lane, trace_height }
+import ../rules/record { samples_kept }
+import ../visit
+
+pub view Traces() {
+  <section class="traces" aria-label="The last two minutes at each vent" tabindex="0">
+    if visit.lanes.is_empty() {
+      <p class="muted">"No vents yet. Carve a passage that reaches the surface, and its rhythm will be traced here."</p>
+    }
+    for k, lane in visit.lanes { <Trace lane={lane} number={k + 1}/> }
+  </section>
+  <p class="axis muted">
+    <span>"two minutes ago"</span>
+    <span><i class="water"></i>"water jet"<i class="steam"></i>"steam jet"<i class="heat"></i>"temperature"</span>
+    <span>"now"</span>
+  </p>
+}
+
+view Trace(lane: Lane, number: Int) {
+  <div class="lane kind-{lane.kind.name}">
+    <b class="marker">"{number}"</b>
+    <div><strong>{lane.name}</strong><small>{lane.evidence}</small></div>
+    <svg viewBox="0 0 {samples_kept} {trace_height}" preserveAspectRatio="none" aria-hidden="true">
+      <path class="water" d={lane.water_trace}/>
+      <path class="steam" d={lane.steam_trace}/>
+      <path class="heat" d={lane.heat_trace}/>
+    </svg>
+  </div>
+}

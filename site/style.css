@@ -15,6 +15,7 @@ main { display: flex; flex-direction: column; height: 100dvh; background: #17111
 .park .alert { top: 50%; left: 50%; translate: -50% -50%; }
 
 .toolbar { padding: 0.5rem 0.75rem; --gap: 0.4rem; }
+.walk { flex-basis: 100%; }
 
 .kind-unknown, .kind-hole { --kind: #b3a8b5; }
 .kind-geyser { --kind: #ffb454; }
@@ -45,4 +46,13 @@ main { display: flex; flex-direction: column; height: 100dvh; background: #17111
 
 @media (max-width: 1100px) {
   [aria-pressed="false"] > .tool-name { display: none; }
+}
+
+@media (max-width: 700px) {
+  :root { --names: 11.5rem; }
+  .tool-name, .axis > :first-child, .axis > :last-child { display: none; }
+  .axis { justify-content: end; padding: 0; }
+  .traces { grid-auto-rows: minmax(2.1rem, 1fr); }
+  .lane > div { flex-direction: column; }
+  .park h1 { font-size: 1.3rem; }
 }

@@ -21,7 +21,10 @@ pub var tool = Tool.throat
 pub var can_undo = false
 pub var lanes: List<Lane> = []
 pub var reading: Reading? = none
-pub var shown = camera.fit(2)
+pub var shown = camera.fit(2, camera.middle)
+
+// The column that a narrow window is centered on. It begins at the first scene's geyser.
+pub var focus = 50
 
 var screen: HTMLCanvasElement? = none
 var requests: List<Request> = []
@@ -37,6 +40,7 @@ pub fn pick_up(chosen: Tool) {
   @requests.push(:pick_up(chosen))
 }
 
+pub fn walk_to(column: Int) { @focus = column }
 pub fn undo() { @requests.push(:undo) }
 
 pub fn press(event: PointerEvent) {
@@ -99,12 +103,16 @@ task play {
 
 fn publish(world: World) {
   @can_undo = world.hand.can_undo()
-  @reading = if world.hand.spot is some(spot) { report.reading(world.park.ground, spot) } else { none }
+  @reading = if world.hand.spot is some(spot) {
+    report.reading(world.park.ground, spot)
+  } else {
+    none
+  }
 }
 
 fn draw(world: World, canvas: HTMLCanvasElement) {
   graphics.resize_to_display(canvas, most_pixels: most_pixels)
   if canvas.width == 0 or canvas.height == 0 { return }
-  @shown = camera.fit(F32(canvas.width) / F32(canvas.height))
+  @shown = camera.fit(F32(canvas.width) / F32(canvas.height), F32(@focus))
   picture.draw(canvas, @shown, world)
 }

@@ -1,14 +1,28 @@
 // Which part of the park the window shows.
-import shading { Camera2d, vec2 }
+import shading { Camera2d, clamp, vec2 }
 import ../rules/grid { columns, rows }
 
-const sky_meters: F32 = 29
 const margin: F32 = 1.5
+const bottom = F32(rows) + margin
+const whole_width = F32(columns) + 2 * margin
+pub const middle = F32(columns) / 2
 
-// Fits the whole grid and its sky into a window. `aspect` is the window's width over its height.
-pub fn fit(aspect: F32) -> Camera2d {
-  bottom = F32(rows) + margin
-  width = max((bottom + sky_meters) * aspect, F32(columns) + 2 * margin)
-  size = vec2(width, width / aspect)
-  Camera2d { top_left: vec2((F32(columns) - width) / 2, bottom - size.y), size }
+const least_height = bottom + 29
+const most_height = bottom + 50
+
+// `aspect` is the window's width over its height. A window that's too narrow to show the whole grid
+// at a useful size shows the part around `focus`.
+pub fn fit(aspect: F32, focus: F32) -> Camera2d {
+  fits = whole_width / aspect <= most_height
+  height = if fits { max(whole_width / aspect, least_height) } else { most_height }
+  size = vec2(height * aspect, height)
+  slack = max(whole_width - size.x, 0) / 2
+  center = clamp(focus, middle - slack, middle + slack)
+  Camera2d { top_left: vec2(center - size.x / 2, bottom - height), size }
 }
+
+pub fn is_cropped(camera: Camera2d) -> Bool { camera.size.x < F32(columns) }
+
+expect fit(4, 0) == Camera2d { top_left: vec2(-67, -29), size: vec2(266, 66.5) }
+expect fit(0.5, 0).top_left.x == -1.5
+expect is_cropped(fit(1, 0)) and not is_cropped(fit(1.6, 0))

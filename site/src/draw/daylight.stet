@@ -1,6 +1,7 @@
 // The light at each time of day. Everything above the ground is colored by it.
 import math { tau }
 import shading { Rgb, Vec2, direction, rgb, smoothstep, srgb, vec2 }
+import ./camera
 
 const day_seconds: F32 = 300
 
@@ -26,7 +27,7 @@ pub fn Daylight.at(seconds: F32) -> Daylight {
     light: rgb(1.1, 0.62, 0.4).mix(rgb(1.04, 1, 0.93), day).mix(rgb(0.2, 0.27, 0.46), night),
     shade: rgb(0.34, 0.27, 0.46).mix(rgb(0.5, 0.6, 0.8), day).mix(rgb(0.06, 0.09, 0.2), night),
     night,
-    sun: vec2(56 - orbit.x * 48, -9 - height * 11),
-    moon: vec2(56 + orbit.x * 36, -8 + orbit.y * 13),
+    sun: vec2(camera.middle - orbit.x * 48, -9 - height * 11),
+    moon: vec2(camera.middle + orbit.x * 36, -8 + orbit.y * 13),
   }
 }

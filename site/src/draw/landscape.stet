@@ -1,5 +1,6 @@
 // Everything that's behind the vents: the sky, the mountains, the forest and the basin's floor.
 import shading { Rgb, Vec2, exp, floor, fract, noise, rgb, saturate, sin, smoothstep, srgb, vec2 }
+import ./camera
 import ./paint { Stage, billows, hash }
 
 // The basin's floor is seen from a little above, so its far edge is this high in the picture.
@@ -70,7 +71,7 @@ fn add_mountains(stage: Stage, at: Vec2, behind: Rgb) -> Rgb {
 
   // The line between a peak's lit and shaded faces wanders as it comes down.
   x = at.x + crags * below_crest * 2
-  sunward = (ridge(x - 0.7) - ridge(x + 0.7)) * (stage.day.sun.x - 56)
+  sunward = (ridge(x - 0.7) - ridge(x + 0.7)) * (stage.day.sun.x - camera.middle)
   surface = granite.mix(snow, stage.cover(at.y + 13.4 + crags * 5))
   lit = surface * stage.day.shade.mix(stage.day.light, smoothstep(-0.25, 0.25, sunward))
   behind.mix(

@@ -1,7 +1,7 @@
 // The slice of ground that can be carved. Each cell is a meter on a side, and row 0 is at the
 // surface.
 
-pub const columns = 112
+pub const columns = 132
 pub const rows = 36
 pub const cell_count = columns * rows
 

@@ -24,7 +24,7 @@ test "the other scenes show what their titles promise" {
   set_time_limit(120s)
   expect kinds_made_by(Scene.twins.rock()) == [:geyser, :geyser]
   expect kinds_made_by(Scene.giant.rock()) == [:geyser, :pool]
-  expect kinds_made_by(Scene.organ.rock()) == [:geyser, :geyser, :geyser, :geyser, :steam_vent]
+  expect kinds_made_by(Scene.organ.rock()) == [:geyser, :geyser, :geyser, :spouter, :steam_vent]
   expect kinds_made_by(Scene.untouched.rock()) == []
 }
 

@@ -12,7 +12,9 @@ pub table Scene | title: Str         | head_start: Int {
 
 pub fn Scene.rock(self) -> Rock {
   var rock = Rock()
-  rock.trace(:heat, [(0, 37), (14, 36), (40, 37), (58, 36), (76, 37), (96, 36), (111, 37)])
+  rock.trace(:heat, [
+    (0, 37), (14, 36), (40, 37), (58, 36), (76, 37), (96, 36), (108, 37), (120, 36), (131, 37),
+  ])
   match self {
     :neighbors => carve_neighbors(edit rock)
     :twins => carve_twins(edit rock)
@@ -37,24 +39,24 @@ fn carve_neighbors(edit rock: Rock) {
 }
 
 fn carve_twins(edit rock: Rock) {
-  rock.trace(:throat, [(42, 0), (42, 12), (46, 27)])
-  rock.trace(:throat, [(70, 0), (70, 10), (66, 27)])
-  rock.trace(:chamber, [(44, 29), (49, 29)])
-  rock.trace(:chamber, [(63, 28), (67, 27)])
-  rock.trace(:throat, [(49, 30), (56, 31), (63, 29)])
+  rock.trace(:throat, [(52, 0), (52, 12), (56, 27)])
+  rock.trace(:throat, [(80, 0), (80, 10), (76, 27)])
+  rock.trace(:chamber, [(54, 29), (59, 29)])
+  rock.trace(:chamber, [(73, 28), (77, 27)])
+  rock.trace(:throat, [(59, 30), (66, 31), (73, 29)])
 }
 
 fn carve_giant(edit rock: Rock) {
-  rock.trace(:throat, [(56, 0), (56, 24)])
-  rock.trace(:chamber, [(46, 30), (66, 30), (61, 26), (56, 24), (51, 26), (58, 27)])
+  rock.trace(:throat, [(66, 0), (66, 24)])
+  rock.trace(:chamber, [(56, 30), (76, 30), (71, 26), (66, 24), (61, 26), (68, 27)])
 
-  rock.trace(:gravel, [(78, 9), (90, 7), (106, 11)])
-  rock.trace(:chamber, [(88, 0), (94, 0), (91, 4)])
+  rock.trace(:gravel, [(88, 9), (100, 7), (116, 11)])
+  rock.trace(:chamber, [(98, 0), (104, 0), (101, 4)])
 }
 
 // The same chamber at five depths.
 fn carve_organ(edit rock: Rock) {
-  for (column, depth) in [(16, 22), (36, 26), (56, 28), (76, 31), (96, 33)] {
+  for (column, depth) in [(26, 22), (46, 26), (66, 28), (86, 31), (106, 33)] {
     rock.trace(:throat, [(column, 0), (column, depth)])
     rock.trace(:chamber, [(column - 1, depth), (column + 1, depth)])
   }

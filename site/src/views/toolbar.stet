@@ -1,5 +1,7 @@
 // The row of controls under the picture.
 import icons { Icon }
+import ../draw/camera
+import ../rules/grid
 import ../rules/rock { Tool }
 import ../visit
 
@@ -29,6 +31,17 @@ pub view Toolbar() {
     >
       <Icon name={icons.undo_2}/>
     </button>
+    if camera.is_cropped(visit.shown) {
+      <input
+        class="walk"
+        type="range"
+        aria-label="Walk along the basin"
+        min="0"
+        max={grid.columns}
+        value={visit.focus}
+        on.input={visit.walk_to(value)}
+      />
+    }
   </div>
 }
 

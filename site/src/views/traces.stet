@@ -6,13 +6,22 @@ import ../visit
 pub view Traces() {
   <section class="traces" aria-label="The last two minutes at each vent" tabindex="0">
     if visit.lanes.is_empty() {
-      <p class="muted">"No vents yet. Carve a passage that reaches the surface, and its rhythm will be traced here."</p>
+      <p class="muted">
+        "No vents yet. Carve a passage that reaches the surface, and its rhythm will be traced here."
+      </p>
     }
     for k, lane in visit.lanes { <Trace lane={lane} number={k + 1}/> }
   </section>
   <p class="axis muted">
     <span>"two minutes ago"</span>
-    <span><i class="water"></i>"water jet"<i class="steam"></i>"steam jet"<i class="heat"></i>"temperature"</span>
+    <span>
+      <i class="water"></i>
+      "water jet"
+      <i class="steam"></i>
+      "steam jet"
+      <i class="heat"></i>
+      "temperature"
+    </span>
     <span>"now"</span>
   </p>
 }

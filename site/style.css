@@ -15,7 +15,11 @@ main { display: flex; flex-direction: column; height: 100dvh; background: #17111
 .park .alert { top: 50%; left: 50%; translate: -50% -50%; }
 
 .toolbar { padding: 0.5rem 0.75rem; --gap: 0.4rem; }
-.walk { flex-basis: 100%; }
+.toolbar > .icon[aria-pressed="true"] { color: var(--primary-text); }
+.legend { display: flex; align-items: center; gap: 0.4rem; margin: auto; }
+.legend i { width: 7rem; height: 0.5rem; border-radius: 1rem; background: linear-gradient(to right, #174ea6, #1495c8, #3fd9cb, #f3eea0, #ff8f7a); }
+.toasts { --toasts-inset: 1rem 1rem auto auto; }
+.walk { flex: 1 1 8rem; width: auto; }
 
 .kind-unknown, .kind-hole { --kind: #b3a8b5; }
 .kind-geyser { --kind: #ffb454; }
@@ -45,7 +49,7 @@ main { display: flex; flex-direction: column; height: 100dvh; background: #17111
 .axis i { display: inline-block; width: 0.5rem; height: 0.5rem; margin: 0 0.25rem 0 0.6rem; background: currentColor; }
 
 @media (max-width: 1100px) {
-  [aria-pressed="false"] > .tool-name { display: none; }
+  .legend, :not([aria-pressed="true"]) > .tool-name { display: none; }
 }
 
 @media (max-width: 700px) {

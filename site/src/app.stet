@@ -1,13 +1,21 @@
 // The page: a picture of the park, with the controls under it.
 import browser
+import widgets/shortcuts { Listener }
+import widgets/toasts { ToastList }
 import widgets/tooltips { Tooltips }
+import ./views/commands
 import ./views/overlays { Gauge, Signs }
 import ./views/toolbar { Toolbar }
 import ./views/traces { Traces }
 import ./visit
 
 view Page() {
-  <main class="dark">
+  var keys = Listener()
+
+  <main
+    class="dark"
+    on.keydown={if @keys.press(event, commands.all) is some(shortcut) { commands.run(shortcut) }}
+  >
     <section class="park">
       <canvas
         role="img"
@@ -32,5 +40,6 @@ view Page() {
     <Toolbar/>
     <Traces/>
     <Tooltips/>
+    <ToastList/>
   </main>
 }

@@ -1,7 +1,7 @@
-import test_tabs { BrowserTab, css, wait }
+import test_tabs { BrowserTab, becomes_true, css, wait }
 import ./looking {
   color, colors_along, drag, is_blue, is_dark, is_red, is_rusty, is_white, is_white_over, is_yellow,
-  look, open_park, pixel_of, point,
+  look, open_park, open_untouched_ground, pixel_of, point,
 }
 
 with test_tabs
@@ -116,4 +116,48 @@ test "a phone shows part of the basin, and can walk along it" {
   wait(300ms)
   expect tab.bounding_boxes(css(".sign")).map(sign => 50.0 < sign.x < 390.0) == [false, false, true]
   expect not tab.overflows_horizontally(css("main"))
+}
+
+test "a visitor who follows the hint makes a geyser, and is told so" {
+  set_time_limit(10m)
+  tab = open_untouched_ground()
+  expect tab.has_text(css(".traces"), "No vents yet.")
+  drag(tab, "Throat", (60.5, -2.0), (62.5, 28.5))
+  drag(tab, "Chamber", (61.5, 28.5), (63.5, 28.5))
+  tab.click("Fast forward")
+  expect becomes_true(
+    15s,
+    () => tab.is_visible("Vent 1 is a geyser. The rangers call it Surprise Geyser."),
+  )
+}
+
+test "keys choose a tool and pause, and the guide lists them" {
+  set_time_limit(10m)
+  tab = open_park()
+  tab.press("4")
+  tab.press("p")
+  expect tab.attribute("Hot rock", "aria-pressed") == "true"
+  wait(200ms)
+  trace = tab.attribute(css(".lane:first-child .heat"), "d")
+  wait(1s)
+  expect tab.attribute(css(".lane:first-child .heat"), "d") == trace
+  tab.click("Pause")
+  wait(200ms)
+  expect tab.attribute(css(".lane:first-child .heat"), "d") != trace
+
+  tab.click("Field guide")
+  expect tab.is_visible("Lay hot rock")
+}
+
+test "night falls, and the carving outlasts a lost GPU" {
+  set_time_limit(10m)
+  tab = open_untouched_ground()
+  drag(tab, "Chamber", (70.5, 6.5), (72.5, 6.5))
+  tab.click("Fast forward")
+  tab.lose_gpu()
+  expect becomes_true(4s, () => tab.is_visible("This page needs WebGPU to draw the park."))
+  wait(46s)
+  look(tab, () => {
+    expect is_dark(color(tab, 120.0, -26.0)) and is_blue(color(tab, 71.0, 6.5))
+  })
 }

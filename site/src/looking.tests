@@ -62,3 +62,11 @@ pub fn drag(tab: BrowserTab, tool: Str, from: (F64, F64), to: (F64, F64)) {
 }
 
 pub fn is_dark(color: TestColor) -> Bool { max(color.r, max(color.g, color.b)) < 70 }
+
+pub fn open_untouched_ground() -> BrowserTab {
+  tab = open_park()
+  tab.click("Start over")
+  tab.click("Untouched ground")
+  wait(200ms)
+  tab
+}

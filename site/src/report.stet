@@ -44,6 +44,15 @@ pub fn lanes(vents: [Vent]) -> List<Lane> {
   })
 }
 
+// A sentence about a vent that has just shown itself to be of a new kind.
+pub fn discovery(before: [Lane], after: [Lane]) -> Text? {
+  k = try after.find_where(
+    lane => lane.kind != :unknown
+      and before.any(earlier => earlier.id == lane.id and earlier.kind != lane.kind)
+  )
+  "Vent {k + 1} is a {after[k].kind.label.lower_ascii()}. The rangers call it {after[k].name}."
+}
+
 fn water_level(sample: Sample) -> Int {
   if sample.activity == :steaming { 0 } else { sample.height / 2 }
 }

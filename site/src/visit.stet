@@ -4,12 +4,14 @@ import browser
 import gpu
 import graphics
 import shading { vec2 }
+import widgets/toasts
 import ./draw/camera
 import ./draw/picture
 import ./hand { spot_at }
 import ./report { Lane, Reading }
 import ./rules/rock { Spot, Tool }
-import ./world { Request, World }
+import ./rules/scenes { Scene }
+import ./world { Pace, Request, World }
 
 // Every pixel runs a long shader, so a very dense screen is drawn a little softer.
 const most_pixels = 2_400_000
@@ -18,6 +20,7 @@ const trace_milliseconds = 100.0
 
 pub var has_gpu: Bool? = none
 pub var tool = Tool.throat
+pub var pace = Pace.normal
 pub var can_undo = false
 pub var lanes: List<Lane> = []
 pub var reading: Reading? = none
@@ -42,6 +45,11 @@ pub fn pick_up(chosen: Tool) {
 
 pub fn walk_to(column: Int) { @focus = column }
 pub fn undo() { @requests.push(:undo) }
+pub fn open(scene: Scene) { @requests.push(:open(scene)) }
+
+pub fn toggle(chosen: Pace) {
+  @pace = if @pace == chosen { :normal } else { chosen }
+}
 
 pub fn press(event: PointerEvent) {
   if event.button != 0 or is_bystander(event) { return }
@@ -89,11 +97,11 @@ task play {
     for request in replace(edit @requests, []) { world.grant(request) }
 
     // A hidden tab gets no frames, so the gap is limited.
-    world.advance(min(now - last_frame, 100.0) / 1000.0)
+    world.advance(min(now - last_frame, 100.0) / 1000.0, @pace)
     last_frame = now
     publish(world)
     if now - last_traced >= trace_milliseconds {
-      @lanes = report.lanes(world.park.vents.all)
+      publish_vents(world)
       last_traced = now
     }
 
@@ -108,6 +116,13 @@ fn publish(world: World) {
   } else {
     none
   }
+}
+
+// A discovery is only announced once the visitor has had a hand in the park.
+fn publish_vents(world: World) {
+  latest = report.lanes(world.park.vents.all)
+  if world.hand.can_undo() and report.discovery(@lanes, latest) is some(news) { toasts.show(news) }
+  @lanes = latest
 }
 
 fn draw(world: World, canvas: HTMLCanvasElement) {

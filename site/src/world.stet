@@ -13,7 +13,13 @@ import ./rules/scenes { Scene }
 const cells_per_frame = 4500
 const most_ticks_per_frame = 20
 
-pub type Request = pick_up(Tool) | press(Spot) | move(Spot) | lift | withdraw | undo
+pub type Request = pick_up(Tool) | press(Spot) | move(Spot) | lift | withdraw | undo | open(Scene)
+
+pub table Pace | rate: F64 {
+  paused       | 0.0
+  normal       | 1.0
+  fast         | 4.0
+}
 
 // `owed_ticks` is time that has passed and hasn't been simulated yet, and `head_start` is the ticks
 // that are left of a scene's opening time-lapse.
@@ -39,11 +45,20 @@ pub fn World.grant(edit self, request: Request) {
     :lift => @hand.lift()
     :withdraw => @hand.withdraw()
     :undo => @hand.undo(edit @park)
+    :open(scene) => @open(scene)
   }
 }
 
+fn World.open(edit self, scene: Scene) {
+  tool = @hand.tool
+  self = World(scene)
+  @hand.tool = tool
+}
+
 // Moves the world on by one frame.
-pub fn World.advance(edit self, seconds: F64) {
+pub fn World.advance(edit self, frame_seconds: F64, pace: Pace) {
+  if pace == :paused { return }
+  seconds = frame_seconds * pace.rate
   for _ in 0..@take_ticks(seconds) { @park.tick() }
   @seconds += seconds
   @animate(F32(seconds))

@@ -1,9 +1,13 @@
 // The row of controls under the picture.
 import icons { Icon }
+import widgets/menus { Menu, MenuItem }
 import ../draw/camera
 import ../rules/grid
 import ../rules/rock { Tool }
+import ../rules/scenes { Scene }
 import ../visit
+import ../world { Pace }
+import ./guide { Guide }
 
 pub data ToolTag { label: Str, tip: Str }
 
@@ -18,6 +22,8 @@ pub fn tag_of(tool: Tool) -> ToolTag {
 }
 
 pub view Toolbar() {
+  var shows_guide = false
+
   <div class="toolbar row">
     <div class="segmented" role="group" aria-label="Tool">
       for tool in Tool.all { <ToolButton tool={tool}/> }
@@ -31,6 +37,14 @@ pub view Toolbar() {
     >
       <Icon name={icons.undo_2}/>
     </button>
+    <PaceButton pace={:paused} label="Pause"><Icon name={icons.pause}/></PaceButton>
+    <PaceButton pace={:fast} label="Fast forward"><Icon name={icons.fast_forward}/></PaceButton>
+    <small class="legend muted">"Water 10 °C"<i></i>"150 °C"</small>
+    <SceneMenu/>
+    <button class="ghost" aria-label="Field guide" on.click={@shows_guide = true}>
+      <Icon name={icons.book_open}/><span class="tool-name">"Field guide"</span>
+    </button>
+    if @shows_guide { <Guide on.close={@shows_guide = false}/> }
     if camera.is_cropped(visit.shown) {
       <input
         class="walk"
@@ -63,4 +77,27 @@ view ToolButton(tool: Tool) {
     }
     <span class="tool-name">{tag.label}</span>
   </button>
+}
+
+view PaceButton(pace: Pace, label: Str, children: view()) {
+  <button
+    class="ghost icon"
+    aria-label={label}
+    data-tip={label}
+    aria-pressed={visit.pace == pace}
+    on.click={visit.toggle(pace)}
+  >
+    children()
+  </button>
+}
+
+view SceneMenu() {
+  <Menu class="ghost" aria-label="Start over">
+    view label() {
+      <Icon name={icons.map}/><span class="tool-name">"Start over"</span>
+    }
+    for scene in Scene.all {
+      <MenuItem on.click={visit.open(scene)}>{scene.title}</MenuItem>
+    }
+  </Menu>
 }

@@ -1,0 +1,33 @@
+// A ranger's leaflet on what to try.
+import widgets/dialog { Dialog }
+import widgets/shortcuts
+import ./commands
+
+pub view Guide(on.close) {
+  <Dialog aria-label="Field guide" on.close={on.close()}>
+    <div class="stack">
+      <h2>"Field guide"</h2>
+      <p>
+        "Cold groundwater seeps into whatever you carve. Deep down it can pass 100 °C without boiling, "
+        "because the weight above holds it down. When the first bubbles lift some water out, the "
+        "pressure falls and the rest can flash into steam. Point at any water to read its boiling point."
+      </p>
+      <ul>
+        <li>
+          <b>"For a geyser, "</b>
+          "join a narrow throat to a chamber a few meters above the hot rock."
+        </li>
+        <li>
+          <b>"For a steam vent, "</b>
+          "cut the chamber into the hot rock, so it never has time to refill."
+        </li>
+        <li>
+          <b>"For a quiet pool, "</b>"keep the way up wide, so that the heat can rise and escape."
+        </li>
+      </ul>
+      <p>"A vent is named for what it has been seen to do, so give a new one a minute."</p>
+      <shortcuts.Sheet commands={commands.all}/>
+      <button on.click={on.close()}>"Close"</button>
+    </div>
+  </Dialog>
+}

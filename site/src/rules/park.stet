@@ -1,4 +1,5 @@
 // The whole simulation, with nothing about how it's drawn.
+import ./fracture { Fracture }
 import ./ground { Ground }
 import ./rock { Rock }
 import ./terraces { Terraces }
@@ -8,6 +9,7 @@ pub type Park {
   pub readonly ground: Ground,
   pub readonly vents: Vents,
   pub readonly terraces: Terraces = Terraces(),
+  fracture: Fracture = Fracture(),
 }
 
 pub fn Park.new(take rock: Rock) -> Park { Park { vents: Vents(rock), ground: Ground(rock) } }
@@ -23,4 +25,5 @@ pub fn Park.tick(edit self) {
   discharges = @ground.tick()
   @vents.watch(discharges, @ground.waters.cells)
   for vent in @vents.all { @terraces.catch_spray(vent, @ground.rock) }
+  if @fracture.tick(@ground) is some(cracked) { @reshape(cracked) }
 }

@@ -1,6 +1,6 @@
 import ./ground { ticks_per_second }
 import ./naming { Kind }
-import ./samples { mouth, throat_and_chamber }
+import ./samples { hot_bedrock, mouth, throat_and_chamber }
 import ./scenes { Scene }
 
 fn Park.kinds_after(edit self, seconds: Int) -> List<Kind> {
@@ -56,4 +56,16 @@ test "a geyser whose throat is widened is renamed once it has been seen to fall 
   park.reshape(rock)
   expect park.kinds_after(5) == [:geyser]
   expect park.kinds_after(110) == [:pool]
+}
+
+test "a sealed chamber over hot rock cracks its own way to the surface, and becomes a geyser" {
+  var rock = hot_bedrock()
+  rock.trace(:chamber, [(mouth - 1, 29), (mouth + 1, 29)])
+  expect kinds_made_by(rock) == [:geyser]
+}
+
+test "a sealed chamber in cool rock stays sealed" {
+  var rock = hot_bedrock()
+  rock.trace(:chamber, [(mouth - 1, 14), (mouth + 1, 14)])
+  expect kinds_made_by(rock) == []
 }

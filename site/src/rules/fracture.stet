@@ -1,0 +1,60 @@
+// Water that has no way out gets hotter and hotter, until it cracks the rock above it.
+import ./boiling { bar, boiling_point, meter_of_water }
+import ./grid { Place }
+import ./ground { Ground, ticks_per_second }
+import ./rock { Rock, Spot }
+
+const ticks_per_meter = 2
+
+// After a crack, the pressure is given this long to fall before there can be another.
+const rest_ticks = 25 * ticks_per_second
+
+// `tip` is the top of the crack that's running, if one is.
+pub type Fracture { tip: Spot? = none, ticks_to_wait: Int = 0 }
+
+pub fn Fracture.new() -> Fracture { Fracture {} }
+
+// Returns the rock as it now is, if a crack has grown.
+pub fn Fracture.tick(edit self, ground: Ground) -> Rock? {
+  @ticks_to_wait -= 1
+  if @ticks_to_wait > 0 { return none }
+  @ticks_to_wait = ticks_per_meter
+
+  from = @tip else (try failing_roof(ground))
+  to = Spot { column: (from.column + swerve(from)).clamp(0, grid.columns - 1), row: from.row - 1 }
+  @tip = to
+  if to.row == 0 or ground.rock.is_open(grid.place_at(from.column, to.row)) {
+    (@tip, @ticks_to_wait) = (none, rest_ticks)
+  }
+
+  var rock = ground.rock
+  rock.stroke(:throat, from, to)
+  rock
+}
+
+// The highest cell whose roof can't hold it.
+fn failing_roof(ground: Ground) -> Spot? {
+  hollow = try ground.hollows.first_where(
+    hollow => hollow.above is none
+      and not hollow.is_at_surface()
+      and is_overloaded(hollow.place, ground)
+  )
+  Spot { column: grid.column_of(hollow.place), row: grid.row_of(hollow.place) }
+}
+
+// The water has to be hot enough to keep up the pressure, so the knock of a passing surge doesn't
+// count.
+fn is_overloaded(place: Place, ground: Ground) -> Bool {
+  strength = 4 * bar + 2 * grid.row_of(place) * meter_of_water
+  cell = ground.waters.cells[place]
+  cell.pressure() > strength and cell.temperature() > boiling_point(strength)
+}
+
+// A step to the left or the right at about one spot in five, in no plain pattern.
+fn swerve(spot: Spot) -> Int {
+  match (spot.row * spot.row * 5 + spot.row + spot.column * 3) % 11 {
+    0 => -1
+    4 => 1
+    else => 0
+  }
+}

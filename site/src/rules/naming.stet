@@ -23,6 +23,7 @@ pub table Character | kind: Kind  | noun: Str | epithets: [Str; 3] {
   hot_pool          | :pool       | "Pool"    | ["Sapphire", "Simmering", "Cauldron"]
   warm_pool         | :pool       | "Pool"    | ["Emerald", "Drowsy", "Gentle"]
   cold_pool         | :pool       | "Pool"    | ["Shiver", "Mirror", "Snowmelt"]
+  ebbing_pool       | :pool       | "Pool"    | ["Ebbing", "Tidal", "Breathing"]
   hole              | :hole       | "Hole"    | ["Thirsty", "Echo", "Dusty"]
 }
 
@@ -83,8 +84,10 @@ fn quiet_character(record: Record) -> Character {
     return if celsius >= 60 { :hot_pool } else if celsius >= 25 { :warm_pool } else { :cold_pool }
   }
 
-  has_had_time_to_fill = record.age > 2 * watch_seconds * samples_per_second
-  if has_had_time_to_fill and share_of(record, :dry) >= 90 { :hole } else { :unknown }
+  may_be_filling = record.age <= 2 * watch_seconds * samples_per_second
+  if may_be_filling { return :unknown }
+  if share_of(record, :steaming) >= 25 { return :soft_steam }
+  if record.latest(60).any(sample => sample.activity == :brimming) { :ebbing_pool } else { :hole }
 }
 
 // The percentage of a whole watch that was spent this way.

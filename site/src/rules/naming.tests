@@ -27,6 +27,8 @@ test judge {
   [(jet, 3), (Sample { activity: :steaming, height: 200 }, 20)] => :loud_steam
   [(calm, 20), (jet, 5)]                     => :unknown
   [(jet, 5), (calm, 20), (Sample { activity: :steaming, height: 200 }, 25)] => :steady_geyser
+  [(calm, 40), (Sample { activity: :dry }, 10)] => :ebbing_pool
+  [(Sample { activity: :dry }, 40), (Sample { activity: :steaming }, 10)] => :soft_steam
   [(jet, 45)]                                => :spouter
   [(jet, 5), (calm, 20)]                     => :young_geyser
   [(jet, 5), (calm, 1), (jet, 5), (calm, 20)] => :young_geyser
@@ -54,4 +56,18 @@ test "names are numbered once they run out" {
 test "a record doesn't grow without limit" {
   record = record_of(List.filled_by(100, k => (if k % 2 == 0 { jet } else { calm }, 5)))
   expect record.samples.size == samples_kept and record.eruptions.size == 6
+}
+
+type Seconds = Int where 1 <= it <= 30
+
+// A jet that has only just begun may turn out to be a geyser's, a spouter's or a steam vent's.
+test "only a recent jet leaves an old vent undecided" (parts: List<(Activity, Bool, Seconds)>) {
+  later = parts.map(
+    ((activity, has_jet, seconds)) => (
+      Sample { activity, height: if has_jet { 90 } else { 0 } },
+      Int(seconds),
+    )
+  )
+  record = record_of([(calm, 60)] + later)
+  expect character_of(record) != :unknown or record.latest(20).any(sample => sample.height > 0)
 }

@@ -26,6 +26,8 @@ fn check_bare_basin(tab: BrowserTab) {
   forest = color(tab, 75.0, -5.4)
   expect forest.g > forest.r and forest.g < 130
   expect color(tab, 75.0, -0.5).r > 160
+  bison = color(tab, 109.6, -5.6)
+  expect bison.r > bison.g and bison.r < 110
   expect not colors_along(tab, 56.0, 59.0, -0.4).any(is_rusty)
   expect not colors_along(tab, 93.0, 96.0, -2.5).any(is_yellow)
 }
@@ -45,6 +47,9 @@ fn check_cut(tab: BrowserTab) {
 fn check_eruption(tab: BrowserTab) {
   expect is_white_over(tab, 50.5, -8.0) and is_white_over(tab, 94.5, -8.0)
   expect not is_white_over(tab, 17.0, -8.0)
+
+  // The nearest visitor wears red.
+  expect is_rusty(color(tab, 63.6, -4.7))
 }
 
 // The geyser has stopped and left iron, the steam vent goes on over its sulfur, and the pool has a

@@ -1,6 +1,7 @@
 // The park as a visitor meets it, with time running at the pace of the frames.
 import ./draw/ledges
 import ./draw/motes { Motes }
+import ./draw/onlookers { Onlookers }
 import ./draw/plumes { Plumes }
 import ./hand { Hand }
 import ./rules/ground { ticks_per_second }
@@ -28,6 +29,7 @@ pub type World {
   pub readonly hand: Hand = Hand(),
   pub readonly plumes: Plumes = Plumes(),
   pub readonly motes: Motes = Motes(),
+  pub readonly onlookers: Onlookers = Onlookers(),
   pub readonly seconds: F64 = 0.0,
   owed_ticks: F64 = 0.0,
   head_start: Int,
@@ -68,6 +70,7 @@ pub fn World.advance(edit self, frame_seconds: F64, pace: Pace) {
 fn World.animate(edit self, seconds: F32) {
   time = F32(@seconds)
   @motes.drift(@park.ground, seconds)
+  @onlookers.stroll(@park.vents.all, seconds)
   @plumes.drift(time, seconds)
   for vent in @park.vents.all {
     @plumes.feed(vent, ledges.mouth_of(vent, @park.terraces), time, seconds)

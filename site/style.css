@@ -26,10 +26,10 @@ main { display: flex; flex-direction: column; height: 100dvh; background: #17111
 .kind-spouter { --kind: #ff8f7a; }
 .kind-steam_vent { --kind: #eef0fa; }
 .kind-pool { --kind: #52d6d0; }
-.marker { display: grid; place-items: center; width: 1.15rem; height: 1.15rem; border-radius: 50%; font-size: 0.7rem; line-height: 1; color: #17111a; background: var(--kind); }
+.marker { flex: none; display: grid; place-items: center; width: 1.15rem; height: 1.15rem; border-radius: 50%; font-size: 0.7rem; line-height: 1; color: #17111a; background: var(--kind); }
 
 .sign { display: flex; align-items: center; translate: 0.8rem 0; border-radius: 1rem; font: 0.8rem/1 var(--font-heading); white-space: nowrap; background: #17111acc; }
-.sign span { padding: 0 0.55rem 0 0.35rem; }
+.sign span { padding: 0 0.55rem 0 0.35rem; overflow: hidden; text-overflow: ellipsis; line-height: 1.15rem; }
 .gauge { display: grid; translate: 3rem -110%; padding: 0.3rem 0.6rem; border-radius: 0.4rem; white-space: nowrap; font-variant-numeric: tabular-nums; background: #17111ae0; }
 .gauge.flipped { translate: calc(-100% - 2.2rem) -110%; }
 

@@ -166,3 +166,14 @@ test "night falls, and the carving outlasts a lost GPU" {
     expect is_dark(color(tab, 120.0, -26.0)) and is_blue(color(tab, 71.0, 6.5))
   })
 }
+
+test "silt drifts in still water" {
+  set_time_limit(10m)
+  tab = open_untouched_ground()
+  drag(tab, "Chamber", (45.5, 6.5), (85.5, 6.5))
+  wait(18s)
+  look(tab, () => {
+    water = colors_along(tab, 46.0, 85.0, 6.5) + colors_along(tab, 46.0, 85.0, 7.5)
+    expect 1 <= water.count(speck => speck.r > 55) < water.size / 5
+  })
+}

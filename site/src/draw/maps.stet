@@ -1,6 +1,6 @@
 // The grid as two small textures, which the shaders blend into smooth shapes.
 import graphics { Sampler, Texture, create_texture }
-import shading { Rgba, Vec2, noise, rgba, vec2 }
+import shading { Rgba, Vec2, noise, rgba, smoothstep, vec2 }
 import ../rules/boiling { degree }
 import ../rules/cell { Cell, expansion, full }
 import ../rules/geotherm { hot_rock_celsius }
@@ -53,12 +53,7 @@ fn flag(is_set: Bool) -> F32 {
 pub fn Maps.rock_at(self, at: Vec2) -> RockSample {
   wear = vec2(noise(at * 0.55), noise(at * 0.55 + 40)) - 0.5
   texel = blurred(@rock, at + wear * 0.8)
-  RockSample {
-    open: texel.r * flag(is_on_grid(at)),
-    hot: texel.g,
-    gravel: texel.b,
-    warmth: texel.a,
-  }
+  RockSample { open: texel.r * inside_grid(at), hot: texel.g, gravel: texel.b, warmth: texel.a }
 }
 
 // Dividing by the last channel leaves the rock out of the blend, so water reaches right to a wall.
@@ -76,7 +71,10 @@ pub fn Maps.fluid_at(self, at: Vec2) -> FluidSample {
 // one.
 pub fn RockSample.wall_distance(self) -> F32 { (0.4 - @open) * 1.4 }
 
-fn is_on_grid(at: Vec2) -> Bool { 0 <= at.x <= F32(columns) and at.y <= F32(rows) }
+// Fades to 0.0 across the sides and the bottom of the grid, so that a passage has a wall there too.
+fn inside_grid(at: Vec2) -> F32 {
+  smoothstep(-0.8, 0.8, min(min(at.x, F32(columns) - at.x), F32(rows) - at.y))
+}
 
 fn blurred(texture: Texture, at: Vec2) -> Rgba {
   size = vec2(F32(columns), F32(rows))

@@ -29,7 +29,10 @@ pub type Onlookers { visitors: List<Figure>, attraction: F32 = camera.middle }
 
 pub fn Onlookers.new() -> Onlookers {
   Onlookers {
-    visitors: List.filled_by(visitor_count, seed => Figure { feet: vec2(70 + random(seed) * 14, F32(seed) * 0.15 - 3.7), seed }),
+    visitors: List.filled_by(visitor_count, seed => Figure {
+      feet: vec2(70 + random(seed) * 14, F32(seed) * 0.15 - 3.7),
+      seed,
+    }),
   }
 }
 
@@ -37,7 +40,9 @@ pub fn Onlookers.stroll(edit self, vents: [Vent], seconds: F32) {
   if vents.first_where(is_worth_watching) is some(vent) { @attraction = F32(vent.center()) }
   for edit visitor in @visitors {
     side: F32 = if @attraction < camera.middle + safe_distance { 1 } else { -1 }
-    way = @attraction + side * (safe_distance + F32(visitor.seed) * 1.2 + random(visitor.seed)) - visitor.feet.x
+    way = @attraction
+      + side * (safe_distance + F32(visitor.seed) * 1.2 + random(visitor.seed))
+      - visitor.feet.x
     step = clamp(way, -walking_speed * seconds, walking_speed * seconds)
     visitor.feet.x += step
     visitor.stride = if way.abs() < 0.1 { 0.3 } else { visitor.stride + step * 3.5 }
@@ -55,7 +60,12 @@ fn bison_at(time: F32, seed: Int) -> Figure {
   mood = time * 0.2 + F32(seed) * 2.1
   walked = (mood - sin(mood)) * 1.5
   x = modulo(walked + F32(seed) * 2 + 150, F32(columns) + 80) - 40
-  Figure { feet: vec2(x, F32(seed) * 0.2 - 4.6), seed, stride: walked * 6, pose: saturate(mood.cos() * 2) }
+  Figure {
+    feet: vec2(x, F32(seed) * 0.2 - 4.6),
+    seed,
+    stride: walked * 6,
+    pose: saturate(mood.cos() * 2),
+  }
 }
 
 pub fn Onlookers.draw(self, edit pass: RenderPass, stage: Stage) {
@@ -78,7 +88,8 @@ fn Figure.quad(self) -> Quad { Quad.rectangle(@feet - vec2(0, 1.1), vec2(4, 2.6)
 fn Figure.as_bison(self, at: Vec2, stage: Stage) -> Rgba {
   head = vec2(1.15, mix(-0.95, -0.4, @pose))
   swing = sin(@stride) * 0.18
-  var outline = min(limb(at, vec2(-0.75, -0.95), vec2(0.2, -1), 0.42), (at - vec2(0.35, -1.12)).length() - 0.65)
+  var outline =
+    min(limb(at, vec2(-0.75, -0.95), vec2(0.2, -1), 0.42), (at - vec2(0.35, -1.12)).length() - 0.65)
   outline = min(outline, limb(at, vec2(0.6, -1.05), head, 0.34))
   for k in 0..4 {
     hip = vec2(F32(k / 2) * 1.2 + F32(k % 2) * 0.25 - 0.95, -0.7)
@@ -94,7 +105,8 @@ fn Figure.as_visitor(self, from_feet: Vec2, stage: Stage) -> Rgba {
   wave = sin(stage.time * 9 + F32(@seed)) * 0.1
   hand = vec2(0.3, -0.8).mix(vec2(0.45 + wave, -1.95), @pose)
   legs = limb(at, vec2(0.06, -0.8), vec2(0.06 + sin(@stride).abs() * 0.25, 0), 0.09)
-  jacket = min(limb(at, vec2(0, -0.9), vec2(0, -1.25), 0.21), limb(at, vec2(0.15, -1.3), hand, 0.07))
+  jacket =
+    min(limb(at, vec2(0, -0.9), vec2(0, -1.25), 0.21), limb(at, vec2(0.15, -1.3), hand, 0.07))
   head = (at - vec2(0, -1.65)).length() - 0.18
 
   dressed = denim.mix(ramp(jackets, F32(@seed % 5) / 4), stage.cover(jacket))

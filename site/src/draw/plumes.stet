@@ -2,7 +2,7 @@
 // being in the air.
 import gpu
 import graphics { Fragment, RenderPass }
-import shading { Quad, Rgb, Rgba, Vec2, exp, noise, rgb, saturate, smoothstep, sqrt, vec2 }
+import shading { Quad, Rgb, Rgba, Vec2, exp, noise, rgb, saturate, smoothstep, sqrt, vec2, white }
 import ../rules/cell { full }
 import ../rules/ground { ticks_per_second }
 import ../rules/vents { Vent, jet_meters }
@@ -143,11 +143,11 @@ fn Puff.color_at(self, pixel: Fragment, stage: Stage) -> Rgba? {
 fn Drop.color_at(self, pixel: Fragment, stage: Stage) -> Rgba {
   body = smoothstep(0.5, 0.1, (pixel.uv - 0.5).length()) * stage.cover(pixel.position_2d().y)
   is_rising = smoothstep(6, -6, @velocity.y)
-  tint = rgb(0.62, 0.86, 1).mix(rgb(1, 1, 1), saturate(@radius * 6))
+  tint = rgb(0.62, 0.86, 1).mix(white, saturate(@radius * 6))
   (lit_mist(stage, 1) * tint).with_alpha(body * (0.4 + is_rising * 0.45))
 }
 
-// Mist is brightened at night, so that an eruption still stands out.
+// Mist is a little whiter than the light, so that an eruption stands out at dusk and at night.
 fn lit_mist(stage: Stage, sunward: F32) -> Rgb {
-  stage.day.shade.mix(stage.day.light, sunward) * (1 + stage.day.night * 0.8)
+  stage.day.shade.mix(stage.day.light.mix(white, 0.45), sunward)
 }

@@ -60,7 +60,7 @@ fn Terraces.deposit(edit self, splash: Splash, rock: Rock) {
     share = 1.5 * nearness * nearness * F64(site_width) / splash.reach
     grams = (F64(splash.grams) * share).to_int_clamped()
     if grams > 0 and has_footing(site, rock) {
-      build(edit stack, splash.mineral_at(nearness), grams)
+      build(edit stack, splash.mineral_at(nearness), grams, most_ledges_at(site))
     }
   }
 }
@@ -78,10 +78,13 @@ table mineral_left_at(celsius: Int) -> Mineral {
   else    => :silica
 }
 
+// A mound steps down to the ends of the basin, so that it never stops in a cliff.
+fn most_ledges_at(site: Int) -> Int { min(most_ledges, min(site + 1, site_count - site)) }
+
 // A ledge keeps the mineral that it began with.
-fn build(edit stack: List<Ledge>, mineral: Mineral, grams: Int) {
+fn build(edit stack: List<Ledge>, mineral: Mineral, grams: Int, most: Int) {
   if stack.is_empty() or stack[stack.size - 1].growth(stack.size - 1) == 1.0 {
-    if stack.size == most_ledges { return }
+    if stack.size == most { return }
     stack.push(Ledge { mineral })
   }
 

@@ -42,3 +42,8 @@ test "carving a pool removes the ledges over it, and none grow there again" {
   terraces.deposit(boiling_splash, rock)
   expect terraces.stacks[19..22].map(stack => stack.size) == [3, 0, 3]
 }
+
+test "a mound at the end of the basin steps down to it" {
+  terraces = after_splashes(2000, Splash { ..boiling_splash, center: 0.5 })
+  expect terraces.stacks[..3].map(stack => stack.size) == [1, 2, 3]
+}

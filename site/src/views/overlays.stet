@@ -13,7 +13,13 @@ fn percent_of(x: Int, y: Int) -> Vec2 {
 pub view Signs() {
   for k, lane in visit.lanes {
     at = percent_of(lane.right, 1)
-    <p class="sign kind-{lane.kind.name}" style.left="{F64(at.x)}%" style.top="{F64(at.y)}%">
+    room = percent_of(lane.right + lane.room, 1).x - at.x
+    <p
+      class="sign kind-{lane.kind.name}"
+      style.max-width="calc({F64(room)}% - 1rem)"
+      style.left="{F64(at.x)}%"
+      style.top="{F64(at.y)}%"
+    >
       <b class="marker">"{k + 1}"</b>
       if lane.room >= room_for_a_name { <span>{lane.name}</span> }
     </p>

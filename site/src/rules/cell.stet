@@ -53,6 +53,10 @@ pub fn Cell.change_phase(edit self) {
   claim if @steam > old @steam { old @temperature() > boils_at }
   claim if @steam < old @steam { old @temperature() < boils_at }
 
+  // Rounding can hold a change back, but only within three degrees of the boiling point.
+  claim if old @water > 0 and old @temperature() >= boils_at + 3000 { @steam > old @steam }
+  claim if old @steam > 0 and old @temperature() <= boils_at - 3000 { @steam < old @steam }
+
   // Whatever the pressure, water never boils itself cooler than a kettle.
   claim if @steam > old @steam { @heat >= 100 * (@water + @steam) }
 

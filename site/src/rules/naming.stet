@@ -44,7 +44,9 @@ pub fn character_of(record: Record) -> Character {
 
   // Nobody is told that a pool is quiet within twenty seconds of a jet.
   claim if result.kind == :pool {
-    every sample in record.latest(20) { sample.height < least_eruption_height }
+    every k in max(record.samples.size - 100, 0)..record.samples.size {
+      record.samples[k].height < 30
+    }
   }
 
   if record.current_eruption() is some(jet) and jet.end - jet.start > longest_eruption {

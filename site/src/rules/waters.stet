@@ -4,7 +4,7 @@ import ./boiling { boiling_point }
 import ./cell { Cell, lining }
 import ./grid { Place, cell_count }
 
-// In grams. It's enough to fill every cell about twenty-five times.
+// In grams. It's enough to fill every cell about twenty times.
 pub const total_water = 100_000_000_000
 
 pub const groundwater_celsius = 10
@@ -24,8 +24,9 @@ pub type Waters {
   // No round of boiling, moving and condensing can make or lose a calorie.
   claim @cells.sum(energy) == @energy_received
 
-fn mass(cell: Cell) -> Int { cell.mass() }
-fn energy(cell: Cell) -> Int { cell.energy() }
+// These repeat Cell's methods on purpose, so that a slip in those can't change the claims too.
+spec fn mass(cell: Cell) -> Int { cell.water + cell.steam }
+spec fn energy(cell: Cell) -> Int { cell.heat + 540 * cell.steam }
 spec fn all_steam(cells: [Cell]) -> Int { cells.sum(cell => cell.steam) }
 
 pub fn Waters.new() -> Waters {
@@ -40,7 +41,8 @@ pub fn Waters.new() -> Waters {
 // This is the only method that makes steam, as the claims of the others show.
 pub fn Waters.change_phase(edit self, place: Place) {
   spec before = old @cells[place]
-  claim if all_steam(@cells) > all_steam(old @cells) {
+  claim every other in 0..cell_count { other == place or @cells[other] == (old @cells)[other] }
+  claim if @cells[place].steam > before.steam {
     before.temperature() > boiling_point(before.pressure())
   }
 

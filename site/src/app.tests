@@ -177,3 +177,17 @@ test "silt drifts in still water" {
     expect 1 <= water.count(speck => speck.r > 55) < water.size / 5
   })
 }
+
+test "a second finger doesn't cut across to the first" {
+  set_time_limit(10m)
+  tab = open_untouched_ground()
+  (first, second) = (pixel_of(tab, 40.5, 0.5), pixel_of(tab, 90.5, 0.5))
+  tab.finger_down(css("canvas"), first.0, first.1)
+  tab.finger_down(css("canvas"), second.0, second.1, finger: 2)
+  tab.finger_move(css("canvas"), first.0, first.1 + 40.0)
+  look(tab, () => {
+    expect is_dark(color(tab, 40.5, 3.5)) and is_red(color(tab, 65.5, 5.0))
+  })
+
+  expect tab.count(css(".lane")) == 1
+}

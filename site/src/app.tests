@@ -13,7 +13,9 @@ test "the first scene plays out as a visitor would watch it" {
   look(tab, () => check_bare_basin(tab))
   wait(14s)
   look(tab, () => check_cut(tab))
-  wait(8.6s)
+  wait(6.4s)
+  look(tab, () => check_first_spray(tab))
+  wait(2s)
   look(tab, () => check_eruption(tab))
   wait(800ms)
   check_names_and_traces(tab)
@@ -43,6 +45,9 @@ fn check_cut(tab: BrowserTab) {
   expect is_red(superheated) and superheated.r > 200
   expect is_white(steam)
 }
+
+// Water is lifted out before any steam reaches the surface.
+fn check_first_spray(tab: BrowserTab) { expect is_white_over(tab, 50.5, -5.5) }
 
 fn check_eruption(tab: BrowserTab) {
   expect is_white_over(tab, 50.5, -8.0) and is_white_over(tab, 94.5, -8.0)
@@ -74,6 +79,7 @@ fn check_names_and_traces(tab: BrowserTab) {
   lane_height = tab.bounding_box(css(".kind-geyser svg")).height
   expect tab.bounding_box(css(".kind-geyser path.water")).height > lane_height * 0.9
   expect tab.bounding_box(css(".kind-steam_vent path.steam")).height > lane_height * 0.5
+  expect tab.attribute(css(".kind-steam_vent path.water"), "d")?.ends_with("V110H600V110") == true
   expect tab.attribute(css(".kind-pool path.steam"), "d")?.ends_with(" 110H600V110") == true
 
   point(tab, 35.5, 5.5)
@@ -171,6 +177,9 @@ test "silt drifts in still water" {
   set_time_limit(10m)
   tab = open_untouched_ground()
   drag(tab, "Chamber", (45.5, 6.5), (85.5, 6.5))
+
+  // The tool's ring is moved away, since it could pass for a speck.
+  point(tab, 85.5, -20.0)
   wait(18s)
   look(tab, () => {
     water = colors_along(tab, 46.0, 85.0, 6.5) + colors_along(tab, 46.0, 85.0, 7.5)

@@ -53,7 +53,9 @@ test "a geyser whose throat is widened is renamed once it has been seen to fall 
     (mouth - 2, 26),
     (mouth - 2, 0),
   ])
+  expect park.terraces.tiers_over(park.vents.all[0]) > 1.0
   park.reshape(rock)
+  expect park.terraces.tiers_over(park.vents.all[0]) == 0.0
   expect park.kinds_after(5) == [:geyser]
   expect park.kinds_after(110) == [:pool]
 }

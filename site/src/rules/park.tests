@@ -1,5 +1,7 @@
 import ./ground { ticks_per_second }
 import ./naming { Kind }
+import ./record { samples_per_second }
+import ./rock { Tool }
 import ./samples { hot_bedrock, mouth, throat_and_chamber }
 import ./scenes { Scene }
 
@@ -70,4 +72,59 @@ test "a sealed chamber in cool rock stays sealed" {
   var rock = hot_bedrock()
   rock.trace(:chamber, [(mouth - 1, 14), (mouth + 1, 14)])
   expect kinds_made_by(rock) == []
+}
+
+// The names that the first vent has, in order, from now until it's this many seconds old.
+fn Park.names_until(edit self, seconds: Int) -> List<Text> {
+  var names: List<Text> = [@vents.all[0].name]
+  while @vents.all[0].record.age < seconds * samples_per_second {
+    @tick()
+    if names.last() != @vents.all[0].name { names.push(@vents.all[0].name) }
+  }
+
+  names
+}
+
+fn Park.run_until(edit self, seconds: Int) { _ = @names_until(seconds) }
+
+fn Park.drag(edit self, tool: Tool, from: (Int, Int), to: (Int, Int)) {
+  var rock = @ground.rock
+  rock.trace(tool, [from, to])
+  @reshape(rock)
+}
+
+fn park_with_throat(depth: Int) -> Park {
+  var park = Park(Scene.untouched.rock())
+  park.drag(:throat, (66, 0), (66, depth))
+  park
+}
+
+test "a geyser that plays for 43 seconds in every 63 is always a geyser" {
+  set_time_limit(120s)
+  var park = park_with_throat(28)
+  park.drag(:chamber, (46, 28), (86, 28))
+  park.run_until(85)
+  expect park.names_until(100) == ["Surprise Geyser", "Giant Geyser"]
+  expect park.names_until(900) == ["Giant Geyser"]
+}
+
+test "a big geyser becomes a steam vent once its jet has lasted twice as long as usual" {
+  set_time_limit(120s)
+  var park = park_with_throat(28)
+  park.drag(:chamber, (46, 28), (86, 28))
+  park.run_until(400)
+  park.drag(:heat, (56, 32), (76, 32))
+  expect park.names_until(485) == ["Giant Geyser"]
+  expect park.names_until(505) == ["Giant Geyser", "Roaring Vent"]
+  expect park.names_until(700) == ["Roaring Vent"]
+}
+
+test "a joined vent whose long jets keep stopping isn't called perpetual" {
+  set_time_limit(120s)
+  var park = park_with_throat(27)
+  for (top, bottom) in [(67, 67), (81, 64), (75, 71)] { park.drag(:throat, (top, 0), (bottom, 27)) }
+  park.drag(:chamber, (61, 27), (71, 28))
+  park.drag(:heat, (65, 29), (74, 29))
+  park.run_until(60)
+  expect park.names_until(420).all(name => name.ends_with("Geyser"))
 }

@@ -18,3 +18,48 @@ test "a vent keeps its identity as it's widened, merged and split" {
   vents.follow(rock)
   expect spans(vents) == [(0, 0, 7), (2, 11, columns - 1)]
 }
+
+const water = Sample { activity: :spouting, height: 125, celsius: 99 }
+const steam = Sample { ..water, activity: :steaming }
+const calm = Sample { activity: :brimming, celsius: 70 }
+
+fn lone_vent() -> Vents {
+  var rock = Rock()
+  rock.trace(:throat, [(0, 0), (0, 5)])
+  Vents(rock)
+}
+
+// Has the vent show each sample for so many seconds, and returns the characters that it's given in
+// that time, in order.
+fn Vents.play(edit self, parts: [(Sample, Int)]) -> List<Character> {
+  var given = List<Character>()
+  for (sample, seconds) in parts {
+    for _ in 0..seconds * samples_per_second {
+      name = copy @all[0].name
+      @all[0].record.add(sample)
+      @rename()
+      if @all[0].name != name { given.push(@all[0].character) }
+    }
+  }
+
+  given
+}
+
+fn Vents.stays_a_geyser(edit self, parts: [(Sample, Int)]) -> Bool {
+  @all[0].character.kind == :geyser and @play(parts).all(character => character.kind == :geyser)
+}
+
+type EruptionSeconds = Int where 1 <= it <= 180
+type Eruptions = List<EruptionSeconds> where 1 <= it.size <= 5
+
+test "a geyser's jet is endless only after 40 seconds, and twice its longest eruption" (
+  eruptions: Eruptions,
+  is_steam: Bool,
+) {
+  var vents = lone_vent()
+  for seconds in eruptions { _ = vents.play([(water, seconds), (calm, 10)]) }
+  limit = max(40, 2 * Int(eruptions.max() else 1))
+  (jet, endless) = if is_steam { (steam, Character.loud_steam) } else { (water, Character.spouter) }
+  expect vents.stays_a_geyser([(jet, limit - 1)])
+  expect vents.play([(jet, 2)]).last() == endless
+}

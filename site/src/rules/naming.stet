@@ -30,9 +30,6 @@ pub table Character | kind: Kind  | noun: Str | epithets: [Str; 3] {
 // A vent that isn't erupting is judged by this many of its latest seconds.
 const watch_seconds = 20
 
-// A jet that plays for longer than this isn't going to stop.
-const longest_eruption = 40 * samples_per_second
-
 // Until a vent has erupted twice, nobody knows how long to wait for it.
 const guessed_interval = 50 * samples_per_second
 
@@ -49,7 +46,7 @@ pub fn character_of(record: Record) -> Character {
     }
   }
 
-  if record.current_eruption() is some(jet) and jet.end - jet.start > longest_eruption {
+  if record.current_eruption() is some(jet) and record.seems_endless(jet) {
     return if share_of(record, :steaming) >= 50 { :loud_steam } else { :spouter }
   }
 
@@ -71,9 +68,7 @@ fn geyser_character(record: Record) -> Character? {
   if record.age - eruption.end > patience and record.current_eruption() is none { return none }
 
   if intervals.is_empty() { return :young_geyser }
-  if eruption.end - eruption.start > 16 * samples_per_second and eruption.height > 180 {
-    return :giant_geyser
-  }
+  if eruption.length() > 16 * samples_per_second and eruption.height > 180 { return :giant_geyser }
 
   before = intervals.get(intervals.size - 2) else interval
   if (interval - before).abs() * 4 > interval { return :fitful_geyser }

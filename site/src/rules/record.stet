@@ -10,6 +10,9 @@ pub const least_eruption_height = 30
 // A jet that comes back within this many samples is still the same eruption.
 const longest_pause = 2 * samples_per_second
 
+// Any jet gets this many samples in which to stop, and a big geyser's gets more.
+const least_time_to_stop = 40 * samples_per_second
+
 pub type Activity = dry | brimming | steaming | spouting
 
 // `height` is the jet's, in decimeters.
@@ -17,6 +20,8 @@ pub data Sample { activity: Activity, height: Int = 0, celsius: Int = 0 }
 
 // `start` and `end` count samples from when the vent opened.
 pub data Eruption { start: Int, end: Int, height: Int }
+
+pub fn Eruption.length(self) -> Int { @end - @start }
 
 // `age` is how many samples there have ever been. Both lists have the newest last.
 pub type Record {
@@ -49,6 +54,12 @@ pub fn Record.current_eruption(self) -> Eruption? {
 
 pub fn Record.last_finished_eruption(self) -> Eruption? {
   @eruptions.last_where(eruption => @age - eruption.end > longest_pause)
+}
+
+// Whether a jet has played for so long, for this vent, that it isn't expected to stop.
+pub fn Record.seems_endless(self, jet: Eruption) -> Bool {
+  jet.length() > least_time_to_stop
+    and @eruptions.all(other => other == jet or jet.length() > 2 * other.length())
 }
 
 // The samples from the start of each eruption to the start of the next.

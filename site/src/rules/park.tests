@@ -128,3 +128,17 @@ test "a joined vent whose long jets keep stopping isn't called perpetual" {
   park.run_until(60)
   expect park.names_until(420).all(name => name.ends_with("Geyser"))
 }
+
+test "a steam vent that's switched off becomes a quiet pool, and is never a geyser" {
+  var park = park_with_throat(12)
+  park.drag(:chamber, (63, 12), (69, 12))
+  unheated = copy park.ground.rock
+  park.drag(:heat, (63, 15), (69, 15))
+  park.run_until(25)
+  expect park.names_until(300) == ["Roaring Vent"]
+
+  park.reshape(unheated)
+  expect park.names_until(321).all(name => name.ends_with("Vent"))
+  expect not park.names_until(485).any(name => name.ends_with("Geyser"))
+  expect park.names_until(600) == ["Shiver Pool"]
+}

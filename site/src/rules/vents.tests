@@ -63,3 +63,19 @@ test "a geyser's jet is endless only after 40 seconds, and twice its longest eru
   expect vents.stays_a_geyser([(jet, limit - 1)])
   expect vents.play([(jet, 2)]).last() == endless
 }
+
+type Minutes = Int where 0 <= it <= 5
+
+test "a jet of over three minutes makes no geyser, and earns a later jet no more time" (
+  earlier_rests: List<Minutes>,
+  extra: Minutes,
+) {
+  var vents = lone_vent()
+  for rest in earlier_rests { _ = vents.play([(water, 5), (calm, 5 + rest * 60)]) }
+  _ = vents.play([(steam, 181 + extra * 60)])
+  expect vents.play([(calm, 30), (steam, 10)]).all(character => character.kind != :geyser)
+
+  // That last jet was short, so when it stops it's the first eruption of a new geyser.
+  expect vents.play([(calm, 10)]) == [:young_geyser]
+  expect vents.play([(water, 41)]).last() == :spouter
+}

@@ -19,6 +19,7 @@ A name comes only from what the vent has been seen to do. A jet counts once it's
 
 - **A vent is a geyser once an eruption has ended.** It stays one through a later jet, until that jet has lasted both more than 40 seconds and more than twice as long as the longest finished eruption in its record. Then it's a steam vent or a perpetual spouter.
 - **Nobody can tell whether a first jet will stop.** During that one, a vent may be called a steam vent after about 20 seconds of steam, and is called a steam vent or a spouter after 40 seconds, even if it turns out to be a geyser.
+- **A jet that played for more than three minutes isn't an eruption.** It doesn't make the vent a geyser, or count as its longest. If it had turned a geyser into a steam vent or a spouter, the next jet is a first jet again.
 
 ## The rules
 
@@ -28,7 +29,7 @@ Masses are whole grams, and heat is whole calories. These are **proved**:
 - **Boiling a gram takes 540 calories, and condensing it returns 540.** The cells' heat, with their steam's latent heat, always equals a running account of what has come in and gone out.
 - **A cell boils only above the boiling point for its pressure,** and condenses only below it. Three degrees past that point, it always does so if it has any water or steam to change. Nothing else makes steam.
 - **More pressure never lowers the boiling point,** which is 100 °C in the open air.
-- **A vent is judged a geyser only if its record has an eruption that ended,** and a quiet pool only if the last twenty seconds of its record have no jet of three meters or more. The judging is given nothing but the record.
+- **A vent is judged a geyser only if its record has a jet that ended within three minutes,** and a quiet pool only if the last twenty seconds of its record have no jet of three meters or more. The judging is given nothing but the record.
 
 These are **only tested**:
 

@@ -36,7 +36,9 @@ const guessed_interval = 50 * samples_per_second
 pub fn character_of(record: Record) -> Character {
   // Nothing is called a geyser until a jet has been seen to stop within three minutes.
   claim if result.kind == :geyser {
-    any eruption in record.eruptions { eruption.end + 10 < record.age and eruption.end - eruption.start <= 900 }
+    any eruption in record.eruptions {
+      eruption.end + 10 < record.age and eruption.end - eruption.start <= 900
+    }
   }
 
   // Nobody is told that a pool is quiet within twenty seconds of a jet.

@@ -29,6 +29,11 @@ test judge {
   [(jet, 5), (calm, 20), (Sample { activity: :steaming, height: 200 }, 25)] => :steady_geyser
   [(calm, 40), (Sample { activity: :dry }, 10)] => :ebbing_pool
   [(Sample { activity: :dry }, 40), (Sample { activity: :steaming }, 10)] => :soft_steam
+  [(jet, 180), (calm, 20)]                   => :young_geyser
+  [(jet, 181), (calm, 20)]                   => :hot_pool
+  [(jet, 100), (calm, 1), (jet, 100), (calm, 20)] => :hot_pool
+  [(jet, 170), (calm, 9), (jet, 170), (calm, 9), (jet, 190), (calm, 9), (jet, 339)] => :fitful_geyser
+  [(jet, 170), (calm, 9), (jet, 170), (calm, 9), (jet, 190), (calm, 9), (jet, 341)] => :spouter
   [(jet, 45)]                                => :spouter
   [(jet, 5), (calm, 20)]                     => :young_geyser
   [(jet, 5), (calm, 1), (jet, 5), (calm, 20)] => :young_geyser

@@ -13,6 +13,9 @@ const longest_pause = 2 * samples_per_second
 // Any jet gets this many samples in which to stop, and a big geyser's gets more.
 const least_time_to_stop = 40 * samples_per_second
 
+// A jet that plays for more samples than this before it stops wasn't an eruption.
+const longest_eruption = 180 * samples_per_second
+
 pub type Activity = dry | brimming | steaming | spouting
 
 // `height` is the jet's, in decimeters.
@@ -29,11 +32,15 @@ pub type Record {
   pub readonly samples: List<Sample> = [],
   pub readonly eruptions: List<Eruption> = [],
 }
+  // Only a jet that's still playing can be too long for an eruption.
+  claim every k, jet in @eruptions {
+    jet.length() <= longest_eruption or (k == @eruptions.size - 1 and @age - jet.end <= longest_pause)
+  }
 
 pub fn Record.new() -> Record { Record {} }
 
 pub fn Record.add(edit self, sample: Sample) {
-  if sample.height >= least_eruption_height { @note_jet(sample.height) }
+  if sample.height >= least_eruption_height { @note_jet(sample.height) } else { @note_pause() }
   @age += 1
   @samples.push(sample)
   if @samples.size > samples_kept { @samples.remove(0) }
@@ -45,6 +52,14 @@ fn Record.note_jet(edit self, height: Int) {
   eruption.end = @age
   eruption.height = max(eruption.height, height)
   if @eruptions.size > eruptions_kept { @eruptions.remove(0) }
+}
+
+// A jet that was too long is forgotten as it stops. If it seemed endless, the vent had ceased to be
+// a geyser, so the eruptions before it are forgotten too.
+fn Record.note_pause(edit self) {
+  jet = @current_eruption() else return
+  if @age - jet.end < longest_pause or jet.length() <= longest_eruption { return }
+  if @seems_endless(jet) { @eruptions.clear() } else { _ = @eruptions.pop() }
 }
 
 pub fn Record.current_eruption(self) -> Eruption? {

@@ -19,7 +19,12 @@ test "the first scene is a pool, a geyser and a steam vent, and stays so" {
   set_time_limit(120s)
   var park = Park(Scene.neighbors.rock())
   expect park.kinds_after(Scene.neighbors.head_start) == [:pool, :geyser, :steam_vent]
-  for _ in 0..30 { expect park.kinds_after(10) == [:pool, :geyser, :steam_vent] }
+  park.run_until(65)
+  for _ in 65 * ticks_per_second..900 * ticks_per_second {
+    expect park.vents.all.map(vent => vent.name)
+      == ["Emerald Pool", "Clockwork Geyser", "Roaring Vent"]
+    park.tick()
+  }
 }
 
 test "the other scenes show what their titles promise" {
@@ -141,4 +146,41 @@ test "a steam vent that's switched off becomes a quiet pool, and is never a geys
   expect park.names_until(321).all(name => name.ends_with("Vent"))
   expect not park.names_until(485).any(name => name.ends_with("Geyser"))
   expect park.names_until(600) == ["Shiver Pool"]
+}
+
+test "an endless jet that's steam for 47 seconds and water for 24 is one steam vent" {
+  set_time_limit(120s)
+  var park = park_with_throat(30)
+  park.drag(:chamber, (51, 30), (81, 30))
+  park.run_until(330)
+  expect park.names_until(900) == ["Roaring Vent"]
+}
+
+test "a plain throat that hovers between pools has one name" {
+  var park = park_with_throat(each(24, 25))
+  park.run_until(450)
+  expect park.names_until(900) is [name] and name.ends_with("Pool")
+}
+
+test "a pool that's brought to a simmer is renamed, and then has one name" {
+  set_time_limit(120s)
+  var park = Park(Scene.untouched.rock())
+  park.drag(:chamber, (66, 0), (66, 10))
+  expect park.names_until(200) == ["New Vent", "Shiver Pool"]
+  park.drag(:heat, (60, 16), (72, 16))
+  park.run_until(420)
+  expect park.names_until(900) is ["Sapphire Pool" | "Whisper Vent"]
+}
+
+test "an old pool isn't called quiet for a moment once it has a jet" {
+  var park = park_with_throat(24)
+  park.run_until(400)
+  park.drag(:chamber, (64, 26), (68, 26))
+  while park.vents.all[0].latest().height < 30 {
+    expect park.vents.all[0].character.kind == :pool
+      and park.vents.all[0].record.age < 430 * samples_per_second
+    park.tick()
+  }
+
+  expect park.names_until(440) == ["New Vent", "Surprise Geyser"]
 }

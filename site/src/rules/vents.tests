@@ -1,3 +1,5 @@
+import random { Rng }
+
 fn spans(vents: Vents) -> List<(Int, Int, Int)> {
   vents.all.map(vent => (vent.id, Int(vent.first), Int(vent.last)))
 }
@@ -22,6 +24,8 @@ test "a vent keeps its identity as it's widened, merged and split" {
 const water = Sample { activity: :spouting, height: 125, celsius: 99 }
 const steam = Sample { ..water, activity: :steaming }
 const calm = Sample { activity: :brimming, celsius: 70 }
+const wisp = Sample { activity: :steaming, celsius: 97 }
+const dry = Sample { activity: :dry }
 
 fn lone_vent() -> Vents {
   var rock = Rock()
@@ -78,4 +82,107 @@ test "a jet of over three minutes makes no geyser, and earns a later jet no more
   // That last jet was short, so when it stops it's the first eruption of a new geyser.
   expect vents.play([(calm, 10)]) == [:young_geyser]
   expect vents.play([(water, 41)]).last() == :spouter
+}
+
+// Parts that last for `seconds` in all. Many of their figures are at or beside a line between
+// names.
+fn draw_parts(edit rng: Rng, seconds: Int, heights: [Int]) -> List<(Sample, Int)> {
+  longest = [4, 15, 50, 120][rng.below(4)]
+  var parts = List<(Sample, Int)>(), left = seconds
+  while left > 0 {
+    sample = Sample {
+      activity: [Activity.dry, :brimming, :brimming, :steaming][rng.below(4)],
+      height: heights[rng.below(heights.size)],
+      celsius: [10, 24, 25, 40, 59, 60, 97][rng.below(7)],
+    }
+
+    length = min(1 + rng.below(if rng.below(20) == 0 { 120 } else { longest }), left)
+    parts.push((sample, length))
+    left -= length
+  }
+
+  parts
+}
+
+const mixes_of_heights: List<List<Int>> = [[0], [0, 29], [0, 0, 29, 30, 180, 210], [30, 210]]
+
+test "whatever went before, four minutes of any short cycle settle the name" (seed: u64) {
+  var rng = random.new(seed), vents = lone_vent()
+  _ = vents.play(draw_parts(edit rng, rng.below(400), mixes_of_heights[rng.below(4)]) + [(calm, 2)])
+
+  period = [1 + rng.below(120), 120 - rng.below(20)][rng.below(2)]
+  cycle = draw_parts(edit rng, period, mixes_of_heights[rng.below(4)])
+    .flat_map(((sample, seconds)) => List.filled(seconds, sample))
+  seconds = List.filled_by(720, k => (cycle[k % period], 1))
+
+  // A geyser's rhythm begins with its first eruption.
+  settled = 240 + (cycle.find_where(sample => sample.height >= 30).map(k => k + 1) else 0)
+  _ = vents.play(seconds[..settled])
+  expect vents.all[0].character != :unknown
+  expect vents.play(seconds[settled..]) == []
+}
+
+test "an endless jet is named for what it mostly is, whatever it was before" {
+  period = each(20, 50, 71, 80, 90, 120)
+  (most, least, right) =
+    each((steam, water, Character.loud_steam), (water, steam, Character.spouter))
+  longer = (period * 54).ceil_div(100)
+  var vents = lone_vent()
+  _ = vents.play([(least, each(0, 200))])
+  seconds = List.filled_by(480, k => (if k % period < period - longer { least } else { most }, 1))
+  _ = vents.play(seconds[..180])
+  expect vents.all[0].character == right and vents.play(seconds[180..]) == []
+}
+
+fn repeated(cycle: [(Sample, Int)], seconds: Int) -> List<(Sample, Int)> {
+  List.filled_by(seconds / cycle.sum(part => part.1) * cycle.size, k => cycle[k % cycle.size])
+}
+
+// Whether a vent keeps one name as it spends five minutes in each of two cycles by turns.
+fn rides_out(one: [(Sample, Int)], other: [(Sample, Int)]) -> Bool {
+  var vents = lone_vent()
+  _ = vents.play(repeated(one, 300))
+  vents.play(repeated(other, 300) + repeated(one, 300)).is_empty()
+}
+
+test "a vent that drifts slowly to and fro across a line keeps its name" {
+  (tall, short) = (Sample { ..water, height: 183 }, Sample { ..water, height: 178 })
+  sides: List<(List<(Sample, Int)>, List<(Sample, Int)>)> = [
+    ([(Sample { ..calm, celsius: 24 }, 1)], [(Sample { ..calm, celsius: 26 }, 1)]),
+    ([(Sample { ..calm, celsius: 59 }, 1)], [(Sample { ..calm, celsius: 61 }, 1)]),
+    ([(calm, 14), (dry, 6)], [(calm, 15), (dry, 5)]),
+    ([(calm, 14), (wisp, 6)], [(calm, 15), (wisp, 5)]),
+    ([(dry, 16), (wisp, 4)], [(dry, 15), (wisp, 5)]),
+    ([(dry, 1)], [(dry, 49), (calm, 1)]),
+    ([(steam, 25), (water, 24)], [(steam, 24), (water, 25)]),
+    ([(water, 5), (calm, 10)], [(water, 5), (calm, 11)]),
+    ([(tall, 20), (calm, 10)], [(short, 20), (calm, 10)]),
+    (
+      [(water, 5), (calm, 26), (water, 5), (calm, 33)],
+      [(water, 5), (calm, 23), (water, 5), (calm, 33)],
+    ),
+  ]
+
+  (one, other) = sides[each(0..sides.size)]
+  expect rides_out(one, other) and rides_out(other, one)
+}
+
+const steady_ways: List<(List<(Sample, Int)>, Character)> = [
+  ([(water, 1)], :spouter),
+  ([(steam, 1)], :loud_steam),
+  ([(wisp, 1)], :soft_steam),
+  ([(Sample { ..calm, celsius: 63 }, 1)], :hot_pool),
+  ([(Sample { ..calm, celsius: 57 }, 1)], :warm_pool),
+  ([(Sample { ..calm, celsius: 28 }, 1)], :warm_pool),
+  ([(Sample { ..calm, celsius: 22 }, 1)], :cold_pool),
+  ([(calm, 6), (dry, 4)], :ebbing_pool),
+  ([(dry, 1)], :hole),
+]
+
+test "a lasting change earns its name within three minutes" {
+  (before, _) = steady_ways[each(0..steady_ways.size)]
+  (after, earned) = steady_ways[each(0..steady_ways.size)]
+  var vents = lone_vent()
+  _ = vents.play(repeated(before, 200) + repeated(after, 180))
+  expect vents.all[0].character == earned
 }

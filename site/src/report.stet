@@ -34,7 +34,7 @@ pub fn lanes(vents: [Vent]) -> List<Lane> {
       id: vent.id,
       name: vent.name,
       kind: vent.character.kind,
-      evidence: naming.evidence(vent.record),
+      evidence: naming.evidence(vent.character.kind, vent.record),
       right: vent.last + 1,
       room: next - vent.last - 1,
       water_trace: trace(samples.map(water_level)),

@@ -1,5 +1,8 @@
 // Names a vent from its record. Nothing here can see the shape of the plumbing.
-import ./record { Activity, Record, least_eruption_height, samples_per_second }
+import ./record {
+  Activity, Eruption, Record, intervals_of, least_eruption_height, longest_cycle, longest_pause,
+  samples_per_second, watch_seconds,
+}
 
 pub table Kind | label: Str {
   unknown      | "Being watched"
@@ -27,12 +30,23 @@ pub table Character | kind: Kind  | noun: Str | epithets: [Str; 3] {
   hole              | :hole       | "Hole"    | ["Thirsty", "Echo", "Dusty"]
 }
 
-// A vent that isn't erupting is judged by this many of its latest seconds.
-const watch_seconds = 20
-
 // Until a vent has erupted twice, nobody knows how long to wait for it.
 const guessed_interval = 50 * samples_per_second
 
+// The lines between characters. A share is a percentage of the time.
+const steady_steam_share = 90
+const soft_steam_share = 25
+const pool_share = 75
+const hot_celsius = 60
+const warm_celsius = 25
+const ebb_seconds = 60
+const quick_interval = 16 * samples_per_second
+
+// A vent that's no further than this past a line is only hovering about it.
+const celsius_margin = 2
+const share_margin = 5
+
+// How a vent looks just now. Its name is slower to change, as `keeps` decides.
 pub fn character_of(record: Record) -> Character {
   // Nothing is called a geyser until a jet has been seen to stop within three minutes.
   claim if result.kind == :geyser {
@@ -48,51 +62,150 @@ pub fn character_of(record: Record) -> Character {
     }
   }
 
-  if record.current_eruption() is some(jet) and record.seems_endless(jet) {
-    return if share_of(record, :steaming) >= 50 { :loud_steam } else { :spouter }
+  if record.endless_jet() is not none {
+    return if record.is_jet_steam { :loud_steam } else { :spouter }
   }
 
   if geyser_character(record) is some(geyser) { return geyser }
-  if share_of(record, :steaming) >= 90 {
+  if record.share_of(:steaming) >= steady_steam_share {
     return if highest_lately(record) >= 100 { :loud_steam } else { :soft_steam }
   }
 
-  has_jetted = record.latest(watch_seconds).any(sample => sample.height >= least_eruption_height)
-  if has_jetted { :unknown } else { quiet_character(record) }
+  if has_jetted(record) { :unknown } else { quiet_character(record) }
 }
 
 // This is none if the vent has never finished an eruption, or has missed its turn by a long way.
 fn geyser_character(record: Record) -> Character? {
   eruption = try record.last_finished_eruption()
-  intervals = record.intervals()
-  interval = intervals.last() else guessed_interval
-  patience = max(2 * (intervals.max() else guessed_interval), watch_seconds * samples_per_second)
-  if record.age - eruption.end > patience and record.current_eruption() is none { return none }
+  is_overdue = record.age - eruption.end > patience_after(eruption, record)
+  if is_overdue and record.current_eruption() is none { return none }
 
-  if intervals.is_empty() { return :young_geyser }
-  if eruption.length() > 16 * samples_per_second and eruption.height > 180 { return :giant_geyser }
-
+  intervals = intervals_of(record.eruptions)
+  interval = intervals.last() else return :young_geyser
+  if is_giant(eruption) { return :giant_geyser }
   before = intervals.get(intervals.size - 2) else interval
-  if (interval - before).abs() * 4 > interval { return :fitful_geyser }
-  if interval < 16 * samples_per_second { :quick_geyser } else { :steady_geyser }
+  if is_uneven(before, interval) { return :fitful_geyser }
+  if interval < quick_interval { :quick_geyser } else { :steady_geyser }
+}
+
+// A geyser is waited for twice as long as any of its last five intervals. If it erupts in bursts,
+// those may all be short, so it's also allowed the rest that it took earlier in the cycle.
+fn patience_after(last: Eruption, record: Record) -> Int {
+  intervals = intervals_of(record.eruptions)
+  usual = intervals[max(intervals.size - 5, 0)..].max() else guessed_interval
+  cycle = record.eruptions.filter(eruption => last.start - eruption.start <= longest_cycle)
+  rest = intervals_of(cycle).max() else 0
+  max(max(2 * usual, rest), watch_seconds * samples_per_second)
+}
+
+// `margin` raises the line by that many seconds and meters.
+fn is_giant(eruption: Eruption, margin: Int = 0) -> Bool {
+  eruption.length() > (16 + margin) * samples_per_second and eruption.height > (18 + margin) * 10
+}
+
+// `margin` raises the line by that percentage of the interval.
+fn is_uneven(before: Int, interval: Int, margin: Int = 0) -> Bool {
+  (interval - before).abs() * 100 > (25 + margin) * interval
 }
 
 fn quiet_character(record: Record) -> Character {
-  if share_of(record, :brimming) >= 75 {
+  if record.share_of(:brimming) >= pool_share {
     celsius = record.mean_celsius(watch_seconds)
-    return if celsius >= 60 { :hot_pool } else if celsius >= 25 { :warm_pool } else { :cold_pool }
+    if celsius >= hot_celsius { return :hot_pool }
+    return if celsius >= warm_celsius { :warm_pool } else { :cold_pool }
   }
 
   may_be_filling = record.age <= 2 * watch_seconds * samples_per_second
   if may_be_filling { return :unknown }
-  if share_of(record, :steaming) >= 25 { return :soft_steam }
-  if record.latest(60).any(sample => sample.activity == :brimming) { :ebbing_pool } else { :hole }
+  if record.share_of(:steaming) >= soft_steam_share { return :soft_steam }
+  if has_held_water(record) { :ebbing_pool } else { :hole }
 }
 
-// The percentage of a whole watch that was spent this way.
-fn share_of(record: Record, activity: Activity) -> Int {
-  matching = record.latest(watch_seconds).count(sample => sample.activity == activity)
-  matching * 100 / (watch_seconds * samples_per_second)
+// Whether a vent keeps the character that it has `held`, though it's now `seen` to have another.
+// `absence` is how many samples ago it last had, or nearly had, the one that it holds.
+pub fn keeps(held: Character, seen: Character, absence: Int, record: Record) -> Bool {
+  // The record is already slow to change its mind about an endless jet.
+  if record.endless_jet() is not none { return false }
+
+  // A new vent is still filling and warming, so its name follows it closely.
+  if record.age <= longest_cycle { return false }
+  if seen.kind == :geyser { return suits_geyser(held, record) }
+  if is_refuted(held, record) { return false }
+
+  // Whatever a cycle has shown once, it shows again before this runs out.
+  absence < longest_cycle or nearly_suits(held, record, degrees: celsius_margin)
+}
+
+// Whether a character has to go at once, from a vent that's neither a geyser nor an endless jet.
+// Only livelier behavior refutes one, so that two can't refute each other by turns.
+fn is_refuted(held: Character, record: Record) -> Bool {
+  is_lively = has_jetted(record) or record.share_of(:steaming) >= steady_steam_share
+  match held.kind {
+    :unknown | :geyser => true
+    :spouter | :steam_vent => held == :soft_steam and has_jetted(record)
+    :pool => is_lively
+    :hole => is_lively or record.share_of(:brimming) >= pool_share
+  }
+}
+
+// Whether a quiet vent is within a margin of having this character, give or take so many degrees.
+pub fn nearly_suits(held: Character, record: Record, degrees: Int = 0) -> Bool {
+  (brimming, steaming) = (record.share_of(:brimming), record.share_of(:steaming))
+  celsius = record.mean_celsius(watch_seconds)
+  (low, high) = (celsius - degrees, celsius + degrees)
+  may_be_full = brimming >= pool_share - share_margin
+  may_be_calm = steaming < soft_steam_share + share_margin
+  match held {
+    :hot_pool => may_be_full and high >= hot_celsius
+    :warm_pool => may_be_full and high >= warm_celsius and low < hot_celsius
+    :cold_pool => may_be_full and low < warm_celsius
+    :soft_steam => steaming >= soft_steam_share - share_margin
+    :ebbing_pool => may_be_calm and brimming < pool_share + share_margin and has_held_water(record)
+    :hole => may_be_calm and record.share_of(:brimming, seconds: ebb_seconds) < share_margin
+    else => false
+  }
+}
+
+// Whether any eruption of the last cycle came within a margin of this character. A geyser that's
+// slower than that is judged by its latest.
+fn suits_geyser(held: Character, record: Record) -> Bool {
+  latest = record.last_finished_eruption() else return false
+  finished = record.eruptions.filter(eruption => {
+    since_finishing = record.age - eruption.end - longest_pause
+    eruption == latest or 0 < since_finishing <= longest_cycle
+  })
+
+  if held == :giant_geyser {
+    return finished.any(eruption => is_giant(eruption, margin: -1))
+  }
+
+  if finished.all(eruption => is_giant(eruption, margin: 1)) { return false }
+
+  intervals = intervals_of(record.eruptions)
+  for k in reverse 1..intervals.size {
+    if suits_rhythm(held, intervals[k - 1], intervals[k]) { return true }
+    if record.age - record.eruptions[k].start > longest_cycle { break }
+  }
+
+  false
+}
+
+fn suits_rhythm(held: Character, before: Int, interval: Int) -> Bool {
+  may_be_even = not is_uneven(before, interval, margin: 10)
+  match held {
+    :fitful_geyser => is_uneven(before, interval, margin: -5)
+    :quick_geyser => may_be_even and interval < quick_interval + samples_per_second
+    :steady_geyser => may_be_even and interval >= quick_interval - samples_per_second
+    else => false
+  }
+}
+
+fn has_jetted(record: Record) -> Bool {
+  record.latest(watch_seconds).any(sample => sample.height >= least_eruption_height)
+}
+
+fn has_held_water(record: Record) -> Bool {
+  record.latest(ebb_seconds).any(sample => sample.activity == :brimming)
 }
 
 fn highest_lately(record: Record) -> Int {
@@ -115,14 +228,15 @@ pub fn name_for(character: Character, taken: [Text]) -> Text {
 }
 
 // The evidence for a name, in a few words.
-pub fn evidence(record: Record) -> Text {
-  kind = character_of(record).kind
+pub fn evidence(kind: Kind, record: Record) -> Text {
   match kind {
     :geyser => {
       meters = (record.last_finished_eruption()?.height else 0) / 10
-      interval = record.intervals().last() else return "{kind.label}, {meters} m, seen once"
+      interval =
+        intervals_of(record.eruptions).last() else return "{kind.label}, {meters} m, seen once"
       "{kind.label}, {meters} m, every {interval / samples_per_second} s"
     }
+    :spouter if not has_jetted(record) => "{kind.label}, stopped"
     :spouter => "{kind.label}, {highest_lately(record) / 10} m"
     :steam_vent | :pool => "{kind.label}, {record.mean_celsius(watch_seconds)} °C"
     :unknown | :hole => kind.label

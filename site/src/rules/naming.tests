@@ -46,10 +46,12 @@ test judge {
 }
 
 test "the evidence gives the height and the interval, or the temperature" {
-  expect evidence(record_of([(jet, 5), (calm, 20)])) == "Geyser, 12 m, seen once"
-  expect evidence(record_of([(jet, 5), (calm, 20), (jet, 5)])) == "Geyser, 12 m, every 25 s"
-  expect evidence(record_of([(jet, 50)])) == "Perpetual spouter, 12 m"
-  expect evidence(record_of([(calm, 30)])) == "Quiet pool, 70 °C"
+  expect evidence(:geyser, record_of([(jet, 5), (calm, 20)])) == "Geyser, 12 m, seen once"
+  expect evidence(:geyser, record_of([(jet, 5), (calm, 20), (jet, 5)]))
+    == "Geyser, 12 m, every 25 s"
+  expect evidence(:spouter, record_of([(jet, 50)])) == "Perpetual spouter, 12 m"
+  expect evidence(:spouter, record_of([(jet, 200), (calm, 30)])) == "Perpetual spouter, stopped"
+  expect evidence(:pool, record_of([(calm, 30)])) == "Quiet pool, 70 °C"
 }
 
 test "names are numbered once they run out" {
@@ -60,7 +62,9 @@ test "names are numbered once they run out" {
 
 test "a record doesn't grow without limit" {
   record = record_of(List.filled_by(100, k => (if k % 2 == 0 { jet } else { calm }, 5)))
-  expect record.samples.size == samples_kept and record.eruptions.size == 6
+  expect record.samples.size == samples_kept and record.eruptions.size == 25
+  slow = record_of(List.filled_by(20, k => if k % 2 == 0 { (jet, 5) } else { (calm, 95) }))
+  expect slow.eruptions.size == 6
 }
 
 type Seconds = Int where 1 <= it <= 30

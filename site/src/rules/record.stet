@@ -1,20 +1,30 @@
-// What has been seen at a vent: its last two minutes in detail, and its last few eruptions.
+// What has been seen at a vent: its last two minutes in detail, and its last few eruptions, which
+// include all those of the last four minutes.
 
 pub const samples_per_second = 5
 pub const samples_kept = 120 * samples_per_second
 const eruptions_kept = 6
 
+// A vent that repeats itself within this many samples is going on in the same way.
+pub const longest_cycle = 120 * samples_per_second
+
+// A vent is judged by this many of its latest seconds.
+pub const watch_seconds = 20
+
 // A jet has to reach this many decimeters to count as an eruption.
 pub const least_eruption_height = 30
 
 // A jet that comes back within this many samples is still the same eruption.
-const longest_pause = 2 * samples_per_second
+pub const longest_pause = 2 * samples_per_second
 
 // Any jet gets this many samples in which to stop, and a big geyser's gets more.
 const least_time_to_stop = 40 * samples_per_second
 
 // A jet that plays for more samples than this before it stops wasn't an eruption.
 const longest_eruption = 180 * samples_per_second
+
+// A jet that's steam for within this percentage of half the time can be called steam or water.
+const jet_margin = 3
 
 pub type Activity = dry | brimming | steaming | spouting
 
@@ -27,14 +37,16 @@ pub data Eruption { start: Int, end: Int, height: Int }
 pub fn Eruption.length(self) -> Int { @end - @start }
 
 // `age` is how many samples there have ever been. Both lists have the newest last.
+// `is_jet_steam` says whether the latest jet is steam for most of the time.
 pub type Record {
   pub readonly age: Size = 0,
   pub readonly samples: List<Sample> = [],
   pub readonly eruptions: List<Eruption> = [],
+  pub readonly is_jet_steam: Bool = false,
 }
   // Only a jet that's still playing can be too long for an eruption.
   claim every k, jet in @eruptions {
-    jet.length() <= longest_eruption or (k == @eruptions.size - 1 and @age - jet.end <= longest_pause)
+    jet.end - jet.start <= longest_eruption or (k == @eruptions.size - 1 and @age - jet.end <= longest_pause)
   }
 
 pub fn Record.new() -> Record { Record {} }
@@ -44,14 +56,34 @@ pub fn Record.add(edit self, sample: Sample) {
   @age += 1
   @samples.push(sample)
   if @samples.size > samples_kept { @samples.remove(0) }
+  if @current_eruption() is some(jet) { @is_jet_steam = @is_mostly_steam(jet) }
+}
+
+// A stretch of any one length can cut a cycle unfairly. But of all those from one minute to two, one
+// is a whole number of cycles, so a long jet's answer changes only when they all go against it.
+fn Record.is_mostly_steam(self, jet: Eruption) -> Bool {
+  if jet.length() <= least_time_to_stop { return @share_of(:steaming) >= 50 }
+  line = if @is_jet_steam { 50 - jet_margin } else { 50 + jet_margin }
+  longest = min(jet.length(), longest_cycle) / samples_per_second
+  for seconds in longest / 2..=longest {
+    is_steam = @share_of(:steaming, seconds: seconds) >= line
+    if is_steam == @is_jet_steam { return is_steam }
+  }
+
+  not @is_jet_steam
 }
 
 fn Record.note_jet(edit self, height: Int) {
-  if @current_eruption() is none { @eruptions.push(Eruption { start: @age, end: @age, height }) }
+  if @current_eruption() is none {
+    @eruptions.push(Eruption { start: @age, end: @age, height })
+    while @eruptions.size > eruptions_kept and @age - @eruptions[0].start > 2 * longest_cycle {
+      @eruptions.remove(0)
+    }
+  }
+
   edit eruption = @eruptions[@eruptions.size - 1]
   eruption.end = @age
   eruption.height = max(eruption.height, height)
-  if @eruptions.size > eruptions_kept { @eruptions.remove(0) }
 }
 
 // A jet that was too long is forgotten as it stops. If it seemed endless, the vent had ceased to be
@@ -59,7 +91,7 @@ fn Record.note_jet(edit self, height: Int) {
 fn Record.note_pause(edit self) {
   jet = @current_eruption() else return
   if @age - jet.end < longest_pause or jet.length() <= longest_eruption { return }
-  if @seems_endless(jet) { @eruptions.clear() } else { _ = @eruptions.pop() }
+  if @endless_jet() is not none { @eruptions.clear() } else { _ = @eruptions.pop() }
 }
 
 pub fn Record.current_eruption(self) -> Eruption? {
@@ -71,19 +103,26 @@ pub fn Record.last_finished_eruption(self) -> Eruption? {
   @eruptions.last_where(eruption => @age - eruption.end > longest_pause)
 }
 
-// Whether a jet has played for so long, for this vent, that it isn't expected to stop.
-pub fn Record.seems_endless(self, jet: Eruption) -> Bool {
-  jet.length() > least_time_to_stop
-    and @eruptions.all(other => other == jet or jet.length() > 2 * other.length())
+// The current jet, if it has played for so long, for this vent, that it isn't expected to stop.
+pub fn Record.endless_jet(self) -> Eruption? {
+  jet = try @current_eruption()
+  is_unusual = @eruptions.all(other => other == jet or jet.length() > 2 * other.length())
+  if is_unusual and jet.length() > least_time_to_stop { jet } else { none }
 }
 
 // The samples from the start of each eruption to the start of the next.
-pub fn Record.intervals(self) -> List<Int> {
-  List.filled_by(max(@eruptions.size - 1, 0), k => @eruptions[k + 1].start - @eruptions[k].start)
+pub fn intervals_of(eruptions: [Eruption]) -> List<Int> {
+  List.filled_by(max(eruptions.size - 1, 0), k => eruptions[k + 1].start - eruptions[k].start)
 }
 
 pub fn Record.latest(self, seconds: Size) -> [Sample] {
   @samples[max(@samples.size - seconds * samples_per_second, 0)..]
+}
+
+// The percentage of the latest seconds that was spent this way.
+pub fn Record.share_of(self, activity: Activity, seconds: Size = watch_seconds) -> Int {
+  matching = @latest(seconds).count(sample => sample.activity == activity)
+  matching * 100 / (seconds * samples_per_second)
 }
 
 pub fn Record.mean_celsius(self, seconds: Size) -> Int {

@@ -15,6 +15,7 @@ const least_steam = 1500
 
 // A vent is a run of open cells in the top row, from column `first` to column `last`. `outflow` is
 // what left it in the latest tick, and `unrecorded` is all that has left since the latest sample.
+// `absence` counts the samples since it last looked like its `character`.
 pub type Vent {
   pub readonly id: Int,
   pub readonly first: Column,
@@ -24,7 +25,20 @@ pub type Vent {
   pub readonly name: Text = "",
   pub readonly outflow: Discharge = Discharge {},
   unrecorded: Discharge = Discharge {},
+  absence: Int = 0,
 }
+  // However long a name is kept, no sign says geyser until a jet has stopped within three minutes.
+  claim if @character.kind == :geyser {
+    any eruption in @record.eruptions {
+      eruption.end + 10 < @record.age and eruption.end - eruption.start <= 900
+    }
+  }
+  // Nor does one say quiet pool within twenty seconds of a jet.
+  claim if @character.kind == :pool {
+    every k in max(@record.samples.size - 100, 0)..@record.samples.size {
+      @record.samples[k].height < 30
+    }
+  }
 
 pub fn Vent.width(self) -> Int { @last - @first + 1 }
 
@@ -51,7 +65,21 @@ fn Vent.take_sample(edit self, cells: [Cell]) {
     :dry
   }
 
-  @record.add(Sample { activity, height, celsius: throat.temperature() / degree })
+  @note(Sample { activity, height, celsius: throat.temperature() / degree })
+}
+
+// A vent whose character changes loses its name, and `Vents` gives it another.
+fn Vent.note(edit self, sample: Sample) {
+  @record.add(sample)
+  seen = naming.character_of(@record)
+  @absence = if seen == @character or naming.nearly_suits(@character, @record) {
+    0
+  } else {
+    @absence + 1
+  }
+
+  if seen == @character or naming.keeps(@character, seen, @absence, @record) { return }
+  (@character, @name, @absence) = (seen, "", 0)
 }
 
 // `all` runs from left to right.
@@ -108,9 +136,7 @@ pub fn Vents.watch(edit self, discharges: [Discharge], cells: [Cell]) {
 
 fn Vents.rename(edit self) {
   for k in 0..@all.size {
-    character = naming.character_of(@all[k].record)
-    if character == @all[k].character and not @all[k].name.is_empty() { continue }
-    @all[k].character = character
-    @all[k].name = naming.name_for(character, @all.map(vent => vent.name))
+    if not @all[k].name.is_empty() { continue }
+    @all[k].name = naming.name_for(@all[k].character, @all.map(vent => vent.name))
   }
 }

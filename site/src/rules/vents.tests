@@ -40,7 +40,7 @@ fn Vents.play(edit self, parts: [(Sample, Int)]) -> List<Character> {
   for (sample, seconds) in parts {
     for _ in 0..seconds * samples_per_second {
       name = copy @all[0].name
-      @all[0].record.add(sample)
+      @all[0].note(sample)
       @rename()
       if @all[0].name != name { given.push(@all[0].character) }
     }
@@ -104,6 +104,19 @@ fn draw_parts(edit rng: Rng, seconds: Int, heights: [Int]) -> List<(Sample, Int)
   parts
 }
 
+// The seconds that a geyser's own rules may add to its renaming, once its jet never stops or never
+// comes. After the wait for a missing jet, the vent still has to be seen through a cycle.
+fn Vents.grace(self, has_jet: Bool) -> Int {
+  eruptions = @all[0].record.eruptions
+  spans = if has_jet {
+    eruptions.map(eruption => eruption.length())
+  } else {
+    record.intervals_of(eruptions)
+  }
+
+  2 * (spans.max() else 0).ceil_div(samples_per_second) + (if has_jet { 2 } else { 120 })
+}
+
 const mixes_of_heights: List<List<Int>> = [[0], [0, 29], [0, 0, 29, 30, 180, 210], [30, 210]]
 
 test "whatever went before, four minutes of any short cycle settle the name" (seed: u64) {
@@ -115,8 +128,12 @@ test "whatever went before, four minutes of any short cycle settle the name" (se
     .flat_map(((sample, seconds)) => List.filled(seconds, sample))
   seconds = List.filled_by(720, k => (cycle[k % period], 1))
 
-  // A geyser's rhythm begins with its first eruption.
-  settled = 240 + (cycle.find_where(sample => sample.height >= 30).map(k => k + 1) else 0)
+  // A geyser's rhythm begins with the first of its eruptions that's seen whole.
+  is_jet = seconds.map(part => part.0.height >= 30)
+  start = List
+    .filled_by(period, k => k + 2)
+    .first_where(k => is_jet[k] and not is_jet[k - 1] and not is_jet[k - 2])
+  settled = if start is some(k) { k + 241 } else { max(240, vents.grace(is_jet.has(true))) }
   _ = vents.play(seconds[..settled])
   expect vents.all[0].character != :unknown
   expect vents.play(seconds[settled..]) == []
@@ -132,6 +149,12 @@ test "an endless jet is named for what it mostly is, whatever it was before" {
   seconds = List.filled_by(480, k => (if k % period < period - longer { least } else { most }, 1))
   _ = vents.play(seconds[..180])
   expect vents.all[0].character == right and vents.play(seconds[180..]) == []
+}
+
+test "a jet that's slow to be called endless isn't named for its last few seconds" {
+  var vents = lone_vent()
+  _ = vents.play([(water, 130), (calm, 5), (water, 1)])
+  expect vents.play(repeated([(water, 25), (steam, 13)], 480)) == [:spouter]
 }
 
 fn repeated(cycle: [(Sample, Int)], seconds: Int) -> List<(Sample, Int)> {
@@ -153,7 +176,6 @@ test "a vent that drifts slowly to and fro across a line keeps its name" {
     ([(calm, 14), (dry, 6)], [(calm, 15), (dry, 5)]),
     ([(calm, 14), (wisp, 6)], [(calm, 15), (wisp, 5)]),
     ([(dry, 16), (wisp, 4)], [(dry, 15), (wisp, 5)]),
-    ([(dry, 1)], [(dry, 49), (calm, 1)]),
     ([(steam, 25), (water, 24)], [(steam, 24), (water, 25)]),
     ([(water, 5), (calm, 10)], [(water, 5), (calm, 11)]),
     ([(tall, 20), (calm, 10)], [(short, 20), (calm, 10)]),
@@ -166,6 +188,9 @@ test "a vent that drifts slowly to and fro across a line keeps its name" {
   (one, other) = sides[each(0..sides.size)]
   expect rides_out(one, other) and rides_out(other, one)
 }
+
+// This only holds one way, since an ebbing pool that's quite dry for five minutes has changed.
+expect rides_out([(dry, 1)], [(dry, 49), (calm, 1)])
 
 const steady_ways: List<(List<(Sample, Int)>, Character)> = [
   ([(water, 1)], :spouter),

@@ -142,6 +142,27 @@ test "a visitor who follows the hint makes a geyser, and is told so" {
   )
 }
 
+test "signs and traces keep their names, and a switched-off steam vent isn't hailed as a geyser" {
+  set_time_limit(10m)
+  tab = open_untouched_ground()
+  drag(tab, "Throat", (26.5, 0.5), (26.5, 25.5))
+  drag(tab, "Throat", (66.5, 0.5), (66.5, 12.5))
+  drag(tab, "Chamber", (63.5, 12.5), (69.5, 12.5))
+  drag(tab, "Hot rock", (63.5, 15.5), (69.5, 15.5))
+  tab.click("Fast forward")
+  wait(48s)
+  tab.click("Undo")
+
+  names = tab.texts(css(".sign span"))
+  expect names is [pool, "Roaring Vent"] and pool.ends_with("Pool")
+  for _ in 0..10 {
+    wait(1s)
+    expect tab.texts(css(".sign span")) == names and tab.texts(css(".lane strong")) == names
+    expect tab.texts(css(".lane small"))[1].starts_with("Steam vent, ")
+    expect not tab.screen().contains("The rangers call it")
+  }
+}
+
 test "keys choose a tool and pause, and the guide lists them" {
   set_time_limit(10m)
   tab = open_park()

@@ -211,3 +211,57 @@ test "a lasting change earns its name within three minutes" {
   _ = vents.play(repeated(before, 200) + repeated(after, 180))
   expect vents.all[0].character == earned
 }
+
+const rhythms: List<(List<(Sample, Int)>, Character)> = [
+  ([(water, 5), (calm, 9)], :quick_geyser),
+  ([(water, 5), (calm, 13)], :steady_geyser),
+  ([(water, 5), (calm, 15), (water, 5), (calm, 30)], :fitful_geyser),
+  ([(Sample { ..water, height: 200 }, 18), (calm, 12)], :giant_geyser),
+]
+
+test "a geyser that changes its rhythm for good is renamed too" {
+  (before, _) = rhythms[each(0..rhythms.size)]
+  (after, earned) = rhythms[each(0..rhythms.size)]
+  var vents = lone_vent()
+  _ = vents.play(repeated(before, 200) + repeated(after, 240))
+  expect vents.all[0].character == earned
+}
+
+// The characters that a vent is given in 20 seconds of something new.
+fn soon_after(before: Sample, seconds: Int, after: Sample) -> List<Character> {
+  var vents = lone_vent()
+  _ = vents.play([(before, seconds)])
+  vents.play([(after, 20)])
+}
+
+test soon_after {
+  dry, 200, Sample { ..calm, celsius: 10 }  => [:cold_pool]
+  dry, 200, wisp                            => [:soft_steam]
+  dry, 200, water                           => [:unknown]
+  calm, 200, wisp                           => [:soft_steam]
+  wisp, 200, Sample { ..water, height: 50 } => [:unknown]
+  wisp, 200, steam                          => [:loud_steam]
+  wisp, 200, calm                           => []
+  calm, 200, Sample { ..calm, celsius: 40 } => []
+  calm, 60, Sample { ..calm, celsius: 40 }  => [:warm_pool]
+}
+
+test "a geyser that erupts in bursts is remembered through its long jet and its long rest" {
+  cycle = [(water, 45)] + repeated([(calm, 3), (water, 1)], 32) + [(calm, 43)]
+  var vents = lone_vent()
+  _ = vents.play(repeated(cycle, 240))
+  expect vents.all[0].character.kind == :geyser and vents.play(repeated(cycle, 360)) == []
+}
+
+test "a geyser that falls quiet is waited for twice as long as its last five intervals" {
+  (eruptions, wait) = each((0, 100), (5, 140), (6, 40))
+  var vents = lone_vent()
+  _ = vents.play([(calm, 200), (water, 5)])
+  for k in 0..eruptions {
+    _ = vents.play([(calm, if k == 0 { 65 } else { 15 }), (water, 5)])
+  }
+
+  _ = vents.play([(calm, 2)])
+  expect vents.stays_a_geyser([(calm, wait - 3)])
+  expect vents.play([(calm, 1)]) == [:hot_pool]
+}

@@ -62,7 +62,7 @@ pub fn character_of(record: Record) -> Character {
     }
   }
 
-  if record.endless_jet() is not none {
+  if record.has_endless_jet() {
     return if record.is_jet_steam { :loud_steam } else { :spouter }
   }
 
@@ -88,7 +88,7 @@ fn geyser_character(record: Record) -> Character? {
   if interval < quick_interval { :quick_geyser } else { :steady_geyser }
 }
 
-// A geyser is waited for twice as long as any of its last five intervals. If it erupts in bursts,
+// A geyser is waited for twice the longest of its last five intervals. If it erupts in bursts,
 // those may all be short, so it's also allowed the rest that it took earlier in the cycle.
 fn patience_after(last: Eruption, record: Record) -> Int {
   intervals = intervals_of(record.eruptions)
@@ -125,7 +125,7 @@ fn quiet_character(record: Record) -> Character {
 // `absence` is how many samples ago it last had, or nearly had, the one that it holds.
 pub fn keeps(held: Character, seen: Character, absence: Int, record: Record) -> Bool {
   // The record is already slow to change its mind about an endless jet.
-  if record.endless_jet() is not none { return false }
+  if record.has_endless_jet() { return false }
 
   // A new vent is still filling and warming, so its name follows it closely.
   if record.age <= longest_cycle { return false }

@@ -46,7 +46,8 @@ pub type Record {
 }
   // Only a jet that's still playing can be too long for an eruption.
   claim every k, jet in @eruptions {
-    jet.end - jet.start <= longest_eruption or (k == @eruptions.size - 1 and @age - jet.end <= longest_pause)
+    jet.end - jet.start <= longest_eruption
+      or (k == @eruptions.size - 1 and @age - jet.end <= longest_pause)
   }
 
 pub fn Record.new() -> Record { Record {} }
@@ -59,8 +60,8 @@ pub fn Record.add(edit self, sample: Sample) {
   if @current_eruption() is some(jet) { @is_jet_steam = @is_mostly_steam(jet) }
 }
 
-// A stretch of any one length can cut a cycle unfairly. But of all those from one minute to two, one
-// is a whole number of cycles, so a long jet's answer changes only when they all go against it.
+// A stretch of any one length can cut a cycle unfairly. But of all those from one minute to two,
+// one is a whole number of cycles, so a long jet's answer changes only when they all go against it.
 fn Record.is_mostly_steam(self, jet: Eruption) -> Bool {
   if jet.length() <= least_time_to_stop { return @share_of(:steaming) >= 50 }
   line = if @is_jet_steam { 50 - jet_margin } else { 50 + jet_margin }
@@ -91,7 +92,7 @@ fn Record.note_jet(edit self, height: Int) {
 fn Record.note_pause(edit self) {
   jet = @current_eruption() else return
   if @age - jet.end < longest_pause or jet.length() <= longest_eruption { return }
-  if @endless_jet() is not none { @eruptions.clear() } else { _ = @eruptions.pop() }
+  if @has_endless_jet() { @eruptions.clear() } else { _ = @eruptions.pop() }
 }
 
 pub fn Record.current_eruption(self) -> Eruption? {
@@ -103,11 +104,11 @@ pub fn Record.last_finished_eruption(self) -> Eruption? {
   @eruptions.last_where(eruption => @age - eruption.end > longest_pause)
 }
 
-// The current jet, if it has played for so long, for this vent, that it isn't expected to stop.
-pub fn Record.endless_jet(self) -> Eruption? {
-  jet = try @current_eruption()
-  is_unusual = @eruptions.all(other => other == jet or jet.length() > 2 * other.length())
-  if is_unusual and jet.length() > least_time_to_stop { jet } else { none }
+// Whether the current jet has played for so long, for this vent, that it isn't expected to stop.
+pub fn Record.has_endless_jet(self) -> Bool {
+  jet = @current_eruption() else return false
+  jet.length() > least_time_to_stop
+    and @eruptions.all(other => other == jet or jet.length() > 2 * other.length())
 }
 
 // The samples from the start of each eruption to the start of the next.

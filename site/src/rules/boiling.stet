@@ -9,8 +9,11 @@ pub const meter_of_water = bar / 10
 
 // Follows a steam table in straight lines, as far as the critical point.
 pub fn boiling_point(pressure: Size) -> Int {
-  claim 100 * degree <= result <= 374 * degree
-  claim if pressure == 0 { result == 100 * degree }
+  claim 100_000 <= result <= 374_000
+  claim if pressure == 0 { result == 100_000 }
+
+  // A meter of water is enough to hold a kettle down.
+  claim if pressure >= 10_000 { result >= 102_000 }
 
   if pressure < bar { return 100_000 + pressure * 20_400 / bar }
   if pressure < 2 * bar { return 120_400 + (pressure - bar) * 13_300 / bar }

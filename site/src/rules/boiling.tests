@@ -3,3 +3,13 @@ test "boiling points are close to those of a steam table" {
     expect (boiling_point(bars * bar) - celsius * degree).abs() <= 1200
   }
 }
+
+test "the straight lines meet the table at their ends, and sag by under four degrees between" {
+  for (bars, celsius) in [(2, 134), (4, 152), (8, 175), (16, 204)] {
+    expect (boiling_point(bars * bar) - celsius * degree).abs() <= 600
+  }
+
+  for (half_bars, celsius) in [(1, 112), (12, 165), (24, 192), (56, 232)] {
+    expect 0 <= celsius * degree - boiling_point(half_bars * bar / 2) < 4 * degree
+  }
+}

@@ -34,14 +34,41 @@ pub fn Cell.energy(self) -> Int { @heat + @steam * latent_heat }
 // The calories that it takes to warm the cell by a degree.
 pub fn Cell.heat_capacity(self) -> Int { @water + @steam + lining }
 
-pub fn Cell.temperature(self) -> Int { @heat * degree / @heat_capacity() }
+pub fn Cell.temperature(self) -> Int {
+  // A calorie warms a gram by a degree, and the reading is rounded down to a thousandth.
+  spec grams = @water + @steam + 30_000
+  claim result * grams <= @heat * 1000 < (result + 1) * grams
+
+  @heat * degree / @heat_capacity()
+}
 
 // A cell that has room to spare feels only its own water's weight. Once it's full, it pushes back
 // like a gas in whatever room the water leaves. The weight above is felt by how it packs the cell.
 pub fn Cell.pressure(self) -> Size {
+  // A ton of water weighs 10,000 pascals, and the middle of the cell has half of it overhead.
+  spec own_weight = min(@water, 1_000_000) / 200
+  spec overfill = @water + 120 * @steam - 1_000_000
+  claim if overfill <= 0 { result == own_weight }
+
+  // Water alone pushes back by a bar for each 20 liters too many.
+  claim if @water >= 1_000_000 { result == own_weight + 5 * overfill }
+
+  // Steam pushes back by a bar each time that it overfills its room, with those 20 liters.
+  claim if overfill > 0 and @water < 1_000_000 {
+    result == own_weight + 100_000 * overfill / (1_020_000 - @water)
+  }
+
   excess = max(@water + @steam * expansion - full, 0)
   room = max(full - @water, 0)
   excess * bar / (room + give) + (full - room) * meter_of_water / (2 * full)
+}
+
+// Packing more into a cell never relieves it, so lifting water out never makes it harder to boil.
+pub proof fn packing_never_lowers_the_pressure(less: Cell, more: Cell) {
+  claim if less.water <= more.water and less.steam <= more.steam {
+    less.pressure() <= more.pressure()
+      and boiling_point(less.pressure()) <= boiling_point(more.pressure())
+  }
 }
 
 // Boils a little water if the cell is above its boiling point, or condenses some steam if it's

@@ -9,6 +9,9 @@ fn steam_after_a_step(take cell: Cell) -> Int {
 
 expect Cell {}.pressure() == 0
 expect Cell { water: full }.pressure() == meter_of_water / 2
+expect Cell { water: full + 20_000 }.pressure() == meter_of_water / 2 + bar
+expect Cell { steam: 17_000 }.pressure() == 101_960
+expect Cell { water: 520_000, steam: 8000 }.pressure() == 2600 + 96_000
 expect cell_at(85, full).temperature() == 85 * degree
 
 test "water at 125 degrees boils near the surface, and stays liquid under three bars" {

@@ -23,6 +23,9 @@ const by_overturning = 12_000_000
 const seepage = 80_000
 
 pub fn step(hollows: [Hollow], edit waters: Waters) {
+  proved require every hollow in hollows { hollow.is_in(waters.rock) }
+  claim waters.rock == old waters.rock
+
   for hollow in hollows {
     touch_walls(hollow, edit waters)
     seep(hollow, edit waters)
@@ -49,6 +52,8 @@ fn touch_walls(hollow: Hollow, edit waters: Waters) {
 // Groundwater comes in until a cell's pressure matches the aquifer's. That's a little less than
 // cold water would give, so that warm water stands at the brim and doesn't pour over it.
 fn seep(hollow: Hollow, edit waters: Waters) {
+  proved require hollow.is_in(waters.rock)
+
   aquifer_pressure = (90 * grid.row_of(hollow.place) + 80) * meter_of_water / 100
   shortfall = max(aquifer_pressure - waters.cells[hollow.place].pressure(), 0)
   most = seepage * hollow.surroundings.wetness / (100 * turns_per_second)

@@ -69,6 +69,9 @@ pub fn Flow.step(
   edit waters: Waters,
   edit discharges: List<Discharge>,
 ) {
+  proved require every hollow in hollows { hollow.is_in(waters.rock) }
+  claim waters.rock == old waters.rock
+
   for hollow in hollows { @gauges[hollow.place] = Gauge.of(waters.cells[hollow.place]) }
   for hollow in hollows {
     var current = Current {}
@@ -88,6 +91,8 @@ pub fn Flow.step(
 pub fn Flow.stop(edit self, place: Place) { @currents[place] = Current {} }
 
 fn Flow.push_sideways(self, hollow: Hollow, left: Place, edit waters: Waters) -> F64 {
+  proved require hollow.is_in(waters.rock), hollow.left == left
+
   (here, there) = (@gauges[hollow.place], @gauges[left])
   speed = accelerate(@currents[hollow.place].left, here, there, 0.0, hollow.walls)
   @carry(hollow.place, left, speed, edit waters)
@@ -95,6 +100,8 @@ fn Flow.push_sideways(self, hollow: Hollow, left: Place, edit waters: Waters) ->
 }
 
 fn Flow.push_up(self, hollow: Hollow, above: Place, edit waters: Waters) -> F64 {
+  proved require hollow.is_in(waters.rock), hollow.above == above
+
   (here, there) = (@gauges[hollow.place], @gauges[above])
   speed = accelerate(@currents[hollow.place].up, here, there, 1.0, hollow.walls)
   @carry(hollow.place, above, speed, edit waters)
@@ -119,6 +126,8 @@ fn Flow.spill(self, hollow: Hollow, edit waters: Waters) -> Discharge {
 }
 
 fn Flow.carry(self, here: Place, there: Place, speed: F64, edit waters: Waters) {
+  proved require waters.rock.blocks[here].is_open, waters.rock.blocks[there].is_open
+
   (from, to) = if speed > 0.0 { (here, there) } else { (there, here) }
   source = @gauges[from]
   waters.move(from, to, carried(source.water, speed.abs()), carried(source.steam, speed.abs()))

@@ -2,7 +2,7 @@
 import ./exchange
 import ./flow { Discharge, Flow, steps_per_second }
 import ./geotherm { Surroundings }
-import ./grid { columns }
+import ./grid { cell_count, columns }
 import ./hollows { Hollow }
 import ./rock { Rock }
 import ./waters { Waters }
@@ -16,21 +16,26 @@ pub type Ground {
   pub readonly waters: Waters,
   pub readonly flow: Flow,
 }
+  // Solid rock holds no water or steam, however it's recarved.
+  claim every place in 0..cell_count {
+    @rock.blocks[place].is_open
+      or (@waters.cells[place].water == 0 and @waters.cells[place].steam == 0)
+  }
+  claim @waters.rock == @rock
+  claim every hollow in @hollows { hollow.is_in(@rock) }
 
 pub fn Ground.new(take rock: Rock) -> Ground {
   survey = geotherm.survey(rock)
-  Ground { hollows: hollows.find(rock, survey), rock, survey, waters: Waters(), flow: Flow() }
+  Ground { hollows: hollows.find(rock, survey), waters: Waters(rock), rock, survey, flow: Flow() }
 }
 
 // Changes the rock. Whatever was in a passage that's now filled is squeezed out into the open.
 pub fn Ground.reshape(edit self, take rock: Rock) {
   for hollow in @hollows {
-    if rock.is_open(hollow.place) { continue }
-    buried = @waters.cells[hollow.place]
-    _ = @waters.release(hollow.place, buried.water, buried.steam)
-    @flow.stop(hollow.place)
+    if not rock.is_open(hollow.place) { @flow.stop(hollow.place) }
   }
 
+  @waters.reshape(rock)
   @survey = geotherm.survey(rock)
   @hollows = hollows.find(rock, @survey)
   @rock = rock

@@ -13,7 +13,16 @@ pub data Hollow {
   surroundings: Surroundings,
 }
 
+// Whether a hollow and the neighbors that it's joined to are all open.
+pub spec fn Hollow.is_in(self, rock: Rock) -> Bool {
+  rock.blocks[@place].is_open
+    and (if @above is some(above) { rock.blocks[above].is_open })
+    and (if @left is some(left) { rock.blocks[left].is_open })
+}
+
 pub fn find(rock: Rock, survey: [Surroundings]) -> List<Hollow> {
+  claim every hollow in result { hollow.is_in(rock) }
+
   var hollows = List<Hollow>()
   for place in 0..cell_count {
     if not rock.is_open(place) { continue }

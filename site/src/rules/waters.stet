@@ -3,6 +3,7 @@
 import ./boiling { boiling_point }
 import ./cell { Cell, lining }
 import ./grid { Place, cell_count }
+import ./rock { Rock }
 
 // In grams. It's enough to fill every cell about twenty times.
 pub const total_water = 100_000_000_000
@@ -12,30 +13,55 @@ pub const groundwater_celsius = 10
 const empty = Cell { heat: groundwater_celsius * lining }
 
 // `energy_received` is all that the rock and the groundwater have given the cells, less all that
-// has gone to the rock and the air.
+// has gone to the rock and the air. `rock` is the rock that the cells lie in.
 pub type Waters {
   pub readonly cells: List<Cell>,
   pub readonly aquifer: Size,
   pub readonly air: Size,
+  pub readonly rock: ProofOnly<Rock>,
   energy_received: Int,
 } where cells.size == cell_count
   // Water and steam keep an exact total.
   claim @cells.sum(mass) + @aquifer + @air == total_water
   // No round of boiling, moving and condensing can make or lose a calorie.
   claim @cells.sum(energy) == @energy_received
+  // Solid rock holds no water or steam.
+  claim every place in 0..cell_count { @rock.blocks[place].is_open or mass(@cells[place]) == 0 }
+  claim every method except [reshape] { @rock == old @rock }
 
 // These repeat Cell's methods on purpose, so that a slip in those can't change the claims too.
 spec fn mass(cell: Cell) -> Int { cell.water + cell.steam }
 spec fn energy(cell: Cell) -> Int { cell.heat + 540 * cell.steam }
 spec fn all_steam(cells: [Cell]) -> Int { cells.sum(cell => cell.steam) }
 
-pub fn Waters.new() -> Waters {
+pub fn Waters.new(rock: Rock) -> Waters {
+  claim result.rock == rock
+
   Waters {
     cells: List.filled(cell_count, empty),
     aquifer: total_water,
     air: 0,
+    rock: proof_only(rock),
     energy_received: cell_count * empty.heat,
   }
+}
+
+// Whatever was in a passage that's now filled is squeezed out into the open.
+pub fn Waters.reshape(edit self, rock: Rock) {
+  claim @rock == rock
+  claim every place in 0..cell_count {
+    if rock.blocks[place].is_open { @cells[place] == (old @cells)[place] }
+  }
+
+  for place in 0..cell_count {
+    invariant every done in 0..place { rock.blocks[done].is_open or mass(@cells[done]) == 0 }
+
+    if rock.is_open(place) { continue }
+    buried = @cells[place]
+    _ = @release(place, buried.water, buried.steam)
+  }
+
+  @rock = proof_only(rock)
 }
 
 // This is the only method that makes steam, as the claims of the others show.
@@ -51,6 +77,7 @@ pub fn Waters.change_phase(edit self, place: Place) {
 
 // Moves this much water and steam, or all that there is, with its heat.
 pub fn Waters.move(edit self, from: Place, to: Place, water: Size, steam: Size) {
+  proved require @rock.blocks[to].is_open
   claim all_steam(@cells) == all_steam(old @cells)
 
   parcel = @cells[from].draw_off(water, steam)
@@ -76,6 +103,7 @@ pub fn Waters.warm(edit self, place: Place, calories: Int) {
 
 // Lets cold water in from the aquifer.
 pub fn Waters.seep(edit self, place: Place, grams: Size) {
+  proved require @rock.blocks[place].is_open
   claim all_steam(@cells) == all_steam(old @cells)
 
   water = min(grams, @aquifer)

@@ -71,21 +71,26 @@ pub proof fn packing_never_lowers_the_pressure(less: Cell, more: Cell) {
   }
 }
 
+// The rules for one step of boiling or condensing.
+pub spec fn is_phase_step(before: Cell, after: Cell) -> Bool {
+  superheat = before.temperature() - boiling_point(before.pressure())
+  boiled = after.steam - before.steam
+
+  after.water == before.water - boiled
+    and after.heat == before.heat - 540 * boiled
+    and (if boiled > 0 { superheat > 0 })
+    and (if boiled < 0 { superheat < 0 })
+    // Rounding can hold a change back, but only within three degrees of the boiling point.
+    and (if before.water > 0 and superheat >= 3000 { boiled > 0 })
+    and (if before.steam > 0 and superheat <= -3000 { boiled < 0 })
+    // Whatever the pressure, water never boils itself cooler than a kettle.
+    and (if boiled > 0 { after.heat >= 100 * (after.water + after.steam) })
+}
+
 // Boils a little water if the cell is above its boiling point, or condenses some steam if it's
 // below.
 pub fn Cell.change_phase(edit self) {
-  spec boils_at = boiling_point(old @pressure())
-  claim @water + @steam == old @water + old @steam
-  claim old @heat - @heat == (@steam - old @steam) * 540
-  claim if @steam > old @steam { old @temperature() > boils_at }
-  claim if @steam < old @steam { old @temperature() < boils_at }
-
-  // Rounding can hold a change back, but only within three degrees of the boiling point.
-  claim if old @water > 0 and old @temperature() >= boils_at + 3000 { @steam > old @steam }
-  claim if old @steam > 0 and old @temperature() <= boils_at - 3000 { @steam < old @steam }
-
-  // Whatever the pressure, water never boils itself cooler than a kettle.
-  claim if @steam > old @steam { @heat >= 100 * (@water + @steam) }
+  claim is_phase_step(old self, self)
 
   superheat = @temperature() - boiling_point(@pressure())
   spare_heat = superheat * @heat_capacity() / degree

@@ -1,4 +1,5 @@
 // Everything under the surface: the rock, and the water that moves through it.
+import ./cell { is_phase_step }
 import ./exchange
 import ./flow { Discharge, Flow, steps_per_second }
 import ./geotherm { Surroundings }
@@ -22,7 +23,7 @@ pub type Ground {
       or (@waters.cells[place].water == 0 and @waters.cells[place].steam == 0)
   }
   claim @waters.rock == @rock
-  claim every hollow in @hollows { hollow.is_in(@rock) }
+  claim hollows.are_all_of(@hollows, @rock)
 
 pub fn Ground.new(take rock: Rock) -> Ground {
   survey = geotherm.survey(rock)
@@ -43,13 +44,39 @@ pub fn Ground.reshape(edit self, take rock: Rock) {
 
 // Moves time on by one tick, and returns what came out of each column of the surface.
 pub fn Ground.tick(edit self) -> List<Discharge> {
+  // Each of the tick's eight steps gives every cell its turn to boil, and nothing else does.
+  claim Ground.change_phases.calls.size == 8
+  claim never uses Waters.change_phase except [Ground.change_phases]
+
   var discharges = List.filled(columns, Discharge {})
   exchange.step(@hollows, edit @waters)
   for _ in 0..exchange.steps_between {
-    for hollow in @hollows { @waters.change_phase(hollow.place) }
+    @change_phases()
     @flow.step(@hollows, edit @waters, edit discharges)
   }
 
   @waters.soak_in(@waters.air / (20 * ticks_per_second))
   discharges
+}
+
+fn Ground.change_phases(edit self) {
+  spec before = old @waters.cells
+  claim every place in 0..cell_count { is_phase_step(before[place], @waters.cells[place]) }
+
+  for done, hollow in @hollows {
+    invariant every k in 0..@hollows.size {
+      place = @hollows[k].place
+      if k < done {
+        is_phase_step(before[place], @waters.cells[place])
+      } else {
+        @waters.cells[place] == before[place]
+      }
+    }
+
+    invariant every place in 0..cell_count {
+      @rock.blocks[place].is_open or @waters.cells[place] == before[place]
+    }
+
+    @waters.change_phase(hollow.place)
+  }
 }

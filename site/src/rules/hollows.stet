@@ -20,8 +20,21 @@ pub spec fn Hollow.is_in(self, rock: Rock) -> Bool {
     and (if @left is some(left) { rock.blocks[left].is_open })
 }
 
+// Whether these are all the rock's open cells, once each.
+pub spec fn are_all_of(hollows: [Hollow], rock: Rock) -> Bool {
+  (every hollow in hollows { hollow.is_in(rock) })
+    and (every later in 0..hollows.size {
+      every k in 0..later { hollows[k].place < hollows[later].place }
+    })
+    and (every place in 0..cell_count {
+      if rock.blocks[place].is_open {
+        any hollow in hollows { hollow.place == place }
+      }
+    })
+}
+
 pub fn find(rock: Rock, survey: [Surroundings]) -> List<Hollow> {
-  claim every hollow in result { hollow.is_in(rock) }
+  claim are_all_of(result, rock)
 
   var hollows = List<Hollow>()
   for place in 0..cell_count {

@@ -1,7 +1,6 @@
 // All the water in the world: in the passages, in the aquifer that feeds them, and in the open air.
 // Other modules can only change it through these methods, so the totals hold whatever they do.
-import ./boiling { boiling_point }
-import ./cell { Cell, lining }
+import ./cell { Cell, is_phase_step, lining }
 import ./grid { Place, cell_count }
 import ./rock { Rock }
 
@@ -28,6 +27,14 @@ pub type Waters {
   // Solid rock holds no water or steam.
   claim every place in 0..cell_count { @rock.blocks[place].is_open or mass(@cells[place]) == 0 }
   claim every method except [reshape] { @rock == old @rock }
+  // Nothing else makes or condenses steam. `release` and `reshape` only let it out.
+  claim every method except [change_phase, release, reshape] {
+    all_steam(@cells) == all_steam(old @cells)
+  }
+  // Nothing else writes in the account, so boiling or moving can't hide a calorie there.
+  claim every method except [warm, seep, release, reshape] {
+    @energy_received == old @energy_received
+  }
 
 // These repeat Cell's methods on purpose, so that a slip in those can't change the claims too.
 spec fn mass(cell: Cell) -> Int { cell.water + cell.steam }
@@ -64,13 +71,9 @@ pub fn Waters.reshape(edit self, rock: Rock) {
   @rock = proof_only(rock)
 }
 
-// This is the only method that makes steam, as the claims of the others show.
 pub fn Waters.change_phase(edit self, place: Place) {
-  spec before = old @cells[place]
+  claim is_phase_step(old @cells[place], @cells[place])
   claim every other in 0..cell_count { other == place or @cells[other] == (old @cells)[other] }
-  claim if @cells[place].steam > before.steam {
-    before.temperature() > boiling_point(before.pressure())
-  }
 
   @cells[place].change_phase()
 }
@@ -78,15 +81,12 @@ pub fn Waters.change_phase(edit self, place: Place) {
 // Moves this much water and steam, or all that there is, with its heat.
 pub fn Waters.move(edit self, from: Place, to: Place, water: Size, steam: Size) {
   proved require @rock.blocks[to].is_open
-  claim all_steam(@cells) == all_steam(old @cells)
 
   parcel = @cells[from].draw_off(water, steam)
   @cells[to].pour_in(parcel)
 }
 
 pub fn Waters.conduct(edit self, from: Place, to: Place, calories: Size) {
-  claim all_steam(@cells) == all_steam(old @cells)
-
   moved = min(calories, @cells[from].heat)
   @cells[from].heat -= moved
   @cells[to].heat += moved
@@ -94,7 +94,7 @@ pub fn Waters.conduct(edit self, from: Place, to: Place, calories: Size) {
 
 // Adds heat from the rock or the air, or gives them some if `calories` is negative.
 pub fn Waters.warm(edit self, place: Place, calories: Int) {
-  claim all_steam(@cells) == all_steam(old @cells)
+  claim @energy_received - old @energy_received == max(calories, -old @cells[place].heat)
 
   gained = max(calories, -@cells[place].heat)
   @cells[place].heat += gained
@@ -104,7 +104,7 @@ pub fn Waters.warm(edit self, place: Place, calories: Int) {
 // Lets cold water in from the aquifer.
 pub fn Waters.seep(edit self, place: Place, grams: Size) {
   proved require @rock.blocks[place].is_open
-  claim all_steam(@cells) == all_steam(old @cells)
+  claim @energy_received - old @energy_received == 10 * (old @aquifer - @aquifer)
 
   water = min(grams, @aquifer)
   heat = water * groundwater_celsius
@@ -116,6 +116,8 @@ pub fn Waters.seep(edit self, place: Place, grams: Size) {
 // Lets water and steam out into the air, and returns what left.
 pub fn Waters.release(edit self, place: Place, water: Size, steam: Size) -> Cell {
   claim all_steam(@cells) == all_steam(old @cells) - result.steam
+  claim @air == old @air + mass(result)
+  claim @energy_received == old @energy_received - energy(result)
 
   parcel = @cells[place].draw_off(water, steam)
   @air += parcel.mass()

@@ -1,5 +1,6 @@
 // What has been seen at a vent: its last two minutes in detail, and its last few eruptions, which
 // include all those of the last four minutes.
+import ./history { has_stopped, is_endless, is_jet, is_whole_jet }
 
 pub const samples_per_second = 5
 pub const samples_kept = 120 * samples_per_second
@@ -37,13 +38,25 @@ pub data Eruption { start: Int, end: Int, height: Int }
 pub fn Eruption.length(self) -> Int { @end - @start }
 
 // `age` is how many samples there have ever been. Both lists have the newest last.
-// `is_jet_steam` says whether the latest jet is steam for most of the time.
+// `is_jet_steam` says whether the latest jet is steam for most of the time. `seen` is every
+// sample that there has ever been, which only the proofs keep.
 pub type Record {
   pub readonly age: Size = 0,
   pub readonly samples: List<Sample> = [],
   pub readonly eruptions: List<Eruption> = [],
   pub readonly is_jet_steam: Bool = false,
+  pub readonly seen: ProofOnly<List<Sample>> = proof_only([]),
 }
+  claim @age == @seen.size and @samples == @seen[max(@age - 600, 0)..]
+  // Each eruption is a jet that was really seen, and they're in order.
+  claim every jet in @eruptions { is_whole_jet(jet, @seen) }
+  claim every later in 0..@eruptions.size {
+    every k in 0..later { @eruptions[k].end + 10 < @eruptions[later].start }
+  }
+  // No jet that's playing is missed.
+  claim every k in max(@age - 10, 0)..@age {
+    if is_jet(@seen[k]) { @eruptions.last() is some(jet) and k <= jet.end }
+  }
   // Only a jet that's still playing can be too long for an eruption.
   claim every k, jet in @eruptions {
     jet.end - jet.start <= longest_eruption
@@ -53,8 +66,47 @@ pub type Record {
 pub fn Record.new() -> Record { Record {} }
 
 pub fn Record.add(edit self, sample: Sample) {
-  if sample.height >= least_eruption_height { @note_jet(sample.height) } else { @note_pause() }
+  spec before = old @eruptions
+  spec now = old @age
+  claim @seen == old @seen + [sample]
+
+  // A quiet sample forgets nothing, unless it ends a jet of over three minutes. Then that jet goes,
+  // and the rest go with it just if it had seemed endless.
+  claim if not is_jet(sample) {
+    if before.last() is some(jet) and jet.end + 10 == now and jet.end - jet.start > 900 {
+      @eruptions == if is_endless(jet, before) { [] } else { before[..before.size - 1] }
+    } else {
+      @eruptions == before
+    }
+  }
+
+  // A jet crowds out only an eruption that's over four minutes old, and isn't one of the last six.
+  claim if is_jet(sample) {
+    every k, jet in before {
+      if has_stopped(jet, old @seen) and (now - jet.start <= 1200 or k >= before.size - 5) {
+        @eruptions.has(jet)
+      }
+    }
+  }
+
+  if sample.height < least_eruption_height {
+    // A jet that was too long is forgotten as it stops. If it seemed endless, the vent had ceased
+    // to be a geyser, so the eruptions before it are forgotten too.
+    if @is_long_jet_stopping() {
+      if @has_endless_jet() { @eruptions.clear() } else { _ = @eruptions.pop() }
+    }
+  } else if @current_eruption() is some(jet) {
+    @eruptions[@eruptions.size - 1] = Eruption {
+      ..jet,
+      end: @age,
+      height: max(jet.height, sample.height),
+    }
+  } else {
+    begin_eruption(edit @eruptions, Eruption { start: @age, end: @age, height: sample.height })
+  }
+
   @age += 1
+  @seen = proof_only(@seen + [sample])
   @samples.push(sample)
   if @samples.size > samples_kept { @samples.remove(0) }
   if @current_eruption() is some(jet) { @is_jet_steam = @is_mostly_steam(jet) }
@@ -74,25 +126,18 @@ fn Record.is_mostly_steam(self, jet: Eruption) -> Bool {
   not @is_jet_steam
 }
 
-fn Record.note_jet(edit self, height: Int) {
-  if @current_eruption() is none {
-    @eruptions.push(Eruption { start: @age, end: @age, height })
-    while @eruptions.size > eruptions_kept and @age - @eruptions[0].start > 2 * longest_cycle {
-      @eruptions.remove(0)
-    }
+fn begin_eruption(edit eruptions: List<Eruption>, eruption: Eruption) {
+  eruptions.push(eruption)
+  while eruptions.size > eruptions_kept
+      and eruption.start - eruptions[0].start > 2 * longest_cycle {
+    eruptions.remove(0)
   }
-
-  edit eruption = @eruptions[@eruptions.size - 1]
-  eruption.end = @age
-  eruption.height = max(eruption.height, height)
 }
 
-// A jet that was too long is forgotten as it stops. If it seemed endless, the vent had ceased to be
-// a geyser, so the eruptions before it are forgotten too.
-fn Record.note_pause(edit self) {
-  jet = @current_eruption() else return
-  if @age - jet.end < longest_pause or jet.length() <= longest_eruption { return }
-  if @has_endless_jet() { @eruptions.clear() } else { _ = @eruptions.pop() }
+// Whether one more quiet sample would end a jet that was too long for an eruption.
+fn Record.is_long_jet_stopping(self) -> Bool {
+  jet = @current_eruption() else return false
+  @age - jet.end >= longest_pause and jet.length() > longest_eruption
 }
 
 pub fn Record.current_eruption(self) -> Eruption? {
@@ -106,6 +151,11 @@ pub fn Record.last_finished_eruption(self) -> Eruption? {
 
 // Whether the current jet has played for so long, for this vent, that it isn't expected to stop.
 pub fn Record.has_endless_jet(self) -> Bool {
+  claim result
+    == (@eruptions.last() is some(jet)
+      and not has_stopped(jet, @seen)
+      and is_endless(jet, @eruptions))
+
   jet = @current_eruption() else return false
   jet.length() > least_time_to_stop
     and @eruptions.all(other => other == jet or jet.length() > 2 * other.length())

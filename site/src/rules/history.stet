@@ -30,3 +30,24 @@ pub spec fn is_endless(jet: Eruption, jets: [Eruption]) -> Bool {
   length = jet.end - jet.start
   length > 200 and every k in 0..jets.size - 1 { length > 2 * (jets[k].end - jets[k].start) }
 }
+
+pub spec fn ends_in_endless_jet(jets: [Eruption], seen: [Sample]) -> Bool {
+  jets.last() is some(jet) and not has_stopped(jet, seen) and is_endless(jet, jets)
+}
+
+// A vent is a geyser once an eruption has ended, through any later jet that isn't endless, and for
+// as long as the next is waited for.
+pub spec fn is_geyser(jets: [Eruption], seen: [Sample]) -> Bool {
+  jet = jets.last() else return false
+  if not has_stopped(jet, seen) { return jets.size > 1 and not is_endless(jet, jets) }
+
+  quiet = seen.size - jet.end
+  quiet <= 100
+    or (jets.size == 1 and quiet <= 500)
+    or (any k in max(jets.size - 5, 1)..jets.size {
+      quiet <= 2 * (jets[k].start - jets[k - 1].start)
+    })
+    or (any k in 1..jets.size {
+      jet.start - jets[k - 1].start <= 600 and quiet <= jets[k].start - jets[k - 1].start
+    })
+}

@@ -1,4 +1,5 @@
 // Names a vent from its record. Nothing here can see the shape of the plumbing.
+import ./history { is_geyser }
 import ./record {
   Activity, Eruption, Record, intervals_of, least_eruption_height, longest_cycle, longest_pause,
   samples_per_second, watch_seconds,
@@ -48,6 +49,8 @@ const share_margin = 5
 
 // How a vent looks just now. Its name is slower to change, as `keeps` decides.
 pub fn character_of(record: Record) -> Character {
+  claim (result.kind == :geyser) == is_geyser(record.eruptions, record.seen)
+
   // Nothing is called a geyser until a jet has been seen to stop within three minutes.
   claim if result.kind == :geyser {
     any eruption in record.eruptions {
@@ -93,8 +96,9 @@ fn geyser_character(record: Record) -> Character? {
 fn patience_after(last: Eruption, record: Record) -> Int {
   intervals = intervals_of(record.eruptions)
   usual = intervals[max(intervals.size - 5, 0)..].max() else guessed_interval
-  cycle = record.eruptions.filter(eruption => last.start - eruption.start <= longest_cycle)
-  rest = intervals_of(cycle).max() else 0
+  cycle = record.eruptions.find_where(eruption => last.start - eruption.start <= longest_cycle)
+    else intervals.size
+  rest = intervals[cycle..].max() else 0
   max(max(2 * usual, rest), watch_seconds * samples_per_second)
 }
 

@@ -1,6 +1,6 @@
 // What has been seen at a vent: its last two minutes in detail, and its last few eruptions, which
 // include all those of the last four minutes.
-import ./history { has_stopped, is_endless, is_jet, is_whole_jet }
+import ./history { ends_in_endless_jet, has_stopped, is_endless, is_jet, is_whole_jet }
 
 pub const samples_per_second = 5
 pub const samples_kept = 120 * samples_per_second
@@ -151,10 +151,7 @@ pub fn Record.last_finished_eruption(self) -> Eruption? {
 
 // Whether the current jet has played for so long, for this vent, that it isn't expected to stop.
 pub fn Record.has_endless_jet(self) -> Bool {
-  claim result
-    == (@eruptions.last() is some(jet)
-      and not has_stopped(jet, @seen)
-      and is_endless(jet, @eruptions))
+  claim result == ends_in_endless_jet(@eruptions, @seen)
 
   jet = @current_eruption() else return false
   jet.length() > least_time_to_stop

@@ -4,6 +4,7 @@ import ./cell { Cell, expansion, full }
 import ./flow { Discharge }
 import ./grid { Column, columns }
 import ./ground { ticks_per_second }
+import ./history { ends_in_endless_jet, has_stopped, is_geyser }
 import ./naming { Character }
 import ./record { Activity, Record, Sample, least_eruption_height, samples_per_second }
 import ./rock { Rock }
@@ -27,6 +28,7 @@ pub type Vent {
   unrecorded: Discharge = Discharge {},
   absence: Int = 0,
 }
+  claim (@character.kind == :geyser) == is_geyser(@record.eruptions, @record.seen)
   // However long a name is kept, no sign says geyser until a jet has stopped within three minutes.
   claim if @character.kind == :geyser {
     any eruption in @record.eruptions {
@@ -70,6 +72,15 @@ fn Vent.take_sample(edit self, cells: [Cell]) {
 
 // A vent whose character changes loses its name, and `Vents` gives it another.
 fn Vent.note(edit self, sample: Sample) {
+  claim @record.seen == old @record.seen + [sample]
+
+  // A geyser stays one through a later jet, until that's endless.
+  claim if old @character.kind == :geyser
+      and @record.eruptions.last() is some(jet)
+      and not has_stopped(jet, @record.seen) {
+    @character.kind == :geyser or ends_in_endless_jet(@record.eruptions, @record.seen)
+  }
+
   @record.add(sample)
   seen = naming.character_of(@record)
   @absence = if seen == @character or naming.nearly_suits(@character, @record) {

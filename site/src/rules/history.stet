@@ -1,6 +1,7 @@
 // Words for claims about what a vent has done. `seen` is every sample since it opened, at five a
 // second. These follow README.md, in plain numbers, and share nothing with the code that they
 // check.
+import ./naming { Character }
 import ./record { Activity, Eruption, Sample }
 
 // A jet counts once it's three meters high.
@@ -50,4 +51,58 @@ pub spec fn is_geyser(jets: [Eruption], seen: [Sample]) -> Bool {
     or (any k in 1..jets.size {
       jet.start - jets[k - 1].start <= 600 and quiet <= jets[k].start - jets[k - 1].start
     })
+}
+
+pub spec fn lately(seen: [Sample], seconds: Size) -> [Sample] {
+  seen[max(seen.size - 5 * seconds, 0)..]
+}
+
+// How many samples of the latest seconds were spent this way. Over 20 seconds, it's a percentage.
+pub spec fn spent(seen: [Sample], activity: Activity, seconds: Size) -> Int {
+  lately(seen, seconds).count(sample => sample.activity == activity)
+}
+
+// Whether a jet can be called steam, or water. It has to be steam for at least 47 percent, or under
+// 53, of some stretch that's from half to all of its last two minutes.
+pub spec fn passes_for(is_steam: Bool, jet: Eruption, seen: [Sample]) -> Bool {
+  longest = min(jet.end - jet.start, 600) / 5
+  any seconds in 20..121 {
+    steam = spent(seen, :steaming, seconds)
+    longest / 2 <= seconds <= longest
+      and if is_steam { 100 * steam >= 47 * 5 * seconds } else { 100 * steam < 53 * 5 * seconds }
+  }
+}
+
+// Whether a jet of steam, or of water, is playing, and has been for over 40 seconds.
+spec fn has_long_jet(seen: [Sample], is_steam: Bool) -> Bool {
+  any jet: Eruption {
+    is_whole_jet(jet, seen)
+      and not has_stopped(jet, seen)
+      and jet.end - jet.start > 200
+      and passes_for(is_steam, jet, seen)
+  }
+}
+
+// The least that a vent has to be doing to be given a character, or to renew it. A geyser's rule is
+// `is_geyser`.
+pub spec fn earns(character: Character, seen: [Sample]) -> Bool {
+  opaque
+
+  (brimming, steaming) = (spent(seen, :brimming, 20), spent(seen, :steaming, 20))
+  match character {
+    :spouter => has_long_jet(seen, false)
+    :loud_steam => has_long_jet(seen, true) or steaming >= 90
+    :soft_steam => steaming >= 20
+    :hot_pool | :warm_pool | :cold_pool => brimming >= 70
+    :ebbing_pool => spent(seen, :brimming, 60) > 0 and brimming < 80 and steaming < 30
+    :hole => seen.size > 200 and spent(seen, :brimming, 60) < 15 and steaming < 30
+    else => true
+  }
+}
+
+// Whether the last three minutes were all spent this way, with a jet or without one.
+pub spec fn has_kept_on(seen: [Sample], activity: Activity, has_jet: Bool) -> Bool {
+  seen.size >= 900 and every k in seen.size - 900..seen.size {
+    seen[k].activity == activity and is_jet(seen[k]) == has_jet
+  }
 }

@@ -1,5 +1,5 @@
 // Names a vent from its record. Nothing here can see the shape of the plumbing.
-import ./history { is_geyser }
+import ./history { earns, is_geyser }
 import ./record {
   Activity, Eruption, Record, intervals_of, least_eruption_height, longest_cycle, longest_pause,
   samples_per_second, watch_seconds,
@@ -50,6 +50,7 @@ const share_margin = 5
 // How a vent looks just now. Its name is slower to change, as `keeps` decides.
 pub fn character_of(record: Record) -> Character {
   claim (result.kind == :geyser) == is_geyser(record.eruptions, record.seen)
+  claim if not record.has_endless_jet() { earns(result, record.seen) }
 
   // Nothing is called a geyser until a jet has been seen to stop within three minutes.
   claim if result.kind == :geyser {
@@ -128,6 +129,8 @@ fn quiet_character(record: Record) -> Character {
 // Whether a vent keeps the character that it has `held`, though it's now `seen` to have another.
 // `absence` is how many samples ago it last had, or nearly had, the one that it holds.
 pub fn keeps(held: Character, seen: Character, absence: Int, record: Record) -> Bool {
+  claim if result { (held.kind == :geyser) == (seen.kind == :geyser) }
+
   // The record is already slow to change its mind about an endless jet.
   if record.has_endless_jet() { return false }
 
@@ -154,6 +157,8 @@ fn is_refuted(held: Character, record: Record) -> Bool {
 
 // Whether a quiet vent is within a margin of having this character, give or take so many degrees.
 pub fn nearly_suits(held: Character, record: Record, degrees: Int = 0) -> Bool {
+  claim if result and (held != :hole or record.age > 200) { earns(held, record.seen) }
+
   (brimming, steaming) = (record.share_of(:brimming), record.share_of(:steaming))
   celsius = record.mean_celsius(watch_seconds)
   (low, high) = (celsius - degrees, celsius + degrees)

@@ -1,6 +1,8 @@
 // What has been seen at a vent: its last two minutes in detail, and its last few eruptions, which
 // include all those of the last four minutes.
-import ./history { ends_in_endless_jet, has_stopped, is_endless, is_jet, is_whole_jet }
+import ./history {
+  ends_in_endless_jet, has_stopped, is_endless, is_jet, is_whole_jet, lately, passes_for, spent,
+}
 
 pub const samples_per_second = 5
 pub const samples_kept = 120 * samples_per_second
@@ -70,6 +72,13 @@ pub fn Record.add(edit self, sample: Sample) {
   spec now = old @age
   claim @seen == old @seen + [sample]
 
+  // A long jet is called steam or water only if it's that for about half the time, or more.
+  claim if @eruptions.last() is some(jet)
+      and not has_stopped(jet, @seen)
+      and jet.end - jet.start > 200 {
+    passes_for(@is_jet_steam, jet, @seen)
+  }
+
   // A quiet sample forgets nothing, unless it ends a jet of over three minutes. Then that jet goes,
   // and the rest go with it just if it had seemed endless.
   claim if not is_jet(sample) {
@@ -115,11 +124,16 @@ pub fn Record.add(edit self, sample: Sample) {
 // A stretch of any one length can cut a cycle unfairly. But of all those from one minute to two,
 // one is a whole number of cycles, so a long jet's answer changes only when they all go against it.
 fn Record.is_mostly_steam(self, jet: Eruption) -> Bool {
+  claim if jet.end - jet.start > 200 { passes_for(result, jet, @seen) }
+
   if jet.length() <= least_time_to_stop { return @share_of(:steaming) >= 50 }
   line = if @is_jet_steam { 50 - jet_margin } else { 50 + jet_margin }
   longest = min(jet.length(), longest_cycle) / samples_per_second
-  for seconds in longest / 2..=longest {
+  for seconds in longest / 2..longest + 1 {
+    invariant seconds == longest / 2 or passes_for(not @is_jet_steam, jet, @seen)
+
     is_steam = @share_of(:steaming, seconds: seconds) >= line
+    prove passes_for(is_steam, jet, @seen)
     if is_steam == @is_jet_steam { return is_steam }
   }
 
@@ -164,11 +178,17 @@ pub fn intervals_of(eruptions: [Eruption]) -> List<Int> {
 }
 
 pub fn Record.latest(self, seconds: Size) -> [Sample] {
+  claim if seconds <= 120 { result == lately(@seen, seconds) }
+
   @samples[max(@samples.size - seconds * samples_per_second, 0)..]
 }
 
 // The percentage of the latest seconds that was spent this way.
 pub fn Record.share_of(self, activity: Activity, seconds: Size = watch_seconds) -> Int {
+  claim if 0 < seconds <= 120 {
+    result == 100 * spent(@seen, activity, seconds) / (5 * seconds)
+  }
+
   matching = @latest(seconds).count(sample => sample.activity == activity)
   matching * 100 / (seconds * samples_per_second)
 }

@@ -4,7 +4,9 @@ import ./cell { Cell, expansion, full }
 import ./flow { Discharge }
 import ./grid { Column, columns }
 import ./ground { ticks_per_second }
-import ./history { ends_in_endless_jet, has_stopped, is_geyser }
+import ./history {
+  earns, ends_in_endless_jet, has_kept_on, has_stopped, is_geyser, is_jet, lately, spent,
+}
 import ./naming { Character }
 import ./record { Activity, Record, Sample, least_eruption_height, samples_per_second }
 import ./rock { Rock }
@@ -41,6 +43,47 @@ pub type Vent {
       @record.samples[k].height < 30
     }
   }
+  // Any other name is earned now, or was earned less than two minutes ago.
+  claim 0 <= @absence <= @record.age
+    and earns(@character, @record.seen[..@record.age - if @absence < 600 { @absence } else { 0 }])
+  // An endless jet is a steam vent or a spouter at once.
+  claim if ends_in_endless_jet(@record.eruptions, @record.seen) {
+    @character == if @record.is_jet_steam { :loud_steam } else { :spouter }
+      and earns(@character, @record.seen)
+  }
+  // A pool or a hole loses its name to steady steam, and a hole to a jet or to standing water.
+  claim if @character.kind is :pool | :hole { spent(@record.seen, :steaming, 20) < 90 }
+  claim if @character.kind == :hole {
+    not lately(@record.seen, 20).any(is_jet) and spent(@record.seen, :brimming, 20) < 75
+  }
+  // Only a vent that's new, or has just had a jet, is still being watched.
+  claim if @character.kind == :unknown {
+    @record.age <= 200 or lately(@record.seen, 20).any(is_jet)
+  }
+
+// Three minutes of doing one thing leave a vent only the kind that goes with it, unless it's a
+// geyser whose own wait hasn't run out.
+pub proof fn a_lasting_change_is_named(vent: Vent) {
+  spec kind = vent.character.kind
+  spec seen = vent.record.seen
+  claim if has_kept_on(seen, :dry, false) { kind is :hole | :geyser }
+  claim if has_kept_on(seen, :brimming, false) { kind is :pool | :geyser }
+  claim if has_kept_on(seen, :steaming, false) { kind is :steam_vent | :geyser }
+  claim if has_kept_on(seen, :steaming, true) { kind is :steam_vent | :geyser }
+  claim if has_kept_on(seen, :spouting, true) { kind is :spouter | :geyser }
+
+  prove if has_kept_on(seen, :steaming, true) or has_kept_on(seen, :spouting, true) {
+    kind == :geyser or ends_in_endless_jet(vent.record.eruptions, seen)
+  }
+
+  prove if has_kept_on(seen, :steaming, true) {
+    every seconds in 20..121 { spent(seen, :steaming, seconds) == 5 * seconds }
+  }
+
+  prove if has_kept_on(seen, :spouting, true) {
+    every seconds in 20..121 { spent(seen, :steaming, seconds) == 0 }
+  }
+}
 
 pub fn Vent.width(self) -> Int { @last - @first + 1 }
 

@@ -221,9 +221,23 @@ fn highest_lately(record: Record) -> Int {
   record.latest(watch_seconds).map(sample => sample.height).max() else 0
 }
 
+// Whether a name begins with one of this character's epithets, and then the noun for its kind.
+pub spec fn is_name_for(name: Str, character: Character) -> Bool {
+  noun = match character.kind {
+    :geyser => "Geyser"
+    :spouter => "Spouter"
+    :pool => "Pool"
+    :hole => "Hole"
+    :steam_vent | :unknown => "Vent"
+  }
+
+  any epithet in character.epithets { name.starts_with("{epithet} {noun}") }
+}
+
 // The first name for this character that no other vent has.
 pub fn name_for(character: Character, taken: [Text]) -> Text {
   claim not taken.has(result)
+  claim is_name_for(result, character) and not result.is_empty()
 
   var round = 1
   loop {

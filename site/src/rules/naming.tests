@@ -80,3 +80,8 @@ test "only a recent jet leaves an old vent undecided" (parts: List<(Activity, Bo
   record = record_of([(calm, 60)] + later)
   expect character_of(record) != :unknown or record.latest(20).any(sample => sample.height > 0)
 }
+
+test "no two characters share an epithet, so a name tells which one a vent has" {
+  epithets = Character.all.flat_map(character => character.epithets.map(word => Text(word)))
+  expect Set.of(epithets).size == 3 * Character.all.size
+}

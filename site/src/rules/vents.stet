@@ -7,7 +7,7 @@ import ./ground { ticks_per_second }
 import ./history {
   earns, ends_in_endless_jet, has_kept_on, has_stopped, is_geyser, is_jet, lately, spent,
 }
-import ./naming { Character }
+import ./naming { Character, is_name_for }
 import ./record { Activity, Record, Sample, least_eruption_height, samples_per_second }
 import ./rock { Rock }
 
@@ -30,6 +30,7 @@ pub type Vent {
   unrecorded: Discharge = Discharge {},
   absence: Int = 0,
 }
+  claim @name.is_empty() or is_name_for(@name, @character)
   claim (@character.kind == :geyser) == is_geyser(@record.eruptions, @record.seen)
   // However long a name is kept, no sign says geyser until a jet has stopped within three minutes.
   claim if @character.kind == :geyser {
@@ -116,6 +117,7 @@ fn Vent.take_sample(edit self, cells: [Cell]) {
 // A vent whose character changes loses its name, and `Vents` gives it another.
 fn Vent.note(edit self, sample: Sample) {
   claim @record.seen == old @record.seen + [sample]
+  claim @name == if @character == old @character { old @name } else { "" }
 
   // A geyser stays one through a later jet, until that's endless.
   claim if old @character.kind == :geyser
@@ -138,6 +140,20 @@ fn Vent.note(edit self, sample: Sample) {
 
 // `all` runs from left to right.
 pub type Vents { pub readonly all: List<Vent> = [], next_id: Int = 0, ticks: Int = 0 }
+  // Every vent has a name that goes with its character, and no two have the same one.
+  claim every vent in @all {
+    not vent.name.is_empty() and is_name_for(vent.name, vent.character)
+  }
+  claim names_differ(@all)
+
+// Whether no two vents share a name. Any number may be waiting for one.
+spec fn names_differ(vents: [Vent]) -> Bool {
+  every later in 0..vents.size {
+    every k in 0..later {
+      vents[k].name.is_empty() or vents[k].name != vents[later].name
+    }
+  }
+}
 
 pub fn Vents.new(rock: Rock) -> Vents {
   var vents = Vents {}
@@ -149,6 +165,11 @@ pub fn Vents.new(rock: Rock) -> Vents {
 pub fn Vents.follow(edit self, rock: Rock) {
   var former = replace(edit @all, [])
   for (first, last) in openings(rock) {
+    invariant names_differ(@all) and names_differ(former)
+    invariant every vent in @all {
+      vent.name.is_empty() or every other in former { other.name != vent.name }
+    }
+
     if former.find_where(vent => vent.first <= last and first <= vent.last) is some(same) {
       @all.push(Vent { ..former.remove(same), first, last })
     } else {
@@ -157,7 +178,7 @@ pub fn Vents.follow(edit self, rock: Rock) {
     }
   }
 
-  @rename()
+  rename(edit @all)
 }
 
 fn openings(rock: Rock) -> List<(Column, Column)> {
@@ -185,12 +206,24 @@ pub fn Vents.watch(edit self, discharges: [Discharge], cells: [Cell]) {
   @ticks += 1
   if @ticks % ticks_per_sample != 0 { return }
   for edit vent in @all { vent.take_sample(cells) }
-  @rename()
+  rename(edit @all)
 }
 
-fn Vents.rename(edit self) {
-  for k in 0..@all.size {
-    if not @all[k].name.is_empty() { continue }
-    @all[k].name = naming.name_for(@all[k].character, @all.map(vent => vent.name))
+// Names the vents that have no name.
+fn rename(edit vents: List<Vent>) {
+  spec before = old vents
+  proved require names_differ(vents)
+  claim names_differ(vents) and vents.size == before.size
+  claim every k, vent in vents {
+    not vent.name.is_empty()
+      and identical(
+        vent,
+        if before[k].name.is_empty() { Vent { ..before[k], name: vent.name } } else { before[k] },
+      )
+  }
+
+  for k in 0..vents.size {
+    if not vents[k].name.is_empty() { continue }
+    vents[k].name = naming.name_for(vents[k].character, vents.map(vent => vent.name))
   }
 }

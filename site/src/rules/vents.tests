@@ -41,7 +41,7 @@ fn Vents.play(edit self, parts: [(Sample, Int)]) -> List<Character> {
     for _ in 0..seconds * samples_per_second {
       name = copy @all[0].name
       @all[0].note(sample)
-      @rename()
+      rename(edit @all)
       if @all[0].name != name { given.push(@all[0].character) }
     }
   }
@@ -264,4 +264,15 @@ test "a geyser that falls quiet is waited for twice as long as its last five int
   _ = vents.play([(calm, 2)])
   expect vents.stays_a_geyser([(calm, wait - 3)])
   expect vents.play([(calm, 1)]) == [:hot_pool]
+}
+
+test "a new vent doesn't take the name of one on either side" {
+  var rock = Rock(), vents = Vents(rock)
+  for column in [50, 10, 90, 30] {
+    rock.trace(:throat, [(column, 0), (column, 1)])
+    vents.follow(rock)
+  }
+
+  expect vents.all.map(vent => vent.name)
+    == ["Nameless Vent", "New Vent 2", "New Vent", "Untried Vent"]
 }

@@ -145,6 +145,33 @@ pub type Vents { pub readonly all: List<Vent> = [], next_id: Int = 0, ticks: Int
     not vent.name.is_empty() and is_name_for(vent.name, vent.character)
   }
   claim names_differ(@all)
+  claim ids_differ(@all) and every vent in @all { vent.id < @next_id }
+
+spec fn ids_differ(vents: [Vent]) -> Bool {
+  every later in 0..vents.size {
+    every k in 0..later { vents[k].id != vents[later].id }
+  }
+}
+
+// Whether these columns are open at the surface, and have rock or the edge of the grid on each
+// side.
+spec fn is_opening(first: Column, last: Column, rock: Rock) -> Bool {
+  first <= last
+    and (every column in first..last + 1 { rock.blocks[column].is_open })
+    and (first == 0 or not rock.blocks[first - 1].is_open)
+    and (last == columns - 1 or not rock.blocks[last + 1].is_open)
+}
+
+// Whether there's one vent for each of the rock's openings, from left to right.
+pub spec fn watch_over(vents: [Vent], rock: Rock) -> Bool {
+  (every vent in vents { is_opening(vent.first, vent.last, rock) })
+    and (every k in 1..vents.size { vents[k - 1].last < vents[k].first })
+    and (every column in 0..columns {
+      if rock.blocks[column].is_open {
+        any vent in vents { vent.first <= column <= vent.last }
+      }
+    })
+}
 
 // Whether no two vents share a name. Any number may be waiting for one.
 spec fn names_differ(vents: [Vent]) -> Bool {
@@ -156,6 +183,8 @@ spec fn names_differ(vents: [Vent]) -> Bool {
 }
 
 pub fn Vents.new(rock: Rock) -> Vents {
+  claim watch_over(result.all, rock)
+
   var vents = Vents {}
   vents.follow(rock)
   vents
@@ -163,8 +192,28 @@ pub fn Vents.new(rock: Rock) -> Vents {
 
 // Finds the vents after the rock has changed. One that's widened or narrowed keeps its record.
 pub fn Vents.follow(edit self, rock: Rock) {
+  claim watch_over(@all, rock)
+
+  // A vent has a record only if it's one that was there before.
+  claim every vent in @all { vent.record.age == 0 or was_among(vent, old @all) }
+
   var former = replace(edit @all, [])
-  for (first, last) in openings(rock) {
+  runs = openings(rock)
+  for done, (first, last) in runs {
+    invariant @all.size == done and every k in 0..done { (@all[k].first, @all[k].last) == runs[k] }
+    invariant ids_differ(@all) and ids_differ(former)
+    invariant every vent in @all {
+      vent.id < @next_id and (vent.record.age == 0 or was_among(vent, old @all))
+    }
+
+    invariant every vent in former {
+      vent.id < @next_id and any was in old @all { identical(was, vent) }
+    }
+
+    invariant every vent in @all {
+      every other in former { other.id != vent.id }
+    }
+
     invariant names_differ(@all) and names_differ(former)
     invariant every vent in @all {
       vent.name.is_empty() or every other in former { other.name != vent.name }
@@ -181,9 +230,43 @@ pub fn Vents.follow(edit self, rock: Rock) {
   rename(edit @all)
 }
 
+// Whether a vent is one of these, and has only been widened or narrowed.
+spec fn was_among(vent: Vent, vents: [Vent]) -> Bool {
+  any was in vents {
+    was.first <= vent.last
+      and vent.first <= was.last
+      and was.id == vent.id
+      and was.name == vent.name
+      and was.record.seen == vent.record.seen
+  }
+}
+
 fn openings(rock: Rock) -> List<(Column, Column)> {
+  claim every (first, last) in result { is_opening(first, last, rock) }
+  claim every k in 1..result.size { result[k - 1].1 < result[k].0 }
+  claim every column in 0..columns {
+    if rock.blocks[column].is_open {
+      any (first, last) in result { first <= column <= last }
+    }
+  }
+
   var runs = List<(Column, Column)>()
   for column in 0..columns {
+    invariant every (first, last) in runs {
+      first <= last < column
+        and (every inside in first..last + 1 { rock.blocks[inside].is_open })
+        and (first == 0 or not rock.blocks[first - 1].is_open)
+        and (last == column - 1 or not rock.blocks[last + 1].is_open)
+    }
+
+    invariant every k in 1..runs.size { runs[k - 1].1 < runs[k].0 }
+    invariant if column > 0 and rock.blocks[column - 1].is_open { runs.last()?.1 == column - 1 }
+    invariant every done in 0..column {
+      if rock.blocks[done].is_open {
+        any (first, last) in runs { first <= done <= last }
+      }
+    }
+
     if not rock.is_open(column) { continue }
     if rock.is_open(grid.left_of(column)) {
       runs[runs.size - 1].1 = column

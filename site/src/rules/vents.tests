@@ -276,3 +276,15 @@ test "a new vent doesn't take the name of one on either side" {
   expect vents.all.map(vent => vent.name)
     == ["Nameless Vent", "New Vent 2", "New Vent", "Untried Vent"]
 }
+
+test "a vent that's widened and then narrowed keeps its record and its name" {
+  var vents = lone_vent()
+  _ = vents.play([(calm, 30)])
+  for (first, last) in [(0, 6), (6, 6)] {
+    var rock = Rock()
+    rock.trace(:throat, [(first, 0), (last, 0)])
+    vents.follow(rock)
+    expect spans(vents) == [(0, first, last)]
+    expect (vents.all[0].name, vents.all[0].record.age) == ("Sapphire Pool", 150)
+  }
+}

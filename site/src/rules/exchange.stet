@@ -24,7 +24,7 @@ const seepage = 80_000
 
 pub fn step(hollows: [Hollow], edit waters: Waters) {
   proved require every hollow in hollows { hollow.is_in(waters.rock) }
-  claim waters.rock == old waters.rock
+  claim waters.rock == old waters.rock and waters.air == old waters.air
 
   for hollow in hollows {
     touch_walls(hollow, edit waters)

@@ -32,6 +32,18 @@ pub data Current { up: F64 = 0.0, left: F64 = 0.0 }
 // The grams that have left a mouth, and the greatest speed at which they did.
 pub data Discharge { water: Int = 0, steam: Int = 0, speed: F64 = 0.0 }
 
+// Whether a discharge has all the grams of these parts, and the speed of the fastest.
+pub spec fn is_total_of(total: Discharge, parts: [Discharge]) -> Bool {
+  total.water == parts.sum(part => part.water)
+    and total.steam == parts.sum(part => part.steam)
+    and (every part in parts { not (part.speed > total.speed) })
+    and (not (total.speed > 0.0) or any part in parts { part.speed == total.speed })
+}
+
+pub spec fn grams_in(discharges: [Discharge]) -> Int {
+  discharges.sum(part => part.water + part.steam)
+}
+
 pub fn Discharge.add(edit self, more: Discharge) {
   @water += more.water
   @steam += more.steam
@@ -70,7 +82,13 @@ pub fn Flow.step(
   edit discharges: List<Discharge>,
 ) {
   proved require every hollow in hollows { hollow.is_in(waters.rock) }
-  claim waters.rock == old waters.rock
+  claim waters.rock == old waters.rock and discharges.size == old discharges.size
+
+  // Just what goes into the air is reported, and never at a column that's solid rock.
+  claim grams_in(discharges) - grams_in(old discharges) == waters.air - old waters.air
+  claim every column in 0..min(discharges.size, cell_count) {
+    waters.rock.blocks[column].is_open or identical(discharges[column], (old discharges)[column])
+  }
 
   for hollow in hollows { @gauges[hollow.place] = Gauge.of(waters.cells[hollow.place]) }
   for hollow in hollows {

@@ -1,7 +1,7 @@
 // Everything under the surface: the rock, and the water that moves through it.
 import ./cell { is_phase_step }
 import ./exchange
-import ./flow { Discharge, Flow, steps_per_second }
+import ./flow { Discharge, Flow, grams_in, steps_per_second }
 import ./geotherm { Surroundings }
 import ./grid { cell_count, columns }
 import ./hollows { Hollow }
@@ -44,6 +44,12 @@ pub fn Ground.reshape(edit self, take rock: Rock) {
 
 // Moves time on by one tick, and returns what came out of each column of the surface.
 pub fn Ground.tick(edit self) -> List<Discharge> {
+  claim @rock == old @rock and result.size == columns
+
+  // Nothing goes into the air without being reported at an open column.
+  claim @waters.air <= old @waters.air + grams_in(result)
+  claim every column, part in result { @rock.blocks[column].is_open or part == Discharge {} }
+
   // Each of the tick's eight steps gives every cell its turn to boil, and nothing else does.
   claim Ground.change_phases.calls.size == 8
   claim never uses Waters.change_phase except [Ground.change_phases]
@@ -61,6 +67,7 @@ pub fn Ground.tick(edit self) -> List<Discharge> {
 
 fn Ground.change_phases(edit self) {
   spec before = old @waters.cells
+  claim @rock == old @rock and @waters.air == old @waters.air
   claim every place in 0..cell_count { is_phase_step(before[place], @waters.cells[place]) }
 
   for done, hollow in @hollows {

@@ -3,7 +3,7 @@ import ./fracture { Fracture }
 import ./ground { Ground }
 import ./rock { Rock }
 import ./terraces { Terraces }
-import ./vents { Vents }
+import ./vents { Vents, watch_over }
 
 pub type Park {
   pub readonly ground: Ground,
@@ -11,6 +11,7 @@ pub type Park {
   pub readonly terraces: Terraces = Terraces(),
   fracture: Fracture = Fracture(),
 }
+  claim watch_over(@vents.all, @ground.rock)
 
 pub fn Park.new(take rock: Rock) -> Park { Park { vents: Vents(rock), ground: Ground(rock) } }
 
@@ -22,6 +23,12 @@ pub fn Park.reshape(edit self, take rock: Rock) {
 }
 
 pub fn Park.tick(edit self) {
+  // The vents see each tick once, just as the ground reported it.
+  claim Ground.tick.calls.size == 1 and Vents.watch.calls.size == 1
+  claim before Vents.watch(_, seen, _) {
+    any Ground.tick returned reported { identical(seen, reported[..]) }
+  }
+
   discharges = @ground.tick()
   @vents.watch(discharges, @ground.waters.cells)
   for vent in @vents.all { @terraces.catch_spray(vent, @ground.rock) }

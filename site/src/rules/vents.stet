@@ -1,7 +1,7 @@
 // The openings at the surface, each of which is watched and named.
 import ./boiling { degree }
 import ./cell { Cell, expansion, full }
-import ./flow { Discharge }
+import ./flow { Discharge, is_total_of }
 import ./grid { Column, columns }
 import ./ground { ticks_per_second }
 import ./history {
@@ -96,11 +96,50 @@ pub fn Vent.latest(self) -> Sample { @record.samples.last() else Sample { activi
 // The air slows a fast jet more than a slow one, so its height grows only in step with its speed.
 pub fn jet_meters(speed: F64) -> F64 { speed * 0.35 }
 
+fn Vent.collect(edit self, discharges: [Discharge]) {
+  proved require discharges.size == columns, @first <= @last
+  claim is_total_of(@outflow, discharges[@first..@last + 1])
+  claim is_total_of(@unrecorded, [old @unrecorded, @outflow])
+  claim identical(self, Vent { ..old self, outflow: @outflow, unrecorded: @unrecorded })
+
+  @outflow = Discharge {}
+  for column in @first..@last + 1 {
+    invariant is_total_of(@outflow, discharges[@first..column])
+
+    @outflow.add(discharges[column])
+  }
+
+  @unrecorded.add(@outflow)
+}
+
+spec fn has_sampled(was: Vent, vent: Vent, cells: [Cell]) -> Bool {
+  require cells.size >= columns
+
+  vent.record.seen
+      == was.record.seen + [sample_of(was.unrecorded, cells[(was.first + was.last) / 2])]
+    and vent.name == (if vent.character == was.character { was.name } else { "" })
+    and (vent.id, vent.first, vent.last) == (was.id, was.first, was.last)
+    and identical(vent.outflow, was.outflow)
+    and vent.unrecorded == Discharge {}
+}
+
 fn Vent.take_sample(edit self, cells: [Cell]) {
-  out = replace(edit @unrecorded, Discharge {})
+  proved require cells.size >= columns
+  claim has_sampled(old self, self, cells)
+
+  @note(sample_of(replace(edit @unrecorded, Discharge {}), cells[(@first + @last) / 2]))
+}
+
+// `out` is all that has left a vent since its latest sample, and `throat` is the cell at its
+// middle.
+fn sample_of(out: Discharge, throat: Cell) -> Sample {
+  // Heat alone is never taken for a jet or for steam.
+  claim if out.water == 0 and out.steam == 0 {
+    result.height == 0 and result.activity == if throat.water > 250_000 { :brimming } else { :dry }
+  }
+
   has_jet = out.water + out.steam * expansion > full / 5
   height = if has_jet { (jet_meters(out.speed) * 10.0).to_int_clamped() } else { 0 }
-  throat = cells[(@first + @last) / 2]
   activity: Activity = if out.steam > least_steam and out.steam * 5 > out.water {
     :steaming
   } else if height >= least_eruption_height {
@@ -111,7 +150,7 @@ fn Vent.take_sample(edit self, cells: [Cell]) {
     :dry
   }
 
-  @note(Sample { activity, height, celsius: throat.temperature() / degree })
+  Sample { activity, height, celsius: throat.temperature() / degree }
 }
 
 // A vent whose character changes loses its name, and `Vents` gives it another.
@@ -145,6 +184,7 @@ pub type Vents { pub readonly all: List<Vent> = [], next_id: Int = 0, ticks: Int
     not vent.name.is_empty() and is_name_for(vent.name, vent.character)
   }
   claim names_differ(@all)
+  claim every vent in @all { vent.first <= vent.last }
   claim ids_differ(@all) and every vent in @all { vent.id < @next_id }
 
 spec fn ids_differ(vents: [Vent]) -> Bool {
@@ -278,17 +318,54 @@ fn openings(rock: Rock) -> List<(Column, Column)> {
   runs
 }
 
+// Whether a vent has taken in all that left each of its columns. On every sixth tick, that and what
+// it was holding become a sample. Its name changes only if its character does.
+spec fn has_watched(
+  was: Vent,
+  vent: Vent,
+  discharges: [Discharge],
+  cells: [Cell],
+  is_sampled: Bool,
+) -> Bool {
+  require discharges.size == columns, cells.size >= columns
+
+  (vent.id, vent.first, vent.last) == (was.id, was.first, was.last)
+    and vent.first <= vent.last
+    and is_total_of(vent.outflow, discharges[vent.first..vent.last + 1])
+    and (if vent.character == was.character { vent.name == was.name })
+    and if is_sampled {
+      vent.unrecorded == Discharge {} and any out: Discharge {
+        is_total_of(out, [was.unrecorded, vent.outflow])
+          and vent.record.seen
+            == was.record.seen + [sample_of(out, cells[(vent.first + vent.last) / 2])]
+      }
+    } else {
+      is_total_of(vent.unrecorded, [was.unrecorded, vent.outflow])
+        and vent.record.seen == was.record.seen
+    }
+}
+
 // Takes in one tick's discharges, of which there's one for each column.
 pub fn Vents.watch(edit self, discharges: [Discharge], cells: [Cell]) {
-  for edit vent in @all {
-    vent.outflow = Discharge {}
-    for column in vent.first..=vent.last { vent.outflow.add(discharges[column]) }
-    vent.unrecorded.add(vent.outflow)
+  proved require discharges.size == columns, cells.size >= columns
+  claim @ticks == old @ticks + 1 and @all.size == old @all.size
+  claim every k, vent in @all {
+    has_watched((old @all)[k], vent, discharges, cells, @ticks % 6 == 0)
   }
 
+  for edit vent in @all { vent.collect(discharges) }
+  prove every k, vent in @all { has_watched((old @all)[k], vent, discharges, cells, false) }
+  spec collected = @all
   @ticks += 1
   if @ticks % ticks_per_sample != 0 { return }
-  for edit vent in @all { vent.take_sample(cells) }
+  for done, edit vent in @all {
+    invariant @all.size == collected.size
+    invariant every k in done..@all.size { identical(@all[k], collected[k]) }
+    invariant every k in 0..done { has_sampled(collected[k], @all[k], cells) }
+
+    vent.take_sample(cells)
+  }
+
   rename(edit @all)
 }
 

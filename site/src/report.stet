@@ -26,6 +26,12 @@ pub data Lane {
 }
 
 pub fn lanes(vents: [Vent]) -> List<Lane> {
+  // Each vent has a lane, with its own name and kind.
+  claim result.size == vents.size
+  claim every k, lane in result {
+    lane.id == vents[k].id and lane.name == vents[k].name and lane.kind == vents[k].character.kind
+  }
+
   List.filled_by(vents.size, k => {
     vent = vents[k]
     samples = vent.record.samples

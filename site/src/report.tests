@@ -1,5 +1,8 @@
+import ./rules/flow { Discharge }
 import ./rules/ground { ticks_per_second }
+import ./rules/rock { Rock }
 import ./rules/samples { mouth, throat_and_chamber }
+import ./rules/vents { Vents }
 
 expect trace([]) == "M600 110H600V110"
 expect trace([0, 40, 40, 500]) == "M596 110H597V70H599V0H600V110"
@@ -17,4 +20,43 @@ test "ten meters of water add a bar, and twenty degrees to the boiling point" {
   var ground = Ground(throat_and_chamber(10))
   for _ in 0..60 * ticks_per_second { _ = ground.tick() }
   expect reading(ground, Spot { column: mouth, row: 10 })?.detail == "2.1 bar, boils at 121 °C"
+}
+
+// Two vents, of which the left has a second of water and a second of steam, and the right has a
+// wisp.
+fn two_lanes() -> List<Lane> {
+  var rock = Rock()
+  for (first, last) in [(10, 12), (40, 40)] { rock.trace(:throat, [(first, 0), (last, 0)]) }
+  var vents = Vents(rock), cells = List.filled(grid.columns, Cell {})
+  cells[11] = Cell { heat: 80 * 30_000 }
+  for left in [
+    Discharge { water: full, speed: 40.0 },
+    Discharge { steam: 9000, speed: 20.0 },
+    Discharge {},
+  ] {
+    var discharges = List.filled(grid.columns, Discharge {})
+    (discharges[12], discharges[40]) = (left, Discharge { steam: 260 })
+    for _ in 0..ticks_per_second { vents.watch(discharges, cells) }
+  }
+
+  lanes(vents.all)
+}
+
+test "each lane traces its own vent's water, steam and heat, with the newest at the right" {
+  expect two_lanes().map(lane => (lane.water_trace, lane.steam_trace, lane.heat_trace)) == [
+    ("M585 110H585V40H590V110H600V110", "M585 110H590V75H595V110H600V110", "M585 110H585V50H600"),
+    ("M585 110H600V110", "M585 110H585V100H600V110", "M585 110H600"),
+  ]
+}
+
+expect two_lanes().map(lane => (lane.right, lane.room)) == [(13, 27), (41, 91)]
+
+test "only a vent that was there before, and is now of another known kind, is announced" {
+  before = two_lanes()
+  pool = Lane { ..before[1], kind: :pool, name: "Shiver Pool" }
+  expect discovery(before, [before[0], pool])
+    == "Vent 2 is a quiet pool. The rangers call it Shiver Pool."
+  expect discovery([pool], [Lane { ..pool, name: "Emerald Pool" }]) is none
+  expect discovery([pool], before) is none
+  expect discovery(before[..1], [before[0], pool]) is none
 }

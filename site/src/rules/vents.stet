@@ -103,11 +103,7 @@ fn Vent.collect(edit self, discharges: [Discharge]) {
   claim identical(self, Vent { ..old self, outflow: @outflow, unrecorded: @unrecorded })
 
   @outflow = Discharge {}
-  for column in @first..@last + 1 {
-    invariant is_total_of(@outflow, discharges[@first..column])
-
-    @outflow.add(discharges[column])
-  }
+  for column in @first..=@last { @outflow.add(discharges[column]) }
 
   @unrecorded.add(@outflow)
 }
@@ -254,7 +250,6 @@ pub fn Vents.follow(edit self, rock: Rock) {
       every other in former { other.id != vent.id }
     }
 
-    invariant names_differ(@all) and names_differ(former)
     invariant every vent in @all {
       vent.name.is_empty() or every other in former { other.name != vent.name }
     }
@@ -359,8 +354,6 @@ pub fn Vents.watch(edit self, discharges: [Discharge], cells: [Cell]) {
   @ticks += 1
   if @ticks % ticks_per_sample != 0 { return }
   for done, edit vent in @all {
-    invariant @all.size == collected.size
-    invariant every k in done..@all.size { identical(@all[k], collected[k]) }
     invariant every k in 0..done { has_sampled(collected[k], @all[k], cells) }
 
     vent.take_sample(cells)

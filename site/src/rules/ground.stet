@@ -32,6 +32,11 @@ pub fn Ground.new(take rock: Rock) -> Ground {
 
 // Changes the rock. Whatever was in a passage that's now filled is squeezed out into the open.
 pub fn Ground.reshape(edit self, take rock: Rock) {
+  claim @rock == rock
+  claim every place in 0..cell_count {
+    if rock.blocks[place].is_open { @waters.cells[place] == (old @waters.cells)[place] }
+  }
+
   for hollow in @hollows {
     if not rock.is_open(hollow.place) { @flow.stop(hollow.place) }
   }

@@ -8,6 +8,7 @@ import ./history {
   earns, ends_in_endless_jet, has_kept_on, has_stopped, is_geyser, is_jet, lately, spent,
 }
 import ./naming { Character, is_name_for }
+import ./openings { is_opening }
 import ./record { Activity, Record, Sample, least_eruption_height, samples_per_second }
 import ./rock { Rock }
 
@@ -31,6 +32,7 @@ pub type Vent {
   absence: Int = 0,
 }
   claim @name.is_empty() or is_name_for(@name, @character)
+  // It's a geyser just when its eruptions make it one, and `Record` ties those to its samples.
   claim (@character.kind == :geyser) == is_geyser(@record.eruptions, @record.seen)
   // However long a name is kept, no sign says geyser until a jet has stopped within three minutes.
   claim if @character.kind == :geyser {
@@ -96,6 +98,7 @@ pub fn Vent.latest(self) -> Sample { @record.samples.last() else Sample { activi
 // The air slows a fast jet more than a slow one, so its height grows only in step with its speed.
 pub fn jet_meters(speed: F64) -> F64 { speed * 0.35 }
 
+// Adds up what left each of its columns in one tick.
 fn Vent.collect(edit self, discharges: [Discharge]) {
   proved require discharges.size == columns, @first <= @last
   claim is_total_of(@outflow, discharges[@first..@last + 1])
@@ -104,10 +107,10 @@ fn Vent.collect(edit self, discharges: [Discharge]) {
 
   @outflow = Discharge {}
   for column in @first..=@last { @outflow.add(discharges[column]) }
-
   @unrecorded.add(@outflow)
 }
 
+// Whether a vent has made one sample of all that it was holding.
 spec fn has_sampled(was: Vent, vent: Vent, cells: [Cell]) -> Bool {
   require cells.size >= columns
 
@@ -181,21 +184,13 @@ pub type Vents { pub readonly all: List<Vent> = [], next_id: Int = 0, ticks: Int
   }
   claim names_differ(@all)
   claim every vent in @all { vent.first <= vent.last }
+  // The page tells vents apart by their ids.
   claim ids_differ(@all) and every vent in @all { vent.id < @next_id }
 
 spec fn ids_differ(vents: [Vent]) -> Bool {
   every later in 0..vents.size {
     every k in 0..later { vents[k].id != vents[later].id }
   }
-}
-
-// Whether these columns are open at the surface, and have rock or the edge of the grid on each
-// side.
-spec fn is_opening(first: Column, last: Column, rock: Rock) -> Bool {
-  first <= last
-    and (every column in first..last + 1 { rock.blocks[column].is_open })
-    and (first == 0 or not rock.blocks[first - 1].is_open)
-    and (last == columns - 1 or not rock.blocks[last + 1].is_open)
 }
 
 // Whether there's one vent for each of the rock's openings, from left to right.
@@ -234,7 +229,7 @@ pub fn Vents.follow(edit self, rock: Rock) {
   claim every vent in @all { vent.record.age == 0 or was_among(vent, old @all) }
 
   var former = replace(edit @all, [])
-  runs = openings(rock)
+  runs = openings.find(rock)
   for done, (first, last) in runs {
     invariant @all.size == done and every k in 0..done { (@all[k].first, @all[k].last) == runs[k] }
     invariant ids_differ(@all) and ids_differ(former)
@@ -274,43 +269,6 @@ spec fn was_among(vent: Vent, vents: [Vent]) -> Bool {
       and was.name == vent.name
       and was.record.seen == vent.record.seen
   }
-}
-
-fn openings(rock: Rock) -> List<(Column, Column)> {
-  claim every (first, last) in result { is_opening(first, last, rock) }
-  claim every k in 1..result.size { result[k - 1].1 < result[k].0 }
-  claim every column in 0..columns {
-    if rock.blocks[column].is_open {
-      any (first, last) in result { first <= column <= last }
-    }
-  }
-
-  var runs = List<(Column, Column)>()
-  for column in 0..columns {
-    invariant every (first, last) in runs {
-      first <= last < column
-        and (every inside in first..last + 1 { rock.blocks[inside].is_open })
-        and (first == 0 or not rock.blocks[first - 1].is_open)
-        and (last == column - 1 or not rock.blocks[last + 1].is_open)
-    }
-
-    invariant every k in 1..runs.size { runs[k - 1].1 < runs[k].0 }
-    invariant if column > 0 and rock.blocks[column - 1].is_open { runs.last()?.1 == column - 1 }
-    invariant every done in 0..column {
-      if rock.blocks[done].is_open {
-        any (first, last) in runs { first <= done <= last }
-      }
-    }
-
-    if not rock.is_open(column) { continue }
-    if rock.is_open(grid.left_of(column)) {
-      runs[runs.size - 1].1 = column
-    } else {
-      runs.push((column, column))
-    }
-  }
-
-  runs
 }
 
 // Whether a vent has taken in all that left each of its columns. On every sixth tick, that and what

@@ -60,3 +60,18 @@ test "only a vent that was there before, and is now of another known kind, is an
   expect discovery([pool], before) is none
   expect discovery(before[..1], [before[0], pool]) is none
 }
+
+test "the gauge reads what's in a passage, and not the rock behind it" {
+  var ground = Ground(throat_and_chamber(10))
+  chamber = Spot { column: mouth, row: 10 }
+  expect reading(ground, chamber)?.headline == "Air, 10 °C"
+  for _ in 0..60 * ticks_per_second { _ = ground.tick() }
+  celsius = ground.waters.cells[10 * grid.columns + mouth].temperature() / degree
+  expect reading(ground, chamber)?.headline == "Water, {celsius} °C"
+}
+
+test contents_of {
+  Cell { water: 500_001, steam: 9000 } => "Water"
+  Cell { water: 500_000, steam: 834 }  => "Steam"
+  Cell { water: 500_000, steam: 833 }  => "Air"
+}

@@ -21,6 +21,8 @@ test judge {
   [(calm, 20)]                               => :hot_pool
   [(Sample { ..calm, celsius: 40 }, 20)]     => :warm_pool
   [(Sample { ..calm, celsius: 12 }, 20)]     => :cold_pool
+  [(Sample { ..calm, celsius: 12 }, 10), (calm, 10)] => :warm_pool
+  [(Sample { activity: :steaming, height: 100 }, 19), (Sample { activity: :steaming }, 1)] => :loud_steam
   [(Sample { activity: :dry }, 30)]          => :unknown
   [(Sample { activity: :dry }, 50)]          => :hole
   [(Sample { activity: :steaming }, 20)]     => :soft_steam
@@ -49,9 +51,21 @@ test "the evidence gives the height and the interval, or the temperature" {
   expect evidence(:geyser, record_of([(jet, 5), (calm, 20)])) == "Geyser, 12 m, seen once"
   expect evidence(:geyser, record_of([(jet, 5), (calm, 20), (jet, 5)]))
     == "Geyser, 12 m, every 25 s"
+  expect evidence(:geyser, record_of([
+    (jet, 5),
+    (calm, 20),
+    (Sample { ..jet, height: 70 }, 5),
+    (calm, 35),
+    (jet, 1),
+  ])) == "Geyser, 7 m, every 40 s"
+  expect evidence(:spouter, record_of([(jet, 50), (Sample { ..jet, height: 40 }, 5)]))
+    == "Perpetual spouter, 12 m"
   expect evidence(:spouter, record_of([(jet, 50)])) == "Perpetual spouter, 12 m"
   expect evidence(:spouter, record_of([(jet, 200), (calm, 30)])) == "Perpetual spouter, stopped"
   expect evidence(:pool, record_of([(calm, 30)])) == "Quiet pool, 70 °C"
+  expect evidence(:steam_vent, record_of([(calm, 30), (jet, 5)])) == "Steam vent, 77 °C"
+  expect evidence(:hole, Record()) == "Dry hole"
+  expect evidence(:unknown, Record()) == "Being watched"
 }
 
 test "names are numbered once they run out" {

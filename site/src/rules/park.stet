@@ -1,5 +1,6 @@
 // The whole simulation, with nothing about how it's drawn.
 import ./fracture { Fracture }
+import ./grid
 import ./ground { Ground }
 import ./rock { Rock }
 import ./terraces { Terraces }
@@ -25,8 +26,8 @@ pub fn Park.reshape(edit self, take rock: Rock) {
 pub fn Park.tick(edit self) {
   // The vents see each tick once, just as the ground reported it.
   claim Ground.tick.calls.size == 1 and Vents.watch.calls.size == 1
-  claim before Vents.watch(_, seen, _) {
-    any Ground.tick returned reported { identical(seen, reported[..]) }
+  claim before Vents.watch(_, seen, cells) {
+    cells.size == grid.cell_count and any Ground.tick returned reported { identical(seen, reported[..]) }
   }
 
   discharges = @ground.tick()

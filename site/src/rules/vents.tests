@@ -243,6 +243,8 @@ test soon_after {
   wisp, 200, steam                          => [:loud_steam]
   wisp, 200, calm                           => []
   calm, 200, Sample { ..calm, celsius: 40 } => []
+  calm, 110, Sample { ..calm, celsius: 40 } => [:warm_pool]
+  calm, 115, Sample { ..calm, celsius: 40 } => []
   calm, 60, Sample { ..calm, celsius: 40 }  => [:warm_pool]
 }
 

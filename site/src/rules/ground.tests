@@ -80,3 +80,13 @@ test "however an erupting geyser is recarved, no water is lost or left in rock" 
     expect in_passages + ground.waters.aquifer + ground.waters.air == total_water
   }
 }
+
+test "a passage that's filled in goes still, and its water finds its way back to the aquifer" {
+  var ground = Ground(throat_and_chamber(33))
+  _ = ground.run(7)
+  ground.reshape(Rock())
+  expect ground.flow.currents.all(current => current.up == 0.0 and current.left == 0.0)
+  spilled = ground.waters.air
+  _ = ground.run(60)
+  expect spilled > full and ground.waters.air < spilled / 10
+}

@@ -27,7 +27,8 @@ pub fn Park.tick(edit self) {
   // The vents see each tick once, just as the ground reported it.
   claim Ground.tick.calls.size == 1 and Vents.watch.calls.size == 1
   claim before Vents.watch(_, seen, cells) {
-    cells.size == grid.cell_count and any Ground.tick returned reported { identical(seen, reported[..]) }
+    cells.size == grid.cell_count
+      and any Ground.tick returned reported { identical(seen, reported[..]) }
   }
 
   discharges = @ground.tick()

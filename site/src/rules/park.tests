@@ -184,3 +184,11 @@ test "an old pool isn't called quiet for a moment once it has a jet" {
 
   expect park.names_until(440) == ["New Vent", "Surprise Geyser"]
 }
+
+test "each geyser builds its own terrace, and a cold pool and bare ground have none" {
+  var park = Park(Scene.twins.rock())
+  park.drag(:chamber, (14, 0), (14, 4))
+  expect park.kinds_after(100) == [:pool, :geyser, :geyser]
+  expect park.vents.all.map(vent => park.terraces.tiers_over(vent) > 1.0) == [false, true, true]
+  expect park.terraces.stacks[..14].all(stack => stack.is_empty())
+}

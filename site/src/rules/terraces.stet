@@ -40,6 +40,9 @@ pub fn Terraces.tiers_over(self, vent: Vent) -> F64 {
 }
 
 pub fn Terraces.catch_spray(edit self, vent: Vent, rock: Rock) {
+  // Only hot water that has really left a vent builds anything.
+  claim if vent.outflow.water == 0 or vent.latest().celsius < 80 { identical(self, old self) }
+
   is_steamy = vent.latest().activity == :steaming
   thrown = if is_steamy { 0.0 } else { jet_meters(vent.outflow.speed) * 0.8 }
   splash = Splash {

@@ -1,3 +1,7 @@
+import ./cell { Cell }
+import ./flow { Discharge }
+import ./vents { Vents }
+
 const boiling_splash = Splash {
   center: 41.0,
   reach: 10.0,
@@ -46,4 +50,29 @@ test "carving a pool removes the ledges over it, and none grow there again" {
 test "a mound at the end of the basin steps down to it" {
   terraces = after_splashes(2000, Splash { ..boiling_splash, center: 0.5 })
   expect terraces.stacks[..3].map(stack => stack.size) == [1, 2, 3]
+}
+
+// The first mineral at each site, once a boiling vent from column 40 to 45 has thrown this.
+fn minerals_from(discharge: Discharge) -> List<Mineral?> {
+  var rock = Rock(), terraces = Terraces()
+  rock.trace(:throat, [(40, 0), (45, 0)])
+  var vents = Vents(rock)
+  for _ in 0..6 {
+    vents.watch([discharge; columns], [Cell { heat: 100 * cell.lining }; columns])
+  }
+
+  terraces.catch_spray(vents.all[0], rock)
+  terraces.stacks.map(stack => stack.first()?.mineral)
+}
+
+test "a wide vent's jet lands evenly on both sides, and a faster one lands further out" {
+  (speed, sites) = each((10.0, 4), (40.0, 8))
+  minerals = minerals_from(Discharge { water: 50_000, speed })
+  expect minerals[..20].reversed() == minerals[23..43]
+  expect minerals.count(mineral => mineral is not none) == 2 * sites
+}
+
+test "a vent that's steaming leaves sulfur, and one that's throwing water doesn't" {
+  expect minerals_from(Discharge { water: 20_000, steam: 9000, speed: 40.0 })[23] == :sulfur
+  expect minerals_from(Discharge { water: 20_000, speed: 40.0 })[23] == :silica
 }

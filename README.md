@@ -27,20 +27,39 @@ A name comes only from what the vent has been seen to do. A jet counts once it's
 
 ## The rules
 
-Masses are whole grams, and heat is whole calories. These are **proved**:
+Masses are whole grams, and heat is whole calories. These are **proved** of the water:
 
 - **Water and steam keep an exact total,** counting the passages, the aquifer and what has gone into the air.
-- **Boiling a gram takes 540 calories, and condensing it returns 540.** The cells' heat, with their steam's latent heat, always equals a running account of what has come in and gone out.
-- **A cell boils only above the boiling point for its pressure,** and condenses only below it. Three degrees past that point, it always does so if it has any water or steam to change. Nothing else makes steam.
+- **Solid rock holds no water or steam,** however it's recarved.
+- **Boiling a gram takes 540 calories, and condensing it returns 540.** The cells' heat, with their steam's latent heat, always equals a running account of what has come in and gone out. Boiling, flowing and conducting never write in that account.
+- **A cell boils only above the boiling point for its pressure,** and condenses only below it. Three degrees past that point, it always does so if it has any water or steam to change. That holds for every cell at each of a tick's eight steps, and nothing else makes or condenses steam.
+- **A cell's temperature is its heat shared among its water, steam and walls. Its pressure is half its own water's weight, plus the push of any overfilling,** by the formula in cell.stet. More water or steam never lowers it.
 - **More pressure never lowers the boiling point,** which is 100 °C in the open air.
-- **A vent is a geyser only while its record has a jet that ended within three minutes,** and a quiet pool only while the last twenty seconds of its record have no jet of three meters or more. That holds however long it has kept its kind. The judging is given nothing but the record and its own earlier answers.
 
-These are **only tested**:
+These are **proved** of the vents:
 
-- A cell's temperature and pressure are worked out rightly, so that the pressure in still water is the weight above it. The boiling points are close to a steam table's.
-- Deep water passes 100 °C and then flashes. The same chamber makes a pool, a geyser or a steam vent, depending on its depth.
-- Taking each vent's record, and putting its kind into words on a sign. So is the rest of "How a vent is named", including that a settled vent keeps its name, and that a changed one gets another.
-- Carving, undo, cracks and terraces, and all that the page draws and says. The shaders have only been run on a software GPU.
+- **Each opening at the surface is one vent, and all that erupts is recorded.** Whatever flows into the air is reported at an open column. Each vent adds up all its columns, at every tick, and makes one sample of every six ticks. A vent's record is never given to one that didn't overlap it.
+- **Each eruption in a record is a jet that its samples show,** with its true start, end and height. No jet is missed. One is forgotten only by the rule for jets of over three minutes, or once it's over four minutes old and not among the last six.
+- **A vent is a geyser just when "How a vent is named" says so:** from the end of a jet of three minutes or less, through any later jet that isn't endless, and until its wait runs out. An endless jet is a steam vent or a spouter at once.
+- **Any other kind has been earned within the last two minutes.**
+  - A spouter had a jet of over 40 seconds that was steam for under 53% of a stretch, which covers from half to all of that jet's last two minutes.
+  - A steam vent had such a jet with 47% or more, or steamed for a fifth of 20 seconds.
+  - A quiet pool was full for 70% of 20 seconds, or if it ebbs, held water within a minute.
+  - A dry hole held water for under 5% of a minute, and steamed for under 30% of 20 seconds.
+- **No vent is a quiet pool or a dry hole within 20 seconds of a jet,** or after 20 seconds of steady steam. A vent is only left undecided in its first 40 seconds, or within 20 seconds of a jet.
+- **Three minutes of being only dry, full, steaming or spouting give a vent that kind,** unless it's a geyser that's still being waited for.
+- **No two vents share a name, and each name goes with its vent's character,** such as a hot pool or a fitful geyser. A name changes only when the character does. The page is handed each vent's own name and kind.
+- **Spray builds terraces only if it's water that left a vent at 80 °C or more.**
+
+The proofs stop short of these, which are **only tested**:
+
+- The cells' pressures add up, so that the pressure in still water is the weight above it. Up to 40 bar, the boiling points are within about four degrees of a steam table's.
+- How much water and heat move, and where to. Deep water passes 100 °C and then flashes. The same chamber makes a pool, a geyser or a steam vent, depending on its depth.
+- Which open column a jet is reported at, how fast it is, and how much of it is steam. So is turning that into a sample's height and activity, where it's only proved that a vent with nothing coming out has no jet or steam. Every proof about kinds starts from those samples.
+- Which character a vent has within its kind, such as a hot or a warm pool, and which name it gets where several are earned. So is the rest of "How a vent is named", including that a settled vent keeps its name, that a new cycle gets another, and that a widened vent keeps its record.
+- Carving, undo and cracks, where terraces grow and their colors, and all that the page draws and says. The shaders have only been run on a software GPU.
+
+A proof covers only the calls that return. Where an index or an overflow isn't ruled out, it's **checked at run time**, and would stop the park with a panic.
 
 It's a toy, and not a forecast. Gravity is tripled, heat and groundwater move very quickly, water is soft, and steam expands 120 times and not 1,600. The rock never cools. Spray, clouds and bubbles are only pictures of water that's counted elsewhere.
 
@@ -48,7 +67,7 @@ It's a toy, and not a forecast. Gravity is tripled, heat and groundwater move ve
 
 It's all in site/src.
 
-- **rules/** is the simulation. Start with cell.stet and waters.stet, which hold most of the proofs. flow.stet and exchange.stet decide what should move, but only `Waters` can move it, so they can be changed without another proof. park.stet ties it all together.
+- **rules/** is the simulation. Start with cell.stet and waters.stet, which hold the proofs about water. flow.stet and exchange.stet decide what should move, but only `Waters` can move it, so they only have to prove that it goes to an open cell, and that what leaves is reported. record.stet, naming.stet and vents.stet watch and name the vents. Their claims use the words in history.stet, which repeats the rules on purpose and is never run. park.stet ties it all together.
 - **draw/** has the shaders and the things that are only seen. picture.stet draws a frame.
 - **views/** has the controls, the signs and the traces, which are HTML and SVG.
 - world.stet runs the park and the visitor's hand, and visit.stet connects that to the page.

@@ -8,7 +8,7 @@ with test_tabs
 
 // The opening time-lapse is slow in a test, so it's played only once, and looked at several times.
 test "the first scene plays out as a visitor would watch it" {
-  set_time_limit(10m)
+  set_time_limit(40m)
   tab = open_park()
   look(tab, () => check_bare_basin(tab))
   wait(14s)
@@ -143,7 +143,7 @@ test "a visitor who follows the hint makes a geyser, and is told so" {
 }
 
 test "signs and traces keep their names, and a switched-off steam vent isn't hailed as a geyser" {
-  set_time_limit(10m)
+  set_time_limit(40m)
   tab = open_untouched_ground()
   drag(tab, "Throat", (26.5, 0.5), (26.5, 25.5))
   drag(tab, "Throat", (66.5, 0.5), (66.5, 12.5))

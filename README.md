@@ -38,7 +38,7 @@ Masses are whole grams, and heat is whole calories. These are **proved** of the 
 
 These are **proved** of the vents:
 
-- **Each opening at the surface is one vent, and all that erupts is recorded.** Whatever flows into the air is reported at an open column. Each vent adds up all its columns, at every tick, and makes one sample of every six ticks. A vent's record is never given to one that didn't overlap it.
+- **Each opening at the surface is one vent, and all that erupts is recorded.** Whatever goes into the air is reported at an open column, unless a fill squeezed it out. Each vent adds up all its columns, at every tick, and makes one sample of every six ticks. A vent's record is never given to one that didn't overlap it.
 - **Each eruption in a record is a jet that its samples show,** with its true start, end and height. No jet is missed. One is forgotten only by the rule for jets of over three minutes, or once it's over four minutes old and not among the last six.
 - **A vent is a geyser just when "How a vent is named" says so:** from the end of a jet of three minutes or less, through any later jet that isn't endless, and until its wait runs out. An endless jet is a steam vent or a spouter at once.
 - **Any other kind has been earned within the last two minutes.**
@@ -47,9 +47,9 @@ These are **proved** of the vents:
   - A quiet pool was full for 70% of 20 seconds, or if it ebbs, held water within a minute.
   - A dry hole held water for under 5% of a minute, and steamed for under 30% of 20 seconds.
 - **No vent is a quiet pool or a dry hole within 20 seconds of a jet,** or after 20 seconds of steady steam. A vent is only left undecided in its first 40 seconds, or within 20 seconds of a jet.
-- **Three minutes of being only dry, full, steaming or spouting give a vent that kind,** unless it's a geyser that's still being waited for.
-- **No two vents share a name, and each name goes with its vent's character,** such as a hot pool or a fitful geyser. A name changes only when the character does. The page is handed each vent's own name and kind.
-- **Spray builds terraces only if it's water that left a vent at 80 °C or more.**
+- **Three minutes of one thing give a vent that kind,** unless it's a geyser whose wait hasn't run out. That covers being dry, full or steaming with no jet, and an unbroken jet of steam or of water.
+- **No two vents share a name, and each name goes with its vent's character,** such as a hot pool or a fitful geyser. A name changes only when the character does. The lane that's made for the page has its vent's own name and kind.
+- **A vent's spray builds terraces only while water is leaving it,** and its latest sample is 80 °C or more.
 
 The proofs stop short of these, which are **only tested**:
 

@@ -225,8 +225,10 @@ pub fn Vents.new(rock: Rock) -> Vents {
 pub fn Vents.follow(edit self, rock: Rock) {
   claim watch_over(@all, rock)
 
-  // A vent has a record only if it's one that was there before.
-  claim every vent in @all { vent.record.age == 0 or was_among(vent, old @all) }
+  // Each vent is either one that was there before, or a new one with a blank record.
+  claim every vent in @all {
+    was_among(vent, old @all) or (vent.id >= old @next_id and vent.record.age == 0)
+  }
 
   var former = replace(edit @all, [])
   runs = openings.find(rock)
@@ -234,7 +236,8 @@ pub fn Vents.follow(edit self, rock: Rock) {
     invariant @all.size == done and every k in 0..done { (@all[k].first, @all[k].last) == runs[k] }
     invariant ids_differ(@all) and ids_differ(former)
     invariant every vent in @all {
-      vent.id < @next_id and (vent.record.age == 0 or was_among(vent, old @all))
+      vent.id < @next_id
+        and (was_among(vent, old @all) or (vent.id >= old @next_id and vent.record.age == 0))
     }
 
     invariant every vent in former {

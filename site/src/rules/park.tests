@@ -192,3 +192,23 @@ test "each geyser builds its own terrace, and a cold pool and bare ground have n
   expect park.vents.all.map(vent => park.terraces.tiers_over(vent) > 1.0) == [false, true, true]
   expect park.terraces.stacks[..14].all(stack => stack.is_empty())
 }
+
+// A throat and a chamber, with a shallow ditch that runs eight meters to one side of the mouth.
+fn park_with_ditch(depth: Int) -> Park {
+  var park = park_with_throat(depth)
+  park.drag(:chamber, (63, depth), (69, depth))
+  park.drag(:throat, (66, 0), (74, 0))
+  park
+}
+
+test "a geyser with a ditch beside it still builds terraces" {
+  var park = park_with_ditch(28)
+  expect park.kinds_after(100) == [:geyser]
+  expect park.terraces.stacks.any(stack => not stack.is_empty())
+}
+
+test "a steam vent with a ditch beside it isn't cold" {
+  var park = park_with_ditch(33)
+  expect park.kinds_after(100) == [:steam_vent]
+  expect park.vents.all[0].record.mean_celsius(20) >= 80
+}

@@ -76,3 +76,31 @@ test "a vent that's steaming leaves sulfur, and one that's throwing water doesn'
   expect minerals_from(Discharge { water: 20_000, steam: 9000, speed: 40.0 })[23] == :sulfur
   expect minerals_from(Discharge { water: 20_000, speed: 40.0 })[23] == :silica
 }
+
+type Meters = Int where 0 <= it <= 30
+
+test "a boiling jet is recorded as boiling and builds terraces, wherever it is in a mouth" (
+  to_left: Meters,
+  to_right: Meters,
+  is_steam: Bool,
+) {
+  var rock = Rock(), terraces = Terraces()
+  rock.trace(:throat, [(60 - to_left, 0), (60 + to_right, 0)])
+  var vents = Vents(rock), discharges = List.filled(columns, Discharge {})
+  discharges[60] = Discharge {
+    water: 200_000,
+    steam: if is_steam { 90_000 } else { 0 },
+    speed: 40.0,
+  }
+
+  // The rest of the mouth is cold, and the rock on each side is hotter than the jet.
+  cells = List.filled_by(columns, column => {
+    celsius = if column == 60 { 100 } else if rock.is_open(column) { 10 } else { 300 }
+    Cell { heat: celsius * cell.lining }
+  })
+
+  for _ in 0..6 { vents.watch(discharges, cells) }
+  terraces.catch_spray(vents.all[0], rock)
+  expect vents.all[0].latest().celsius == 100
+  expect terraces.stacks.any(stack => not stack.is_empty())
+}

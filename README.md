@@ -15,7 +15,7 @@ stet prove    # proves the claims
 
 ## How a vent is named
 
-A name comes only from what the vent has been seen to do. A jet counts once it's three meters high, and has stopped once it has been gone for two seconds.
+A name comes only from what the vent has been seen to do. A jet counts once it's three meters high, and has stopped once it has been gone for two seconds. A vent's temperature is that of the hottest part of its mouth.
 
 - **A vent is a geyser once an eruption has ended.** It stays one through a later jet, until that jet has lasted both more than 40 seconds and more than twice as long as the longest finished eruption in its record. Then it's a steam vent or a perpetual spouter.
 - **Nobody can tell whether a first jet will stop.** During that one, a vent may be called a steam vent after about 20 seconds of steam, and is called a steam vent or a spouter after 40 seconds, even if it turns out to be a geyser.

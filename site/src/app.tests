@@ -71,7 +71,7 @@ fn check_names_and_traces(tab: BrowserTab) {
   names: List<Text> = ["Emerald Pool", "Clockwork Geyser", "Roaring Vent"]
   expect tab.texts(css(".lane strong")) == names and tab.texts(css(".sign span")) == names
   expect tab.texts(css(".lane small"))
-    == ["Quiet pool, 44 °C", "Geyser, 21 m, every 31 s", "Steam vent, 92 °C"]
+    == ["Quiet pool, 45 °C", "Geyser, 21 m, every 31 s", "Steam vent, 92 °C"]
 
   sign = tab.bounding_box(css(".sign.kind-geyser"))
   expect pixel_of(tab, 51.0, 0.0).0 < sign.x < pixel_of(tab, 55.0, 0.0).0

@@ -112,10 +112,9 @@ fn Vent.collect(edit self, discharges: [Discharge]) {
 
 // Whether a vent has made one sample of all that it was holding.
 spec fn has_sampled(was: Vent, vent: Vent, cells: [Cell]) -> Bool {
-  require cells.size >= columns
+  require cells.size >= columns, was.first <= was.last
 
-  vent.record.seen
-      == was.record.seen + [sample_of(was.unrecorded, cells[(was.first + was.last) / 2])]
+  vent.record.seen == was.record.seen + [sample_of(was.unrecorded, cells[was.first..was.last + 1])]
     and vent.name == (if vent.character == was.character { was.name } else { "" })
     and (vent.id, vent.first, vent.last) == (was.id, was.first, was.last)
     and identical(vent.outflow, was.outflow)
@@ -123,33 +122,40 @@ spec fn has_sampled(was: Vent, vent: Vent, cells: [Cell]) -> Bool {
 }
 
 fn Vent.take_sample(edit self, cells: [Cell]) {
-  proved require cells.size >= columns
+  proved require cells.size >= columns, @first <= @last
   claim has_sampled(old self, self, cells)
 
-  @note(sample_of(replace(edit @unrecorded, Discharge {}), cells[(@first + @last) / 2]))
+  @note(sample_of(replace(edit @unrecorded, Discharge {}), cells[@first..@last + 1]))
 }
 
-// `out` is all that has left a vent since its latest sample, and `throat` is the cell at its
-// middle.
-fn sample_of(out: Discharge, throat: Cell) -> Sample {
+// `out` is all that has left a vent since its latest sample, and `mouth` is its cells in the top
+// row.
+fn sample_of(out: Discharge, mouth: [Cell]) -> Sample {
+  require not mouth.is_empty()
+
   // Heat alone is never taken for a jet or for steam.
   claim if out.water == 0 and out.steam == 0 {
-    result.height == 0 and result.activity == if throat.water > 250_000 { :brimming } else { :dry }
+    result.height == 0
+      and result.activity
+        == if mouth[(mouth.size - 1) / 2].water > 250_000 { :brimming } else { :dry }
   }
 
+  middle = mouth[(mouth.size - 1) / 2]
   has_jet = out.water + out.steam * expansion > full / 5
   height = if has_jet { (jet_meters(out.speed) * 10.0).to_int_clamped() } else { 0 }
   activity: Activity = if out.steam > least_steam and out.steam * 5 > out.water {
     :steaming
   } else if height >= least_eruption_height {
     :spouting
-  } else if throat.water > full / 4 {
+  } else if middle.water > full / 4 {
     :brimming
   } else {
     :dry
   }
 
-  Sample { activity, height, celsius: throat.temperature() / degree }
+  // Hot water may come up anywhere in a wide mouth, and leave the rest of it cold.
+  hottest = mouth.map(cell => cell.temperature()).max() else panic("a mouth has a cell")
+  Sample { activity, height, celsius: hottest / degree }
 }
 
 // A vent whose character changes loses its name, and `Vents` gives it another.
@@ -293,7 +299,7 @@ spec fn has_watched(
       vent.unrecorded == Discharge {} and any out: Discharge {
         is_total_of(out, [was.unrecorded, vent.outflow])
           and vent.record.seen
-            == was.record.seen + [sample_of(out, cells[(vent.first + vent.last) / 2])]
+            == was.record.seen + [sample_of(out, cells[vent.first..vent.last + 1])]
       }
     } else {
       is_total_of(vent.unrecorded, [was.unrecorded, vent.outflow])

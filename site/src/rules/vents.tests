@@ -294,7 +294,7 @@ test "a vent that's widened and then narrowed keeps its record and its name" {
 // The throat is at 97 degrees, and holds `standing` grams.
 fn sampled(grams: Int, steam_grams: Int, speed: F64, standing: Size) -> (Activity, Int) {
   throat = Cell { water: standing, heat: 97 * (standing + 30_000) }
-  sample = sample_of(Discharge { water: grams, steam: steam_grams, speed }, throat)
+  sample = sample_of(Discharge { water: grams, steam: steam_grams, speed }, [throat])
   if sample.celsius != 97 { panic("the sample isn't as hot as the throat") }
   (sample.activity, sample.height)
 }

@@ -212,3 +212,24 @@ test "a steam vent with a ditch beside it isn't cold" {
   expect park.kinds_after(100) == [:steam_vent]
   expect park.vents.all[0].record.mean_celsius(20) >= 80
 }
+
+test "a geyser keeps its name when its mouth is widened by a drag toward it" {
+  side = each(-1, 1)
+  var park = Park(Scene.neighbors.rock())
+  park.run_until(70)
+  for away in [3, 2, 1] {
+    park.drag(:throat, (50 + side * away, 0), (50 + side * away, 0))
+  }
+
+  expect park.vents.all[1].name == "Clockwork Geyser"
+}
+
+test "a geyser keeps its name when it's cut off from its ditch" {
+  side = each(-1, 1)
+  var park = Park(Scene.neighbors.rock())
+  park.run_until(70)
+  park.drag(:throat, (50, 0), (50 + side * 8, 0))
+  park.drag(:fill, (50 + side * 3, 0), (50 + side * 3, 0))
+  expect park.vents.all.first_where(vent => vent.first <= 50 <= vent.last)?.name
+    == "Clockwork Geyser"
+}

@@ -236,6 +236,11 @@ pub fn Vents.follow(edit self, rock: Rock) {
     was_among(vent, old @all) or (vent.id >= old @next_id and vent.record.age == 0)
   }
 
+  // A vent that's only widened is never swapped for one with a shorter record, whatever it meets.
+  claim every was in old @all {
+    every vent in @all { keeps_up_with(was, vent) }
+  }
+
   var former = replace(edit @all, [])
   runs = openings.find(rock)
   for done, (first, last) in runs {
@@ -267,6 +272,10 @@ pub fn Vents.follow(edit self, rock: Rock) {
   }
 
   rename(edit @all)
+}
+
+spec fn keeps_up_with(was: Vent, vent: Vent) -> Bool {
+  if vent.first <= was.first and was.last <= vent.last { vent.record.age >= was.record.age }
 }
 
 // Whether a vent is one of these, and has only been widened or narrowed.

@@ -291,6 +291,31 @@ test "a vent that's widened and then narrowed keeps its record and its name" {
   }
 }
 
+type Nearby = Int where 14 <= it <= 26
+data Cut { from: Nearby, to: Nearby, is_fill: Bool, is_deep: Bool }
+
+test "however the ground around a throat is recarved, its record stays with it" (
+  begun_at: Nearby,
+  cuts: List<Cut>,
+) {
+  // The first drag runs along the surface, and then goes down.
+  var rock = Rock()
+  rock.trace(:throat, [(begun_at, 0), (begun_at, 0)])
+  var vents = Vents(rock)
+  rock.trace(:throat, [(begun_at, 0), (20, 0), (20, 5)])
+  vents.follow(rock)
+  _ = vents.play([(calm, 30)])
+
+  for cut in cuts {
+    depth = if cut.is_deep { 2 } else { 0 }
+    rock.trace(if cut.is_fill { :fill } else { :throat }, [(cut.from, 0), (cut.to, depth)])
+    rock.trace(:throat, [(20, 0), (20, 5)])
+    vents.follow(rock)
+    kept = vents.all.filter(vent => vent.record.age > 0)
+    expect kept is [vent] and vent.first <= 20 <= vent.last and vent.name == "Sapphire Pool"
+  }
+}
+
 // The throat is at 97 degrees, and holds `standing` grams.
 fn sampled(grams: Int, steam_grams: Int, speed: F64, standing: Size) -> (Activity, Int) {
   throat = Cell { water: standing, heat: 97 * (standing + 30_000) }

@@ -24,6 +24,7 @@ A name comes only from what the vent has been seen to do. A jet counts once it's
 - **A vent that has gone on in the same way for four minutes has one name, and keeps it.** That covers any cycle of two minutes or less, and a cycle that earns several names by turns keeps one of them. It also covers hovering about a line between two names: within 2 °C, five percent of the time, or about a second or a meter of an eruption. A geyser's four minutes run from the first whole eruption of its rhythm.
 - **A lasting change earns a new name,** within three minutes for a pool, a steam vent, a spouter or a dry hole. A pool loses its name at once to a jet, and after about 20 seconds of steady steam. In a vent's first two minutes, while it fills and warms, its name follows it closely.
 - **A geyser that falls quiet is waited for** twice as long as the longest of its last five intervals, or 100 seconds if it has erupted only once. The wait is at least 20 seconds, and at least any interval in the two minutes up to its last eruption. This wait, and the time that a geyser's jet is given to stop, can outlast the three and four minutes above.
+- **A vent keeps its record as its mouth is reshaped.** Where two mouths are joined, the one that has been watched longer is kept, or the left one if they're as old. Where one is cut in two, the part over its throat is kept, and the other is a new vent.
 
 ## The rules
 
@@ -38,7 +39,7 @@ Masses are whole grams, and heat is whole calories. These are **proved** of the 
 
 These are **proved** of the vents:
 
-- **Each opening at the surface is one vent, and all that erupts is recorded.** Whatever goes into the air is reported at an open column, unless a fill squeezed it out. Each vent adds up all its columns, at every tick, and makes one sample of every six ticks. A vent's record is never given to one that didn't overlap it.
+- **Each opening at the surface is one vent, and all that erupts is recorded.** Whatever goes into the air is reported at an open column, unless a fill squeezed it out. Each vent adds up all its columns, at every tick, and makes one sample of every six ticks. A vent's record is never given to one that didn't overlap it, and widening a vent never leaves it with a shorter one.
 - **Each eruption in a record is a jet that its samples show,** with its true start, end and height. No jet is missed. One is forgotten only by the rule for jets of over three minutes, or once it's over four minutes old and not among the last six.
 - **A vent is a geyser just when "How a vent is named" says so:** from the end of a jet of three minutes or less, through any later jet that isn't endless, and until its wait runs out. An endless jet is a steam vent or a spouter at once.
 - **Any other kind has been earned within the last two minutes.**
@@ -56,7 +57,7 @@ The proofs stop short of these, which are **only tested**:
 - The cells' pressures add up, so that the pressure in still water is the weight above it. Up to 40 bar, the boiling points are within about four degrees of a steam table's.
 - How much water and heat move, and where to. Deep water passes 100 °C and then flashes. The same chamber makes a pool, a geyser or a steam vent, depending on its depth.
 - Which open column a jet is reported at, how fast it is, and how much of it is steam. So is turning that into a sample's height and activity, where it's only proved that a vent with nothing coming out has no jet or steam. Every proof about kinds starts from those samples.
-- Which character a vent has within its kind, such as a hot or a warm pool, and which name it gets where several are earned. So is the rest of "How a vent is named", including that a settled vent keeps its name, that a new cycle gets another, and that a widened vent keeps its record.
+- Which character a vent has within its kind, such as a hot or a warm pool, and which name it gets where several are earned. So is the rest of "How a vent is named", including that a settled vent keeps its name, that a new cycle gets another, and which part of a vent that's narrowed or cut in two keeps its record.
 - Carving, undo and cracks, where terraces grow and their colors, and all that the page draws and says. The shaders have only been run on a software GPU.
 
 A proof covers only the calls that return. Where an index or an overflow isn't ruled out, it's **checked at run time**, and would stop the park with a panic.

@@ -19,7 +19,8 @@ const least_steam = 1500
 
 // A vent is a run of open cells in the top row, from column `first` to column `last`. `outflow` is
 // what left it in the latest tick, and `unrecorded` is all that has left since the latest sample.
-// `absence` counts the samples since it last looked like its `character`.
+// `absence` counts the samples since it last looked like its `character`. `throat` is the column
+// that its record stays with if it's cut in two.
 pub type Vent {
   pub readonly id: Int,
   pub readonly first: Column,
@@ -28,6 +29,7 @@ pub type Vent {
   pub readonly character: Character = :unknown,
   pub readonly name: Text = "",
   pub readonly outflow: Discharge = Discharge {},
+  throat: Column,
   unrecorded: Discharge = Discharge {},
   absence: Int = 0,
 }
@@ -189,7 +191,7 @@ pub type Vents { pub readonly all: List<Vent> = [], next_id: Int = 0, ticks: Int
     not vent.name.is_empty() and is_name_for(vent.name, vent.character)
   }
   claim names_differ(@all)
-  claim every vent in @all { vent.first <= vent.last }
+  claim every vent in @all { vent.first <= vent.throat <= vent.last }
   // The page tells vents apart by their ids.
   claim ids_differ(@all) and every vent in @all { vent.id < @next_id }
 
@@ -227,7 +229,8 @@ pub fn Vents.new(rock: Rock) -> Vents {
   vents
 }
 
-// Finds the vents after the rock has changed. One that's widened or narrowed keeps its record.
+// Finds the vents after the rock has changed. One that's widened or narrowed keeps its record, and
+// where several are joined, the one that has been watched longest does.
 pub fn Vents.follow(edit self, rock: Rock) {
   claim watch_over(@all, rock)
 
@@ -263,15 +266,64 @@ pub fn Vents.follow(edit self, rock: Rock) {
       vent.name.is_empty() or every other in former { other.name != vent.name }
     }
 
-    if former.find_where(vent => vent.first <= last and first <= vent.last) is some(same) {
-      @all.push(Vent { ..former.remove(same), first, last })
+    invariant every was in old @all {
+      (done > 0 and was.first <= runs[done - 1].1) or any vent in former { identical(was, vent) }
+    }
+
+    invariant every was in old @all {
+      every vent in @all { keeps_up_with(was, vent) }
+    }
+
+    if eldest_in(first, last, former, rock) is some(same) {
+      was = former.remove(same)
+      @all.push(Vent { ..was, first, last, throat: throat_near(was.throat, first, last, rock) })
     } else {
-      @all.push(Vent { id: @next_id, first, last })
+      throat = throat_near((first + last) / 2, first, last, rock)
+      @all.push(Vent { id: @next_id, first, last, throat })
       @next_id += 1
     }
   }
 
   rename(edit @all)
+}
+
+// Of the vents that live on in this opening, finds the one with the longest record.
+fn eldest_in(first: Column, last: Column, vents: [Vent], rock: Rock) -> Int? {
+  claim is_eldest(result, first, last, vents, rock)
+
+  var eldest: Int? = none
+  for k, vent in vents {
+    invariant is_eldest(eldest, first, last, vents[..k], rock)
+
+    if not vent.lives_on_in(first, last, rock) { continue }
+    if eldest is some(best) and vents[best].record.age >= vent.record.age { continue }
+    eldest = k
+  }
+
+  eldest
+}
+
+spec fn is_eldest(found: Int?, first: Column, last: Column, vents: [Vent], rock: Rock) -> Bool {
+  k = found else return every vent in vents { not vent.lives_on_in(first, last, rock) }
+  0 <= k < vents.size and vents[k].lives_on_in(first, last, rock) and every vent in vents {
+    if vent.lives_on_in(first, last, rock) { vent.record.age <= vents[k].record.age }
+  }
+}
+
+// A vent goes with its throat, or with any part that's left of it once that has been filled.
+fn Vent.lives_on_in(self, first: Column, last: Column, rock: Rock) -> Bool {
+  if rock.is_open(@throat) { first <= @throat <= last } else { @first <= last and first <= @last }
+}
+
+// An opening's nearest column that leads down, or just its nearest if it's only a ditch.
+fn throat_near(column: Column, first: Column, last: Column, rock: Rock) -> Column {
+  require first <= last
+  claim first <= result <= last
+
+  List
+      .filled_by(last - first + 1, k => Column(first + k))
+      .min_by(other => (not rock.is_open(grid.below(other)), (other - column).abs()))
+    else panic("an opening has a column")
 }
 
 spec fn keeps_up_with(was: Vent, vent: Vent) -> Bool {

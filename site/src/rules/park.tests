@@ -1,3 +1,4 @@
+import ./boiling { bar }
 import ./ground { ticks_per_second }
 import ./naming { Kind }
 import ./record { samples_per_second }
@@ -232,4 +233,16 @@ test "a geyser keeps its name when it's cut off from its ditch" {
   park.drag(:fill, (50 + side * 3, 0), (50 + side * 3, 0))
   expect park.vents.all.first_where(vent => vent.first <= 50 <= vent.last)?.name
     == "Clockwork Geyser"
+}
+
+test "the pressure in a sealed chamber builds smoothly until it cracks" {
+  var park = Park(Scene.untouched.rock())
+  park.drag(:chamber, (50, 29), (60, 29))
+  (cells, middle) = (park.ground.hollows.size, 29 * grid.columns + 55)
+  expect park.kinds_after(25) == []
+  while park.ground.hollows.size == cells {
+    was = park.ground.waters.cells[middle].pressure()
+    park.tick()
+    expect (Int(park.ground.waters.cells[middle].pressure()) - was).abs() < bar
+  }
 }

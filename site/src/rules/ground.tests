@@ -1,8 +1,8 @@
-import ./boiling { degree, meter_of_water }
+import ./boiling { bar, degree, meter_of_water }
 import ./cell { expansion, full }
 import ./grid { Place }
 import ./rock { Tool }
-import ./samples { mouth, throat_and_chamber, wide_shaft }
+import ./samples { hot_bedrock, mouth, throat_and_chamber, wide_shaft }
 import ./waters { total_water }
 
 fn under_mouth(depth: Int) -> Place { depth * columns + mouth }
@@ -89,4 +89,27 @@ test "a passage that's filled in goes still, and its water finds its way back to
   spilled = ground.waters.air
   _ = ground.run(60)
   expect spilled > full and ground.waters.air < spilled / 10
+}
+
+type Across = Int where 14 <= it <= 26
+type Down = Int where 24 <= it <= 32
+data Bend { column: Across, row: Down, is_wide: Bool }
+type Bends = List<Bend> where it.size <= 3
+
+// The weight of the water and the knock of a surge come to a few bar.
+test "pressure spreads through sealed plumbing of any shape" (bends: Bends) {
+  set_time_limit(120s)
+  var rock = hot_bedrock(), at = (mouth, 29)
+  rock.trace(:chamber, [at, at])
+  for bend in bends {
+    rock.trace(if bend.is_wide { :chamber } else { :throat }, [at, (bend.column, bend.row)])
+    at = (bend.column, bend.row)
+  }
+
+  var ground = Ground(rock)
+  for _ in 0..50 * ticks_per_second {
+    _ = ground.tick()
+    pressures = ground.hollows.map(hollow => Int(ground.waters.cells[hollow.place].pressure()))
+    expect (pressures.max() else 0) - (pressures.min() else 0) < 10 * bar
+  }
 }

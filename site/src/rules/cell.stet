@@ -63,6 +63,13 @@ pub fn Cell.pressure(self) -> Size {
   excess * bar / (room + give) + (full - room) * meter_of_water / (2 * full)
 }
 
+// About how many pascals a gram of water adds, as it squeezes into the room that's left.
+// That's 5 for water alone, and far more for a nearly full cell with steam under pressure.
+pub fn Cell.stiffness(self) -> F64 {
+  room = F64(max(full - @water, 0) + give)
+  F64(bar) * F64(@steam * expansion + give) / (room * room)
+}
+
 // Packing more into a cell never relieves it, so lifting water out never makes it harder to boil.
 pub proof fn packing_never_lowers_the_pressure(less: Cell, more: Cell) {
   claim if less.water <= more.water and less.steam <= more.steam {

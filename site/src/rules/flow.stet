@@ -23,6 +23,11 @@ const open_water_drag = 0.3
 const drag_per_wall = 0.25
 const turbulent_drag = 0.03
 
+// A step is too long for a cell that's stiffer than this. Its push would overshoot, and come back
+// harder at each step. So that push is eased, and a cell that's twice as stiff also brakes a
+// current.
+const most_stiffness = 9.0
+
 // Water is lighter by this share for each degree, which drives convection wherever there's room.
 const lightening = 0.001
 
@@ -52,7 +57,13 @@ pub fn Discharge.add(edit self, more: Discharge) {
 
 // A cell as it was when the step began. `head` is its pressure in meters of water, and `weight` is
 // 1.0 for a cell that's full of freezing water.
-data Gauge { head: F64 = 0.0, weight: F64 = 0.0, water: F64 = 0.0, steam: F64 = 0.0 }
+data Gauge {
+  head: F64 = 0.0,
+  weight: F64 = 0.0,
+  water: F64 = 0.0,
+  steam: F64 = 0.0,
+  stiffness: F64 = 0.0,
+}
 
 const open_air = Gauge {}
 
@@ -63,6 +74,7 @@ fn Gauge.of(cell: Cell) -> Gauge {
     weight: water / F64(full) * (1.0 - lightening * F64(cell.temperature()) / F64(degree)),
     water,
     steam: F64(cell.steam),
+    stiffness: cell.stiffness(),
   }
 }
 
@@ -154,7 +166,9 @@ fn Flow.carry(self, here: Place, there: Place, speed: F64, edit waters: Waters) 
 // The next speed of a current toward a cell that's `rise` meters higher.
 fn accelerate(speed: F64, here: Gauge, there: Gauge, rise: F64, walls: Int) -> F64 {
   weight = (here.weight + there.weight) / 2.0
-  pushed = speed + (here.head - there.head - weight * rise) * gravity * step_seconds
+  push = (here.head - there.head - weight * rise) * gravity * step_seconds
+  overshoot = max(here.stiffness, there.stiffness) / most_stiffness
+  pushed = speed / max(overshoot / 2.0, 1.0) + push / max(overshoot, 1.0)
 
   // A current dies away once there's nothing left to feed it.
   is_starved = if pushed > 0.0 { here.is_nearly_empty() } else { there.is_nearly_empty() }

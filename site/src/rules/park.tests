@@ -246,3 +246,19 @@ test "the pressure in a sealed chamber builds smoothly until it cracks" {
     expect (Int(park.ground.waters.cells[middle].pressure()) - was).abs() < bar
   }
 }
+
+// A sealed chamber whose crack has been running for this many ticks.
+fn cracking_park(ticks: Int) -> Park {
+  var park = Park(Scene.untouched.rock())
+  park.drag(:chamber, (50, 29), (52, 29))
+  cells = park.ground.hollows.size
+  while park.ground.hollows.size == cells { park.tick() }
+  for _ in 0..ticks { park.tick() }
+  park
+}
+
+test "undoing a chamber as it cracks leaves untouched ground" {
+  var park = cracking_park(10)
+  park.reshape(Scene.untouched.rock())
+  expect park.kinds_after(5) == [] and park.ground.hollows.is_empty()
+}

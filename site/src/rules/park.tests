@@ -1,4 +1,5 @@
 import ./boiling { bar }
+import ./grid { Place }
 import ./ground { ticks_per_second }
 import ./naming { Kind }
 import ./record { samples_per_second }
@@ -261,4 +262,42 @@ test "undoing a chamber as it cracks leaves untouched ground" {
   var park = cracking_park(10)
   park.reshape(Scene.untouched.rock())
   expect park.kinds_after(5) == [] and park.ground.hollows.is_empty()
+}
+
+// Whether there's a way down from this open cell to the row, through open cells.
+fn leads_down(rock: Rock, from: Place, row: Int) -> Bool {
+  var found = Set.of([from]), waiting: List<Place> = [from]
+  while waiting.pop() is some(place) {
+    if grid.row_of(place) >= row { return true }
+    for neighbor in grid.neighbors(place) {
+      if neighbor is some(next) and rock.is_open(next) and not found.has(next) {
+        found.add(next)
+        waiting.push(next)
+      }
+    }
+  }
+
+  false
+}
+
+type CrackTicks = Int where 0 <= it <= 50
+type FillColumn = Int where 44 <= it <= 54
+type FillRow = Int where 0 <= it <= 27
+
+test "wherever a running crack is filled, it only grows while it's joined to its chamber" (
+  ticks: CrackTicks,
+  column: FillColumn,
+  row: FillRow,
+  is_across: Bool,
+) {
+  set_time_limit(120s)
+  var park = cracking_park(ticks)
+  park.drag(:fill, (column, row), (if is_across { 98 - column } else { column }, row))
+  for _ in 0..2 * ticks_per_second {
+    was = copy park.ground.rock
+    park.tick()
+    for hollow in park.ground.hollows {
+      expect was.is_open(hollow.place) or leads_down(park.ground.rock, hollow.place, 29)
+    }
+  }
 }

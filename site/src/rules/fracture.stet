@@ -9,8 +9,9 @@ const ticks_per_meter = 2
 // After a crack, the pressure is given this long to fall before there can be another.
 const rest_ticks = 25 * ticks_per_second
 
-// `tip` is the top of the crack that's running, if one is.
-pub type Fracture { tip: Spot? = none, ticks_to_wait: Int = 0 }
+// `course` is the cells of the crack that's running, if one is, from the roof that failed to its
+// tip.
+pub type Fracture { course: List<Spot> = [], ticks_to_wait: Int = 0 }
 
 pub fn Fracture.new() -> Fracture { Fracture {} }
 
@@ -20,11 +21,17 @@ pub fn Fracture.tick(edit self, ground: Ground) -> Rock? {
   if @ticks_to_wait > 0 { return none }
   @ticks_to_wait = ticks_per_meter
 
-  from = @tip else (try failing_roof(ground))
+  // Nothing drives a crack once any of it has been filled in.
+  if @course.any(spot => not ground.rock.is_open(grid.place_at(spot.column, spot.row))) {
+    @course.clear()
+  }
+
+  if @course.is_empty() { @course.push(try failing_roof(ground)) }
+  from = @course[@course.size - 1]
   to = Spot { column: (from.column + swerve(from)).clamp(0, grid.columns - 1), row: from.row - 1 }
-  @tip = to
+  @course.extend([Spot { ..from, row: to.row }, to])
   if to.row == 0 or ground.rock.is_open(grid.place_at(from.column, to.row)) {
-    (@tip, @ticks_to_wait) = (none, rest_ticks)
+    (@course, @ticks_to_wait) = ([], rest_ticks)
   }
 
   var rock = ground.rock

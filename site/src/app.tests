@@ -129,6 +129,15 @@ test "a phone shows part of the basin, and can walk along it" {
   expect not tab.overflows_horizontally(css("main"))
 }
 
+test "a window that's only just too narrow for the basin settles on one size of picture" {
+  set_time_limit(10m)
+  tab = open_untouched_ground()
+  tab.resize(1180, 990)
+  wait(300ms)
+  shown = tab.bounding_box(css("canvas")).height.round()
+  expect tab.attribute(css("canvas"), "height") == shown.to_fixed(0)
+}
+
 test "a visitor who follows the hint makes a geyser, and is told so" {
   set_time_limit(10m)
   tab = open_untouched_ground()

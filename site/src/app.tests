@@ -138,6 +138,23 @@ test "a window that's only just too narrow for the basin settles on one size of 
   expect tab.attribute(css("canvas"), "height") == shown.to_fixed(0)
 }
 
+// The picture's shape decides whether there's a slider, so the slider mustn't change that shape.
+test "at any width, the toolbar is as high with the slider as without it" {
+  set_time_limit(10m)
+  tab = open_untouched_ground()
+  for width in 320..1400 by 60 {
+    heights = [(width / 2, 0), (width * 2, 1)].map(((height, sliders)) => {
+      tab.resize(width, height + 120)
+      wait(200ms)
+      expect tab.count(css(".walk")) == sliders
+      expect sliders == 0 or tab.bounding_box(css(".walk")).width >= 100.0
+      tab.bounding_box(css(".toolbar")).height
+    })
+
+    expect (width, heights[0]) == (width, heights[1])
+  }
+}
+
 test "a visitor who follows the hint makes a geyser, and is told so" {
   set_time_limit(10m)
   tab = open_untouched_ground()

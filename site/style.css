@@ -16,10 +16,12 @@ main { display: flex; flex-direction: column; height: 100dvh; background: #17111
 
 .toolbar { padding: 0.5rem 0.75rem; --gap: 0.4rem; }
 .toolbar > .icon[aria-pressed="true"] { color: var(--primary-text); }
-.legend { display: flex; align-items: center; gap: 0.4rem; margin: auto; }
+/* Its size doesn't depend on what's in it, or the slider would resize the picture that it's shown for. */
+.middle { display: flex; align-items: center; gap: 1rem; flex: 1 1 17rem; min-width: 0; height: 2rem; }
+.legend { display: flex; flex: none; align-items: center; gap: 0.4rem; margin: auto; }
 .legend i { width: 7rem; height: 0.5rem; border-radius: 1rem; background: linear-gradient(to right, #174ea6, #1495c8, #3fd9cb, #f3eea0, #ff8f7a); }
 .toasts { --toasts-inset: 1rem 1rem auto auto; }
-.walk { flex: 1 1 8rem; width: auto; }
+.walk { flex: 1; min-width: 0; }
 
 .kind-unknown, .kind-hole { --kind: #b3a8b5; }
 .kind-geyser { --kind: #ffb454; }
@@ -48,7 +50,12 @@ main { display: flex; flex-direction: column; height: 100dvh; background: #17111
 .axis { display: flex; justify-content: space-between; margin: 0.15rem 0.75rem 0.25rem; padding-left: var(--names); font-size: 0.7rem; }
 .axis i { display: inline-block; width: 0.5rem; height: 0.5rem; margin: 0 0.25rem 0 0.6rem; background: currentColor; }
 
+@media (max-width: 1300px) {
+  .legend:has(+ .walk) { display: none; }
+}
+
 @media (max-width: 1100px) {
+  .middle { flex-basis: 8rem; }
   .legend, :not([aria-pressed="true"]) > .tool-name { display: none; }
 }
 

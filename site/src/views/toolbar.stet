@@ -39,23 +39,25 @@ pub view Toolbar() {
     </button>
     <PaceButton pace={:paused} label="Pause"><Icon name={icons.pause}/></PaceButton>
     <PaceButton pace={:fast} label="Fast forward"><Icon name={icons.fast_forward}/></PaceButton>
-    <small class="legend muted">"Water 10 °C"<i></i>"150 °C"</small>
+    <div class="middle">
+      <small class="legend muted">"Water 10 °C"<i></i>"150 °C"</small>
+      if camera.is_cropped(visit.shown) {
+        <input
+          class="walk"
+          type="range"
+          aria-label="Walk along the basin"
+          min="0"
+          max={grid.columns}
+          value={visit.focus}
+          on.input={visit.walk_to(value)}
+        />
+      }
+    </div>
     <SceneMenu/>
     <button class="ghost" aria-label="Field guide" on.click={@shows_guide = true}>
       <Icon name={icons.book_open}/><span class="tool-name">"Field guide"</span>
     </button>
     if @shows_guide { <Guide on.close={@shows_guide = false}/> }
-    if camera.is_cropped(visit.shown) {
-      <input
-        class="walk"
-        type="range"
-        aria-label="Walk along the basin"
-        min="0"
-        max={grid.columns}
-        value={visit.focus}
-        on.input={visit.walk_to(value)}
-      />
-    }
   </div>
 }
 

@@ -129,6 +129,22 @@ test "a phone shows part of the basin, and can walk along it" {
   expect not tab.overflows_horizontally(css("main"))
 }
 
+test "all of the gauge is on the screen, wherever a visitor points" {
+  set_time_limit(10m)
+  tab = open_park()
+  for width in [320, 360, 720] {
+    tab.resize(width, 740)
+    wait(200ms)
+    picture = tab.bounding_box(css("canvas"))
+    for share in [0.03, 0.25, 0.49, 0.52, 0.75, 0.97] {
+      tab.point_at(css("canvas"), picture.width * share, picture.height * 0.9)
+      wait(200ms)
+      gauge = tab.bounding_box(css(".gauge"))
+      expect 0.0 <= gauge.x and gauge.x + gauge.width <= picture.width
+    }
+  }
+}
+
 test "a window that's only just too narrow for the basin settles on one size of picture" {
   set_time_limit(10m)
   tab = open_untouched_ground()

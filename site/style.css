@@ -32,7 +32,7 @@ main { display: flex; flex-direction: column; height: 100dvh; background: #17111
 
 .sign { display: flex; align-items: center; translate: 0.8rem 0; border-radius: 1rem; font: 0.8rem/1 var(--font-heading); white-space: nowrap; background: #17111acc; }
 .sign span { padding: 0 0.55rem 0 0.35rem; overflow: hidden; text-overflow: ellipsis; line-height: 1.15rem; }
-.gauge { display: grid; translate: 3rem -110%; padding: 0.3rem 0.6rem; border-radius: 0.4rem; white-space: nowrap; font-variant-numeric: tabular-nums; background: #17111ae0; }
+.gauge { display: grid; left: var(--across); translate: 3rem -110%; padding: 0.3rem 0.6rem; border-radius: 0.4rem; white-space: nowrap; font-variant-numeric: tabular-nums; background: #17111ae0; }
 .gauge.flipped { translate: calc(-100% - 2.2rem) -110%; }
 
 /* The height is fixed, so that the picture doesn't move under the pointer when a vent opens. */
@@ -66,4 +66,7 @@ main { display: flex; flex-direction: column; height: 100dvh; background: #17111
   .traces { grid-auto-rows: minmax(2.1rem, 1fr); }
   .lane > div { flex-direction: column; }
   .park h1 { font-size: 1.3rem; }
+
+  /* There's no room beside the pointer, so it goes above, and slides to stay in the picture. */
+  .gauge, .gauge.flipped { translate: calc(-1 * var(--across)) calc(-100% - 2rem); }
 }

@@ -30,7 +30,7 @@ pub view Gauge() {
   reading = visit.reading else return
   at = percent_of(reading.spot.column, reading.spot.row)
 
-  <p class="gauge" class.flipped={at.x > 50} style.left="{F64(at.x)}%" style.top="{F64(at.y)}%">
+  <p class="gauge" class.flipped={at.x > 50} style.--across="{F64(at.x)}%" style.top="{F64(at.y)}%">
     <strong>{reading.headline}</strong>
     <small>{reading.detail}</small>
   </p>

@@ -26,3 +26,13 @@ pub fn is_cropped(camera: Camera2d) -> Bool { camera.size.x < F32(columns) }
 expect fit(4, 0) == Camera2d { top_left: vec2(-67, -29), size: vec2(266, 66.5) }
 expect fit(0.5, 0).top_left.x == -1.5
 expect is_cropped(fit(1, 0)) and not is_cropped(fit(1.6, 0))
+
+type Hundredths = Int where 20 <= it <= 400
+
+test "a window with no slider shows every column" (aspect: Hundredths, focus: grid.Column) {
+  camera = fit(F32(aspect) / 100, F32(focus))
+  (left, right) = (camera.top_left.x, camera.top_left.x + camera.size.x)
+  expect is_cropped(camera) or (left <= 0 and right >= F32(columns))
+}
+
+expect is_cropped(fit(1.51, 50))

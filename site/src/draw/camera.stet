@@ -21,7 +21,8 @@ pub fn fit(aspect: F32, focus: F32) -> Camera2d {
   Camera2d { top_left: vec2(center - size.x / 2, bottom - height), size }
 }
 
-pub fn is_cropped(camera: Camera2d) -> Bool { camera.size.x < F32(columns) }
+// The window may be against one end of the basin, with all of that margin showing.
+pub fn is_cropped(camera: Camera2d) -> Bool { camera.size.x < F32(columns) + margin }
 
 expect fit(4, 0) == Camera2d { top_left: vec2(-67, -29), size: vec2(266, 66.5) }
 expect fit(0.5, 0).top_left.x == -1.5

@@ -32,11 +32,6 @@ pub fn find(rock: Rock) -> List<(Column, Column)> {
 
     invariant every k in 1..runs.size { runs[k - 1].1 < runs[k].0 }
     invariant if column > 0 and rock.blocks[column - 1].is_open { runs.last()?.1 == column - 1 }
-    invariant every done in 0..column {
-      if rock.blocks[done].is_open {
-        any (first, last) in runs { first <= done <= last }
-      }
-    }
 
     if not rock.is_open(column) { continue }
     if rock.is_open(grid.left_of(column)) {

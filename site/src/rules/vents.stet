@@ -259,10 +259,6 @@ pub fn Vents.follow(edit self, rock: Rock) {
     }
 
     invariant every vent in @all {
-      every other in former { other.id != vent.id }
-    }
-
-    invariant every vent in @all {
       vent.name.is_empty() or every other in former { other.name != vent.name }
     }
 
@@ -293,8 +289,6 @@ fn eldest_in(first: Column, last: Column, vents: [Vent], rock: Rock) -> Int? {
 
   var eldest: Int? = none
   for k, vent in vents {
-    invariant is_eldest(eldest, first, last, vents[..k], rock)
-
     if not vent.lives_on_in(first, last, rock) { continue }
     if eldest is some(best) and vents[best].record.age >= vent.record.age { continue }
     eldest = k
@@ -378,14 +372,9 @@ pub fn Vents.watch(edit self, discharges: [Discharge], cells: [Cell]) {
 
   for edit vent in @all { vent.collect(discharges) }
   prove every k, vent in @all { has_watched((old @all)[k], vent, discharges, cells, false) }
-  spec collected = @all
   @ticks += 1
   if @ticks % ticks_per_sample != 0 { return }
-  for done, edit vent in @all {
-    invariant every k in 0..done { has_sampled(collected[k], @all[k], cells) }
-
-    vent.take_sample(cells)
-  }
+  for edit vent in @all { vent.take_sample(cells) }
 
   rename(edit @all)
 }

@@ -13,11 +13,21 @@ stet test     # runs the tests, some of them in Chromium
 stet prove    # proves the claims
 ```
 
+## Questions for the owner
+
+The spec doesn't settle these. Each says what happens today.
+
+1. **Should "Start over" ask first, or be undoable?** It throws away all the carving at once, for good.
+2. **Should a keyboard be able to carve, and to read the gauge?** Both need a pointer.
+3. **Should Undo bring back more than the rock?** It doesn't restore the record of a vent that was filled or joined to another, or terraces that were carved away. It also closes any crack that has opened since the stroke began, even a distant one that has become a geyser.
+4. **Should a geyser be forgotten once it has become a pool?** Its old eruptions still count. If it erupts once after ten quiet minutes, it's called a geyser through twenty more.
+5. **Should every deep sealed chamber crack?** The field guide promises a surprise, but a small one that's cut into the hot rock boils dry, and stays sealed.
+
 ## How a vent is named
 
 A name comes only from what the vent has been seen to do. A jet counts once it's three meters high, and has stopped once it has been gone for two seconds. A vent's temperature is that of the hottest part of its mouth.
 
-- **A vent is a geyser once an eruption has ended.** It stays one through a later jet, until that jet has lasted both more than 40 seconds and more than twice as long as the longest finished eruption in its record. Then it's a steam vent or a perpetual spouter.
+- **A vent is a geyser once an eruption has ended.** It stays one through a later jet, until that jet has lasted both more than 40 seconds and more than twice as long as the longest finished eruption in its record. Then it's a steam vent or a perpetual spouter. A former geyser is one again as soon as a new jet begins.
 - **Nobody can tell whether a first jet will stop.** During that one, a vent may be called a steam vent after about 20 seconds of steam, and is called a steam vent or a spouter after 40 seconds, even if it turns out to be a geyser.
 - **A jet that played for more than three minutes isn't an eruption.** It doesn't make the vent a geyser, or count as its longest. If it had turned a geyser into a steam vent or a spouter, the next jet is a first jet again.
 - **A jet that never stops is a steam vent if it's steam for most of the time,** and otherwise a spouter. Between 47 and 53 percent, it keeps the name that it has.
@@ -41,7 +51,7 @@ These are **proved** of the vents:
 
 - **Each opening at the surface is one vent, and all that erupts is recorded.** Whatever goes into the air is reported at an open column, unless a fill squeezed it out. Each vent adds up all its columns, at every tick, and makes one sample of every six ticks. A vent's record is never given to one that didn't overlap it, and widening a vent never leaves it with a shorter one.
 - **Each eruption in a record is a jet that its samples show,** with its true start, end and height. No jet is missed. One is forgotten only by the rule for jets of over three minutes, or once it's over four minutes old and not among the last six.
-- **A vent is a geyser just when "How a vent is named" says so:** from the end of a jet of three minutes or less, through any later jet that isn't endless, and until its wait runs out. An endless jet is a steam vent or a spouter at once.
+- **A vent is a geyser just when "How a vent is named" says so:** from the end of a jet of three minutes or less, until its wait runs out, and during any later jet that isn't endless, even one that comes after that wait. An endless jet is a steam vent or a spouter at once.
 - **Any other kind has been earned within the last two minutes.**
   - A spouter had a jet of over 40 seconds that was steam for under 53% of a stretch, which covers from half to all of that jet's last two minutes.
   - A steam vent had such a jet with 47% or more, or steamed for a fifth of 20 seconds.
@@ -54,15 +64,15 @@ These are **proved** of the vents:
 
 The proofs stop short of these, which are **only tested**:
 
-- The cells' pressures add up, so that the pressure in still water is the weight above it. Up to 40 bar, the boiling points are within about four degrees of a steam table's.
+- The cells' pressures add up, so that the pressure in still water is the weight above it. It builds evenly in a sealed chamber, though a running crack can knock it to about 50 bar for a moment. Up to 40 bar, the boiling points are within about four degrees of a steam table's.
 - How much water and heat move, and where to. Deep water passes 100 °C and then flashes. The same chamber makes a pool, a geyser or a steam vent, depending on its depth.
-- Which open column a jet is reported at, how fast it is, and how much of it is steam. So is turning that into a sample's height and activity, where it's only proved that a vent with nothing coming out has no jet or steam. Every proof about kinds starts from those samples.
+- Which open column a jet is reported at, how fast it is, and how much of it is steam. So is turning that into a sample's height, activity and temperature, where it's only proved that a vent with nothing coming out has no jet or steam. Every proof about kinds starts from those samples.
 - Which character a vent has within its kind, such as a hot or a warm pool, and which name it gets where several are earned. So is the rest of "How a vent is named", including that a settled vent keeps its name, that a new cycle gets another, and which part of a vent that's narrowed or cut in two keeps its record.
-- Carving, undo and cracks, where terraces grow and their colors, and all that the page draws and says. The shaders have only been run on a software GPU.
+- Carving, undo and cracks, which stop if they're filled in. That eruptions do build terraces, where they grow and their colors. All that the page draws and says. The shaders have only been run on a software GPU.
 
 A proof covers only the calls that return. Where an index or an overflow isn't ruled out, it's **checked at run time**, and would stop the park with a panic.
 
-It's a toy, and not a forecast. Gravity is tripled, heat and groundwater move very quickly, water is soft, and steam expands 120 times and not 1,600. The rock never cools. Spray, clouds and bubbles are only pictures of water that's counted elsewhere.
+It's a toy, and not a forecast. Gravity is tripled, heat and groundwater move very quickly, water is soft, and steam expands 120 times and not 1,600. The rock never cools. Spray, clouds and bubbles are only pictures of water that's counted elsewhere, and a jet is drawn across its whole mouth.
 
 ## The code
 

@@ -1,4 +1,5 @@
-import ./rules/grid
+import ./rules/grid { Place, cell_count }
+import ./rules/rock { Block }
 import ./rules/scenes { Scene }
 import ./visiting { Visit }
 
@@ -80,4 +81,68 @@ test "a running crack runs on, just as it would have, when a far stroke is undon
   visit.undo()
   for _ in 0..2 * 20 { visit.tick() }
   expect visit.park.vents.all.map(vent => (vent.first, vent.last)) == [(47, 48)]
+}
+
+fn differences(before: Rock, after: Rock) -> List<Place> {
+  List.filled_by(cell_count, k => Place(k)).filter(k => before.blocks[k] != after.blocks[k])
+}
+
+// What the cells that a stroke changed were before it, and the cells that have cracked since.
+data Watched { before: Map<Place, Block>, cracked: Set<Place> = Set() }
+
+// Undoes a stroke. Unless that closes a cell just under one that has cracked, where a crack may
+// have begun, it has to take back that stroke and no more.
+fn check_undo(edit visit: Visit, stroke: Watched, cracked: Set<Place>) {
+  was = copy visit.park.ground.rock
+  visit.undo()
+  rock = visit.park.ground.rock
+  changed = differences(was, rock)
+  expect changed.all(place => stroke.before.has(place) or cracked.has(place))
+  expect stroke.before.all((place, block) => rock.blocks[place].material == block.material)
+
+  closed = changed.filter(place => stroke.before.has(place) and not rock.is_open(place))
+  if closed.any(place => grid.above(place) is some(roof) and cracked.has(roof)) { return }
+  expect changed.all(place => stroke.before.has(place))
+  for place, block in stroke.before {
+    if block.is_open or stroke.cracked.has(place) { expect rock.is_open(place) }
+  }
+}
+
+type NearCrack = Int where 44 <= it <= 54
+type OverChamber = Int where 0 <= it <= 27
+type FewTicks = Int where 0 <= it <= 30
+type Step = drag(Tool, NearCrack, NearCrack, OverChamber) | wait(FewTicks) | undo
+type Steps = List<Step> where it.size <= 12
+
+test "whatever is done around a running crack, each Undo takes back just its stroke" (
+  steps: Steps,
+) {
+  set_time_limit(120s)
+  var visit = Visit(), strokes = List<Watched>(), cracked = Set<Place>()
+  visit.drag(:chamber, (50, 29), (52, 29))
+  chamber = copy visit.park.ground.rock
+  while visit.park.ground.rock == chamber { visit.tick() }
+  cracked.extend(differences(chamber, visit.park.ground.rock))
+
+  for step in steps + List.filled(steps.size, Step.undo) {
+    was = copy visit.park.ground.rock
+    match step {
+      :drag(tool, from, to, row) => {
+        visit.drag(tool, (from, row), (to, row))
+        changed = differences(was, visit.park.ground.rock)
+        if changed.is_empty() { continue }
+        strokes.push(Watched { before: Map.of(changed, place => (place, was.blocks[place])) })
+      }
+      :wait(ticks) => {
+        for _ in 0..ticks { visit.tick() }
+        opened = differences(was, visit.park.ground.rock)
+        cracked.extend(opened)
+        for edit stroke in strokes { stroke.cracked.extend(opened) }
+      }
+      :undo => if strokes.pop() is some(stroke) { check_undo(edit visit, stroke, cracked) }
+    }
+  }
+
+  visit.undo()
+  expect differences(Scene.untouched.rock(), visit.park.ground.rock) == []
 }

@@ -18,10 +18,18 @@ stet prove    # proves the claims
 The spec doesn't settle these. Each says what happens today.
 
 1. **Should "Start over" ask first, or be undoable?** It throws away all the carving at once, for good.
-2. **Should a keyboard be able to carve, and to read the gauge?** Both need a pointer.
-3. **Should Undo bring back more than the rock?** It doesn't restore the record of a vent that was filled or joined to another, or terraces that were carved away. It also closes any crack that has opened since the stroke began, even a distant one that has become a geyser.
-4. **Should a geyser be forgotten once it has become a pool?** Its old eruptions still count. If it erupts once after ten quiet minutes, it's called a geyser through twenty more.
-5. **Should every deep sealed chamber crack?** The field guide promises a surprise, but a small one that's cut into the hot rock boils dry, and stays sealed.
+2. **Should a geyser be forgotten once it has become a pool?** Its old eruptions still count. If it erupts once after ten quiet minutes, it's called a geyser through twenty more.
+3. **Should every deep sealed chamber crack?** The field guide promises a surprise, but a small one that's cut into the hot rock boils dry, and stays sealed.
+
+## Undo and starting over
+
+- **Undo takes back the latest stroke alone,** up to fifty times. A crack stays open, even where it has run through that stroke, and a running one runs on.
+- **A crack closes when an Undo closes the cell where it began.** All of it closes, and so does any crack that began in it. A passage that it ran through is left as it was carved.
+
+## Limits
+
+- Carving and the gauge need a pointer.
+- Undo doesn't turn back time. It restores no terraces, nor the record of a vent that was filled or joined to another.
 
 ## How a vent is named
 
@@ -47,6 +55,10 @@ Masses are whole grams, and heat is whole calories. These are **proved** of the 
 - **A cell's temperature is its heat shared among its water, steam and walls. Its pressure is half its own water's weight, plus the push of any overfilling,** by the formula in cell.stet. More water or steam never lowers it.
 - **More pressure never lowers the boiling point,** which is 100 °C in the open air.
 
+This is **proved** of Undo:
+
+- **It changes no cell but those that the stroke changed, and those of a crack whose beginning it closes.** The stroke's cells go back as they were, unless a crack holds them open. The water's totals hold through it, as through any recarving.
+
 These are **proved** of the vents:
 
 - **Each opening at the surface is one vent, and all that erupts is recorded.** Whatever goes into the air is reported at an open column, unless a fill squeezed it out. Each vent adds up all its columns, at every tick, and makes one sample of every six ticks. A vent's record is never given to one that didn't overlap it, and widening a vent never leaves it with a shorter one.
@@ -68,7 +80,8 @@ The proofs stop short of these, which are **only tested**:
 - How much water and heat move, and where to. Deep water passes 100 °C and then flashes. The same chamber makes a pool, a geyser or a steam vent, depending on its depth.
 - Which open column a jet is reported at, how fast it is, and how much of it is steam. So is turning that into a sample's height, activity and temperature, where it's only proved that a vent with nothing coming out has no jet or steam. Every proof about kinds starts from those samples.
 - Which character a vent has within its kind, such as a hot or a warm pool, and which name it gets where several are earned. So is the rest of "How a vent is named", including that a settled vent keeps its name, that a new cycle gets another, and which part of a vent that's narrowed or cut in two keeps its record.
-- Carving, undo and cracks, which stop if they're filled in. That eruptions do build terraces, where they grow and their colors. All that the page draws and says. The shaders have only been run on a software GPU.
+- Carving, and cracks, which stop if they're filled in. The proof of Undo starts from a note of the cells that each crack has run through, and from the stroke that it's handed. Keeping those up to date is only tested.
+- That eruptions do build terraces, where they grow and their colors. All that the page draws and says. The shaders have only been run on a software GPU.
 
 A proof covers only the calls that return. Where an index or an overflow isn't ruled out, it's **checked at run time**, and would stop the park with a panic.
 
@@ -78,7 +91,7 @@ It's a toy, and not a forecast. Gravity is tripled, heat and groundwater move ve
 
 It's all in site/src.
 
-- **rules/** is the simulation. Start with cell.stet and waters.stet, which hold the proofs about water. flow.stet and exchange.stet decide what should move, but only `Waters` can move it, so they only have to prove that it goes to an open cell, and that what leaves is reported. record.stet, naming.stet and vents.stet watch and name the vents. Their claims use the words in history.stet, which repeats the rules on purpose and is never run. park.stet ties it all together.
+- **rules/** is the simulation. Start with cell.stet and waters.stet, which hold the proofs about water. flow.stet and exchange.stet decide what should move, but only `Waters` can move it, so they only have to prove that it goes to an open cell, and that what leaves is reported. record.stet, naming.stet and vents.stet watch and name the vents. Their claims use the words in history.stet, which repeats the rules on purpose and is never run. cracks.stet tells the cracks from the carving, for Undo. park.stet ties it all together.
 - **draw/** has the shaders and the things that are only seen. picture.stet draws a frame.
 - **views/** has the controls, the signs and the traces, which are HTML and SVG.
 - world.stet runs the park and the visitor's hand, and visit.stet connects that to the page.

@@ -1,23 +1,26 @@
 // The visitor's hand: where it is, what it holds, and the strokes that it can take back.
 import shading { Vec2 }
 import extra/undo { History }
+import ./rules/cracks { Stroke }
 import ./rules/park { Park }
-import ./rules/rock { Rock, Spot, Tool }
+import ./rules/rock { Spot, Tool }
 
 const strokes_remembered = 50
 
 // A stroke is only `:carving`, and so worth undoing, once it has changed something.
 type Grip = lifted | pressed | carving
 
+// `stroke` is the latest, and `history` has those before it.
 pub type Hand {
   pub tool: Tool = :throat,
   pub readonly spot: Spot? = none,
   grip: Grip = :lifted,
-  history: History<Rock>,
+  stroke: Stroke = Stroke(),
+  history: History<Stroke>,
 }
 
 pub fn Hand.new() -> Hand {
-  Hand { history: History<Rock>.new(max_steps: strokes_remembered) }
+  Hand { history: History<Stroke>.new(max_steps: strokes_remembered) }
 }
 
 pub fn spot_at(meters: Vec2) -> Spot {
@@ -40,9 +43,9 @@ pub fn Hand.move(edit self, to: Spot, edit park: Park) {
   var rock = park.ground.rock
   rock.stroke(@tool, from, to)
   if rock == park.ground.rock { return }
-  if @grip == :pressed { @history.record(park.ground.rock) }
+  if @grip == :pressed { @history.record(replace(edit @stroke, Stroke())) }
   @grip = :carving
-  park.reshape(rock)
+  park.carve(rock, edit @stroke)
 }
 
 pub fn Hand.lift(edit self) { @grip = :lifted }
@@ -51,9 +54,10 @@ pub fn Hand.withdraw(edit self) { (@spot, @grip) = (none, :lifted) }
 
 pub fn Hand.can_undo(self) -> Bool { @history.can_undo() }
 
-// Puts the rock back as it was before the last stroke. Time isn't turned back.
+// Takes back the latest stroke. Time isn't turned back.
 pub fn Hand.undo(edit self, edit park: Park) {
   @lift()
-  var rock = park.ground.rock
-  if @history.undo(edit rock) { park.reshape(rock) }
+  if not @can_undo() { return }
+  park.take_back(@stroke)
+  @history.undo(edit @stroke)
 }

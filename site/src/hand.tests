@@ -1,5 +1,5 @@
 import ./rules/grid { Place, cell_count }
-import ./rules/rock { Block }
+import ./rules/rock { Block, Rock }
 import ./rules/scenes { Scene }
 import ./visiting { Visit }
 

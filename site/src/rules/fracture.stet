@@ -1,5 +1,6 @@
 // Water that has no way out gets hotter and hotter, until it cracks the rock above it.
 import ./boiling { bar, boiling_point, meter_of_water }
+import ./cracks { Cracks }
 import ./grid { Place }
 import ./ground { Ground, ticks_per_second }
 import ./rock { Rock, Spot }
@@ -16,7 +17,7 @@ pub type Fracture { course: List<Spot> = [], ticks_to_wait: Int = 0 }
 pub fn Fracture.new() -> Fracture { Fracture {} }
 
 // Returns the rock as it now is, if a crack has grown.
-pub fn Fracture.tick(edit self, ground: Ground) -> Rock? {
+pub fn Fracture.tick(edit self, ground: Ground, edit cracks: Cracks) -> Rock? {
   @ticks_to_wait -= 1
   if @ticks_to_wait > 0 { return none }
   @ticks_to_wait = ticks_per_meter
@@ -29,7 +30,11 @@ pub fn Fracture.tick(edit self, ground: Ground) -> Rock? {
   if @course.is_empty() { @course.push(try failing_roof(ground)) }
   from = @course[@course.size - 1]
   to = Spot { column: (from.column + swerve(from)).clamp(0, grid.columns - 1), row: from.row - 1 }
-  @course.extend([Spot { ..from, row: to.row }, to])
+  for spot in [Spot { ..from, row: to.row }, to] {
+    @course.push(spot)
+    cracks.extend(place_of(@course[0]), place_of(spot), ground.rock)
+  }
+
   if to.row == 0 or ground.rock.is_open(grid.place_at(from.column, to.row)) {
     (@course, @ticks_to_wait) = ([], rest_ticks)
   }
@@ -37,6 +42,10 @@ pub fn Fracture.tick(edit self, ground: Ground) -> Rock? {
   var rock = ground.rock
   rock.stroke(:throat, from, to)
   rock
+}
+
+fn place_of(spot: Spot) -> Place {
+  grid.place_at(spot.column, spot.row) else panic("a crack stays in the grid")
 }
 
 // The highest cell whose roof can't hold it.

@@ -1,4 +1,5 @@
 // The whole simulation, with nothing about how it's drawn.
+import ./cracks { Cracks, Stroke }
 import ./fracture { Fracture }
 import ./grid
 import ./ground { Ground }
@@ -11,6 +12,7 @@ pub type Park {
   pub readonly vents: Vents,
   pub readonly terraces: Terraces = Terraces(),
   fracture: Fracture = Fracture(),
+  cracks: Cracks = Cracks(),
 }
   claim watch_over(@vents.all, @ground.rock)
 
@@ -20,7 +22,18 @@ pub fn Park.reshape(edit self, take rock: Rock) {
   if rock == @ground.rock { return }
   @vents.follow(rock)
   @terraces.undermine(rock)
+  @cracks.follow(rock)
   @ground.reshape(rock)
+}
+
+// Changes the rock as part of a stroke, which can then be taken back.
+pub fn Park.carve(edit self, take rock: Rock, edit stroke: Stroke) {
+  stroke.extend(@ground.rock, rock, @cracks)
+  @reshape(rock)
+}
+
+pub fn Park.take_back(edit self, stroke: Stroke) {
+  @reshape(@cracks.take_back(stroke, @ground.rock))
 }
 
 pub fn Park.tick(edit self) {
@@ -34,5 +47,5 @@ pub fn Park.tick(edit self) {
   discharges = @ground.tick()
   @vents.watch(discharges, @ground.waters.cells)
   for vent in @vents.all { @terraces.catch_spray(vent, @ground.rock) }
-  if @fracture.tick(@ground) is some(cracked) { @reshape(cracked) }
+  if @fracture.tick(@ground, edit @cracks) is some(cracked) { @reshape(cracked) }
 }

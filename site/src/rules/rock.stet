@@ -28,6 +28,8 @@ pub fn Rock.is_open(self, place: Place?) -> Bool {
   place is some(inside) and @blocks[inside].is_open
 }
 
+pub fn Rock.put(edit self, place: Place, block: Block) { @blocks[place] = block }
+
 // How many of a cell's four sides are rock. The top row is open to the sky.
 pub fn Rock.walls_around(self, place: Place) -> Int {
   closed = grid.neighbors(place).count(neighbor => not @is_open(neighbor))

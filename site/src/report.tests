@@ -3,6 +3,7 @@ import ./rules/ground { ticks_per_second }
 import ./rules/rock { Rock }
 import ./rules/samples { mouth, throat_and_chamber }
 import ./rules/vents { Vents }
+import ./visiting { Visit }
 
 expect trace([]) == "M600 110H600V110"
 expect trace([0, 40, 40, 500]) == "M596 110H597V70H599V0H600V110"
@@ -74,4 +75,52 @@ test contents_of {
   Cell { water: 500_001, steam: 9000 } => "Water"
   Cell { water: 500_000, steam: 834 }  => "Steam"
   Cell { water: 500_000, steam: 833 }  => "Air"
+}
+
+// The different captions that the only vent has from one time to another, in order.
+fn captions(edit visit: Visit, from: Int, to: Int) -> List<Text> {
+  var seen = List<Text>()
+  for second in from..=to {
+    visit.run_until(second)
+    caption = lanes(visit.park.vents.all)[0].evidence
+    if seen.last() != caption { seen.push(caption) }
+  }
+
+  seen
+}
+
+fn all_begin(texts: [Text], start: Str) -> Bool { texts.all(text => text.starts_with(start)) }
+
+fn quench(edit visit: Visit, at: Int) {
+  visit.run_until(at)
+  visit.drag(:gravel, (60, 28), (72, 28))
+}
+
+// A geyser that was quenched at 200 seconds, and has just been let go.
+fn revived_at(seconds: Int) -> Visit {
+  var visit = Visit()
+  visit.carve_geyser()
+  quench(edit visit, 200)
+  visit.run_until(seconds)
+  visit.undo()
+  visit
+}
+
+test "a geyser that's quenched for ten minutes begins again with a first jet" {
+  set_time_limit(120s)
+  var visit = revived_at(800)
+  expect captions(edit visit, 820, 820) == ["Being watched"]
+  expect captions(edit visit, 835, 835) == ["Geyser, 21 m, seen once"]
+  expect captions(edit visit, 860, 860) == ["Geyser, 21 m, every 28 s"]
+  quench(edit visit, 860)
+  expect all_begin(captions(edit visit, 920, 1200), "Quiet pool")
+}
+
+test "a geyser remembers a rest of under four minutes, and is waited for four minutes at most" {
+  set_time_limit(120s)
+  var visit = revived_at(400)
+  expect all_begin(captions(edit visit, 420, 460), "Geyser")
+  quench(edit visit, 460)
+  expect all_begin(captions(edit visit, 460, 685), "Geyser")
+  expect all_begin(captions(edit visit, 700, 900), "Quiet pool")
 }

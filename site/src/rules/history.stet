@@ -25,6 +25,11 @@ pub spec fn is_whole_jet(jet: Eruption, seen: [Sample]) -> Bool {
 // A jet has stopped once it has been gone for two seconds.
 pub spec fn has_stopped(jet: Eruption, seen: [Sample]) -> Bool { jet.end + 10 < seen.size }
 
+// Whether the last four minutes have gone by without a jet.
+pub spec fn has_lapsed(seen: [Sample]) -> Bool {
+  seen.size >= 1200 and every k in seen.size - 1200..seen.size { not is_jet(seen[k]) }
+}
+
 // Whether the last of these jets has lasted both more than 40 seconds, and more than twice as long
 // as any before it.
 pub spec fn is_endless(jet: Eruption, jets: [Eruption]) -> Bool {

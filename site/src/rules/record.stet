@@ -1,7 +1,7 @@
 // What has been seen at a vent: its last two minutes in detail, and its last few eruptions, which
 // include all those of the last four minutes.
 import ./history {
-  ends_in_endless_jet, has_stopped, is_endless, is_jet, is_whole_jet, lately, passes_for, spent,
+  ends_in_endless_jet, has_lapsed, has_stopped, is_endless, is_jet, is_whole_jet, lately, passes_for, spent,
 }
 
 pub const samples_per_second = 5
@@ -59,6 +59,8 @@ pub type Record {
   claim every k in max(@age - 10, 0)..@age {
     if is_jet(@seen[k]) { @eruptions.last() is some(jet) and k <= jet.end }
   }
+  // No eruption outlasts four minutes without a jet, so the next jet is a first one.
+  claim if has_lapsed(@seen) { @eruptions.is_empty() }
   // Only a jet that's still playing can be too long for an eruption.
   claim every k, jet in @eruptions {
     jet.end - jet.start <= longest_eruption

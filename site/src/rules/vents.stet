@@ -5,7 +5,8 @@ import ./flow { Discharge, is_total_of }
 import ./grid { Column, columns }
 import ./ground { ticks_per_second }
 import ./history {
-  earns, ends_in_endless_jet, has_kept_on, has_stopped, is_geyser, is_jet, lately, spent,
+  earns, ends_in_endless_jet, has_kept_on, has_lapsed, has_stopped, is_geyser, is_jet, lately,
+  spent,
 }
 import ./naming { Character, is_name_for }
 import ./openings { is_opening }
@@ -42,7 +43,9 @@ pub type Vent {
       eruption.end + 10 < @record.age and eruption.end - eruption.start <= 900
     }
   }
-  // Nor does one say quiet pool within twenty seconds of a jet.
+  // No vent is a geyser after four minutes without a jet.
+  claim if @character.kind == :geyser { not has_lapsed(@record.seen) }
+  // No sign says quiet pool within twenty seconds of a jet.
   claim if @character.kind == :pool {
     every k in max(@record.samples.size - 100, 0)..@record.samples.size {
       @record.samples[k].height < 30

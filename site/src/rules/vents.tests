@@ -84,6 +84,23 @@ test "a jet of over three minutes makes no geyser, and earns a later jet no more
   expect vents.play([(water, 41)]).last() == :spouter
 }
 
+type RestSeconds = Int where 3 <= it <= 400
+
+test "whatever went before, a vent begins afresh just when it has rested four minutes" (
+  earlier: List<(EruptionSeconds, RestSeconds)>,
+  rest: RestSeconds,
+) {
+  set_time_limit(120s)
+  var vents = lone_vent()
+  for (seconds, pause) in earlier { _ = vents.play([(water, seconds), (calm, pause)]) }
+  _ = vents.play([(water, 5), (calm, rest)])
+  if rest >= 240 { expect vents.all[0].character.kind == :pool }
+  _ = vents.play([(water, 5)])
+  expect (vents.all[0].character.kind == :geyser) == (rest < 240)
+  _ = vents.play([(calm, 3)])
+  expect (vents.all[0].character == :young_geyser) == (rest >= 240)
+}
+
 // Parts that last for `seconds` in all. Many of their figures are at or beside a line between
 // names.
 fn draw_parts(edit rng: Rng, seconds: Int, heights: [Int]) -> List<(Sample, Int)> {

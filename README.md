@@ -18,8 +18,7 @@ stet prove    # proves the claims
 The spec doesn't settle these. Each says what happens today.
 
 1. **Should "Start over" ask first, or be undoable?** It throws away all the carving at once, for good.
-2. **Should a geyser be forgotten once it has become a pool?** Its old eruptions still count. If it erupts once after ten quiet minutes, it's called a geyser through twenty more.
-3. **Should every deep sealed chamber crack?** The field guide promises a surprise, but a small one that's cut into the hot rock boils dry, and stays sealed.
+2. **Should every deep sealed chamber crack?** The field guide promises a surprise, but a small one that's cut into the hot rock boils dry, and stays sealed.
 
 ## Undo and starting over
 
@@ -30,18 +29,22 @@ The spec doesn't settle these. Each says what happens today.
 
 - Carving and the gauge need a pointer.
 - Undo doesn't turn back time. It restores no terraces, nor the record of a vent that was filled or joined to another.
+- A vent that always rests for four minutes or more is only ever "seen once".
+- A geyser whose jets barely reach 3 m can outlast its wait and be announced again.
+- An irregular geyser may go between steady and fitful names, and one that erupts in bursts is waited for through its rest.
 
 ## How a vent is named
 
 A name comes only from what the vent has been seen to do. A jet counts once it's three meters high, and has stopped once it has been gone for two seconds. A vent's temperature is that of the hottest part of its mouth.
 
-- **A vent is a geyser once an eruption has ended.** It stays one through a later jet, until that jet has lasted both more than 40 seconds and more than twice as long as the longest finished eruption in its record. Then it's a steam vent or a perpetual spouter. A former geyser is one again as soon as a new jet begins.
+- **A vent is a geyser once an eruption has ended.** It stays one through a later jet, until that jet has lasted both more than 40 seconds and more than twice as long as the longest finished eruption in its record. Then it's a steam vent or a perpetual spouter. A former geyser is one again as soon as a new jet begins, unless it has rested for four minutes.
+- **Four minutes without a jet wipe out a vent's earlier eruptions.** It's no geyser, whatever its wait would have been, and its next jet is a first jet.
 - **Nobody can tell whether a first jet will stop.** During that one, a vent may be called a steam vent after about 20 seconds of steam, and is called a steam vent or a spouter after 40 seconds, even if it turns out to be a geyser.
 - **A jet that played for more than three minutes isn't an eruption.** It doesn't make the vent a geyser, or count as its longest. If it had turned a geyser into a steam vent or a spouter, the next jet is a first jet again.
 - **A jet that never stops is a steam vent if it's steam for most of the time,** and otherwise a spouter. Between 47 and 53 percent, it keeps the name that it has.
 - **A vent that has gone on in the same way for four minutes has one name, and keeps it.** That covers any cycle of two minutes or less, and a cycle that earns several names by turns keeps one of them. It also covers hovering about a line between two names: within 2 °C, five percent of the time, or about a second or a meter of an eruption. A geyser's four minutes run from the first whole eruption of its rhythm.
 - **A lasting change earns a new name,** within three minutes for a pool, a steam vent, a spouter or a dry hole. A pool loses its name at once to a jet, and after about 20 seconds of steady steam. In a vent's first two minutes, while it fills and warms, its name follows it closely.
-- **A geyser that falls quiet is waited for** twice as long as the longest of its last five intervals, or 100 seconds if it has erupted only once. The wait is at least 20 seconds, and at least any interval in the two minutes up to its last eruption. This wait, and the time that a geyser's jet is given to stop, can outlast the three and four minutes above.
+- **A geyser that falls quiet is waited for** twice as long as the longest of its last five intervals, or 100 seconds if it has erupted only once. The wait is at least 20 seconds, and at least any interval in the two minutes up to its last eruption, but never more than four minutes. This wait, and the time that a geyser's jet is given to stop, can outlast the three and four minutes above.
 - **A vent keeps its record as its mouth is reshaped.** Where two mouths are joined, the one that has been watched longer is kept, or the left one if they're as old. Where one is cut in two, the part over its throat is kept, and the other is a new vent.
 
 ## The rules
@@ -62,8 +65,9 @@ This is **proved** of Undo:
 These are **proved** of the vents:
 
 - **Each opening at the surface is one vent, and all that erupts is recorded.** Whatever goes into the air is reported at an open column, unless a fill squeezed it out. Each vent adds up all its columns, at every tick, and makes one sample of every six ticks. A vent's record is never given to one that didn't overlap it, and widening a vent never leaves it with a shorter one.
-- **Each eruption in a record is a jet that its samples show,** with its true start, end and height. No jet is missed. One is forgotten only by the rule for jets of over three minutes, or once it's over four minutes old and not among the last six.
+- **Each eruption in a record is a jet that its samples show,** with its true start, end and height. No jet is missed. One is forgotten only by the rule for jets of over three minutes, after four minutes without a jet, or once it's over four minutes old and not among the last six.
 - **A vent is a geyser just when "How a vent is named" says so:** from the end of a jet of three minutes or less, until its wait runs out, and during any later jet that isn't endless, even one that comes after that wait. An endless jet is a steam vent or a spouter at once.
+- **No vent is a geyser after four minutes without a jet,** and its record then has no eruptions.
 - **Any other kind has been earned within the last two minutes.**
   - A spouter had a jet of over 40 seconds that was steam for under 53% of a stretch, which covers from half to all of that jet's last two minutes.
   - A steam vent had such a jet with 47% or more, or steamed for a fifth of 20 seconds.

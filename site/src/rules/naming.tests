@@ -44,7 +44,11 @@ test judge {
   [(jet, 3), (calm, 8), (jet, 3), (calm, 8)] => :quick_geyser
   [(jet, 5), (calm, 40), (Sample { ..jet, height: 200 }, 20), (calm, 5)] => :giant_geyser
   [(jet, 5), (calm, 20), (jet, 5), (calm, 60)] => :hot_pool
-  [(jet, 5), (calm, 300), (jet, 5), (calm, 300)] => :steady_geyser
+  [(jet, 5), (calm, 239), (jet, 5), (calm, 239)] => :steady_geyser
+  [(jet, 5), (calm, 239), (jet, 5), (calm, 240)] => :hot_pool
+  [(jet, 5), (calm, 240), (jet, 5), (calm, 20)] => :young_geyser
+  [(jet, 5), (calm, 300), (jet, 5), (calm, 300)] => :hot_pool
+  [(jet, 170), (calm, 9), (jet, 190), (calm, 200), (jet, 1)] => :steady_geyser
 }
 
 test "the evidence gives the height and the interval, or the temperature" {

@@ -1,5 +1,5 @@
 // What has been seen at a vent: its last two minutes in detail, and its last few eruptions, which
-// include all those of the last four minutes.
+// include all those of the last four minutes. Four minutes without a jet wipe those out.
 import ./history {
   ends_in_endless_jet, has_lapsed, has_stopped, is_endless, is_jet, is_whole_jet, lately, passes_for, spent,
 }
@@ -26,6 +26,9 @@ const least_time_to_stop = 40 * samples_per_second
 // A jet that plays for more samples than this before it stops wasn't an eruption.
 const longest_eruption = 180 * samples_per_second
 
+// Once a vent has gone this many samples without a jet, its eruptions no longer count.
+const longest_rest = 240 * samples_per_second
+
 // A jet that's steam for within this percentage of half the time can be called steam or water.
 const jet_margin = 3
 
@@ -41,15 +44,19 @@ pub fn Eruption.length(self) -> Int { @end - @start }
 
 // `age` is how many samples there have ever been. Both lists have the newest last.
 // `is_jet_steam` says whether the latest jet is steam for most of the time. `seen` is every
-// sample that there has ever been, which only the proofs keep.
+// sample that there has ever been, which only the proofs keep. `rest` is how many samples there
+// have been since the latest jet, which may have been too long to be kept as an eruption.
 pub type Record {
   pub readonly age: Size = 0,
   pub readonly samples: List<Sample> = [],
   pub readonly eruptions: List<Eruption> = [],
   pub readonly is_jet_steam: Bool = false,
   pub readonly seen: ProofOnly<List<Sample>> = proof_only([]),
+  rest: Size = 0,
 }
   claim @age == @seen.size and @samples == @seen[max(@age - 600, 0)..]
+  claim @rest <= @age and every k in @age - @rest..@age { not is_jet(@seen[k]) }
+  claim @rest == @age or is_jet(@seen[@age - @rest - 1])
   // Each eruption is a jet that was really seen, and they're in order.
   claim every jet in @eruptions { is_whole_jet(jet, @seen) }
   claim every later in 0..@eruptions.size {
@@ -81,9 +88,9 @@ pub fn Record.add(edit self, sample: Sample) {
     passes_for(@is_jet_steam, jet, @seen)
   }
 
-  // A quiet sample forgets nothing, unless it ends a jet of over three minutes. Then that jet goes,
-  // and the rest go with it just if it had seemed endless.
-  claim if not is_jet(sample) {
+  // Until four quiet minutes are up, a quiet sample forgets nothing, unless it ends a jet of over
+  // three minutes. Then that jet goes, and the rest go with it just if it had seemed endless.
+  claim if not is_jet(sample) and not has_lapsed(@seen) {
     if before.last() is some(jet) and jet.end + 10 == now and jet.end - jet.start > 900 {
       @eruptions == if is_endless(jet, before) { [] } else { before[..before.size - 1] }
     } else {
@@ -116,6 +123,8 @@ pub fn Record.add(edit self, sample: Sample) {
     begin_eruption(edit @eruptions, Eruption { start: @age, end: @age, height: sample.height })
   }
 
+  @rest = if sample.height < least_eruption_height { @rest + 1 } else { 0 }
+  if @rest >= longest_rest { @eruptions.clear() }
   @age += 1
   @seen = proof_only(@seen + [sample])
   @samples.push(sample)

@@ -209,6 +209,15 @@ test "a geyser with a ditch beside it still builds terraces" {
   expect park.terraces.stacks.any(stack => not stack.is_empty())
 }
 
+test "a geyser's terraces lie around its throat, and not around the middle of its ditch" {
+  set_time_limit(120s)
+  var park = park_with_ditch(28)
+  park.drag(:throat, (66, 0), (96, 0))
+  park.run_until(300)
+  ledges = park.terraces.stacks.map(stack => stack.size)
+  expect ledges[28..33].sum() > 5 and ledges[48..].sum() == 0
+}
+
 test "a steam vent with a ditch beside it isn't cold" {
   var park = park_with_ditch(33)
   expect park.kinds_after(100) == [:steam_vent]

@@ -1,5 +1,11 @@
-import ../rules/rock { Spot, Tool }
+import ../rules/cell { Cell, lining }
+import ../rules/flow { Discharge }
+import ../rules/grid { columns }
+import ../rules/rock { Rock, Spot, Tool }
+import ../rules/terraces { Terraces }
+import ../rules/vents { Vents }
 import ../world { Request, World }
+import ./ledges
 
 fn drag(edit world: World, tool: Tool, from: (Int, Int), to: (Int, Int)) {
   (start, end) = (Spot { column: from.0, row: from.1 }, Spot { column: to.0, row: to.1 })
@@ -48,4 +54,51 @@ test "two throats in one mouth are one vent with two jets" {
   }
 
   expect world.park.vents.all.size == 1 and left > 10 and right > 10
+}
+
+type InMouth = Int where 50 <= it <= 70
+type Speed = Int where 10 <= it <= 60
+data Jet { speed: Speed, is_steam: Bool }
+
+// Whether something that has only just left the ground came from this column.
+fn is_from(at: Vec2, column: Int) -> Bool { (at.x - F32(column) - 0.5).abs() < 0.6 }
+
+fn Drop.peak(self) -> F32 { @velocity.y * @velocity.y / (2 * gravity) }
+
+test "wherever jets are in a cold mouth, each is drawn there at its own height, and nothing else is" (
+  jets: Map<InMouth, Jet>,
+) {
+  var rock = Rock(), plumes = Plumes()
+  rock.trace(:throat, [(50, 0), (70, 0)])
+  var vents = Vents(rock), discharges = List.filled(columns, Discharge {})
+  var cells = List.filled(columns, Cell { heat: 10 * lining })
+  for column, jet in jets {
+    steam = if jet.is_steam { 20_000 } else { 0 }
+    discharges[column] = Discharge { water: 200_000, steam, speed: F64(jet.speed) }
+    cells[column] = Cell { heat: 100 * lining }
+  }
+
+  for _ in 0..6 { vents.watch(discharges, cells) }
+  vent = vents.all[0]
+  for frame in 0..60 {
+    plumes.feed(vent, ledges.mouth_of(vent, Terraces()), F32(frame) / 60, 1.0 / 60)
+  }
+
+  // A jet surges up to a tenth past its height.
+  for drop in plumes.drops {
+    expect jets.any(
+      (column, jet) => is_from(drop.at, column) and drop.peak() < 0.39 * F32(jet.speed)
+    )
+  }
+
+  for puff in plumes.puffs {
+    is_wisp = puff.velocity == Vec2.zero()
+    expect jets.any((column, jet) => is_from(puff.at, column) and (is_wisp or jet.is_steam))
+  }
+
+  for column, jet in jets {
+    expect plumes.drops.any(drop => is_from(drop.at, column) and drop.peak() > 0.2 * F32(jet.speed))
+    expect not jet.is_steam
+      or plumes.puffs.any(puff => is_from(puff.at, column) and puff.velocity.y < 0)
+  }
 }

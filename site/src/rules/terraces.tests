@@ -104,3 +104,26 @@ test "a boiling jet is recorded as boiling and builds terraces, wherever it is i
   expect vents.all[0].latest().celsius == 100
   expect terraces.stacks.any(stack => not stack.is_empty())
 }
+
+test "wherever a jet is in a cold mouth, its terraces thin out evenly on both sides of it" (
+  to_left: Meters,
+  to_right: Meters,
+  is_ditch_spilling: Bool,
+) {
+  var rock = Rock(), terraces = Terraces()
+  rock.trace(:throat, [(60 - to_left, 0), (60 + to_right, 0)])
+  spill = Discharge { water: if is_ditch_spilling { 90_000 } else { 0 }, speed: 2.0 }
+  var vents = Vents(rock), discharges = List.filled(columns, spill)
+  var cells = List.filled(columns, Cell { heat: 10 * cell.lining })
+  discharges[60] = Discharge { water: 200_000, speed: 40.0 }
+  cells[60] = Cell { heat: 100 * cell.lining }
+  for _ in 0..6 { vents.watch(discharges, cells) }
+  terraces.catch_spray(vents.all[0], rock)
+
+  grams = List
+    .filled_by(site_count, site => site)
+    .filter(site => has_footing(site, rock))
+    .sorted_by(site => (4 * site + 2 - 121).abs())
+    .map(site => terraces.stacks[site].sum(ledge => ledge.grams))
+  expect grams[0] > 0 and grams == grams.sorted().reversed()
+}

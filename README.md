@@ -25,6 +25,11 @@ The spec doesn't settle these. Each says what happens today.
 - **Undo takes back the latest stroke alone,** up to fifty times. A crack stays open, even where it has run through that stroke, and a running one runs on.
 - **A crack closes when an Undo closes the cell where it began.** All of it closes, and so does any crack that began in it. A passage that it ran through is left as it was carved.
 
+## Jets and terraces
+
+- **Spray and steam rise from the columns where they leave the ground,** as high as they go there. Two throats in one mouth are one vent with two jets. Wisps rise only from the warm parts of a mouth, and visitors keep their distance from its highest jet.
+- **Terraces are laid around each column that hot water leaves.** They reach five meters past the mouth's nearer shore, and further for a jet of water. A ditch's cold water builds nothing.
+
 ## Limits
 
 - Carving and the gauge need a pointer.
@@ -76,7 +81,7 @@ These are **proved** of the vents:
 - **No vent is a quiet pool or a dry hole within 20 seconds of a jet,** or after 20 seconds of steady steam. A vent is only left undecided in its first 40 seconds, or within 20 seconds of a jet.
 - **Three minutes of one thing give a vent that kind,** unless it's a geyser whose wait hasn't run out. That covers being dry, full or steaming with no jet, and an unbroken jet of steam or of water.
 - **No two vents share a name, and each name goes with its vent's character,** such as a hot pool or a fitful geyser. A name changes only when the character does. The lane that's made for the page has its vent's own name and kind.
-- **A vent's spray builds terraces only while water is leaving it,** and its latest sample is 80 °C or more.
+- **A vent builds terraces only while water is leaving one of its columns,** and that column's latest sample is 80 °C or more. Each column is given just what left the ground there.
 
 The proofs stop short of these, which are **only tested**:
 
@@ -89,7 +94,7 @@ The proofs stop short of these, which are **only tested**:
 
 A proof covers only the calls that return. Where an index or an overflow isn't ruled out, it's **checked at run time**, and would stop the park with a panic.
 
-It's a toy, and not a forecast. Gravity is tripled, heat and groundwater move very quickly, water is soft, and steam expands 120 times and not 1,600. The rock never cools. Spray, clouds and bubbles are only pictures of water that's counted elsewhere, and a jet is drawn across its whole mouth.
+It's a toy, and not a forecast. Gravity is tripled, heat and groundwater move very quickly, water is soft, and steam expands 120 times and not 1,600. The rock never cools. Spray, clouds and bubbles are only pictures of water that's counted elsewhere.
 
 ## The code
 

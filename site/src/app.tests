@@ -205,6 +205,25 @@ test "signs and traces keep their names, and a switched-off steam vent isn't hai
   }
 }
 
+test "a geyser's jet is drawn over its throat, with clear air over the ditch beside it" {
+  set_time_limit(20m)
+  tab = open_untouched_ground()
+  drag(tab, "Throat", (66.5, 0.5), (66.5, 28.5))
+  drag(tab, "Chamber", (63.5, 28.5), (69.5, 28.5))
+  drag(tab, "Throat", (66.5, 0.5), (96.5, 0.5))
+  tab.click("Fast forward")
+  expect becomes_true(
+    30s,
+    () => tab.texts(css(".lane small")) is [caption] and caption.contains("every"),
+  )
+  tab.click("Fast forward")
+  wait(2s)
+  look(tab, () => {
+    expect is_white_over(tab, 66.5, -8.0)
+    expect not colors_along(tab, 78.0, 96.0, -8.0).any(is_white)
+  })
+}
+
 test "keys choose a tool and pause, and the guide lists them" {
   set_time_limit(10m)
   tab = open_park()

@@ -1,5 +1,4 @@
 // The park as a visitor meets it, with time running at the pace of the frames.
-import ./draw/ledges
 import ./draw/motes { Motes }
 import ./draw/onlookers { Onlookers }
 import ./draw/plumes { Plumes }
@@ -72,9 +71,7 @@ fn World.animate(edit self, seconds: F32) {
   @motes.drift(@park.ground, seconds)
   @onlookers.stroll(@park.vents.all, seconds)
   @plumes.drift(time, seconds)
-  for vent in @park.vents.all {
-    @plumes.feed(vent, ledges.mouth_of(vent, @park.terraces), time, seconds)
-  }
+  for vent in @park.vents.all { @plumes.feed(vent, @park.terraces, time, seconds) }
 }
 
 fn World.take_ticks(edit self, seconds: F64) -> Int {

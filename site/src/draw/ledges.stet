@@ -5,7 +5,7 @@ import shading {
   Quad, Rgb, Rgba, Vec2, noise, random, saturate, smoothstep, sqrt, srgb, vec2, white,
 }
 import ../rules/terraces { Ledge, Mineral, Terraces, site_center }
-import ../rules/vents { Vent }
+import ../rules/vents { Outlet }
 import ./paint { Stage }
 
 const tier_height: F32 = 1
@@ -26,9 +26,9 @@ table color_of(mineral: Mineral) -> Rgb {
 // `at` is the center of the basin's top.
 data Basin { at: Vec2, radius: F32, skirt: F32, color: Rgb, is_wet: Bool }
 
-// Where a vent's water comes out, which rises as its mound grows.
-pub fn mouth_of(vent: Vent, terraces: Terraces) -> Vec2 {
-  vec2(F32(vent.center()), F32(terraces.tiers_over(vent)) * -tier_height)
+// Where an outlet's water comes out, which rises as its mound grows.
+pub fn mouth_of(outlet: Outlet, terraces: Terraces) -> Vec2 {
+  vec2(F32(outlet.center()), F32(terraces.tiers_over(outlet.column)) * -tier_height)
 }
 
 pub fn draw(edit pass: RenderPass, stage: Stage, terraces: Terraces) {

@@ -37,7 +37,7 @@ pub fn Onlookers.new() -> Onlookers {
 }
 
 pub fn Onlookers.stroll(edit self, vents: [Vent], seconds: F32) {
-  if vents.first_where(is_worth_watching) is some(vent) { @attraction = F32(vent.center()) }
+  if vents.first_where(is_worth_watching) is some(vent) { @attraction = jet_of(vent) }
   for edit visitor in @visitors {
     side: F32 = if @attraction < camera.middle + safe_distance { 1 } else { -1 }
     way = @attraction
@@ -53,6 +53,13 @@ pub fn Onlookers.stroll(edit self, vents: [Vent], seconds: F32) {
 
 fn is_worth_watching(vent: Vent) -> Bool {
   vent.record.current_eruption() is not none and vent.character.kind is :geyser | :unknown
+}
+
+// The x of a vent's highest jet, or of its hottest water while that pauses.
+fn jet_of(vent: Vent) -> F32 {
+  outlet = vent.outlets.max_by(outlet => (outlet.latest.height, outlet.latest.celsius))
+    else panic("a vent has an outlet")
+  F32(outlet.center())
 }
 
 // Each bison walks and grazes by turns, and comes round again once it's out of sight.

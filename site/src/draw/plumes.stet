@@ -4,9 +4,12 @@ import gpu
 import graphics { Fragment, RenderPass }
 import shading { Quad, Rgb, Rgba, Vec2, exp, noise, rgb, saturate, smoothstep, sqrt, vec2, white }
 import ../rules/cell { full }
+import ../rules/flow { Discharge }
 import ../rules/ground { ticks_per_second }
-import ../rules/vents { Vent, jet_meters }
+import ../rules/terraces { Terraces }
+import ../rules/vents { Outlet, Vent, jet_meters }
 import ./dice { Dice }
+import ./ledges
 import ./paint { Stage, billows }
 
 const gravity: F32 = 16
@@ -30,27 +33,29 @@ fn tonnes_per_second(grams_per_tick: Int) -> F32 {
 // Every vent thins out together as the limit nears, so that none is left with nothing.
 fn room_left(count: Int, most: Int) -> F32 { saturate(2 - 2 * F32(count) / F32(most)) }
 
-pub fn Plumes.feed(edit self, vent: Vent, mouth: Vec2, time: F32, seconds: F32) {
-  surge = 0.75 + noise(vec2(time * 2.5, mouth.x)) * 0.35
-  height = F32(jet_meters(vent.outflow.speed)) * surge
-  if height > 0.3 { @spray(vent, mouth, height, seconds) }
-  @blow(vent, mouth, height, seconds)
-  @simmer(vent, mouth, seconds)
+pub fn Plumes.feed(edit self, vent: Vent, terraces: Terraces, time: F32, seconds: F32) {
+  all_warmth = vent.outlets.sum(warmth_of)
+  for outlet in vent.outlets {
+    mouth = ledges.mouth_of(outlet, terraces)
+    surge = 0.75 + noise(vec2(time * 2.5, mouth.x)) * 0.35
+    height = F32(jet_meters(outlet.outflow.speed)) * surge
+    if height > 0.3 { @spray(outlet.outflow, mouth, height, seconds) }
+    @blow(outlet.outflow, mouth, height, seconds)
+    @simmer(warmth_of(outlet), all_warmth, mouth, seconds)
+  }
 }
 
-fn Plumes.somewhere_in(edit self, vent: Vent, mouth: Vec2) -> Vec2 {
-  mouth + vec2(@dice.between(-0.4, 0.4) * F32(vent.width()), 0)
-}
+fn Plumes.somewhere_in(edit self, mouth: Vec2) -> Vec2 { mouth + vec2(@dice.between(-0.4, 0.4), 0) }
 
-fn Plumes.spray(edit self, vent: Vent, mouth: Vec2, height: F32, seconds: F32) {
+fn Plumes.spray(edit self, outflow: Discharge, mouth: Vec2, height: F32, seconds: F32) {
   // Steam tears a few times its own weight of water into mist, and only the rest falls as drops.
-  water = tonnes_per_second(max(vent.outflow.water - 3 * vent.outflow.steam, 0))
+  water = tonnes_per_second(max(outflow.water - 3 * outflow.steam, 0))
   rate = sqrt(water * height) * 130 * room_left(@drops.size, most_drops)
   for _ in 0..@dice.round(rate * seconds) {
     speed = sqrt(2 * gravity * height * @dice.between(0.3, 1))
     velocity = vec2(@dice.between(-0.16, 0.16) * @dice.between(0, 1), -1) * speed
     @drops.push(Drop {
-      at: @somewhere_in(vent, mouth) + velocity * @dice.between(0, seconds),
+      at: @somewhere_in(mouth) + velocity * @dice.between(0, seconds),
       velocity,
       radius: 0.05 + @dice.between(0, 1).powi(6) * 0.22,
       floor: @dice.between(mouth.y - 0.5, 0),
@@ -58,12 +63,12 @@ fn Plumes.spray(edit self, vent: Vent, mouth: Vec2, height: F32, seconds: F32) {
   }
 }
 
-fn Plumes.blow(edit self, vent: Vent, mouth: Vec2, height: F32, seconds: F32) {
-  steam = sqrt(tonnes_per_second(vent.outflow.steam))
+fn Plumes.blow(edit self, outflow: Discharge, mouth: Vec2, height: F32, seconds: F32) {
+  steam = sqrt(tonnes_per_second(outflow.steam))
   for _ in 0..@dice.round(steam * 55 * room_left(@puffs.size, most_puffs) * seconds) {
     velocity = vec2(@dice.between(-0.07, 0.07), @dice.between(-1.2, -0.3)) * (height + 2)
     @puffs.push(Puff {
-      at: @somewhere_in(vent, mouth) + velocity * @dice.between(0, seconds),
+      at: @somewhere_in(mouth) + velocity * @dice.between(0, seconds),
       velocity,
       radius: 0.8,
       density: min(0.15 + steam * 0.7, 0.7),
@@ -72,12 +77,15 @@ fn Plumes.blow(edit self, vent: Vent, mouth: Vec2, height: F32, seconds: F32) {
   }
 }
 
-// Hot water steams a little in the cool air, even when it isn't boiling.
-fn Plumes.simmer(edit self, vent: Vent, mouth: Vec2, seconds: F32) {
-  warmth = smoothstep(20, 90, F32(vent.latest().celsius))
-  rate = sqrt(warmth * F32(vent.width())) * 3 * room_left(@puffs.size, most_puffs)
+fn warmth_of(outlet: Outlet) -> F32 { smoothstep(20, 90, F32(outlet.latest.celsius)) }
+
+// Hot water steams a little in the cool air, even when it isn't boiling. A vent's wisps are shared
+// among its outlets by their warmth.
+fn Plumes.simmer(edit self, warmth: F32, all_warmth: F32, mouth: Vec2, seconds: F32) {
+  share = if warmth > 0 { warmth / all_warmth } else { 0 }
+  rate = sqrt(all_warmth) * share * 3 * room_left(@puffs.size, most_puffs)
   for _ in 0..@dice.round(rate * seconds) {
-    at = @somewhere_in(vent, mouth) - vec2(0, 1)
+    at = @somewhere_in(mouth) - vec2(0, 1)
     @puffs.push(Puff {
       at,
       velocity: Vec2.zero(),

@@ -1,11 +1,8 @@
 import ../rules/cell { Cell, lining }
-import ../rules/flow { Discharge }
 import ../rules/grid { columns }
 import ../rules/rock { Rock, Spot, Tool }
-import ../rules/terraces { Terraces }
 import ../rules/vents { Vents }
 import ../world { Request, World }
-import ./ledges
 
 fn drag(edit world: World, tool: Tool, from: (Int, Int), to: (Int, Int)) {
   (start, end) = (Spot { column: from.0, row: from.1 }, Spot { column: to.0, row: to.1 })
@@ -79,9 +76,8 @@ test "wherever jets are in a cold mouth, each is drawn there at its own height, 
   }
 
   for _ in 0..6 { vents.watch(discharges, cells) }
-  vent = vents.all[0]
   for frame in 0..60 {
-    plumes.feed(vent, ledges.mouth_of(vent, Terraces()), F32(frame) / 60, 1.0 / 60)
+    plumes.feed(vents.all[0], Terraces(), F32(frame) / 60, 1.0 / 60)
   }
 
   // A jet surges up to a tenth past its height.

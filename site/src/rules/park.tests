@@ -62,9 +62,9 @@ test "a geyser whose throat is widened is renamed once it has been seen to fall 
     (mouth - 2, 26),
     (mouth - 2, 0),
   ])
-  expect park.terraces.tiers_over(park.vents.all[0]) > 1.0
+  expect park.terraces.tiers_over(mouth) > 1.0
   park.reshape(rock)
-  expect park.terraces.tiers_over(park.vents.all[0]) == 0.0
+  expect park.terraces.tiers_over(mouth) == 0.0
   expect park.kinds_after(5) == [:geyser]
   expect park.kinds_after(110) == [:pool]
 }
@@ -191,7 +191,8 @@ test "each geyser builds its own terrace, and a cold pool and bare ground have n
   var park = Park(Scene.twins.rock())
   park.drag(:chamber, (14, 0), (14, 4))
   expect park.kinds_after(100) == [:pool, :geyser, :geyser]
-  expect park.vents.all.map(vent => park.terraces.tiers_over(vent) > 1.0) == [false, true, true]
+  expect park.vents.all.map(vent => park.terraces.tiers_over((vent.first + vent.last) / 2) > 1.0)
+    == [false, true, true]
   expect park.terraces.stacks[..14].all(stack => stack.is_empty())
 }
 

@@ -1,7 +1,8 @@
 // What has been seen at a vent: its last two minutes in detail, and its last few eruptions, which
 // include all those of the last four minutes. Four minutes without a jet wipe those out.
 import ./history {
-  ends_in_endless_jet, has_lapsed, has_stopped, is_endless, is_jet, is_whole_jet, lately, passes_for, spent,
+  ends_in_endless_jet, has_lapsed, has_stopped, is_endless, is_jet, is_whole_jet, lately,
+  passes_for, spent,
 }
 
 pub const samples_per_second = 5

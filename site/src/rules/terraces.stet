@@ -1,7 +1,7 @@
 // The mineral terraces that erupted water leaves where it lands.
-import ./grid { columns }
+import ./grid { Column, columns }
 import ./rock { Rock }
-import ./vents { Vent, jet_meters }
+import ./vents { Outlet, Vent, jet_meters }
 
 // The surface is divided into sites, each of which grows its own stack of ledges.
 pub const site_width = 2
@@ -19,7 +19,7 @@ pub data Ledge { mineral: Mineral, grams: Int = 0 }
 // Each stack has its lowest ledge first.
 pub type Terraces { pub readonly stacks: List<List<Ledge>> }
 
-// What a vent threw in one tick. `reach` is how many meters it spreads on each side of `center`.
+// What an outlet threw in one tick. `reach` is how many meters it spreads on each side of `center`.
 data Splash { center: F64, reach: F64, grams: Int, celsius: Int, is_steamy: Bool }
 
 pub fn Terraces.new() -> Terraces { Terraces { stacks: List.filled(site_count, List<Ledge>()) } }
@@ -32,40 +32,60 @@ pub fn Ledge.growth(self, tier: Int) -> F64 { min(F64(@grams) / F64(grams_to_fin
 
 pub fn site_center(site: Int) -> F64 { (F64(site) + 0.5) * F64(site_width) }
 
-// How many ledges high the mound is over a vent.
-pub fn Terraces.tiers_over(self, vent: Vent) -> F64 {
-  stack = @stacks[(vent.first + vent.last) / 2 / site_width]
+// How many ledges high the mound is over a column.
+pub fn Terraces.tiers_over(self, column: Column) -> F64 {
+  stack = @stacks[column / site_width]
   top = stack.last() else return 0.0
   F64(stack.size - 1) + top.growth(stack.size - 1)
 }
 
 pub fn Terraces.catch_spray(edit self, vent: Vent, rock: Rock) {
   // Only hot water that has really left a vent builds anything.
-  claim if vent.outflow.water == 0 or vent.latest().celsius < 80 { identical(self, old self) }
-
-  is_steamy = vent.latest().activity == :steaming
-  thrown = if is_steamy { 0.0 } else { jet_meters(vent.outflow.speed) * 0.8 }
-  splash = Splash {
-    center: vent.center(),
-    reach: F64(vent.width()) / 2.0 + 5.0 + thrown,
-    grams: if is_steamy { vent.outflow.water / 4 } else { vent.outflow.water },
-    celsius: vent.latest().celsius,
-    is_steamy,
+  claim if every outlet in vent.outlets {
+    outlet.outflow.water == 0 or outlet.latest.celsius < 80
+  } {
+    identical(self, old self)
   }
 
-  @deposit(splash, rock)
+  @deposit(vent.outlets.map(outlet => Splash.of(outlet, vent)), rock)
 }
 
-fn Terraces.deposit(edit self, splash: Splash, rock: Rock) {
-  if splash.grams == 0 or splash.celsius < least_celsius { return }
+// Water runs across the mouth to its nearer shore, and five meters on, besides what it's thrown.
+fn Splash.of(outlet: Outlet, vent: Vent) -> Splash {
+  is_steamy = outlet.latest.activity == :steaming
+  to_shore = F64(min(outlet.column - vent.first, vent.last - outlet.column)) + 0.5
+  thrown = if is_steamy { 0.0 } else { jet_meters(outlet.outflow.speed) * 0.8 }
+  Splash {
+    center: outlet.center(),
+    reach: to_shore + 5.0 + thrown,
+    grams: if is_steamy { outlet.outflow.water / 4 } else { outlet.outflow.water },
+    celsius: outlet.latest.celsius,
+    is_steamy,
+  }
+}
+
+// Where several splashes land together, the one that brings the most gives a new ledge its mineral.
+fn Terraces.deposit(edit self, splashes: [Splash], rock: Rock) {
+  hot = splashes.filter(splash => splash.grams != 0 and splash.celsius >= least_celsius)
+  if hot.is_empty() { return }
   for site, edit stack in @stacks {
-    nearness = max(1.0 - (site_center(site) - splash.center).abs() / splash.reach, 0.0)
-    share = 1.5 * nearness * nearness * F64(site_width) / splash.reach
-    grams = (F64(splash.grams) * share).to_int_clamped()
-    if grams > 0 and has_footing(site, rock) {
-      build(edit stack, splash.mineral_at(nearness), grams, most_ledges_at(site))
+    if not has_footing(site, rock) { continue }
+    grams = hot.sum(splash => splash.grams_at(site))
+    if grams > 0 and hot.max_by(splash => splash.grams_at(site)) is some(most) {
+      build(edit stack, most.mineral_at(most.nearness_to(site)), grams, most_ledges_at(site))
     }
   }
+}
+
+// This is 1.0 at the splash's center, and 0.0 beyond its reach.
+fn Splash.nearness_to(self, site: Int) -> F64 {
+  max(1.0 - (site_center(site) - @center).abs() / @reach, 0.0)
+}
+
+fn Splash.grams_at(self, site: Int) -> Int {
+  nearness = @nearness_to(site)
+  share = 1.5 * nearness * nearness * F64(site_width) / @reach
+  (F64(@grams) * share).to_int_clamped()
 }
 
 // Water cools as it runs outward, and leaves a different mineral at each temperature.

@@ -13,7 +13,7 @@ const boiling_splash = Splash {
 fn after_splashes(count: Int, splash: Splash) -> Terraces {
   rock = Rock()
   var terraces = Terraces()
-  for _ in 0..count { terraces.deposit(splash, rock) }
+  for _ in 0..count { terraces.deposit([splash], rock) }
   terraces
 }
 
@@ -43,7 +43,7 @@ test "carving a pool removes the ledges over it, and none grow there again" {
   rock.trace(:throat, [(40, 0), (42, 0)])
   var terraces = after_splashes(300, boiling_splash)
   terraces.undermine(rock)
-  terraces.deposit(boiling_splash, rock)
+  terraces.deposit([boiling_splash], rock)
   expect terraces.stacks[19..22].map(stack => stack.size) == [3, 0, 3]
 }
 

@@ -18,6 +18,18 @@ const ticks_per_sample = ticks_per_second / samples_per_second
 // Fewer grams of steam than this in a sample are only a wisp.
 const least_steam = 1500
 
+// One column of a vent's mouth. It's watched as if it were a vent by itself, since a wide mouth may
+// boil over in one place and be cold and still in the rest.
+pub type Outlet {
+  pub readonly column: Column,
+  pub readonly outflow: Discharge = Discharge {},
+  pub readonly latest: Sample = Sample { activity: :dry },
+  unrecorded: Discharge = Discharge {},
+}
+
+// In meters from the left edge of the grid.
+pub fn Outlet.center(self) -> F64 { F64(@column) + 0.5 }
+
 // A vent is a run of open cells in the top row, from column `first` to column `last`. `outflow` is
 // what left it in the latest tick, and `unrecorded` is all that has left since the latest sample.
 // `absence` counts the samples since it last looked like its `character`. `throat` is the column
@@ -30,6 +42,7 @@ pub type Vent {
   pub readonly character: Character = :unknown,
   pub readonly name: Text = "",
   pub readonly outflow: Discharge = Discharge {},
+  pub readonly outlets: List<Outlet>,
   throat: Column,
   unrecorded: Discharge = Discharge {},
   absence: Int = 0,
@@ -108,11 +121,32 @@ fn Vent.collect(edit self, discharges: [Discharge]) {
   proved require discharges.size == columns, @first <= @last
   claim is_total_of(@outflow, discharges[@first..@last + 1])
   claim is_total_of(@unrecorded, [old @unrecorded, @outflow])
-  claim identical(self, Vent { ..old self, outflow: @outflow, unrecorded: @unrecorded })
+  claim identical(self, Vent {
+    ..old self,
+    outflow: @outflow,
+    unrecorded: @unrecorded,
+    outlets: @outlets,
+  })
+
+  claim @outlets.size == old @outlets.size
+  claim every k, outlet in @outlets {
+    outlet.column == (old @outlets)[k].column
+      and identical(outlet.outflow, discharges[outlet.column])
+  }
 
   @outflow = Discharge {}
   for column in @first..=@last { @outflow.add(discharges[column]) }
   @unrecorded.add(@outflow)
+  for edit outlet in @outlets {
+    outlet.outflow = discharges[outlet.column]
+    outlet.unrecorded.add(outlet.outflow)
+  }
+}
+
+spec fn Outlet.is_as_hot_as(self, cells: [Cell]) -> Bool {
+  require cells.size >= columns
+
+  @latest.celsius == cells[@column].temperature() / 1000
 }
 
 // Whether a vent has made one sample of all that it was holding.
@@ -129,14 +163,20 @@ spec fn has_sampled(was: Vent, vent: Vent, cells: [Cell]) -> Bool {
 fn Vent.take_sample(edit self, cells: [Cell]) {
   proved require cells.size >= columns, @first <= @last
   claim has_sampled(old self, self, cells)
+  claim every outlet in @outlets { outlet.is_as_hot_as(cells) }
 
   @note(sample_of(replace(edit @unrecorded, Discharge {}), cells[@first..@last + 1]))
+  for edit outlet in @outlets {
+    outlet.latest = sample_of(replace(edit outlet.unrecorded, Discharge {}), [cells[outlet.column]])
+  }
 }
 
 // `out` is all that has left a vent since its latest sample, and `mouth` is its cells in the top
 // row.
 fn sample_of(out: Discharge, mouth: [Cell]) -> Sample {
   require not mouth.is_empty()
+
+  claim if mouth is [cell] { result.celsius == cell.temperature() / 1000 }
 
   // Heat alone is never taken for a jet or for steam.
   claim if out.water == 0 and out.steam == 0 {
@@ -195,8 +235,14 @@ pub type Vents { pub readonly all: List<Vent> = [], next_id: Int = 0, ticks: Int
   }
   claim names_differ(@all)
   claim every vent in @all { vent.first <= vent.throat <= vent.last }
+  claim every vent in @all { are_across(vent.outlets, vent.first, vent.last) }
   // The page tells vents apart by their ids.
   claim ids_differ(@all) and every vent in @all { vent.id < @next_id }
+
+// Whether there's one outlet for each of these columns, in order.
+spec fn are_across(outlets: [Outlet], first: Column, last: Column) -> Bool {
+  outlets.size == last - first + 1 and every k, outlet in outlets { outlet.column == first + k }
+}
 
 spec fn ids_differ(vents: [Vent]) -> Bool {
   every later in 0..vents.size {
@@ -275,15 +321,29 @@ pub fn Vents.follow(edit self, rock: Rock) {
 
     if eldest_in(first, last, former, rock) is some(same) {
       was = former.remove(same)
-      @all.push(Vent { ..was, first, last, throat: throat_near(was.throat, first, last, rock) })
+      throat = throat_near(was.throat, first, last, rock)
+      outlets = outlets_across(first, last, was.outlets)
+      @all.push(Vent { ..was, first, last, throat, outlets })
     } else {
       throat = throat_near((first + last) / 2, first, last, rock)
-      @all.push(Vent { id: @next_id, first, last, throat })
+      outlets = outlets_across(first, last, [])
+      @all.push(Vent { id: @next_id, first, last, throat, outlets })
       @next_id += 1
     }
   }
 
   rename(edit @all)
+}
+
+// An outlet for each column, which is the former one if there was one.
+fn outlets_across(first: Column, last: Column, former: [Outlet]) -> List<Outlet> {
+  require first <= last
+  claim are_across(result, first, last)
+
+  List.filled_by(last - first + 1, k => {
+    column = Column(first + k)
+    former.first_where(outlet => outlet.column == column) else Outlet { column }
+  })
 }
 
 // Of the vents that live on in this opening, finds the one with the longest record.
@@ -371,6 +431,14 @@ pub fn Vents.watch(edit self, discharges: [Discharge], cells: [Cell]) {
   claim @ticks == old @ticks + 1 and @all.size == old @all.size
   claim every k, vent in @all {
     has_watched((old @all)[k], vent, discharges, cells, @ticks % 6 == 0)
+  }
+
+  // Each outlet has just what left its own column, and is sampled with its own cell's heat.
+  claim every vent in @all {
+    every outlet in vent.outlets {
+      identical(outlet.outflow, discharges[outlet.column])
+        and (@ticks % 6 != 0 or outlet.is_as_hot_as(cells))
+    }
   }
 
   for edit vent in @all { vent.collect(discharges) }

@@ -124,3 +124,18 @@ test "a geyser remembers a rest of under four minutes, and is waited for four mi
   expect all_begin(captions(edit visit, 460, 685), "Geyser")
   expect all_begin(captions(edit visit, 700, 900), "Quiet pool")
 }
+
+test "a steam vent that's switched off says that it has stopped, until it's a pool" {
+  set_time_limit(120s)
+  var visit = Visit()
+  visit.drag(:throat, (66, 0), (66, 12))
+  visit.drag(:chamber, (63, 12), (69, 12))
+  visit.drag(:heat, (63, 15), (69, 15))
+  expect captions(edit visit, 290, 290) is [caption]
+    and caption.starts_with("Steam vent, ")
+    and caption.ends_with(" °C")
+  visit.run_until(300)
+  visit.undo()
+  expect captions(edit visit, 330, 420) == ["Steam vent, stopped"]
+  expect all_begin(captions(edit visit, 430, 430), "Quiet pool")
+}

@@ -99,6 +99,29 @@ test "only a recent jet leaves an old vent undecided" (parts: List<(Activity, Bo
   expect character_of(record) != :unknown or record.latest(20).any(sample => sample.height > 0)
 }
 
+test "a steam vent or a spouter has stopped just when 20 seconds have shown nothing of it" (
+  parts: List<(Activity, Bool, Seconds)>,
+) {
+  var record = record_of([(calm, 20)]), since_jet = 20, since_steam = 20
+  for (activity, has_jet, seconds) in parts {
+    for _ in 0..seconds {
+      for _ in 0..5 {
+        record.add(Sample { activity, height: if has_jet { 30 } else { 29 } })
+      }
+
+      since_jet = if has_jet { 0 } else { since_jet + 1 }
+      since_steam = if activity == :steaming { 0 } else { since_steam + 1 }
+      expect (evidence(:spouter, record) == "Perpetual spouter, stopped") == (since_jet >= 20)
+      expect evidence(:steam_vent, record)
+        == if min(since_jet, since_steam) >= 20 {
+          "Steam vent, stopped"
+        } else {
+          "Steam vent, {record.mean_celsius(20)} °C"
+        }
+    }
+  }
+}
+
 test "no two characters share an epithet, so a name tells which one a vent has" {
   epithets = Character.all.flat_map(character => character.epithets.map(word => Text(word)))
   expect Set.of(epithets).size == 3 * Character.all.size

@@ -224,6 +224,39 @@ test "a geyser's jet is drawn over its throat, with clear air over the ditch bes
   })
 }
 
+fn choose(tab: BrowserTab, scene: Str) {
+  tab.click("Start over")
+  tab.click(scene)
+  wait(300ms)
+}
+
+test "starting over asks first once there's carving to lose" {
+  set_time_limit(10m)
+  tab = open_untouched_ground()
+  choose(tab, "Organ pipes")
+  expect tab.count(css(".lane")) == 5 and not tab.is_visible("Keep carving")
+
+  for is_escaped in [false, true] {
+    drag(tab, "Throat", (10.5, 0.5), (10.5, 5.5))
+    choose(tab, "Sleeping giant")
+    expect tab.is_visible("Discard my carving")
+    if is_escaped { tab.press("escape") } else { tab.click("Keep carving") }
+    wait(300ms)
+    expect tab.count(css(".lane")) == 6 and not tab.is_visible("Keep carving")
+    tab.click("Undo")
+    wait(300ms)
+    expect tab.count(css(".lane")) == 5
+  }
+
+  drag(tab, "Throat", (10.5, 0.5), (10.5, 5.5))
+  choose(tab, "Sleeping giant")
+  tab.click("Discard my carving")
+  wait(300ms)
+  expect tab.count(css(".lane")) == 2 and tab.is_disabled("Undo")
+  choose(tab, "Untouched ground")
+  expect tab.count(css(".lane")) == 0 and not tab.is_visible("Keep carving")
+}
+
 test "keys choose a tool and pause, and the guide lists them" {
   set_time_limit(10m)
   tab = open_park()

@@ -27,3 +27,36 @@ test "opening a scene keeps the tool, and forgets the strokes" {
 
   expect world.park.vents.all.size == 2 and world.hand.tool == :heat and not world.hand.can_undo()
 }
+
+type Nearby = Int where -2 <= it <= 3
+type Deed = pick_up(Tool) | dab(Nearby, Nearby) | undo | open(Scene)
+
+test "a scene opens at once just until the visitor has changed the rock" (deeds: List<Deed>) {
+  set_time_limit(120s)
+  var world = World(:untouched), has_changed = false
+  for deed in deeds + [Deed.open(:twins)] {
+    (rock, could_undo) = (copy world.park.ground.rock, world.hand.can_undo())
+    match deed {
+      :pick_up(tool) => world.grant(:pick_up(tool))
+      :dab(column, row) => {
+        world.grant(:press(Spot { column, row }))
+        world.grant(:withdraw)
+        if world.park.ground.rock != rock { has_changed = true }
+      }
+      :undo => world.grant(:undo)
+      :open(scene) => {
+        world.grant(:open(scene))
+        expect world.park.ground.rock == if has_changed { rock } else { scene.rock() }
+        expect world.hand.can_undo() == could_undo
+      }
+    }
+  }
+}
+
+test "carving that's too old to undo isn't discarded either" {
+  var world = World(:untouched)
+  for column in 0..51 { world.grant(:press(Spot { column: 2 * column, row: 9 })) }
+  for _ in 0..51 { world.grant(:undo) }
+  world.grant(:open(:twins))
+  expect world.park.ground.hollows.size == 1 and not world.hand.can_undo()
+}

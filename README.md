@@ -17,13 +17,13 @@ stet prove    # proves the claims
 
 The spec doesn't settle these. Each says what happens today.
 
-1. **Should "Start over" ask first, or be undoable?** It throws away all the carving at once, for good.
-2. **Should every deep sealed chamber crack?** The field guide promises a surprise, but a small one that's cut into the hot rock boils dry, and stays sealed.
+1. **Should every deep sealed chamber crack?** The field guide promises a surprise, but a small one that's cut into the hot rock boils dry, and stays sealed.
 
 ## Undo and starting over
 
 - **Undo takes back the latest stroke alone,** up to fifty times. A crack stays open, even where it has run through that stroke, and a running one runs on.
 - **A crack closes when an Undo closes the cell where it began.** All of it closes, and so does any crack that began in it. A passage that it ran through is left as it was carved.
+- **Choosing a scene asks first once the visitor has changed the rock in this one,** even if they've undone it since. "Keep carving", or Escape, leaves the park and its Undo as they were. The park runs on while it asks.
 
 ## Jets and terraces
 
@@ -91,7 +91,7 @@ The proofs stop short of these, which are **only tested**:
 - Which open column a jet is reported at, how fast it is, and how much of it is steam. So is turning that into a sample's height, activity and temperature, where it's only proved that a vent with nothing coming out has no jet or steam. Every proof about kinds starts from those samples.
 - Which character a vent has within its kind, such as a hot or a warm pool, and which name it gets where several are earned. So is the rest of "How a vent is named", including that a settled vent keeps its name, that a new cycle gets another, and which part of a vent that's narrowed or cut in two keeps its record.
 - Carving, and cracks, which stop if they're filled in. The proof of Undo starts from a note of the cells that each crack has run through, and from the stroke that it's handed. Keeping those up to date is only tested.
-- That eruptions do build terraces, where they grow and their colors. All that the page draws and says. The shaders have only been run on a software GPU.
+- That eruptions do build terraces, where they grow and their colors. All that the page draws and says, and that it asks before starting over. The shaders have only been run on a software GPU.
 
 A proof covers only the calls that return. Where an index or an overflow isn't ruled out, it's **checked at run time**, and would stop the park with a panic.
 

@@ -1,5 +1,6 @@
 // The page: a picture of the park, with the controls under it.
 import browser
+import widgets/dialog { ConfirmDialog }
 import widgets/shortcuts { Listener }
 import widgets/toasts { ToastList }
 import widgets/tooltips { Tooltips }
@@ -41,5 +42,6 @@ view Page() {
     <Traces/>
     <Tooltips/>
     <ToastList/>
+    <ConfirmDialog/>
   </main>
 }

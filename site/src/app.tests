@@ -239,7 +239,7 @@ test "starting over asks first once there's carving to lose" {
   for is_escaped in [false, true] {
     drag(tab, "Throat", (10.5, 0.5), (10.5, 5.5))
     choose(tab, "Sleeping giant")
-    expect tab.is_visible("Discard my carving")
+    expect tab.is_visible("Discard my carving") and tab.is_focused("Keep carving")
     if is_escaped { tab.press("escape") } else { tab.click("Keep carving") }
     wait(300ms)
     expect tab.count(css(".lane")) == 6 and not tab.is_visible("Keep carving")

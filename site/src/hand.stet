@@ -10,10 +10,12 @@ const strokes_remembered = 50
 // A stroke is only `:carving`, and so worth undoing, once it has changed something.
 type Grip = lifted | pressed | carving
 
-// `stroke` is the latest, and `history` has those before it.
+// `stroke` is the latest, and `history` has those before it. `has_carved` stays true through any
+// Undo, which may leave cracks and older strokes behind.
 pub type Hand {
   pub tool: Tool = :throat,
   pub readonly spot: Spot? = none,
+  pub readonly has_carved: Bool = false,
   grip: Grip = :lifted,
   stroke: Stroke = Stroke(),
   history: History<Stroke>,
@@ -44,7 +46,7 @@ pub fn Hand.move(edit self, to: Spot, edit park: Park) {
   rock.stroke(@tool, from, to)
   if rock == park.ground.rock { return }
   if @grip == :pressed { @history.record(replace(edit @stroke, Stroke())) }
-  @grip = :carving
+  (@grip, @has_carved) = (:carving, true)
   park.carve(rock, edit @stroke)
 }
 

@@ -4,6 +4,7 @@ import browser
 import gpu
 import graphics
 import shading { vec2 }
+import widgets/dialog
 import widgets/toasts
 import ./draw/camera
 import ./draw/picture
@@ -46,6 +47,19 @@ pub fn pick_up(chosen: Tool) {
 pub fn walk_to(column: Int) { @focus = column }
 pub fn undo() { @requests.push(:undo) }
 pub fn open(scene: Scene) { @requests.push(:open(scene)) }
+
+action ask_to_open(scene: Scene) {
+  skip if running
+
+  is_agreed = await dialog.confirm(
+    "Start over with {scene.title}?",
+    detail: "All that you've carved here will be lost, and Undo can't bring it back.",
+    accept: "Discard my carving",
+    decline: "Keep carving",
+    is_destructive: true,
+  )
+  if is_agreed { @requests.push(:discard_for(scene)) }
+}
 
 pub fn toggle(chosen: Pace) {
   @pace = if @pace == chosen { :normal } else { chosen }
@@ -94,7 +108,10 @@ task play {
   var last_traced = last_frame - trace_milliseconds
   loop {
     now = await Window.next_frame()
-    for request in replace(edit @requests, []) { world.grant(request) }
+    for request in replace(edit @requests, []) {
+      if request is :open(scene) and world.must_ask(request) { ask_to_open(scene) }
+      world.grant(request)
+    }
 
     // A hidden tab gets no frames, so the gap is limited.
     world.advance(min(now - last_frame, 100.0) / 1000.0, @pace)

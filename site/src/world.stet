@@ -13,7 +13,15 @@ import ./rules/scenes { Scene }
 const cells_per_frame = 4500
 const most_ticks_per_frame = 20
 
-pub type Request = pick_up(Tool) | press(Spot) | move(Spot) | lift | withdraw | undo | open(Scene)
+pub type Request =
+  | pick_up(Tool)
+  | press(Spot)
+  | move(Spot)
+  | lift
+  | withdraw
+  | undo
+  | open(Scene)
+  | discard_for(Scene)
 
 pub table Pace | rate: F64 {
   paused       | 0.0
@@ -38,7 +46,11 @@ pub fn World.new(scene: Scene) -> World {
   World { park: Park(scene.rock()), head_start: scene.head_start * ticks_per_second }
 }
 
+// Whether a request would throw away the visitor's carving without their consent.
+pub fn World.must_ask(self, request: Request) -> Bool { request is :open(_) and @hand.has_carved }
+
 pub fn World.grant(edit self, request: Request) {
+  if @must_ask(request) { return }
   match request {
     :pick_up(tool) => @hand.tool = tool
     :press(spot) => @hand.press(spot, edit @park)
@@ -46,7 +58,7 @@ pub fn World.grant(edit self, request: Request) {
     :lift => @hand.lift()
     :withdraw => @hand.withdraw()
     :undo => @hand.undo(edit @park)
-    :open(scene) => @open(scene)
+    :open(scene) | :discard_for(scene) => @open(scene)
   }
 }
 

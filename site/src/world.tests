@@ -19,13 +19,18 @@ test "pausing stops the opening time-lapse too" {
   expect world.park.vents.all[0].record.age == 0
 }
 
-test "opening a scene keeps the tool, and forgets the strokes" {
+test "discarding the carving for a scene keeps the tool, and forgets the strokes" {
   var world = World(:untouched)
-  for request in [Request.pick_up(:heat), :press(Spot { column: 9, row: 9 }), :open(:twins)] {
+  for request in [
+    Request.pick_up(:heat),
+    :press(Spot { column: 9, row: 9 }),
+    :discard_for(:twins),
+  ] {
     world.grant(request)
   }
 
   expect world.park.vents.all.size == 2 and world.hand.tool == :heat and not world.hand.can_undo()
+  expect not world.must_ask(:open(:giant))
 }
 
 type Nearby = Int where -2 <= it <= 3

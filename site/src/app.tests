@@ -275,6 +275,14 @@ test "keys choose a tool and pause, and the guide lists them" {
   expect tab.is_visible("Lay hot rock")
 }
 
+test "the guide says where a sealed chamber has to be" {
+  set_time_limit(10m)
+  tab = open_park()
+  tab.click("Field guide")
+  expect tab.texts(css("dialog li")).last()
+    == "For a surprise, leave a chamber with no way out, a few meters above the hot rock."
+}
+
 test "night falls, and the carving outlasts a lost GPU" {
   set_time_limit(10m)
   tab = open_untouched_ground()

@@ -75,6 +75,24 @@ test "a sealed chamber over hot rock cracks its own way to the surface, and beco
   expect kinds_made_by(rock) == [:geyser]
 }
 
+// The hot rock begins at row 35 here, and a chamber reaches two meters below its center.
+fn opens_a_vent(row: Int, half_width: Int) -> Bool {
+  var park = Park(Scene.untouched.rock())
+  park.drag(:chamber, (43 - half_width, row), (43 + half_width, row))
+  not park.kinds_after(80).is_empty()
+}
+
+test "as the guide says, a sealed chamber a few meters above the hot rock breaks out" {
+  set_time_limit(120s)
+  meters = each(2..=5)
+  expect opens_a_vent(32 - meters, each(0, 3, 8))
+}
+
+test "a sealed chamber that's cut into the hot rock stays sealed" {
+  set_time_limit(120s)
+  expect not opens_a_vent(35, each(0, 3))
+}
+
 test "a sealed chamber in cool rock stays sealed" {
   var rock = hot_bedrock()
   rock.trace(:chamber, [(mouth - 1, 14), (mouth + 1, 14)])

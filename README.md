@@ -5,19 +5,13 @@ A slice through a geyser basin, written in Stet and drawn in the browser by WebG
 - **Drag** to carve a throat or a chamber, to fill one in, or to lay hot rock or wet gravel.
 - **Point** at water to read its temperature, its pressure and its boiling point.
 - **Watch** eruptions build mineral terraces, and read each vent's rhythm in the traces along the bottom. A vent is named as a geyser, a perpetual spouter, a steam vent, a quiet pool or a dry hole.
-- **Try** joining two vents, widening a geyser's throat, or sealing a deep chamber. There are five scenes to start from, and a field guide that lists the keys. Nothing is saved when the page closes.
+- **Try** joining two vents, widening a geyser's throat, or sealing a chamber a few meters above the hot rock. One that's cut into the hot rock may boil dry and stay sealed. There are five scenes to start from, and a field guide that lists the keys. Nothing is saved when the page closes.
 
 ```
 stet run      # serves it at http://127.0.0.1:8080
 stet test     # runs the tests, some of them in Chromium
 stet prove    # proves the claims
 ```
-
-## Questions for the owner
-
-The spec doesn't settle these. Each says what happens today.
-
-1. **Should every deep sealed chamber crack?** The field guide promises a surprise, but a small one that's cut into the hot rock boils dry, and stays sealed.
 
 ## Undo and starting over
 

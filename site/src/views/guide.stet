@@ -24,7 +24,10 @@ pub view Guide(on.close) {
         <li>
           <b>"For a quiet pool, "</b>"keep the way up wide, so that the heat can rise and escape."
         </li>
-        <li><b>"For a surprise, "</b>"leave a deep chamber with no way out."</li>
+        <li>
+          <b>"For a surprise, "</b>
+          "leave a chamber with no way out, a few meters above the hot rock."
+        </li>
       </ul>
       <p>"A vent is named for what it has been seen to do, so give a new one a minute."</p>
       <shortcuts.Sheet commands={commands.all}/>

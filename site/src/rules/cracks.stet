@@ -48,6 +48,16 @@ pub fn Stroke.extend(edit self, before: Rock, after: Rock, cracks: Cracks) {
     @cells.has(place) == ((old @cells).has(place) or before.blocks[place] != after.blocks[place])
   }
 
+  // A cell is remembered as it was when the stroke first changed it.
+  claim every place, former in @cells {
+    (former.material, former.is_carved)
+      == if (old @cells).get(place) is some(first) {
+        (first.material, first.is_carved)
+      } else {
+        (before.blocks[place].material, cracks.causes_of(place, before).is_carved)
+      }
+  }
+
   for place in 0..cell_count {
     if before.blocks[place] == after.blocks[place] { continue }
     causes = cracks.causes_of(place, before)

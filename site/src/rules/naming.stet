@@ -261,7 +261,8 @@ pub fn evidence(kind: Kind, record: Record) -> Text {
     }
     :spouter if not has_jetted(record) => "{kind.label}, stopped"
     :spouter => "{kind.label}, {highest_lately(record) / 10} m"
-    :steam_vent if not has_jetted(record) and record.share_of(:steaming) == 0 => "{kind.label}, stopped"
+    :steam_vent if not has_jetted(record) and record.share_of(:steaming) == 0 =>
+      "{kind.label}, stopped"
     :steam_vent | :pool => "{kind.label}, {record.mean_celsius(watch_seconds)} °C"
     :unknown | :hole => kind.label
   }

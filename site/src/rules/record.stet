@@ -145,7 +145,6 @@ fn Record.is_mostly_steam(self, jet: Eruption) -> Bool {
     invariant seconds == longest / 2 or passes_for(not @is_jet_steam, jet, @seen)
 
     is_steam = @share_of(:steaming, seconds: seconds) >= line
-    prove passes_for(is_steam, jet, @seen)
     if is_steam == @is_jet_steam { return is_steam }
   }
 

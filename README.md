@@ -5,7 +5,8 @@ A slice through a geyser basin, written in Stet and drawn in the browser by WebG
 - **Drag** to carve a throat or a chamber, to fill one in, or to lay hot rock or wet gravel.
 - **Point** at water to read its temperature, its pressure and its boiling point.
 - **Watch** eruptions build mineral terraces, and read each vent's rhythm in the traces along the bottom. A vent is named as a geyser, a perpetual spouter, a steam vent, a quiet pool or a dry hole.
-- **Try** joining two vents, widening a geyser's throat, or sealing a chamber a few meters above the hot rock. One that's cut into the hot rock may boil dry and stay sealed. There are five scenes to start from, and a field guide that lists the keys. Nothing is saved when the page closes.
+- **Try** joining two vents, widening a geyser's throat, or sealing a chamber a few meters above the hot rock. One that's cut into the hot rock may boil dry and stay sealed. There are five scenes to start from, and a field guide that lists the keys.
+- **Keep** a park between visits, put it on a shelf to come back to, or share its rock as a link. There's no server and no account.
 
 ```
 stet run      # serves it at http://127.0.0.1:8080
@@ -19,10 +20,24 @@ stet prove    # proves the claims
 - **A crack closes when an Undo closes the cell where it began.** All of it closes, and so does any crack that began in it. A passage that it ran through is left as it was carved.
 - **Choosing a scene asks first once the visitor has changed the rock in this one,** even if they've undone it since. "Keep carving", or Escape, leaves the park and its Undo as they were. The park runs on while it asks.
 
+## Keeping, shelving and sharing
+
+- **The park is kept in this browser** after each stroke, Undo or newly opened park, every five seconds while it runs, and when it's paused, goes on or is hidden. The next visit has the same rock, water, heat, terraces, mats, vents' records and names, running crack and Undo, and is paused if it was. No time has passed, and Start over asks just when it would have. Spray, clouds, daylight, onlookers, the tool and fast forward begin afresh.
+- **With several tabs, the kept park is that of the tab where the visitor last carved, undid or opened one.** A new visit begins with the kept park, and goes on keeping it only if no other tab is doing so. Otherwise it's a copy, which isn't kept until the visitor carves, undoes or opens a park there.
+- **"My parks" is a shelf of up to twelve,** the same in every tab, with the latest saved first. A title has 1 to 40 characters as a reader would count them, apart from spaces at its ends. One that's taken, whatever its case, asks before replacing that park. A thirteenth is refused, and nothing is dropped for it.
+- **A shelved park is all that a kept one is,** as it was when "Save this park" was pressed. So it opens paused if it was saved paused, and with its own Undo. Opening one asks just when Start over would, and doesn't change the shelf. Deleting one asks first.
+- **"Share" copies a link,** or shows it if the browser won't copy. It holds the rock, with its cracks, and nothing else. The same rock always gives the same link, of under 3,000 characters.
+- **A link opens as a scene does,** with no time-lapse, and asks first if it would discard carving, even from an earlier visit. Once it's opened, declined or found damaged, it leaves the address, so a reload resumes the park.
+- **A link whose rock is cut short or has a character changed is "damaged",** and the visitor's own park goes on.
+- **A kept or shelved park that can't be read, or whose water doesn't add up, is never run.** The page says so, and opens Three neighbors in place of a kept one. A shelved one keeps its place until it's deleted or replaced.
+- **If the browser won't keep the park, the page says so once a visit,** and runs on. A save that fails says so, and leaves the shelf as it was.
+
 ## Jets and terraces
 
 - **Spray and steam rise from the columns where they leave the ground,** as high as they go there. Two throats in one mouth are one vent with two jets. Wisps rise only from the warm parts of a mouth, and visitors keep their distance from its highest jet.
 - **Terraces are laid around each column that hot water leaves.** They reach five meters past the mouth's nearer shore, and further for a jet of water. A ditch's cold water builds nothing.
+- **Each part of a mouth has the water and the mats of its own temperature,** over about the last half minute. Cold water has no mats.
+- **Onlookers keep to dry ground.** Visitors watch from a side of the jet that has no water, and go round behind any that's in their way.
 
 ## Limits
 

@@ -77,3 +77,43 @@ fn Block.worked_with(self, tool: Tool) -> Block {
     :gravel => Block { ..self, material: :wet_gravel }
   }
 }
+
+// There are six kinds of block. Links and kept parks hold these numbers, so they can't change.
+pub type BlockCode = u8 where it < 6
+
+pub fn Block.code(self) -> BlockCode {
+  material: u8 = match @material {
+    :stone => 0
+    :hot_rock => 2
+    :wet_gravel => 4
+  }
+
+  material + (if @is_open { 1 } else { 0 })
+}
+
+pub fn Block.from_code(code: BlockCode) -> Block {
+  claim result.code() == code
+
+  material: Material = if code < 2 { :stone } else if code < 4 { :hot_rock } else { :wet_gravel }
+  Block { material, is_open: code % 2 == 1 }
+}
+
+// Three blocks go in each byte, as the digits of a number in base six.
+pub fn Rock.to_bytes(self) -> List<u8> {
+  claim Rock.from_bytes(result) == self
+
+  List.filled_by(
+    cell_count / 3,
+    k => @blocks[3 * k].code() * 36 + @blocks[3 * k + 1].code() * 6 + @blocks[3 * k + 2].code(),
+  )
+}
+
+pub fn Rock.from_bytes(bytes: [u8]) -> Rock? {
+  if bytes.size != cell_count / 3 or bytes.any(byte => byte >= 216) { return none }
+  Rock {
+    blocks: List.filled_by(cell_count, place => {
+      unit: u8 = if place % 3 == 0 { 36 } else if place % 3 == 1 { 6 } else { 1 }
+      Block.from_code(bytes[place / 3] / unit % 6)
+    }),
+  }
+}

@@ -86,6 +86,20 @@ pub fn Flow.new() -> Flow {
   Flow { currents: List.filled(cell_count, Current {}), gauges: List.filled(cell_count, open_air) }
 }
 
+// The currents that aren't still. The gauges needn't be kept, since each step reads them afresh.
+pub fn Flow.kept(self) -> Map<Place, Current> {
+  var moving = Map<Place, Current>()
+  for place in 0..cell_count {
+    if @currents[place] != Current {} { moving[place] = @currents[place] }
+  }
+
+  moving
+}
+
+pub fn Flow.restore(moving: Map<Place, Current>) -> Flow {
+  Flow { ..Flow(), currents: List.filled_by(cell_count, place => moving.get(place) else Current {}) }
+}
+
 // Adds what leaves each column of the surface to `discharges`.
 pub fn Flow.step(
   edit self,

@@ -1,12 +1,12 @@
 // Everything under the surface: the rock, and the water that moves through it.
 import ./cell { is_phase_step }
 import ./exchange
-import ./flow { Discharge, Flow, grams_in, steps_per_second }
+import ./flow { Current, Discharge, Flow, grams_in, steps_per_second }
 import ./geotherm { Surroundings }
-import ./grid { cell_count, columns }
+import ./grid { Place, cell_count, columns }
 import ./hollows { Hollow }
 import ./rock { Rock }
-import ./waters { Waters }
+import ./waters { KeptWaters, Waters }
 
 pub const ticks_per_second = steps_per_second / exchange.steps_between
 
@@ -28,6 +28,21 @@ pub type Ground {
 pub fn Ground.new(take rock: Rock) -> Ground {
   survey = geotherm.survey(rock)
   Ground { hollows: hollows.find(rock, survey), waters: Waters(rock), rock, survey, flow: Flow() }
+}
+
+// The survey and the hollows follow from the rock.
+pub data KeptGround { rock: List<u8>, waters: KeptWaters, currents: Map<Place, Current> }
+
+pub Ground is StandIn {
+  fn stand_in(self) -> KeptGround {
+    KeptGround { rock: @rock.to_bytes(), waters: @waters.kept(), currents: @flow.kept() }
+  }
+
+  fn from_stand_in(take kept: KeptGround) -> Ground? {
+    rock = try Rock.from_bytes(kept.rock)
+    waters = try Waters.restore(kept.waters, rock)
+    Ground { ..Ground(rock), waters, flow: Flow.restore(kept.currents) }
+  }
 }
 
 // Changes the rock. Whatever was in a passage that's now filled is squeezed out into the open.

@@ -1,5 +1,5 @@
 import ./boiling { bar, degree, meter_of_water }
-import ./cell { expansion, full }
+import ./cell { Cell, expansion, full }
 import ./grid { Place }
 import ./rock { Tool }
 import ./samples { hot_bedrock, mouth, throat_and_chamber, wide_shaft }
@@ -112,4 +112,43 @@ test "pressure spreads through sealed plumbing of any shape" (bends: Bends) {
     pressures = ground.hollows.map(hollow => Int(ground.waters.cells[hollow.place].pressure()))
     expect (pressures.max() else 0) - (pressures.min() else 0) < 10 * bar
   }
+}
+
+fn boiling_ground() -> Ground {
+  var ground = Ground(throat_and_chamber(33))
+  for _ in 0..10 * ticks_per_second { _ = ground.tick() }
+  ground
+}
+
+test "ground that's kept goes on just as it would have, even where a passage was filled" {
+  var ground = boiling_ground(), rock = ground.rock
+  rock.trace(:fill, [(mouth + 3, 33), (mouth + 3, 33)])
+  ground.reshape(rock)
+  var restored = Ground.from_stand_in(ground.stand_in()) else panic("it can be read")
+  ground.reshape(throat_and_chamber(33))
+  restored.reshape(throat_and_chamber(33))
+  for _ in 0..5 * ticks_per_second {
+    expect restored.tick() == ground.tick() and restored.waters.cells == ground.waters.cells
+  }
+}
+
+type Tampering = water | steam | heat | aquifer | air | into_rock | short_rock
+
+test "kept ground whose water doesn't add up is refused" {
+  var kept = boiling_ground().stand_in()
+  edit cell = kept.waters.cells.get_or_insert(33 * columns + mouth, Cell {})
+  match each(Tampering.all) {
+    :water => cell.water += 1
+    :steam => (cell.water, cell.steam) = (cell.water - 1, cell.steam + 1)
+    :heat => cell.heat += 1
+    :aquifer => kept.waters.aquifer -= 1
+    :air => kept.waters.air += 1
+    :into_rock => {
+      cell.water -= 1
+      kept.waters.cells[0] = Cell { water: 1, heat: 300_000 }
+    }
+    :short_rock => _ = kept.rock.pop()
+  }
+
+  expect Ground.from_stand_in(kept) is none
 }

@@ -1,6 +1,6 @@
 // All the water in the world: in the passages, in the aquifer that feeds them, and in the open air.
 // Other modules can only change it through these methods, so the totals hold whatever they do.
-import ./cell { Cell, is_phase_step, lining }
+import ./cell { Cell, is_phase_step, latent_heat, lining }
 import ./grid { Place, cell_count }
 import ./rock { Rock }
 
@@ -132,4 +132,43 @@ pub fn Waters.soak_in(edit self, grams: Size) {
   water = min(grams, @air)
   @air -= water
   @aquifer += water
+}
+
+// `cells` leaves out those that water has never touched.
+pub data KeptWaters { cells: Map<Place, Cell>, aquifer: Size, air: Size, energy_received: Int }
+
+pub fn Waters.kept(self) -> KeptWaters {
+  // Nothing is lost, and nothing that's kept is refused.
+  claim Waters.restore(result, @rock) == self
+
+  var cells = Map<Place, Cell>()
+  for place in 0..cell_count {
+    if @cells[place] != empty { cells[place] = @cells[place] }
+  }
+
+  KeptWaters { cells, aquifer: @aquifer, air: @air, energy_received: @energy_received }
+}
+
+// This is none if the water or its heat doesn't add up, or if any of it is in solid rock.
+pub fn Waters.restore(kept: KeptWaters, rock: Rock) -> Waters? {
+  claim if result is some(waters) { waters.rock == rock }
+
+  cells = List.filled_by(cell_count, place => kept.cells.get(place) else empty)
+  for place, cell in cells {
+    if cell.mass() > 0 and not rock.blocks[place].is_open { return none }
+  }
+
+  grams = cells.sum(cell => i128(cell.water) + cell.steam)
+  calories = cells.sum(cell => i128(cell.steam) * latent_heat + cell.heat)
+  if grams + kept.aquifer + kept.air != total_water or calories != kept.energy_received {
+    return none
+  }
+
+  Waters {
+    cells,
+    aquifer: kept.aquifer,
+    air: kept.air,
+    rock: proof_only(rock),
+    energy_received: kept.energy_received,
+  }
 }

@@ -4,11 +4,14 @@ import ./rules/cell { Cell, expansion, full }
 import ./rules/grid
 import ./rules/ground { Ground }
 import ./rules/naming { Kind }
-import ./rules/record { Sample, samples_kept }
+import ./rules/record { Sample, samples_per_second }
 import ./rules/rock { Material, Spot }
 import ./rules/vents { Vent }
 
-// A trace is drawn in a box that's `samples_kept` wide and this high.
+const seconds_traced = 120
+
+// A trace is drawn in a box of this size.
+pub const trace_width = seconds_traced * samples_per_second
 pub const trace_height = 110
 
 // All that's shown of one vent. `right` is its right edge, and `room` is the meters from there to
@@ -34,7 +37,7 @@ pub fn lanes(vents: [Vent]) -> List<Lane> {
 
   List.filled_by(vents.size, k => {
     vent = vents[k]
-    samples = vent.record.samples
+    samples = vent.record.latest(seconds_traced)
     next: Int = vents.get(k + 1)?.first else grid.columns
     Lane {
       id: vent.id,
@@ -70,14 +73,14 @@ fn steam_level(sample: Sample) -> Int {
 
 // A stepped line through the levels, with the newest at the right edge.
 fn trace(levels: [Int], is_filled: Bool = true) -> Text {
-  start = samples_kept - levels.size
+  start = trace_width - levels.size
   var path = "M{start} {trace_height}", previous = 0
   for k, level in levels {
     if level != previous { path.add("H{start + k}V{max(trace_height - level, 0)}") }
     previous = level
   }
 
-  path + (if is_filled { "H{samples_kept}V{trace_height}" } else { "H{samples_kept}" })
+  path + (if is_filled { "H{trace_width}V{trace_height}" } else { "H{trace_width}" })
 }
 
 // What a thermometer and a pressure gauge would read at a spot.

@@ -97,7 +97,10 @@ pub fn Flow.kept(self) -> Map<Place, Current> {
 }
 
 pub fn Flow.restore(moving: Map<Place, Current>) -> Flow {
-  Flow { ..Flow(), currents: List.filled_by(cell_count, place => moving.get(place) else Current {}) }
+  Flow {
+    ..Flow(),
+    currents: List.filled_by(cell_count, place => moving.get(place) else Current {}),
+  }
 }
 
 // Adds what leaves each column of the surface to `discharges`.

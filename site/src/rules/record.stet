@@ -1,12 +1,16 @@
-// What has been seen at a vent: its last two minutes in detail, and its last few eruptions, which
+// What has been seen at a vent: its last few minutes in detail, and its last few eruptions, which
 // include all those of the last four minutes. Four minutes without a jet wipe those out.
+import bytes { Bytes }
 import ./history {
   ends_in_endless_jet, has_lapsed, has_stopped, is_endless, is_jet, is_whole_jet, lately,
   passes_for, spent,
 }
 
 pub const samples_per_second = 5
-pub const samples_kept = 120 * samples_per_second
+
+// A name may have been earned two minutes ago, by the two minutes before that. This many samples
+// are enough to check it when a park is opened.
+pub const samples_kept = 250 * samples_per_second
 const eruptions_kept = 6
 
 // A vent that repeats itself within this many samples is going on in the same way.
@@ -55,7 +59,7 @@ pub type Record {
   pub readonly seen: ProofOnly<List<Sample>> = proof_only([]),
   rest: Size = 0,
 }
-  claim @age == @seen.size and @samples == @seen[max(@age - 600, 0)..]
+  claim @age == @seen.size and @samples == @seen[max(@age - 1250, 0)..]
   claim @rest <= @age and every k in @age - @rest..@age { not is_jet(@seen[k]) }
   claim @rest == @age or is_jet(@seen[@age - @rest - 1])
   // Each eruption is a jet that was really seen, and they're in order.
@@ -207,4 +211,150 @@ pub fn Record.share_of(self, activity: Activity, seconds: Size = watch_seconds) 
 pub fn Record.mean_celsius(self, seconds: Size) -> Int {
   samples = @latest(seconds)
   samples.sum(sample => sample.celsius) / max(samples.size, 1)
+}
+
+// A record without `seen`. These claims are proved of each one that's kept, and checked of each one
+// that's read. They're those of `Record`, as far back as the samples go.
+pub type KeptRecord {
+  age: Size,
+  samples: List<Sample>,
+  eruptions: List<Eruption>,
+  is_jet_steam: Bool,
+  rest: Size,
+}
+  claim @samples.size == min(@age, samples_kept) and @rest <= @age
+  claim every k in max(@samples.size - @rest, 0)..@samples.size { not is_jet(@samples[k]) }
+  claim @rest >= @samples.size or is_jet(@samples[@samples.size - @rest - 1])
+  claim every jet in @eruptions { 0 <= jet.start <= jet.end < @age and jet.height >= 30 }
+  claim every jet in @eruptions { is_shown(jet, @samples, @age - @samples.size) }
+  // allow(slow-guard): a record has at most about a hundred eruptions.
+  claim every later in 0..@eruptions.size {
+    every k in 0..later { @eruptions[k].end + 10 < @eruptions[later].start }
+  }
+  claim if @rest < min(@age, 10) {
+    @eruptions.last() is some(jet) and @age - @rest - 1 <= jet.end
+  }
+  claim @rest < longest_rest or @eruptions.is_empty()
+  claim every k, jet in @eruptions {
+    jet.end - jet.start <= longest_eruption
+      or (k == @eruptions.size - 1 and @age - jet.end <= longest_pause)
+  }
+
+pub KeptRecord is Bytes
+
+// Whether these samples, which are numbered from `first`, agree that this is a whole jet.
+spec fn is_shown(jet: Eruption, samples: [Sample], first: Size) -> Bool {
+  (start, end) = (jet.start - first, jet.end - first)
+  (every k in max(start - 10, 0)..min(end + 11, samples.size) {
+    if k < start or k > end {
+      not is_jet(samples[k])
+    } else {
+      samples[k].height <= jet.height and (start < k < end or is_jet(samples[k]))
+    }
+  })
+    and (every k in max(start, -1)..min(end, samples.size) { resumes(k, end, samples) })
+    and (start < 0
+      or any k in start..min(end + 1, samples.size) { samples[k].height == jet.height })
+}
+
+// Whether a jet shows again within two seconds of this sample, and by the last one.
+spec fn resumes(k: Int, last: Int, samples: [Sample]) -> Bool {
+  opaque
+
+  any next in max(k + 1, 0)..min(min(k + 10, last) + 1, samples.size) { is_jet(samples[next]) }
+}
+
+proof fn resumes_in_both(jet: Eruption, seen: [Sample], first: Size, k: Int) {
+  require 0 <= jet.start <= k < jet.end < seen.size, first <= k + 1
+  claim resumes(k - first, jet.end - first, seen[first..])
+    == any next in k + 1..jet.end + 1 { next <= k + 10 and is_jet(seen[next]) }
+
+  unfold resumes(k - first, jet.end - first, seen[first..])
+}
+
+proof fn a_whole_jet_is_shown(jet: Eruption, seen: [Sample], first: Size) {
+  require first <= seen.size, is_whole_jet(jet, seen)
+  claim is_shown(jet, seen[first..], first)
+
+  prove every k in max(jet.start - first, -1)..jet.end - first {
+    resumes(k, jet.end - first, seen[first..])
+  } by {
+    resumes_in_both(jet, seen, first, k + first)
+  }
+}
+
+proof fn a_shown_jet_is_whole(jet: Eruption, kept: KeptRecord) {
+  require kept.eruptions.has(jet)
+  claim is_whole_jet(jet, kept.history())
+
+  (seen, first) = (kept.history(), kept.age - kept.samples.size)
+  prove every k in jet.start..jet.end {
+    any next in k + 1..jet.end + 1 { next <= k + 10 and is_jet(seen[next]) }
+  } by {
+    if k + 1 < first {
+      prove is_jet(seen[k + 1])
+    } else {
+      prove resumes(k - first, jet.end - first, kept.samples)
+      resumes_in_both(jet, seen, first, k)
+    }
+  }
+}
+
+pub Record is StandIn {
+  fn stand_in(self) -> KeptRecord {
+    prove every jet in @eruptions { is_shown(jet, @samples, @age - @samples.size) } by {
+      a_whole_jet_is_shown(jet, @seen, @age - @samples.size)
+    }
+
+    KeptRecord {
+      age: @age,
+      samples: @samples,
+      eruptions: @eruptions,
+      is_jet_steam: @is_jet_steam,
+      rest: @rest,
+    }
+  }
+
+  fn from_stand_in(take kept: KeptRecord) -> Record? {
+    prove every jet in kept.eruptions { is_whole_jet(jet, kept.history()) } by {
+      a_shown_jet_is_whole(jet, kept)
+    }
+
+    Record {
+      age: kept.age,
+      samples: kept.samples,
+      eruptions: kept.eruptions,
+      is_jet_steam: kept.is_jet_steam,
+      rest: kept.rest,
+      seen: proof_only(kept.history()),
+    }
+  }
+}
+
+// The proofs need a whole history. Samples that are too old to have been kept are taken to be the
+// plainest that agree with the rest of the record.
+spec fn KeptRecord.history(self) -> List<Sample> {
+  opaque
+  spec first = @age - @samples.size
+  claim result.size == @age and result[first..] == @samples
+  claim every k in 0..first { result[k].height == @supposed_height(k) }
+
+  range_list(0, @age - @samples.size)
+      .map(k => Sample { activity: :dry, height: @supposed_height(k) })
+    + @samples
+}
+
+spec fn KeptRecord.supposed_height(self, k: Int) -> Int {
+  opaque
+
+  claim every jet in @eruptions {
+    if jet.start <= k <= jet.end { result == jet.height }
+  }
+
+  claim if every jet in @eruptions { k < jet.start or k > jet.end } {
+    result == if k == @age - @rest - 1 { 30 } else { 0 }
+  }
+
+  @eruptions.first_where(jet => jet.start <= k <= jet.end)?.height
+    else if k == @age - @rest - 1 { 30 } else { 0 }
 }

@@ -1,13 +1,6 @@
 // Each part is a jet's height, and the number of samples that it lasts.
 fn eruptions_in(parts: [(Int, Int)]) -> List<(Int, Int, Int)> {
-  var record = Record()
-  for (height, count) in parts {
-    for _ in 0..count {
-      record.add(Sample { activity: :steaming, height, celsius: 120 })
-    }
-  }
-
-  record.eruptions.map(eruption => (eruption.start, eruption.end, eruption.height))
+  record_with(parts).eruptions.map(eruption => (eruption.start, eruption.end, eruption.height))
 }
 
 test eruptions_in {
@@ -18,4 +11,42 @@ test eruptions_in {
   [(40, 901), (0, 50)]                 => [(0, 900, 40)]
   [(40, 902), (0, 9)]                  => [(0, 901, 40)]
   [(40, 902), (0, 10)]                 => []
+}
+
+fn record_with(parts: [(Int, Int)]) -> Record {
+  var record = Record()
+  for (height, count) in parts {
+    for _ in 0..count {
+      record.add(Sample { activity: :steaming, height, celsius: 120 })
+    }
+  }
+
+  record
+}
+
+type Height = Int where 28 <= it <= 32
+type Length = Int where 1 <= it <= 1400
+type Parts = List<(Height, Length)> where it.size <= 6
+
+test "any record reads back, however old its jets are" (parts: Parts) {
+  set_time_limit(120s)
+  written = bytes.encode(record_with(parts.map(((height, count)) => (Int(height), Int(count)))))
+  expect bytes.try_decode<Record>(written) is some(record) and bytes.encode(record) == written
+}
+
+type Forgery = invented | taller | longer | hidden | rested | younger
+
+test "a record whose eruptions aren't those of its samples is refused" {
+  var kept = record_with([(0, 20), (40, 5), (0, 20), (50, 5)]).stand_in()
+  expect bytes.try_decode<Record>(bytes.encode(kept)) is not none
+  match each(Forgery.all) {
+    :invented => kept.eruptions.insert(0, Eruption { start: 0, end: 4, height: 40 })
+    :taller => kept.eruptions[0].height += 1
+    :longer => kept.eruptions[0].end += 1
+    :hidden => _ = kept.eruptions.pop()
+    :rested => kept.rest = 5
+    :younger => kept.age -= 1
+  }
+
+  expect bytes.try_decode<Record>(bytes.encode(kept)) is none
 }

@@ -1,6 +1,5 @@
 // The traces along the bottom, with a lane for each vent.
-import ../report { Lane, trace_height }
-import ../rules/record { samples_kept }
+import ../report { Lane, trace_height, trace_width }
 import ../visit
 
 pub view Traces() {
@@ -30,7 +29,7 @@ view Trace(lane: Lane, number: Int) {
   <div class="lane kind-{lane.kind.name}">
     <b class="marker">"{number}"</b>
     <div><strong>{lane.name}</strong><small>{lane.evidence}</small></div>
-    <svg viewBox="0 0 {samples_kept} {trace_height}" preserveAspectRatio="none" aria-hidden="true">
+    <svg viewBox="0 0 {trace_width} {trace_height}" preserveAspectRatio="none" aria-hidden="true">
       <path class="water" d={lane.water_trace}/>
       <path class="steam" d={lane.steam_trace}/>
       <path class="heat" d={lane.heat_trace}/>

@@ -79,7 +79,7 @@ pub spec fn passes_for(is_steam: Bool, jet: Eruption, seen: [Sample]) -> Bool {
 }
 
 // Whether a jet of steam, or of water, is playing, and has been for over 40 seconds.
-spec fn has_long_jet(seen: [Sample], is_steam: Bool) -> Bool {
+pub spec fn has_long_jet(seen: [Sample], is_steam: Bool) -> Bool {
   any jet: Eruption {
     is_whole_jet(jet, seen)
       and not has_stopped(jet, seen)

@@ -1,9 +1,11 @@
 // The openings at the surface, each of which is watched and named.
+import bytes { Bytes }
 import ./boiling { degree }
 import ./cell { Cell, expansion, full }
 import ./flow { Discharge, is_total_of }
 import ./grid { Column, columns }
 import ./ground { ticks_per_second }
+import ./hindsight
 import ./history {
   earns, ends_in_endless_jet, has_kept_on, has_lapsed, has_stopped, is_geyser, is_jet, lately,
   spent,
@@ -26,6 +28,8 @@ pub type Outlet {
   pub readonly latest: Sample = Sample { activity: :dry },
   unrecorded: Discharge = Discharge {},
 }
+
+pub Outlet is Bytes
 
 // In meters from the left edge of the grid.
 pub fn Outlet.center(self) -> F64 { F64(@column) + 0.5 }
@@ -81,6 +85,78 @@ pub type Vent {
   claim if @character.kind == :unknown {
     @record.age <= 200 or lately(@record.seen, 20).any(is_jet)
   }
+
+pub type KeptVent {
+  id: Int,
+  first: Column,
+  last: Column,
+  record: Record,
+  character: Character,
+  name: Text,
+  outflow: Discharge,
+  outlets: List<Outlet>,
+  throat: Column,
+  unrecorded: Discharge,
+  absence: Int,
+}
+  claim @name.is_empty() or is_name_for(@name, @character)
+
+pub KeptVent is Bytes
+
+// A vent is only read back if its own record has earned its name.
+pub Vent is StandIn {
+  fn stand_in(self) -> KeptVent {
+    // No true vent is refused.
+    claim hindsight.suits(result.character, result.absence, result.record)
+
+    Vent {
+      id,
+      first,
+      last,
+      record,
+      character,
+      name,
+      outflow,
+      outlets,
+      throat,
+      unrecorded,
+      absence,
+    } = self
+
+    KeptVent {
+      id,
+      first,
+      last,
+      record,
+      character,
+      name,
+      outflow,
+      outlets,
+      throat,
+      unrecorded,
+      absence,
+    }
+  }
+
+  fn from_stand_in(take kept: KeptVent) -> Vent? {
+    KeptVent {
+      id,
+      first,
+      last,
+      record,
+      character,
+      name,
+      outflow,
+      outlets,
+      throat,
+      unrecorded,
+      absence,
+    } = take kept
+
+    if not hindsight.may_hold(character, absence, record) { return none }
+    Vent { id, first, last, record, character, name, outflow, outlets, throat, unrecorded, absence }
+  }
+}
 
 // Three minutes of doing one thing leave a vent only the kind that goes with it, unless it's a
 // geyser whose own wait hasn't run out.
@@ -233,11 +309,15 @@ pub type Vents { pub readonly all: List<Vent> = [], next_id: Int = 0, ticks: Int
   claim every vent in @all {
     not vent.name.is_empty() and is_name_for(vent.name, vent.character)
   }
+  // allow(slow-guard): there are at most 66 vents.
   claim names_differ(@all)
   claim every vent in @all { vent.first <= vent.throat <= vent.last }
   claim every vent in @all { are_across(vent.outlets, vent.first, vent.last) }
   // The page tells vents apart by their ids.
+  // allow(slow-guard): there are at most 66 vents.
   claim ids_differ(@all) and every vent in @all { vent.id < @next_id }
+
+pub Vents is Bytes
 
 // Whether there's one outlet for each of these columns, in order.
 spec fn are_across(outlets: [Outlet], first: Column, last: Column) -> Bool {

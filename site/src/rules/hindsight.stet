@@ -1,0 +1,193 @@
+// Checks a kept vent's character against its record. Nobody saw that being earned in this visit, so
+// this looks back through the samples for it.
+import ./history {
+  earns, ends_in_endless_jet, has_long_jet, is_geyser, is_jet, is_whole_jet, lately, passes_for,
+  spent,
+}
+import ./naming { Character }
+import ./record {
+  Activity, Eruption, Record, Sample, least_eruption_height, longest_cycle, longest_pause,
+  samples_per_second, watch_seconds,
+}
+
+// What `Vent` claims of a character that it last showed `absence` samples ago.
+pub spec fn suits(character: Character, absence: Int, record: Record) -> Bool {
+  seen = record.seen
+  (character.kind == :geyser) == is_geyser(record.eruptions, seen)
+    and 0 <= absence <= record.age
+    and earns(character, seen[..record.age - if absence < 600 { absence } else { 0 }])
+    and (if ends_in_endless_jet(record.eruptions, seen) {
+      character == (if record.is_jet_steam { :loud_steam } else { :spouter })
+        and earns(character, seen)
+    })
+    and (if character.kind is :pool | :hole {
+      not lately(seen, 20).any(is_jet) and spent(seen, :steaming, 20) < 90
+    })
+    and (if character.kind == :hole { spent(seen, :brimming, 20) < 75 })
+    and (if character.kind == :unknown { record.age <= 200 or lately(seen, 20).any(is_jet) })
+}
+
+pub fn may_hold(character: Character, absence: Int, record: Record) -> Bool {
+  claim result == suits(character, absence, record)
+
+  if not (0 <= absence <= record.age) { return false }
+  if not had_earned(character, record, if absence < longest_cycle { absence } else { 0 }) {
+    return false
+  }
+
+  now = naming.character_of(record)
+  if record.has_endless_jet() { return character == now and had_earned(character, record, 0) }
+  if character.kind == :geyser or now.kind == :geyser { return character.kind == now.kind }
+
+  has_jetted = record.latest(watch_seconds).any(has_jet)
+  is_quiet = not has_jetted and record.share_of(:steaming) < 90
+  match character.kind {
+    :pool => is_quiet
+    :hole => is_quiet and record.share_of(:brimming) < 75
+    :unknown => has_jetted or record.age <= 200
+    else => true
+  }
+}
+
+fn has_jet(sample: Sample) -> Bool { sample.height >= least_eruption_height }
+
+fn had_earned(character: Character, record: Record, ago: Size) -> Bool {
+  require ago < longest_cycle, ago <= record.age
+  claim result == earns(character, record.seen[..record.age - ago])
+
+  samples = record.samples[..record.samples.size - ago]
+  (brimming, steaming) = (count(samples, :brimming, 20), count(samples, :steaming, 20))
+  match character {
+    :spouter => had_long_jet(record, ago, false)
+    :loud_steam => had_long_jet(record, ago, true) or steaming >= 90
+    :soft_steam => steaming >= 20
+    :hot_pool | :warm_pool | :cold_pool => brimming >= 70
+    :ebbing_pool => count(samples, :brimming, 60) > 0 and brimming < 80 and steaming < 30
+    :hole => record.age - ago > 200 and count(samples, :brimming, 60) < 15 and steaming < 30
+    else => true
+  }
+}
+
+fn count(samples: [Sample], activity: Activity, seconds: Size) -> Int {
+  claim result == spent(samples, activity, seconds)
+
+  samples[max(samples.size - seconds * samples_per_second, 0)..].count(
+    sample => sample.activity == activity
+  )
+}
+
+// Such a jet may have been too long to be kept as an eruption, so it's found in the samples.
+fn had_long_jet(record: Record, ago: Size, is_steam: Bool) -> Bool {
+  require ago < longest_cycle, ago <= record.age
+  claim result == has_long_jet(record.seen[..record.age - ago], is_steam)
+
+  samples = record.samples[..record.samples.size - ago]
+  length = length_of_jet(samples, proof_only(record.seen[..record.age - ago])) else return false
+  length > 200 and is_mostly(is_steam, samples, length / samples_per_second)
+}
+
+fn is_mostly(is_steam: Bool, samples: [Sample], longest: Size) -> Bool {
+  require longest <= 120
+  claim result == any seconds in longest / 2..longest + 1 {
+    steam = spent(samples, :steaming, seconds)
+    if is_steam { 100 * steam >= 47 * 5 * seconds } else { 100 * steam < 53 * 5 * seconds }
+  }
+
+  for seconds in longest / 2..=longest {
+    steam = 100 * count(samples, :steaming, seconds)
+    whole = seconds * samples_per_second
+    if (if is_steam { steam >= 47 * whole } else { steam < 53 * whole }) { return true }
+  }
+
+  false
+}
+
+// How long the jet that's playing has lasted, up to two minutes. `samples` are the last of `seen`.
+fn length_of_jet(samples: [Sample], seen: ProofOnly<List<Sample>>) -> Size? {
+  proved require samples.size <= seen.size < 1 << 60, samples == seen[seen.size - samples.size..]
+  proved require samples.size == seen.size or samples.size > 650
+  claim if result is some(length) {
+    length <= 600 and any jet: Eruption { is_playing(jet, seen) }
+  }
+
+  claim every jet: Eruption {
+    if is_playing(jet, seen) { result == min(jet.end - jet.start, 600) }
+  }
+
+  end = try jet_before(samples, samples.size)
+  proof a_jet_has_a_start(seen, end + seen.size - samples.size)
+  spec first = seen.size - samples.size
+  var start = end
+  while end - start < longest_cycle {
+    invariant 0 <= start <= end and is_jet(samples[start])
+    invariant every jet: Eruption {
+      if is_playing(jet, seen) { jet.start <= first + start and jet.end == first + end }
+    }
+
+    previous = jet_before(samples, start)
+    prove every jet: Eruption {
+      if is_playing(jet, seen) {
+        if previous is some(k) { jet.start <= first + k } else { jet.start == first + start }
+      }
+    } by {
+      a_jet_runs_back(jet, seen, first + start)
+    }
+
+    start = previous else return end - start
+  }
+
+  longest_cycle
+}
+
+// The last sample of a jet in the two seconds before this one.
+fn jet_before(samples: [Sample], at: Int) -> Int? {
+  require 0 <= at <= samples.size
+  claim if result is some(k) { max(at - 10, 0) <= k < at and is_jet(samples[k]) }
+  claim every k in max(at - 10, 0)..at {
+    if is_jet(samples[k]) { result is some(last) and k <= last }
+  }
+
+  for k in reverse max(at - longest_pause, 0)..at {
+    if has_jet(samples[k]) { return k }
+  }
+
+  none
+}
+
+spec fn is_playing(jet: Eruption, seen: [Sample]) -> Bool {
+  is_whole_jet(jet, seen) and jet.end + 10 >= seen.size
+}
+
+// The jet that shows in this sample, as far as it has got.
+spec fn jet_up_to(seen: [Sample], end: Int) -> Eruption {
+  require 0 <= end < seen.size < 1 << 60, is_jet(seen[end])
+  decreases end
+  claim result.end == end and is_whole_jet(result, seen[..end + 1])
+
+  previous = seen[..end].find_last_where(is_jet) else -11
+  if previous < end - 10 {
+    return Eruption { start: end, end, height: seen[end].height }
+  }
+
+  jet = jet_up_to(seen, previous)
+  Eruption { start: jet.start, end, height: max(jet.height, seen[end].height) }
+}
+
+proof fn a_jet_has_a_start(seen: [Sample], end: Int) {
+  require 0 <= end < seen.size < 1 << 60, is_jet(seen[end]), end + 10 >= seen.size
+  require every k in end + 1..seen.size { not is_jet(seen[k]) }
+  claim is_playing(jet_up_to(seen, end), seen)
+}
+
+proof fn a_jet_runs_back(jet: Eruption, seen: [Sample], at: Int) {
+  require is_whole_jet(jet, seen), jet.start <= at <= jet.end, is_jet(seen[at])
+  claim at == jet.start or any k in max(at - 10, 0)..at { is_jet(seen[k]) }
+
+  if at >= jet.start + 10 {
+    prove any next in at - 10..at { is_jet(seen[next]) } by {
+      if at - 11 >= jet.start {
+        prove any next in at - 11 + 1..jet.end + 1 { next <= at - 11 + 10 and is_jet(seen[next]) }
+      }
+    }
+  }
+}

@@ -1,6 +1,5 @@
 // The visitor's hand: where it is, what it holds, and the strokes that it can take back.
 import shading { Vec2 }
-import extra/undo { History }
 import ./rules/cracks { Stroke }
 import ./rules/park { Park }
 import ./rules/rock { Spot, Tool }
@@ -10,19 +9,18 @@ const strokes_remembered = 50
 // A stroke is only `:carving`, and so worth undoing, once it has changed something.
 type Grip = lifted | pressed | carving
 
-// `stroke` is the latest, and `history` has those before it. `has_carved` stays true through any
+// `strokes` has the latest last. `has_carved` stays true through any
 // Undo, which may leave cracks and older strokes behind.
 pub type Hand {
   pub tool: Tool = :throat,
   pub readonly spot: Spot? = none,
   pub readonly has_carved: Bool = false,
   grip: Grip = :lifted,
-  stroke: Stroke = Stroke(),
-  history: History<Stroke>,
+  pub readonly strokes: List<Stroke> = [],
 }
 
-pub fn Hand.new() -> Hand {
-  Hand { history: History<Stroke>.new(max_steps: strokes_remembered) }
+pub fn Hand.new(take strokes: List<Stroke> = [], has_carved: Bool = false) -> Hand {
+  Hand { strokes, has_carved }
 }
 
 pub fn spot_at(meters: Vec2) -> Spot {
@@ -45,21 +43,20 @@ pub fn Hand.move(edit self, to: Spot, edit park: Park) {
   var rock = park.ground.rock
   rock.stroke(@tool, from, to)
   if rock == park.ground.rock { return }
-  if @grip == :pressed { @history.record(replace(edit @stroke, Stroke())) }
+  if @grip == :pressed { @strokes.push(Stroke()) }
+  if @strokes.size > strokes_remembered { @strokes.remove(0) }
   (@grip, @has_carved) = (:carving, true)
-  park.carve(rock, edit @stroke)
+  park.carve(rock, edit @strokes[@strokes.size - 1])
 }
 
 pub fn Hand.lift(edit self) { @grip = :lifted }
 
 pub fn Hand.withdraw(edit self) { (@spot, @grip) = (none, :lifted) }
 
-pub fn Hand.can_undo(self) -> Bool { @history.can_undo() }
+pub fn Hand.can_undo(self) -> Bool { not @strokes.is_empty() }
 
 // Takes back the latest stroke. Time isn't turned back.
 pub fn Hand.undo(edit self, edit park: Park) {
   @lift()
-  if not @can_undo() { return }
-  park.take_back(@stroke)
-  @history.undo(edit @stroke)
+  park.take_back(@strokes.pop() else return)
 }

@@ -7,6 +7,7 @@ import ./rules/ground { ticks_per_second }
 import ./rules/park { Park }
 import ./rules/rock { Spot, Tool }
 import ./rules/scenes { Scene }
+import ./snapshot { Snapshot }
 
 // A frame ticks no more than this many cells, so that a park that's all cave runs slowly and the
 // page stays responsive.
@@ -44,6 +45,22 @@ pub type World {
 
 pub fn World.new(scene: Scene) -> World {
   World { park: Park(scene.rock()), head_start: scene.head_start * ticks_per_second }
+}
+
+pub fn World.snapshot(self, pace: Pace) -> Snapshot {
+  Snapshot {
+    park: @park,
+    strokes: @hand.strokes,
+    has_carved: @hand.has_carved,
+    owed_ticks: @owed_ticks,
+    head_start: @head_start,
+    is_paused: pace == :paused,
+  }
+}
+
+pub fn World.resume(take snapshot: Snapshot) -> World {
+  Snapshot { park, strokes, has_carved, owed_ticks, head_start, .. } = take snapshot
+  World { park, hand: Hand(strokes: strokes, has_carved: has_carved), owed_ticks, head_start }
 }
 
 // Whether a request would throw away the visitor's carving without their consent.

@@ -1,13 +1,9 @@
 import ../rules/cell { Cell, lining }
 import ../rules/grid { columns }
-import ../rules/rock { Rock, Spot, Tool }
+import ../rules/rock { Rock }
 import ../rules/vents { Vents }
-import ../world { Request, World }
-
-fn drag(edit world: World, tool: Tool, from: (Int, Int), to: (Int, Int)) {
-  (start, end) = (Spot { column: from.0, row: from.1 }, Spot { column: to.0, row: to.1 })
-  for request in [Request.pick_up(tool), :press(start), :move(end), :lift] { world.grant(request) }
-}
+import ../snapshot { drag }
+import ../world { World }
 
 // Geysers at these columns, which share a ditch from column 66 to 96.
 pub fn world_with_ditch(geysers: [Int]) -> World {

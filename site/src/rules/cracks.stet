@@ -1,7 +1,8 @@
 // Tells the cracks from the carving, so that a stroke can be taken back without them. A crack is
 // known by the cell where it began, which is the one under the roof that failed.
+import bytes { Bytes }
 import ./grid { Place, cell_count }
-import ./rock { Block, Material, Rock }
+import ./rock { Block, BlockCode, Material, Rock }
 
 // Why a cell is open. `is_carved` says whether it would be with no cracks, and `cracks` are those
 // that run through it.
@@ -10,6 +11,7 @@ data Causes { is_carved: Bool, cracks: Set<Place> = Set() }
 // `cells` are those that a crack has run through, and that haven't been filled since.
 pub type Cracks { cells: Map<Place, Causes> = Map() }
   // A crack only runs upward.
+  // allow(slow-guard): only a few cracks run through any cell.
   claim every place, causes in @cells {
     every crack in causes.cracks { place < crack }
   }
@@ -23,8 +25,39 @@ pub type Stroke { cells: Map<Place, Former> = Map() }
 // `plugged` are the cracks that ran through a cell until the stroke filled it.
 data Former { material: Material, is_carved: Bool, plugged: Set<Place> = Set() }
 
+pub Cracks is Bytes
+
 pub fn Cracks.new() -> Cracks { Cracks {} }
 pub fn Stroke.new() -> Stroke { Stroke {} }
+
+// Fifty strokes can have far more cells than the park, so they're kept as lists of plain numbers.
+pub data KeptStroke { places: List<Place>, blocks: List<BlockCode>, plugged: Map<Place, Set<Place>> }
+
+pub Stroke is StandIn {
+  fn stand_in(self) -> KeptStroke {
+    var kept = KeptStroke { places: [], blocks: [], plugged: Map() }
+    for place, former in @cells {
+      kept.places.push(place)
+      kept.blocks.push(Block { material: former.material, is_open: former.is_carved }.code())
+      if not former.plugged.is_empty() { kept.plugged[place] = former.plugged }
+    }
+
+    kept
+  }
+
+  fn from_stand_in(take kept: KeptStroke) -> Stroke? {
+    if kept.blocks.size != kept.places.size { return none }
+    var stroke = Stroke()
+    for k, place in kept.places {
+      block = Block.from_code(kept.blocks[k])
+      plugged = kept.plugged.get(place) else Set<Place>()
+      if plugged.any(crack => crack <= place) { return none }
+      stroke.cells[place] = Former { material: block.material, is_carved: block.is_open, plugged }
+    }
+
+    stroke
+  }
+}
 
 fn Cracks.causes_of(self, place: Place, rock: Rock) -> Causes {
   @cells.get(place) else Causes { is_carved: rock.is_open(place) }

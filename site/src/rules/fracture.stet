@@ -1,4 +1,5 @@
 // Water that has no way out gets hotter and hotter, until it cracks the rock above it.
+import bytes { Bytes }
 import ./boiling { bar, boiling_point, meter_of_water }
 import ./cracks { Cracks }
 import ./grid { Place }
@@ -13,6 +14,8 @@ const rest_ticks = 25 * ticks_per_second
 // `course` is the cells of the crack that's running, if one is, from the roof that failed to its
 // tip.
 pub type Fracture { course: List<Spot> = [], ticks_to_wait: Int = 0 }
+
+pub Fracture is Bytes
 
 pub fn Fracture.new() -> Fracture { Fracture {} }
 

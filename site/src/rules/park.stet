@@ -1,4 +1,5 @@
 // The whole simulation, with nothing about how it's drawn.
+import bytes { Bytes }
 import ./cracks { Cracks, Stroke }
 import ./fracture { Fracture }
 import ./grid
@@ -15,6 +16,8 @@ pub type Park {
   cracks: Cracks = Cracks(),
 }
   claim watch_over(@vents.all, @ground.rock)
+
+pub Park is Bytes
 
 pub fn Park.new(take rock: Rock) -> Park { Park { vents: Vents(rock), ground: Ground(rock) } }
 

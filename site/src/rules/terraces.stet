@@ -1,4 +1,5 @@
 // The mineral terraces that erupted water leaves where it lands.
+import bytes { Bytes }
 import ./grid { Column, columns }
 import ./rock { Rock }
 import ./vents { Outlet, Vent, jet_meters }
@@ -17,7 +18,9 @@ pub type Mineral = silica | sulfur | ochre | iron | copper
 pub data Ledge { mineral: Mineral, grams: Int = 0 }
 
 // Each stack has its lowest ledge first.
-pub type Terraces { pub readonly stacks: List<List<Ledge>> }
+pub type Terraces { pub readonly stacks: List<List<Ledge>> } where stacks.size == site_count
+
+pub Terraces is Bytes
 
 // What an outlet threw in one tick. `reach` is how many meters it spreads on each side of `center`.
 data Splash { center: F64, reach: F64, grams: Int, celsius: Int, is_steamy: Bool }

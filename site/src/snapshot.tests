@@ -1,0 +1,131 @@
+import ./report
+import ./rules/rock { Spot, Tool }
+import ./rules/scenes { Scene }
+import ./world { Request, World }
+
+pub fn drag(edit world: World, tool: Tool, from: (Int, Int), to: (Int, Int)) {
+  (start, end) = (Spot { column: from.0, row: from.1 }, Spot { column: to.0, row: to.1 })
+  for request in [Request.pick_up(tool), :press(start), :move(end), :lift] { world.grant(request) }
+}
+
+pub fn run(edit world: World, seconds: Int) {
+  for _ in 0..seconds * 10 { world.advance(0.1, :normal) }
+}
+
+pub fn geyser_at(seconds: Int) -> World {
+  var world = World(:untouched)
+  drag(edit world, :throat, (66, 0), (66, 28))
+  drag(edit world, :chamber, (63, 28), (69, 28))
+  run(edit world, seconds)
+  world
+}
+
+fn packed(world: World) -> Text { world.snapshot(:normal).pack() }
+
+fn reloaded(world: World) -> World {
+  World.resume(Snapshot.unpack(packed(world)) else panic("a kept park can be read"))
+}
+
+fn lanes(world: World) -> List<report.Lane> { report.lanes(world.park.vents.all) }
+
+// This doesn't go by what's kept, so it would notice something that was left out.
+fn expect_alike(left: World, right: World) {
+  (one, other) = (left.park.ground, right.park.ground)
+  expect one.rock == other.rock and one.waters.cells == other.waters.cells
+  expect (one.waters.air, one.waters.aquifer) == (other.waters.air, other.waters.aquifer)
+  expect one.flow.currents == other.flow.currents and left.park.terraces == right.park.terraces
+  expect lanes(left) == lanes(right) and left.hand.strokes == right.hand.strokes
+  expect left.hand.has_carved == right.hand.has_carved
+}
+
+test "a geyser that's kept at 190 seconds has its next jets when it would have" {
+  set_time_limit(120s)
+  var world = geyser_at(190), restored = reloaded(world)
+  expect_alike(restored, world)
+  expect lanes(restored) is [lane]
+    and (lane.name, lane.evidence) == ("Clockwork Geyser", "Geyser, 21 m, every 28 s")
+
+  run(edit world, 70)
+  run(edit restored, 70)
+  expect_alike(restored, world)
+
+  // Sample 0 is taken at 0.2 seconds, and these are rounded to the nearest second.
+  starts = restored.park.vents.all[0].record.eruptions.map(jet => (jet.start + 3) / 5)
+  expect starts[starts.size - 3..] == [201, 230, 258]
+
+  expect restored.must_ask(:open(:twins))
+  restored.grant(:undo)
+  expect restored.park.ground.hollows.size == 29
+  restored.grant(:undo)
+  expect restored.park.ground.rock == Scene.untouched.rock() and not restored.hand.can_undo()
+  expect reloaded(restored).must_ask(:open(:twins))
+}
+
+test "a crack that's kept partway up runs on, and closes with its chamber" {
+  set_time_limit(120s)
+  var world = World(:untouched)
+  drag(edit world, :chamber, (40, 28), (46, 28))
+  chamber = world.park.ground.hollows.size
+  run(edit world, 46)
+  expect world.park.ground.hollows.size > chamber and lanes(world).is_empty()
+
+  world = reloaded(world)
+  run(edit world, 2)
+  expect world.park.vents.all.map(vent => (vent.first, vent.last)) == [(47, 48)]
+  run(edit world, 32)
+  expect lanes(world)[0].name == "Clockwork Geyser"
+
+  world = reloaded(world)
+  world.grant(:undo)
+  expect world.park.ground.rock == Scene.untouched.rock() and lanes(world).is_empty()
+}
+
+test "a scene that's kept in its time-lapse goes on with it" {
+  var world = World(:twins)
+  run(edit world, 1)
+  var restored = reloaded(world)
+  run(edit world, 1)
+  run(edit restored, 1)
+  expect_alike(restored, world)
+  expect not restored.must_ask(:open(:giant))
+}
+
+type NearCrack = Int where 44 <= it <= 54
+type OverChamber = Int where 0 <= it <= 27
+type Frames = Int where 1 <= it <= 60
+type Step = drag(Tool, NearCrack, NearCrack, OverChamber) | wait(Frames) | undo
+type Steps = List<Step> where it.size <= 8
+
+fn take_step(edit world: World, step: Step) {
+  match step {
+    :drag(tool, from, to, row) => drag(edit world, tool, (from, row), (to, row))
+    :wait(frames) => for _ in 0..frames { world.advance(0.021, :normal) }
+    :undo => world.grant(:undo)
+  }
+}
+
+test "whatever is done around a running crack, a park that's kept at each step is no different" (
+  steps: Steps,
+) {
+  set_time_limit(120s)
+  var world = World(:untouched)
+  drag(edit world, :chamber, (50, 29), (52, 29))
+  chamber = world.park.ground.hollows.size
+  while world.park.ground.hollows.size == chamber { run(edit world, 1) }
+
+  var restored = copy world
+  for step in steps + List.filled(steps.size, Step.undo) {
+    restored = reloaded(restored)
+    take_step(edit world, step)
+    take_step(edit restored, step)
+    expect_alike(restored, world)
+  }
+}
+
+test "a kept park that's cut short or changed can't be read" {
+  text = packed(geyser_at(2))
+  expect Snapshot.unpack(text) is not none
+  for damaged in ["", "\{}", text[..text.size - 1], text.replace("A", "B")] {
+    expect Snapshot.unpack(damaged) is none
+  }
+}

@@ -1,6 +1,6 @@
 import test_tabs { BrowserTab, becomes_true, css, wait }
 import ./looking {
-  color, colors_along, drag, is_blue, is_dark, is_red, is_rusty, is_white, is_white_over, is_yellow,
+  choose, color, colors_along, drag, is_blue, is_dark, is_red, is_rusty, is_white, is_white_over, is_yellow,
   look, open_park, open_untouched_ground, pixel_of, point,
 }
 
@@ -222,12 +222,6 @@ test "a geyser's jet is drawn over its throat, with clear air over the ditch bes
     expect is_white_over(tab, 66.5, -8.0)
     expect not colors_along(tab, 78.0, 96.0, -8.0).any(is_white)
   })
-}
-
-fn choose(tab: BrowserTab, scene: Str) {
-  tab.click("Start over")
-  tab.click(scene)
-  wait(300ms)
 }
 
 test "starting over asks first once there's carving to lose" {

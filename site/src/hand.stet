@@ -53,6 +53,8 @@ pub fn Hand.lift(edit self) { @grip = :lifted }
 
 pub fn Hand.withdraw(edit self) { (@spot, @grip) = (none, :lifted) }
 
+pub fn Hand.is_carving(self) -> Bool { @grip == :carving }
+
 pub fn Hand.can_undo(self) -> Bool { not @strokes.is_empty() }
 
 // Takes back the latest stroke. Time isn't turned back.

@@ -1,14 +1,17 @@
 // Helpers for the page tests, which find their way around the picture in meters.
 import test_tabs { BrowserTab, TestColor, css, open_blank_tab, wait }
+import ./keeping { storage_key }
+import ./snapshot { Snapshot }
+import ./world { Pace, World }
 
 // The GPU is drawn in software, so it's left off until a test asks to look.
-pub fn open_park() -> BrowserTab {
-  tab = open_blank_tab()
+pub fn open_park(address: Str = "/", browser: Str = "tab") -> BrowserTab {
+  tab = open_blank_tab(browser: browser)
   tab.add_gpu()
   tab.resize(760, 480)
   tab.set_frame_rate(10)
   tab.set_gpu_drawing(false)
-  tab.visit("/")
+  tab.visit(address)
   tab
 }
 
@@ -69,4 +72,37 @@ pub fn open_untouched_ground() -> BrowserTab {
   tab.click("Untouched ground")
   wait(200ms)
   tab
+}
+
+pub fn choose(tab: BrowserTab, scene: Str) {
+  tab.click("Start over")
+  tab.click(scene)
+  wait(300ms)
+}
+
+pub fn carve_geyser(tab: BrowserTab) {
+  drag(tab, "Throat", (66.5, 0.5), (66.5, 28.5))
+  drag(tab, "Chamber", (63.5, 28.5), (69.5, 28.5))
+  wait(200ms)
+}
+
+pub fn names(tab: BrowserTab) -> List<Text> { tab.texts(css(".lane strong")) }
+
+pub fn reload(tab: BrowserTab) {
+  tab.reload()
+  wait(300ms)
+}
+
+// A tab that begins with this park, which is far quicker to run in the test than in the page.
+pub fn open_kept(world: World, pace: Pace = :normal) -> BrowserTab {
+  open_blank_tab().store(:local, storage_key, world.snapshot(pace).pack())
+  tab = open_park()
+  wait(300ms)
+  tab
+}
+
+// The park that the next visit would begin with.
+pub fn kept_in(tab: BrowserTab) -> Snapshot {
+  text = tab.stored(:local, storage_key) else panic("a park is kept")
+  Snapshot.unpack(text) else panic("the kept park can be read")
 }

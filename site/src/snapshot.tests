@@ -1,4 +1,7 @@
 import ./report
+import ./rules/cell { Cell }
+import ./rules/grid
+import ./rules/ground { KeptGround }
 import ./rules/rock { Spot, Tool }
 import ./rules/scenes { Scene }
 import ./world { Request, World }
@@ -129,3 +132,15 @@ test "a kept park that's cut short or changed can't be read" {
     expect Snapshot.unpack(damaged) is none
   }
 }
+
+data Forged is Bytes { ground: KeptGround }
+
+// A geyser with a gram more in its chamber, which is otherwise written just as a true park is.
+pub fn with_extra_gram(world: World) -> Text {
+  var ground = world.park.ground.stand_in()
+  true_ground = bytes.encode(Forged { ground })[3..]
+  ground.waters.cells.get_or_insert(28 * grid.columns + 66, Cell {}).water += 1
+  packing.pack(bytes.encode(world.snapshot(:normal)).replace(true_ground, bytes.encode(Forged { ground })[3..]))
+}
+
+expect Snapshot.unpack(with_extra_gram(geyser_at(5))) is none

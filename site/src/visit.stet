@@ -9,6 +9,7 @@ import widgets/toasts
 import ./draw/camera
 import ./draw/picture
 import ./hand { spot_at }
+import ./keeping
 import ./report { Lane, Reading }
 import ./rules/rock { Spot, Tool }
 import ./rules/scenes { Scene }
@@ -18,6 +19,10 @@ import ./world { Pace, Request, World }
 const most_pixels = 2_400_000
 
 const trace_milliseconds = 100.0
+const keep_milliseconds = 5000.0
+
+// Something to do with the world that can't wait for a frame, since a hidden tab gets none.
+type Errand = keep
 
 pub var has_gpu: Bool? = none
 pub var tool = Tool.throat
@@ -32,6 +37,7 @@ pub var focus = 50
 
 var screen: HTMLCanvasElement? = none
 var requests: List<Request> = []
+var errands: List<Errand> = []
 
 // The pointer that's carving. Any other is ignored, or a second finger would cut a line to the
 // first.
@@ -63,6 +69,7 @@ action ask_to_open(scene: Scene) {
 
 pub fn toggle(chosen: Pace) {
   @pace = if @pace == chosen { :normal } else { chosen }
+  @errands.push(:keep)
 }
 
 pub fn press(event: PointerEvent) {
@@ -102,16 +109,19 @@ task find_gpu {
   }
 }
 
-task play {
-  var world = World(:neighbors)
-  var last_frame = await Window.next_frame()
-  var last_traced = last_frame - trace_milliseconds
+task keep_when_hidden {
   loop {
-    now = await Window.next_frame()
-    for request in replace(edit @requests, []) {
-      if request is :open(scene) and world.must_ask(request) { ask_to_open(scene) }
-      world.grant(request)
-    }
+    await Window.wait_for(["visibilitychange", "pagehide"])
+    @errands.push(:keep)
+  }
+}
+
+task play {
+  var world = first_world()
+  var last_frame = await next_frame(edit world)
+  var last_traced = last_frame - trace_milliseconds, last_kept = last_frame
+  loop {
+    now = await next_frame(edit world)
 
     // A hidden tab gets no frames, so the gap is limited.
     world.advance(min(now - last_frame, 100.0) / 1000.0, @pace)
@@ -123,8 +133,48 @@ task play {
     }
 
     if @has_gpu == true and @screen is some(canvas) { draw(world, canvas) }
+    if @pace != :paused and now - last_kept >= keep_milliseconds {
+      keep(world)
+      last_kept = now
+    }
   }
 }
+
+fn first_world() -> World {
+  snapshot = keeping.kept() else return World(:neighbors)
+  if snapshot.is_paused { @pace = :paused }
+  World.resume(snapshot)
+}
+
+// Waits for a frame, and gives its time. By then the world has seen to all that was asked of it.
+fn next_frame(edit world: World) -> F64 {
+  loop {
+    frame: F64? = await race(() => some(await Window.next_frame()), () => {
+      await until not @errands.is_empty()
+      none
+    })
+    grant_requests(edit world)
+    for errand in replace(edit @errands, []) {
+      match errand {
+        :keep => keep(world)
+      }
+    }
+
+    if frame is some(now) { return now }
+  }
+}
+
+fn grant_requests(edit world: World) {
+  var has_acted = false
+  for request in replace(edit @requests, []) {
+    if request is :open(scene) and world.must_ask(request) { ask_to_open(scene) }
+    if world.grant(request) { has_acted = true }
+  }
+
+  if has_acted { keep(world) }
+}
+
+fn keep(world: World) { keeping.keep(world.snapshot(@pace)) }
 
 fn publish(world: World) {
   @can_undo = world.hand.can_undo()

@@ -66,8 +66,10 @@ pub fn World.resume(take snapshot: Snapshot) -> World {
 // Whether a request would throw away the visitor's carving without their consent.
 pub fn World.must_ask(self, request: Request) -> Bool { request is :open(_) and @hand.has_carved }
 
-pub fn World.grant(edit self, request: Request) {
-  if @must_ask(request) { return }
+// Returns true if that finished a stroke, undid one or opened a park.
+pub fn World.grant(edit self, request: Request) -> ignorable Bool {
+  if @must_ask(request) { return false }
+  (was_carving, could_undo) = (@hand.is_carving(), @hand.can_undo())
   match request {
     :pick_up(tool) => @hand.tool = tool
     :press(spot) => @hand.press(spot, edit @park)
@@ -76,6 +78,13 @@ pub fn World.grant(edit self, request: Request) {
     :withdraw => @hand.withdraw()
     :undo => @hand.undo(edit @park)
     :open(scene) | :discard_for(scene) => @open(scene)
+  }
+
+  match request {
+    :pick_up(_) | :move(_) => false
+    :press(_) | :lift | :withdraw => was_carving
+    :undo => could_undo
+    :open(_) | :discard_for(_) => true
   }
 }
 

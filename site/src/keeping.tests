@@ -1,0 +1,118 @@
+import test_tabs { BrowserTab, becomes_true, css, open_blank_tab, wait }
+import ./looking {
+  carve_geyser, choose, drag, kept_in, names, open_kept, open_park, open_untouched_ground, point,
+  reload,
+}
+import ./rules/scenes { Scene }
+import ./snapshot { geyser_at, run }
+import ./world { World }
+
+with test_tabs
+
+fn age_of(snapshot: Snapshot) -> Int { snapshot.park.vents.all[0].record.age }
+
+// The gauge in the geyser's chamber, its name and its traces.
+fn readings(tab: BrowserTab) -> List<Text> {
+  point(tab, 66.5, 28.5)
+  wait(300ms)
+  traces = ["water", "steam", "heat"].map(
+    kind => tab.attribute(css("path.{kind}"), "d") else panic("it's traced")
+  )
+  tab.texts(css(".gauge > *, .lane strong, .lane small")) + traces
+}
+
+test "a paused geyser is just the same an hour later, with its Undo" {
+  set_time_limit(10m)
+  tab = open_kept(geyser_at(187))
+  wait(3s)
+  tab.click("Pause")
+  (before, kept) = (readings(tab), kept_in(tab))
+  expect before[2..4] == ["Clockwork Geyser", "Geyser, 21 m, every 28 s"] and age_of(kept) >= 950
+  tab.close()
+  wait(1h)
+
+  later = open_park()
+  expect readings(later) == before and later.attribute("Pause", "aria-pressed") == "true"
+  expect not later.screen().contains("The rangers call it")
+  later.hide()
+  expect kept_in(later).pack() == kept.pack()
+  later.show()
+
+  choose(later, "Organ pipes")
+  later.click("Keep carving")
+  later.click("Undo")
+  wait(300ms)
+  expect kept_in(later).park.ground.hollows.size == 29
+  later.click("Undo")
+  wait(300ms)
+  expect kept_in(later).park.ground.rock == Scene.untouched.rock() and later.is_disabled("Undo")
+}
+
+test "a crack that's paused partway up runs on after a reload, and can be undone after another" {
+  set_time_limit(10m)
+  var world = World(:untouched)
+  snapshot.drag(edit world, :chamber, (40, 28), (46, 28))
+  run(edit world, 46)
+  tab = open_kept(world, pace: :paused)
+  reload(tab)
+  expect names(tab) == []
+  tab.click("Pause")
+  wait(2s)
+  reload(tab)
+  expect names(tab) == ["New Vent"]
+  tab.click("Undo")
+  wait(300ms)
+  expect names(tab) == [] and kept_in(tab).park.ground.rock == Scene.untouched.rock()
+}
+
+test "a park is kept when it's opened or carved, every five seconds, and when it's hidden or left" {
+  set_time_limit(10m)
+  tab = open_untouched_ground()
+  expect kept_in(tab).park.ground.rock == Scene.untouched.rock()
+  carve_geyser(tab)
+  expect kept_in(tab).strokes.size == 2
+
+  for _ in 0..2 {
+    was = age_of(kept_in(tab))
+    wait(5.1s)
+    expect age_of(kept_in(tab)) > was
+  }
+
+  for is_left in [false, true] {
+    was = age_of(kept_in(tab))
+    expect becomes_true(6s, () => age_of(kept_in(tab)) > was)
+    latest = age_of(kept_in(tab))
+    wait(2s)
+    expect age_of(kept_in(tab)) == latest
+    if is_left { tab.reload() } else { tab.hide() }
+    expect age_of(kept_in(tab)) >= latest + 9
+    tab.show()
+  }
+}
+
+const unopened = "Your kept park couldn't be opened, so here is Three neighbors."
+
+test "a kept park with a gram too many gives way to Three neighbors" {
+  set_time_limit(10m)
+  for text in [snapshot.with_extra_gram(geyser_at(5)), "nonsense"] {
+    open_blank_tab().store(:local, storage_key, text)
+    tab = open_park()
+    wait(300ms)
+    expect tab.is_visible(unopened) and names(tab).size == 3 and tab.is_disabled("Undo")
+    tab.close()
+  }
+}
+
+test "a browser that won't keep the park is mentioned once, and the park runs on" {
+  set_time_limit(10m)
+  warning = "This browser won't keep your park, so it will be lost when you leave."
+  tab = open_untouched_ground()
+  expect tab.count(css(".toast")) == 0
+  tab.set_storage_full(true)
+  carve_geyser(tab)
+  expect tab.count(css(".toast")) == 1 and tab.is_visible(warning)
+  tab.click("Dismiss")
+  drag(tab, "Throat", (10.5, 0.5), (10.5, 5.5))
+  wait(6s)
+  expect names(tab).size == 2 and not tab.is_visible(warning)
+}

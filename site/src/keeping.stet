@@ -1,15 +1,24 @@
-// Keeps the park in this browser from one visit to the next.
+// Keeps the park in this browser from one visit to the next. Only one tab is the keeper: the one
+// where the visitor last acted, or once that has gone, the next to begin with what it left.
+import browser
+import page
 import widgets/toasts
 import ./snapshot { Snapshot }
 
 pub const storage_key = "park"
 
+// What was kept when this tab last read or wrote it. Each write begins with a stamp of its own, so
+// that a tab can tell when another has written even the same park.
+var last_seen: Text? = none
+
+var is_keeper = false
 var has_warned = false
 
-// The park that was kept, if there is one and it can be read.
-pub fn kept() -> Snapshot? {
-  text = try Storage.get(:local, storage_key)
-  found = Snapshot.unpack(text)
+// Returns the park that was kept, if there is one and it can be read.
+pub fn arrive() -> Snapshot? {
+  @last_seen = Storage.get(:local, storage_key)
+  hold_lock(is_taking_over: false)
+  found = read(try @last_seen)
   if found is none {
     toasts.show(
       "Your kept park couldn't be opened, so here is Three neighbors.",
@@ -21,12 +30,47 @@ pub fn kept() -> Snapshot? {
   found
 }
 
+pub fn read(stored: Str) -> Snapshot? { Snapshot.unpack(try stored.cut(' ').1) }
+
+// Makes this tab the keeper, since the visitor has carved, undone or opened a park in it.
+pub fn take_over() {
+  if not @is_keeper or is_superseded() { hold_lock(is_taking_over: true) }
+  (@is_keeper, @last_seen) = (true, Storage.get(:local, storage_key))
+}
+
+fn is_superseded() -> Bool {
+  Storage.get(:local, storage_key) is some(text) and text != @last_seen
+}
+
+// The keeper holds a lock, which the browser passes on when its tab closes or crashes.
+action hold_lock(is_taking_over: Bool = false) {
+  overlap if running
+
+  _ = await navigator.locks.request(storage_key, LockOptions(steal: is_taking_over), _ => {
+    if is_taking_over or not is_superseded() {
+      @is_keeper = true
+      await until not @is_keeper
+    }
+  }) catch _ {
+    // Another tab has taken over, or else there are no locks, and `last_seen` has to do alone.
+    @is_keeper = not is_superseded()
+    return
+  }
+}
+
+// This does nothing unless this tab is the keeper.
 pub fn keep(snapshot: Snapshot) {
-  if Storage.set(:local, storage_key, snapshot.pack()) or @has_warned { return }
-  @has_warned = true
-  toasts.show(
-    "This browser won't keep your park, so it will be lost when you leave.",
-    kind: :warning,
-    duration: 0s,
-  )
+  if is_superseded() { @is_keeper = false }
+  if not @is_keeper { return }
+  text = "{page.uuid()} {snapshot.pack()}"
+  if Storage.set(:local, storage_key, text) {
+    @last_seen = text
+  } else if not @has_warned {
+    @has_warned = true
+    toasts.show(
+      "This browser won't keep your park, so it will be lost when you leave.",
+      kind: :warning,
+      duration: 0s,
+    )
+  }
 }

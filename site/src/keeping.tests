@@ -1,6 +1,6 @@
 import test_tabs { BrowserTab, becomes_true, css, open_blank_tab, wait }
 import ./looking {
-  carve_geyser, choose, drag, kept_in, names, open_kept, open_park, open_untouched_ground, point,
+  carve_geyser, choose, drag, kept_in, names, open_kept, open_unseen, open_unseen_ground, point,
   reload,
 }
 import ./rules/scenes { Scene }
@@ -31,7 +31,7 @@ test "a paused geyser is just the same an hour later, with its Undo" {
   tab.close()
   wait(1h)
 
-  later = open_park()
+  later = open_unseen()
   expect readings(later) == before and later.attribute("Pause", "aria-pressed") == "true"
   expect not later.screen().contains("The rangers call it")
   later.hide()
@@ -67,7 +67,7 @@ test "a crack that's paused partway up runs on after a reload, and can be undone
 
 test "a park is kept when it's opened or carved, every five seconds, and when it's hidden or left" {
   set_time_limit(10m)
-  tab = open_untouched_ground()
+  tab = open_unseen_ground()
   expect kept_in(tab).park.ground.rock == Scene.untouched.rock()
   carve_geyser(tab)
   expect kept_in(tab).strokes.size == 2
@@ -95,9 +95,8 @@ const unopened = "Your kept park couldn't be opened, so here is Three neighbors.
 test "a kept park with a gram too many gives way to Three neighbors" {
   set_time_limit(10m)
   for text in [snapshot.with_extra_gram(geyser_at(5)), "nonsense"] {
-    open_blank_tab().store(:local, storage_key, text)
-    tab = open_park()
-    wait(300ms)
+    open_blank_tab().store(:local, storage_key, "stamp {text}")
+    tab = open_unseen()
     expect tab.is_visible(unopened) and names(tab).size == 3 and tab.is_disabled("Undo")
     tab.close()
   }
@@ -106,7 +105,7 @@ test "a kept park with a gram too many gives way to Three neighbors" {
 test "a browser that won't keep the park is mentioned once, and the park runs on" {
   set_time_limit(10m)
   warning = "This browser won't keep your park, so it will be lost when you leave."
-  tab = open_untouched_ground()
+  tab = open_unseen_ground()
   expect tab.count(css(".toast")) == 0
   tab.set_storage_full(true)
   carve_geyser(tab)
@@ -115,4 +114,65 @@ test "a browser that won't keep the park is mentioned once, and the park runs on
   drag(tab, "Throat", (10.5, 0.5), (10.5, 5.5))
   wait(6s)
   expect names(tab).size == 2 and not tab.is_visible(warning)
+}
+
+test "the kept park is that of the tab where the visitor carved, whichever closes last" {
+  set_time_limit(10m)
+  first = open_unseen_ground()
+  second = open_unseen()
+  carve_geyser(first)
+  wait(1s)
+  expect names(first) == ["New Vent"] and names(second) == []
+  first.close()
+  second.set_frame_rate(1)
+  wait(1m)
+  second.click("Pause")
+  second.close()
+
+  next = open_unseen()
+  expect names(next) == ["New Vent"] and next.attribute("Pause", "aria-pressed") == "false"
+}
+
+test "a tab that only watches never replaces the kept park, and one that acts always does" {
+  set_time_limit(10m)
+  first = open_kept(geyser_at(5), pace: :paused)
+  second = open_unseen()
+  second.click("Pause")
+  wait(6s)
+  second.hide()
+  expect age_of(kept_in(first)) == 25 and kept_in(first).is_paused
+  second.show()
+
+  // The first tab is still the keeper after a reload, though the second was waiting before it.
+  reload(first)
+  first.click("Pause")
+  wait(1s)
+  first.click("Pause")
+  expect age_of(kept_in(first)) > 25 and kept_in(first).is_paused
+
+  second.click("Undo")
+  wait(300ms)
+  first.click("Pause")
+  wait(6s)
+  expect kept_in(first).strokes.size == 1 and first.is_enabled("Undo")
+
+  drag(first, "Throat", (10.5, 0.5), (10.5, 5.5))
+  wait(6s)
+  second.close()
+  expect kept_in(first).strokes.size == 3
+}
+
+test "a new visit goes on keeping the park, though an older tab is still open" {
+  set_time_limit(10m)
+  idle = open_unseen_ground()
+  carver = open_unseen()
+  idle.hide()
+  carve_geyser(carver)
+  carver.close()
+
+  next = open_unseen()
+  was = age_of(kept_in(next))
+  wait(6s)
+  idle.close()
+  expect age_of(kept_in(next)) >= was + 24
 }

@@ -5,13 +5,29 @@ import ./snapshot { Snapshot }
 import ./world { Pace, World }
 
 // The GPU is drawn in software, so it's left off until a test asks to look.
-pub fn open_park(address: Str = "/", browser: Str = "tab") -> BrowserTab {
-  tab = open_blank_tab(browser: browser)
+pub fn open_park() -> BrowserTab {
+  tab = open_blank_tab()
   tab.add_gpu()
   tab.resize(760, 480)
   tab.set_frame_rate(10)
   tab.set_gpu_drawing(false)
+  tab.visit("/")
+  tab
+}
+
+// With no GPU the park still runs, and a page loads far more quickly.
+pub fn open_unseen(address: Str = "/", browser: Str = "tab") -> BrowserTab {
+  tab = open_blank_tab(browser: browser)
+  tab.resize(760, 480)
+  tab.set_frame_rate(10)
   tab.visit(address)
+  wait(300ms)
+  tab
+}
+
+pub fn open_unseen_ground() -> BrowserTab {
+  tab = open_unseen()
+  choose(tab, "Untouched ground")
   tab
 }
 
@@ -25,6 +41,12 @@ pub fn look(tab: BrowserTab, check: fn()) {
 // A wide window shows from 29 meters above the surface to 37.5 below, centered on column 66.
 pub fn pixel_of(tab: BrowserTab, x: F64, y: F64) -> (F64, F64) {
   box = tab.bounding_box(css("canvas"))
+
+  // Until something is drawn, the page takes the picture to be 135 meters by 67.5.
+  if tab.attribute(css("canvas"), "height") is none {
+    return (box.width * (x + 1.5) / 135.0, box.height * (y + 30.0) / 67.5)
+  }
+
   scale = box.height / 66.5
   (box.width / 2.0 + (x - 66.0) * scale, (y + 29.0) * scale)
 }
@@ -93,16 +115,18 @@ pub fn reload(tab: BrowserTab) {
   wait(300ms)
 }
 
-// A tab that begins with this park, which is far quicker to run in the test than in the page.
+// Has the next visit begin with this park, which is far quicker to run in the test than in the page.
+pub fn plant(world: World, pace: Pace = :normal) {
+  open_blank_tab().store(:local, storage_key, "stamp {world.snapshot(pace).pack()}")
+}
+
 pub fn open_kept(world: World, pace: Pace = :normal) -> BrowserTab {
-  open_blank_tab().store(:local, storage_key, world.snapshot(pace).pack())
-  tab = open_park()
-  wait(300ms)
-  tab
+  plant(world, pace: pace)
+  open_unseen()
 }
 
 // The park that the next visit would begin with.
 pub fn kept_in(tab: BrowserTab) -> Snapshot {
   text = tab.stored(:local, storage_key) else panic("a park is kept")
-  Snapshot.unpack(text) else panic("the kept park can be read")
+  keeping.read(text) else panic("the kept park can be read")
 }

@@ -141,7 +141,7 @@ task play {
 }
 
 fn first_world() -> World {
-  snapshot = keeping.kept() else return World(:neighbors)
+  snapshot = keeping.arrive() else return World(:neighbors)
   if snapshot.is_paused { @pace = :paused }
   World.resume(snapshot)
 }
@@ -171,10 +171,13 @@ fn grant_requests(edit world: World) {
     if world.grant(request) { has_acted = true }
   }
 
-  if has_acted { keep(world) }
+  if has_acted { keep(world, has_acted: true) }
 }
 
-fn keep(world: World) { keeping.keep(world.snapshot(@pace)) }
+fn keep(world: World, has_acted: Bool = false) {
+  if has_acted or world.hand.is_carving() { keeping.take_over() }
+  keeping.keep(world.snapshot(@pace))
+}
 
 fn publish(world: World) {
   @can_undo = world.hand.can_undo()

@@ -4,11 +4,14 @@ import widgets/dialog { ConfirmDialog }
 import widgets/shortcuts { Listener }
 import widgets/toasts { ToastList }
 import widgets/tooltips { Tooltips }
+import ./sharing { BrowserCopier, Copier }
 import ./views/commands
 import ./views/overlays { Gauge, Signs }
 import ./views/toolbar { Toolbar }
 import ./views/traces { Traces }
 import ./visit
+
+with Copier = BrowserCopier {}
 
 view Page() {
   var keys = Listener()

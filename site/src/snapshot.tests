@@ -56,12 +56,12 @@ test "a geyser that's kept at 190 seconds has its next jets when it would have" 
   starts = restored.park.vents.all[0].record.eruptions.map(jet => (jet.start + 3) / 5)
   expect starts[starts.size - 3..] == [201, 230, 258]
 
-  expect restored.must_ask(:open(:twins))
+  expect restored.must_ask(:open(:scene(:twins)))
   restored.grant(:undo)
   expect restored.park.ground.hollows.size == 29
   restored.grant(:undo)
   expect restored.park.ground.rock == Scene.untouched.rock() and not restored.hand.can_undo()
-  expect reloaded(restored).must_ask(:open(:twins))
+  expect reloaded(restored).must_ask(:open(:scene(:twins)))
 }
 
 test "a crack that's kept partway up runs on, and closes with its chamber" {
@@ -90,7 +90,7 @@ test "a scene that's kept in its time-lapse goes on with it" {
   run(edit world, 1)
   run(edit restored, 1)
   expect_alike(restored, world)
-  expect not restored.must_ask(:open(:giant))
+  expect not restored.must_ask(:open(:scene(:giant)))
 }
 
 type NearCrack = Int where 44 <= it <= 54

@@ -3,6 +3,7 @@
 import browser
 import gpu
 import graphics
+import router
 import shading { vec2 }
 import widgets/dialog
 import widgets/toasts
@@ -13,7 +14,8 @@ import ./keeping
 import ./report { Lane, Reading }
 import ./rules/rock { Spot, Tool }
 import ./rules/scenes { Scene }
-import ./world { Pace, Request, World }
+import ./sharing
+import ./world { Opening, Pace, Request, World }
 
 // Every pixel runs a long shader, so a very dense screen is drawn a little softer.
 const most_pixels = 2_400_000
@@ -21,8 +23,9 @@ const most_pixels = 2_400_000
 const trace_milliseconds = 100.0
 const keep_milliseconds = 5000.0
 
-// Something to do with the world that can't wait for a frame, since a hidden tab gets none.
-type Errand = keep
+// Something to do with the world that can't wait for a frame, since a hidden tab gets none, and a
+// browser copies only just after a click.
+type Errand = keep | share
 
 pub var has_gpu: Bool? = none
 pub var tool = Tool.throat
@@ -52,19 +55,35 @@ pub fn pick_up(chosen: Tool) {
 
 pub fn walk_to(column: Int) { @focus = column }
 pub fn undo() { @requests.push(:undo) }
-pub fn open(scene: Scene) { @requests.push(:open(scene)) }
+pub fn open(scene: Scene) { @requests.push(:open(:scene(scene))) }
+pub fn share() { @errands.push(:share) }
 
-action ask_to_open(scene: Scene) {
-  skip if running
+task follow_link {
+  restart on router.fragment()
+
+  if sharing.linked_rock() is some(rock) { @requests.push(:open(:link(rock))) }
+}
+
+fn title_of(opening: Opening) -> Text {
+  match opening {
+    :scene(scene) => scene.title
+    :link(_) => "the shared park"
+  }
+}
+
+// A link may be pasted into the address while another question is open.
+action ask_to_open(opening: Opening) {
+  restart if running
 
   is_agreed = await dialog.confirm(
-    "Start over with {scene.title}?",
+    "Start over with {title_of(opening)}?",
     detail: "All that you've carved here will be lost, and Undo can't bring it back.",
     accept: "Discard my carving",
     decline: "Keep carving",
     is_destructive: true,
   )
-  if is_agreed { @requests.push(:discard_for(scene)) }
+  if opening is :link(_) { sharing.forget_link() }
+  if is_agreed { @requests.push(:discard_for(opening)) }
 }
 
 pub fn toggle(chosen: Pace) {
@@ -157,6 +176,7 @@ fn next_frame(edit world: World) -> F64 {
     for errand in replace(edit @errands, []) {
       match errand {
         :keep => keep(world)
+        :share => sharing.share(world.park.ground.rock)
       }
     }
 
@@ -167,7 +187,12 @@ fn next_frame(edit world: World) -> F64 {
 fn grant_requests(edit world: World) {
   var has_acted = false
   for request in replace(edit @requests, []) {
-    if request is :open(scene) and world.must_ask(request) { ask_to_open(scene) }
+    match request {
+      :open(opening) if world.must_ask(request) => ask_to_open(opening)
+      :open(:link(_)) => sharing.forget_link()
+      else => {}
+    }
+
     if world.grant(request) { has_acted = true }
   }
 

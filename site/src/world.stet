@@ -5,7 +5,7 @@ import ./draw/plumes { Plumes }
 import ./hand { Hand }
 import ./rules/ground { ticks_per_second }
 import ./rules/park { Park }
-import ./rules/rock { Spot, Tool }
+import ./rules/rock { Rock, Spot, Tool }
 import ./rules/scenes { Scene }
 import ./snapshot { Snapshot }
 
@@ -14,6 +14,9 @@ import ./snapshot { Snapshot }
 const cells_per_frame = 4500
 const most_ticks_per_frame = 20
 
+// A park that can take the place of this one.
+pub type Opening = scene(Scene) | link(Rock)
+
 pub type Request =
   | pick_up(Tool)
   | press(Spot)
@@ -21,8 +24,8 @@ pub type Request =
   | lift
   | withdraw
   | undo
-  | open(Scene)
-  | discard_for(Scene)
+  | open(Opening)
+  | discard_for(Opening)
 
 pub table Pace | rate: F64 {
   paused       | 0.0
@@ -77,7 +80,7 @@ pub fn World.grant(edit self, request: Request) -> ignorable Bool {
     :lift => @hand.lift()
     :withdraw => @hand.withdraw()
     :undo => @hand.undo(edit @park)
-    :open(scene) | :discard_for(scene) => @open(scene)
+    :open(opening) | :discard_for(opening) => @open(opening)
   }
 
   match request {
@@ -88,9 +91,13 @@ pub fn World.grant(edit self, request: Request) -> ignorable Bool {
   }
 }
 
-fn World.open(edit self, scene: Scene) {
+fn World.open(edit self, opening: Opening) {
   tool = @hand.tool
-  self = World(scene)
+  self = match opening {
+    :scene(scene) => World(scene)
+    :link(rock) => World { park: Park(rock), head_start: 0 }
+  }
+
   @hand.tool = tool
 }
 

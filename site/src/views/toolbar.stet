@@ -8,6 +8,7 @@ import ../rules/scenes { Scene }
 import ../visit
 import ../world { Pace }
 import ./guide { Guide }
+import ./share { Share }
 
 pub data ToolTag { label: Str, tip: Str }
 
@@ -54,6 +55,7 @@ pub view Toolbar() {
       }
     </div>
     <SceneMenu/>
+    <Share/>
     <button class="ghost" aria-label="Field guide" on.click={@shows_guide = true}>
       <Icon name={icons.book_open}/><span class="tool-name">"Field guide"</span>
     </button>

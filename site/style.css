@@ -23,6 +23,13 @@ main { display: flex; flex-direction: column; height: 100dvh; background: #17111
 .toasts { --toasts-inset: 1rem 1rem auto auto; }
 .walk { flex: 1; min-width: 0; }
 
+.shelf { width: 30rem; }
+.shelf form { display: flex; flex-direction: row; gap: 0.5rem; }
+.shelf form label { flex: 1; min-width: 0; }
+.shelf form button { align-self: end; }
+.shelf li small { white-space: normal; }
+.shelf li, .toast, dialog.confirm { overflow-wrap: anywhere; }
+
 .kind-unknown, .kind-hole { --kind: #b3a8b5; }
 .kind-geyser { --kind: #ffb454; }
 .kind-spouter { --kind: #ff8f7a; }
@@ -50,8 +57,17 @@ main { display: flex; flex-direction: column; height: 100dvh; background: #17111
 .axis { display: flex; justify-content: space-between; margin: 0.15rem 0.75rem 0.25rem; padding-left: var(--names); font-size: 0.7rem; }
 .axis i { display: inline-block; width: 0.5rem; height: 0.5rem; margin: 0 0.25rem 0 0.6rem; background: currentColor; }
 
-@media (max-width: 1300px) {
+@media (max-width: 1500px) {
   .legend:has(+ .walk) { display: none; }
+}
+
+/* Names give way to icons, so that the toolbar stays on one row. */
+@media (max-width: 1320px) {
+  .minor > .tool-name { display: none; }
+}
+
+@media (max-width: 1200px) {
+  .toolbar > .ghost > .tool-name { display: none; }
 }
 
 @media (max-width: 1100px) {

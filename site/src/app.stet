@@ -5,11 +5,15 @@ import widgets/shortcuts { Listener }
 import widgets/toasts { ToastList }
 import widgets/tooltips { Tooltips }
 import ./sharing { BrowserCopier, Copier }
+import ./shelving
 import ./views/commands
 import ./views/overlays { Gauge, Signs }
 import ./views/toolbar { Toolbar }
 import ./views/traces { Traces }
 import ./visit
+
+// Nothing is deleted from the shelf unasked.
+claim before shelving.delete(_) { dialog.confirm returned true }
 
 with Copier = BrowserCopier {}
 

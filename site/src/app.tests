@@ -1,7 +1,7 @@
 import test_tabs { BrowserTab, becomes_true, css, wait }
 import ./looking {
-  choose, color, colors_along, drag, is_blue, is_dark, is_red, is_rusty, is_white, is_white_over, is_yellow,
-  look, open_park, open_untouched_ground, pixel_of, point,
+  choose, color, colors_along, drag, is_blue, is_dark, is_red, is_rusty, is_white, is_white_over,
+  is_yellow, look, open_park, open_untouched_ground, pixel_of, point,
 }
 
 with test_tabs
@@ -168,6 +168,15 @@ test "at any width, the toolbar is as high with the slider as without it" {
     })
 
     expect (width, heights[0]) == (width, heights[1])
+  }
+}
+
+test "the toolbar is one row, unless the window is narrow" {
+  set_time_limit(10m)
+  tab = looking.open_unseen()
+  for width in 741..1500 by 20 {
+    tab.resize(width, 700)
+    expect (width, tab.bounding_box(css(".toolbar")).height < 60.0) == (width, true)
   }
 }
 

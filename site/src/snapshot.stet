@@ -19,6 +19,6 @@ pub Snapshot is Bytes
 pub fn Snapshot.pack(self) -> Text { packing.pack(bytes.encode(self)) }
 
 // This is none if the text is damaged, or if the park breaks any claim of its types.
-pub fn Snapshot.unpack(text: Str) -> Snapshot? {
+pub fn Snapshot.unpack(text: [u8]) -> Snapshot? {
   bytes.try_decode<Snapshot>(try packing.unpack(text))
 }

@@ -15,6 +15,8 @@ import ./report { Lane, Reading }
 import ./rules/rock { Spot, Tool }
 import ./rules/scenes { Scene }
 import ./sharing
+import ./shelving
+import ./snapshot { Snapshot }
 import ./world { Opening, Pace, Request, World }
 
 // Every pixel runs a long shader, so a very dense screen is drawn a little softer.
@@ -25,7 +27,7 @@ const keep_milliseconds = 5000.0
 
 // Something to do with the world that can't wait for a frame, since a hidden tab gets none, and a
 // browser copies only just after a click.
-type Errand = keep | share
+type Errand = keep | share | save(title: Text)
 
 pub var has_gpu: Bool? = none
 pub var tool = Tool.throat
@@ -57,6 +59,11 @@ pub fn walk_to(column: Int) { @focus = column }
 pub fn undo() { @requests.push(:undo) }
 pub fn open(scene: Scene) { @requests.push(:open(:scene(scene))) }
 pub fn share() { @errands.push(:share) }
+pub fn save(title: Str) { @errands.push(:save(title)) }
+
+pub fn open_shelved(title: Str, snapshot: Snapshot) {
+  @requests.push(:open(:shelved(title, snapshot)))
+}
 
 task follow_link {
   restart on router.fragment()
@@ -68,6 +75,7 @@ fn title_of(opening: Opening) -> Text {
   match opening {
     :scene(scene) => scene.title
     :link(_) => "the shared park"
+    :shelved(title, _) => "“{title}”"
   }
 }
 
@@ -161,8 +169,14 @@ task play {
 
 fn first_world() -> World {
   snapshot = keeping.arrive() else return World(:neighbors)
-  if snapshot.is_paused { @pace = :paused }
+  go_on_from(snapshot)
   World.resume(snapshot)
+}
+
+// Its vents replace those that are shown, so that none of their names is announced as a discovery.
+fn go_on_from(snapshot: Snapshot) {
+  if snapshot.is_paused { @pace = :paused } else if @pace == :paused { @pace = :normal }
+  @lanes = report.lanes(snapshot.park.vents.all)
 }
 
 // Waits for a frame, and gives its time. By then the world has seen to all that was asked of it.
@@ -177,6 +191,7 @@ fn next_frame(edit world: World) -> F64 {
       match errand {
         :keep => keep(world)
         :share => sharing.share(world.park.ground.rock)
+        :save(title) => shelving.save(title, world.snapshot(@pace))
       }
     }
 
@@ -193,7 +208,9 @@ fn grant_requests(edit world: World) {
       else => {}
     }
 
-    if world.grant(request) { has_acted = true }
+    if not world.grant(request) { continue }
+    has_acted = true
+    if request is :open(:shelved(_, snapshot)) | :discard_for(:shelved(_, snapshot)) { go_on_from(snapshot) }
   }
 
   if has_acted { keep(world, has_acted: true) }

@@ -15,7 +15,7 @@ const cells_per_frame = 4500
 const most_ticks_per_frame = 20
 
 // A park that can take the place of this one.
-pub type Opening = scene(Scene) | link(Rock)
+pub type Opening = scene(Scene) | link(Rock) | shelved(title: Text, snapshot: Snapshot)
 
 pub type Request =
   | pick_up(Tool)
@@ -96,6 +96,7 @@ fn World.open(edit self, opening: Opening) {
   self = match opening {
     :scene(scene) => World(scene)
     :link(rock) => World { park: Park(rock), head_start: 0 }
+    :shelved(_, snapshot) => World.resume(snapshot)
   }
 
   @hand.tool = tool

@@ -9,6 +9,7 @@ import ../visit
 import ../world { Pace }
 import ./guide { Guide }
 import ./share { Share }
+import ./shelf { MyParks }
 
 pub data ToolTag { label: Str, tip: Str }
 
@@ -55,8 +56,9 @@ pub view Toolbar() {
       }
     </div>
     <SceneMenu/>
+    <MyParks/>
     <Share/>
-    <button class="ghost" aria-label="Field guide" on.click={@shows_guide = true}>
+    <button class="ghost minor" aria-label="Field guide" on.click={@shows_guide = true}>
       <Icon name={icons.book_open}/><span class="tool-name">"Field guide"</span>
     </button>
     if @shows_guide { <Guide on.close={@shows_guide = false}/> }

@@ -115,7 +115,8 @@ pub fn reload(tab: BrowserTab) {
   wait(300ms)
 }
 
-// Has the next visit begin with this park, which is far quicker to run in the test than in the page.
+// Has the next visit begin with this park, which is far quicker to run in the test than in the
+// page.
 pub fn plant(world: World, pace: Pace = :normal) {
   open_blank_tab().store(:local, storage_key, "stamp {world.snapshot(pace).pack()}")
 }

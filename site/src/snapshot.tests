@@ -140,7 +140,9 @@ pub fn with_extra_gram(world: World) -> Text {
   var ground = world.park.ground.stand_in()
   true_ground = bytes.encode(Forged { ground })[3..]
   ground.waters.cells.get_or_insert(28 * grid.columns + 66, Cell {}).water += 1
-  packing.pack(bytes.encode(world.snapshot(:normal)).replace(true_ground, bytes.encode(Forged { ground })[3..]))
+  packing.pack(
+    bytes.encode(world.snapshot(:normal)).replace(true_ground, bytes.encode(Forged { ground })[3..])
+  )
 }
 
 expect Snapshot.unpack(with_extra_gram(geyser_at(5))) is none

@@ -182,10 +182,13 @@ fn go_on_from(snapshot: Snapshot) {
 // Waits for a frame, and gives its time. By then the world has seen to all that was asked of it.
 fn next_frame(edit world: World) -> F64 {
   loop {
-    frame: F64? = await race(() => some(await Window.next_frame()), () => {
-      await until not @errands.is_empty()
-      none
-    })
+    frame: F64? = await race(
+      () => some(await Window.next_frame()),
+      () => {
+        await until not @errands.is_empty()
+        none
+      },
+    )
     grant_requests(edit world)
     for errand in replace(edit @errands, []) {
       match errand {
@@ -210,7 +213,9 @@ fn grant_requests(edit world: World) {
 
     if not world.grant(request) { continue }
     has_acted = true
-    if request is :open(:shelved(_, snapshot)) | :discard_for(:shelved(_, snapshot)) { go_on_from(snapshot) }
+    if request is :open(:shelved(_, snapshot)) | :discard_for(:shelved(_, snapshot)) {
+      go_on_from(snapshot)
+    }
   }
 
   if has_acted { keep(world, has_acted: true) }

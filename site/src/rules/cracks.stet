@@ -31,7 +31,11 @@ pub fn Cracks.new() -> Cracks { Cracks {} }
 pub fn Stroke.new() -> Stroke { Stroke {} }
 
 // Fifty strokes can have far more cells than the park, so they're kept as lists of plain numbers.
-pub data KeptStroke { places: List<Place>, blocks: List<BlockCode>, plugged: Map<Place, Set<Place>> }
+pub data KeptStroke {
+  places: List<Place>,
+  blocks: List<BlockCode>,
+  plugged: Map<Place, Set<Place>>,
+}
 
 pub Stroke is StandIn {
   fn stand_in(self) -> KeptStroke {

@@ -6,7 +6,12 @@ import ../sharing
 import ../visit
 
 pub view Share() {
-  <button class="ghost minor" aria-label="Share" data-tip="Copy a link to this rock" on.click={visit.share()}>
+  <button
+    class="ghost minor"
+    aria-label="Share"
+    data-tip="Copy a link to this rock"
+    on.click={visit.share()}
+  >
     <Icon name={icons.link}/><span class="tool-name">"Share"</span>
   </button>
   if sharing.uncopied is some(address) {

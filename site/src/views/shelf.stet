@@ -13,7 +13,12 @@ pub view MyParks() {
     shelving.refresh()
   }
 
-  <button class="ghost" aria-label="My parks" data-tip="Save this park, or open another" on.click={show()}>
+  <button
+    class="ghost"
+    aria-label="My parks"
+    data-tip="Save this park, or open another"
+    on.click={show()}
+  >
     <Icon name={icons.library}/><span class="tool-name">"My parks"</span>
   </button>
   if @is_open { <Shelf on.close={@is_open = false}/> }
@@ -48,10 +53,14 @@ view SaveForm() {
   }
 
   <form on.submit={save()}>
-    <label>"Title"<input autofocus autocomplete="off" aria-invalid={@is_refused} value={edit @typed}/></label>
+    <label>
+      "Title"<input autofocus autocomplete="off" aria-invalid={@is_refused} value={edit @typed}/>
+    </label>
     <button class="primary">"Save this park"</button>
   </form>
-  if @is_refused { <p class="danger" role="alert">"A title needs 1 to {longest_title} characters."</p> }
+  if @is_refused {
+    <p class="danger" role="alert">"A title needs 1 to {longest_title} characters."</p>
+  }
 }
 
 view Shelved(entry: Entry, on.open) {
@@ -65,7 +74,11 @@ view Shelved(entry: Entry, on.open) {
   <li>
     <div><strong>{label.title}</strong><small>{label.vents.join(", ")}</small></div>
     <button aria-label="Open {label.title}" on.click={await open()}>"Open"</button>
-    <button class="ghost icon" aria-label="Delete {label.title}" on.click={shelving.ask_to_delete(entry)}>
+    <button
+      class="ghost icon"
+      aria-label="Delete {label.title}"
+      on.click={shelving.ask_to_delete(entry)}
+    >
       <Icon name={icons.trash_2}/>
     </button>
   </li>

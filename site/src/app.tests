@@ -1,7 +1,8 @@
-import test_tabs { BrowserTab, becomes_true, css, wait }
+import test_tabs { BrowserTab, TestColor, becomes_true, css, wait }
+import ./draw/plumes { run_until, world_with_ditch }
 import ./looking {
-  choose, color, colors_along, drag, is_blue, is_dark, is_red, is_rusty, is_white, is_white_over,
-  is_yellow, look, open_park, open_untouched_ground, pixel_of, point,
+  plant, choose, color, colors_along, drag, is_blue, is_dark, is_red, is_rusty, is_white,
+  is_white_over, is_yellow, look, open_park, open_untouched_ground, pixel_of, point,
 }
 
 with test_tabs
@@ -230,6 +231,25 @@ test "a geyser's jet is drawn over its throat, with clear air over the ditch bes
   look(tab, () => {
     expect is_white_over(tab, 66.5, -8.0)
     expect not colors_along(tab, 78.0, 96.0, -8.0).any(is_white)
+  })
+}
+
+// Mats run from lime to rust, and the bare basin is a pale gray.
+fn is_mat(color: TestColor) -> Bool { color.r > color.b + 60 }
+
+test "a ditch beside a geyser is drawn as cold water, with mats only near the throat" {
+  set_time_limit(20m)
+  var world = world_with_ditch([66])
+  run_until(edit world, 138.0)
+  plant(world, pace: :paused)
+  tab = open_park()
+  look(tab, () => {
+    expect colors_along(tab, 75.0, 95.0, -0.4).all(water => water.b > water.g + 30)
+    for y in [-0.4, -1.0, -1.6, -2.2, -2.6] {
+      expect not colors_along(tab, 75.0, 103.0, y).any(is_mat)
+    }
+
+    expect colors_along(tab, 67.0, 71.0, -2.2).any(is_mat)
   })
 }
 

@@ -20,6 +20,8 @@ const ticks_per_sample = ticks_per_second / samples_per_second
 // Fewer grams of steam than this in a sample are only a wisp.
 const least_steam = 1500
 
+const temperatures_kept = 30 * samples_per_second
+
 // One column of a vent's mouth. It's watched as if it were a vent by itself, since a wide mouth may
 // boil over in one place and be cold and still in the rest.
 pub type Outlet {
@@ -27,9 +29,13 @@ pub type Outlet {
   pub readonly outflow: Discharge = Discharge {},
   pub readonly latest: Sample = Sample { activity: :dry },
   unrecorded: Discharge = Discharge {},
+  temperatures: List<Int> = [],
 }
 
 pub Outlet is Bytes
+
+// Over the last half minute.
+pub fn Outlet.mean_celsius(self) -> Int { @temperatures.sum() / max(@temperatures.size, 1) }
 
 // In meters from the left edge of the grid.
 pub fn Outlet.center(self) -> F64 { F64(@column) + 0.5 }
@@ -244,6 +250,8 @@ fn Vent.take_sample(edit self, cells: [Cell]) {
   @note(sample_of(replace(edit @unrecorded, Discharge {}), cells[@first..@last + 1]))
   for edit outlet in @outlets {
     outlet.latest = sample_of(replace(edit outlet.unrecorded, Discharge {}), [cells[outlet.column]])
+    outlet.temperatures.push(outlet.latest.celsius)
+    if outlet.temperatures.size > temperatures_kept { outlet.temperatures.remove(0) }
   }
 }
 

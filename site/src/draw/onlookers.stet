@@ -6,6 +6,7 @@ import ../rules/grid { columns }
 import ../rules/vents { Vent }
 import ./camera
 import ./paint { Stage, ramp }
+import ./pools
 
 const bison_count = 4
 const visitor_count = 7
@@ -13,6 +14,9 @@ const visitor_count = 7
 // Visitors keep this many meters from a jet.
 const safe_distance: F32 = 13
 const walking_speed: F32 = 3.5
+
+// A mouth that reaches no more meters than this up the picture is well clear of their feet.
+const harmless_reach: F32 = 1
 
 const jackets = [srgb(0xd8362a), srgb(0xf5b81e), srgb(0x1f9a8a), srgb(0x2f5fd0), srgb(0xc03a94)]
 const skins = [srgb(0xf0c8a0), srgb(0xd9a273), srgb(0xb57a4e), srgb(0x8a5634), srgb(0x5c3a26)]
@@ -38,17 +42,34 @@ pub fn Onlookers.new() -> Onlookers {
 
 pub fn Onlookers.stroll(edit self, vents: [Vent], seconds: F32) {
   if vents.first_where(is_worth_watching) is some(vent) { @attraction = jet_of(vent) }
+  var side: F32 = if @attraction < camera.middle + safe_distance { 1 } else { -1 }
+  if not @has_dry_ground(side, vents) and @has_dry_ground(-side, vents) { side = -side }
   for edit visitor in @visitors {
-    side: F32 = if @attraction < camera.middle + safe_distance { 1 } else { -1 }
-    way = @attraction
-      + side * (safe_distance + F32(visitor.seed) * 1.2 + random(visitor.seed))
-      - visitor.feet.x
+    way = @attraction + side * visitor.distance() - visitor.feet.x
     step = clamp(way, -walking_speed * seconds, walking_speed * seconds)
     visitor.feet.x += step
     visitor.stride = if way.abs() < 0.1 { 0.3 } else { visitor.stride + step * 3.5 }
     is_cheering = way.abs() < 3 and vents.any(is_worth_watching)
     visitor.pose = saturate(visitor.pose + (if is_cheering { seconds * 3 } else { -seconds }))
   }
+}
+
+// How far from a jet a visitor likes to stand.
+fn Figure.distance(self) -> F32 { safe_distance + F32(@seed) * 1.2 + random(@seed) }
+
+fn Onlookers.has_dry_ground(self, side: F32, vents: [Vent]) -> Bool {
+  @visitors.all(visitor => {
+    x = @attraction + side * visitor.distance()
+    0 <= x <= F32(columns) and pools.reach_at(x, vents) <= harmless_reach
+  })
+}
+
+// Visitors go round behind a wide mouth, where the bison already keep.
+fn Onlookers.clear_of(self, vents: [Vent]) -> List<Figure> {
+  @visitors.map(visitor => {
+    detour = max(pools.reach_at(visitor.feet.x, vents) - harmless_reach, 0) * 0.9
+    Figure { ..visitor, feet: visitor.feet - vec2(0, detour) }
+  })
 }
 
 fn is_worth_watching(vent: Vent) -> Bool {
@@ -75,7 +96,7 @@ fn bison_at(time: F32, seed: Int) -> Figure {
   }
 }
 
-pub fn Onlookers.draw(self, edit pass: RenderPass, stage: Stage) {
+pub fn Onlookers.draw(self, edit pass: RenderPass, stage: Stage, vents: [Vent]) {
   pass.draw_quads(
     gpu.Buffer.of(List.filled_by(bison_count, seed => bison_at(stage.time, seed))),
     :alpha,
@@ -83,7 +104,7 @@ pub fn Onlookers.draw(self, edit pass: RenderPass, stage: Stage) {
     (pixel, bison) => bison.as_bison(pixel.position_2d() - bison.feet, stage),
   )
   pass.draw_quads(
-    gpu.Buffer.of(@visitors),
+    gpu.Buffer.of(@clear_of(vents)),
     :alpha,
     visitor => visitor.quad(),
     (pixel, visitor) => visitor.as_visitor(pixel.position_2d() - visitor.feet, stage),

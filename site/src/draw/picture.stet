@@ -26,7 +26,7 @@ pub fn draw(canvas: HTMLCanvasElement, camera: Camera2d, world: World) {
 
     world.motes.draw(edit pass, stage, maps)
     pools.draw(edit pass, stage, park.vents.all)
-    world.onlookers.draw(edit pass, stage)
+    world.onlookers.draw(edit pass, stage, park.vents.all)
     ledges.draw(edit pass, stage, park.terraces)
     world.plumes.draw(edit pass, stage)
     cursor.draw(edit pass, stage, world.hand)

@@ -39,13 +39,26 @@ pub fn draw(edit pass: RenderPass, stage: Stage, vents: [Vent]) {
   )
 }
 
+fn radii_of(vent: Vent) -> Vec2 {
+  half_width = F32(vent.width()) / 2 + 0.2
+  vec2(half_width, min(0.25 + half_width * 0.3, 2.5))
+}
+
+// About how many meters up the picture any mouth reaches at this x.
+pub fn reach_at(x: F32, vents: [Vent]) -> F32 {
+  vents.map(vent => {
+    radii = radii_of(vent)
+    across = (x - F32(vent.center())) / radii.x
+    radii.y * sqrt(saturate(1 - across * across))
+  }).max() else 0
+}
+
 // Averaging over the record makes the water and the mats come and go gradually.
 fn Pool.of(vent: Vent) -> Pool {
-  half_width = F32(vent.width()) / 2 + 0.2
   last_second = vent.record.latest(1)
   Pool {
     center: vec2(F32(vent.center()), 0),
-    radii: vec2(half_width, min(0.25 + half_width * 0.3, 2.5)),
+    radii: radii_of(vent),
     hottest: F32(vent.record.mean_celsius(30)),
     wetness: F32(last_second.count(sample => sample.activity != :dry))
       / F32(max(last_second.size, 1)),

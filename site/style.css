@@ -11,7 +11,7 @@ main { display: flex; flex-direction: column; height: 100dvh; background: #17111
 .park canvas { width: 100%; height: 100%; pointer-events: auto; touch-action: none; cursor: crosshair; }
 .park hgroup { top: 0.9rem; left: 1.1rem; max-width: 20rem; text-shadow: 0 1px 6px #0a1c40, 0 0 2px #0a1c40; }
 .park h1 { font-size: 1.7rem; color: white; }
-.park hgroup p { color: white; }
+.park hgroup p { padding: 0.3rem 0.6rem; border-radius: 0.4rem; color: white; background: #17111acc; text-shadow: none; }
 .park .alert { top: 50%; left: 50%; translate: -50% -50%; }
 
 .toolbar { padding: 0.5rem 0.75rem; --gap: 0.4rem; }

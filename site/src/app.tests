@@ -306,6 +306,13 @@ test "the guide says where a sealed chamber has to be" {
     == "For a surprise, leave a chamber with no way out, a few meters above the hot rock."
 }
 
+test "the guide tells of keeping, the shelf and links" {
+  set_time_limit(10m)
+  tab = looking.open_unseen()
+  tab.click("Field guide")
+  expect tab.texts(css("dialog p b")) == ["Your park is kept", "My parks", "Share"]
+}
+
 test "night falls, and the carving outlasts a lost GPU" {
   set_time_limit(10m)
   tab = open_untouched_ground()

@@ -30,6 +30,19 @@ pub view Guide(on.close) {
         </li>
       </ul>
       <p>"A vent is named for what it has been seen to do, so give a new one a minute."</p>
+      <p>
+        <b>"Your park is kept "</b>
+        "in this browser, and is just as you left it when you come back. With several tabs open, it's "
+        "the one where you last carved, undid or opened a park."
+      </p>
+      <p>
+        <b>"My parks "</b>
+        "is a shelf for up to twelve. Save one before you try a change, and open it to turn back time."
+      </p>
+      <p>
+        <b>"Share "</b>
+        "copies a link to your rock. It opens dry, so a friend can watch each vent earn its name."
+      </p>
       <shortcuts.Sheet commands={commands.all}/>
       <button on.click={on.close()}>"Close"</button>
     </div>

@@ -15,6 +15,7 @@ main { display: flex; flex-direction: column; height: 100dvh; background: #17111
 .park .alert { top: 50%; left: 50%; translate: -50% -50%; }
 
 .toolbar { padding: 0.5rem 0.75rem; --gap: 0.4rem; }
+.toolbar > .ghost:not(.icon) { padding-inline: 0.5rem; }
 .toolbar > .icon[aria-pressed="true"] { color: var(--primary-text); }
 /* Its size doesn't depend on what's in it, or the slider would resize the picture that it's shown for. */
 .middle { display: flex; align-items: center; gap: 1rem; flex: 1 1 17rem; min-width: 0; height: 2rem; }
@@ -62,7 +63,7 @@ main { display: flex; flex-direction: column; height: 100dvh; background: #17111
 }
 
 /* Names give way to icons, so that the toolbar stays on one row. */
-@media (max-width: 1320px) {
+@media (max-width: 1270px) {
   .minor > .tool-name { display: none; }
 }
 

@@ -175,7 +175,7 @@ test "at any width, the toolbar is as high with the slider as without it" {
 test "the toolbar is one row, unless the window is narrow" {
   set_time_limit(10m)
   tab = looking.open_unseen()
-  for width in 741..1500 by 20 {
+  for width in 741..1500 by 10 {
     tab.resize(width, 700)
     expect (width, tab.bounding_box(css(".toolbar")).height < 60.0) == (width, true)
   }
@@ -311,6 +311,9 @@ test "the guide tells of keeping, the shelf and links" {
   tab = looking.open_unseen()
   tab.click("Field guide")
   expect tab.texts(css("dialog p b")) == ["Your park is kept", "My parks", "Share"]
+
+  // It is longer than this window, and opens at its top.
+  expect tab.bounding_box(css("dialog h2")).y > 0.0
 }
 
 test "night falls, and the carving outlasts a lost GPU" {

@@ -6,7 +6,7 @@ import ./commands
 pub view Guide(on.close) {
   <Dialog aria-label="Field guide" on.close={on.close()}>
     <div class="stack">
-      <h2>"Field guide"</h2>
+      <h2 tabindex="-1" autofocus>"Field guide"</h2>
       <p>
         "Cold groundwater seeps into whatever you carve. Deep down it can pass 100 °C without boiling, "
         "because the weight above holds it down. When the first bubbles lift some water out, the "

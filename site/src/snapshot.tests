@@ -146,3 +146,22 @@ pub fn with_extra_gram(world: World) -> Text {
 }
 
 expect Snapshot.unpack(with_extra_gram(geyser_at(5))) is none
+
+// As many vents as there's room for over a cave, with fifty strokes that each changed every cell.
+pub fn largest_park(seconds: Int, strokes: Int = 50) -> World {
+  var world = World(:untouched)
+  for column in 0..grid.columns by 2 { drag(edit world, :throat, (column, 0), (column, 3)) }
+  for row in 5..grid.rows by 4 { drag(edit world, :chamber, (0, row), (131, row)) }
+  for k in 0..strokes {
+    world.grant(:pick_up(if k % 2 == 0 { :gravel } else { :heat }))
+    world.grant(:press(Spot { column: 0, row: 0 }))
+    for row in 0..=grid.rows by 3 {
+      for column in [0, 131, 0] { world.grant(:move(Spot { column, row })) }
+    }
+
+    world.grant(:lift)
+  }
+
+  run(edit world, seconds * 3)
+  world
+}

@@ -3,6 +3,7 @@
 import bytes { Bytes }
 import ./grid { Place, cell_count }
 import ./rock { Block, BlockCode, Material, Rock }
+import ./runs { Runs }
 
 // Why a cell is open. `is_carved` says whether it would be with no cracks, and `cracks` are those
 // that run through it.
@@ -30,30 +31,28 @@ pub Cracks is Bytes
 pub fn Cracks.new() -> Cracks { Cracks {} }
 pub fn Stroke.new() -> Stroke { Stroke {} }
 
-// Fifty strokes can have far more cells than the park, so they're kept as lists of plain numbers.
-pub data KeptStroke {
-  places: List<Place>,
-  blocks: List<BlockCode>,
-  plugged: Map<Place, Set<Place>>,
-}
+// Fifty strokes can have far more cells than the park, so they're kept as runs. `blocks` has a code
+// for every cell of the grid.
+pub data KeptStroke { blocks: Runs, plugged: Map<Place, Set<Place>> }
+
+const untouched = 6
 
 pub Stroke is StandIn {
   fn stand_in(self) -> KeptStroke {
-    var kept = KeptStroke { places: [], blocks: [], plugged: Map() }
+    var codes = List.filled(cell_count, untouched), plugged = Map<Place, Set<Place>>()
     for place, former in @cells {
-      kept.places.push(place)
-      kept.blocks.push(Block { material: former.material, is_open: former.is_carved }.code())
-      if not former.plugged.is_empty() { kept.plugged[place] = former.plugged }
+      codes[place] = Block { material: former.material, is_open: former.is_carved }.code()
+      if not former.plugged.is_empty() { plugged[place] = former.plugged }
     }
 
-    kept
+    KeptStroke { blocks: Runs.of(codes), plugged }
   }
 
   fn from_stand_in(take kept: KeptStroke) -> Stroke? {
-    if kept.blocks.size != kept.places.size { return none }
     var stroke = Stroke()
-    for k, place in kept.places {
-      block = Block.from_code(kept.blocks[k])
+    for k, code in try kept.blocks.spread(cell_count) {
+      if code == untouched { continue }
+      (place, block) = (Place(k), Block.from_code(try BlockCode.of(code)))
       plugged = kept.plugged.get(place) else Set<Place>()
       if plugged.any(crack => crack <= place) { return none }
       stroke.cells[place] = Former { material: block.material, is_carved: block.is_open, plugged }

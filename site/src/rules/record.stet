@@ -5,6 +5,7 @@ import ./history {
   ends_in_endless_jet, has_lapsed, has_stopped, is_endless, is_jet, is_whole_jet, lately,
   passes_for, spent,
 }
+import ./runs { Runs }
 
 pub const samples_per_second = 5
 
@@ -37,6 +38,7 @@ const longest_rest = 240 * samples_per_second
 // A jet that's steam for within this percentage of half the time can be called steam or water.
 const jet_margin = 3
 
+// Kept parks hold these by their positions.
 pub type Activity = dry | brimming | steaming | spouting
 
 // `height` is the jet's, in decimeters.
@@ -213,20 +215,48 @@ pub fn Record.mean_celsius(self, seconds: Size) -> Int {
   samples.sum(sample => sample.celsius) / max(samples.size, 1)
 }
 
+// Samples are most of what's kept of a park, so they're written as runs.
+pub data KeptSamples { all: List<Sample> }
+pub data SampleRuns { activities: Runs, heights: Runs, temperatures: Runs }
+
+pub KeptSamples is StandIn {
+  fn stand_in(self) -> SampleRuns {
+    SampleRuns {
+      activities: Runs.of(@all.map(sample => Int(sample.activity))),
+      heights: Runs.of(@all.map(sample => sample.height)),
+      temperatures: Runs.of(@all.map(sample => sample.celsius)),
+    }
+  }
+
+  fn from_stand_in(take runs: SampleRuns) -> KeptSamples? {
+    heights = try runs.heights.spread(samples_kept)
+    temperatures = try runs.temperatures.spread(samples_kept)
+    var all = List<Sample>()
+    for k, code in try runs.activities.spread(samples_kept) {
+      activity = try Activity.all.get(code)
+      all.push(Sample { activity, height: try heights.get(k), celsius: try temperatures.get(k) })
+    }
+
+    KeptSamples { all }
+  }
+}
+
 // A record without `seen`. These claims are proved of each one that's kept, and checked of each one
 // that's read. They're those of `Record`, as far back as the samples go.
 pub type KeptRecord {
   age: Size,
-  samples: List<Sample>,
+  samples: KeptSamples,
   eruptions: List<Eruption>,
   is_jet_steam: Bool,
   rest: Size,
 }
-  claim @samples.size == min(@age, samples_kept) and @rest <= @age
-  claim every k in max(@samples.size - @rest, 0)..@samples.size { not is_jet(@samples[k]) }
-  claim @rest >= @samples.size or is_jet(@samples[@samples.size - @rest - 1])
+  claim @samples.all.size == min(@age, samples_kept) and @rest <= @age
+  claim every k in max(@samples.all.size - @rest, 0)..@samples.all.size {
+    not is_jet(@samples.all[k])
+  }
+  claim @rest >= @samples.all.size or is_jet(@samples.all[@samples.all.size - @rest - 1])
   claim every jet in @eruptions { 0 <= jet.start <= jet.end < @age and jet.height >= 30 }
-  claim every jet in @eruptions { is_shown(jet, @samples, @age - @samples.size) }
+  claim every jet in @eruptions { is_shown(jet, @samples.all, @age - @samples.all.size) }
   // allow(slow-guard): a record has at most about a hundred eruptions.
   claim every later in 0..@eruptions.size {
     every k in 0..later { @eruptions[k].end + 10 < @eruptions[later].start }
@@ -287,14 +317,14 @@ proof fn a_shown_jet_is_whole(jet: Eruption, kept: KeptRecord) {
   require kept.eruptions.has(jet)
   claim is_whole_jet(jet, kept.history())
 
-  (seen, first) = (kept.history(), kept.age - kept.samples.size)
+  (seen, first) = (kept.history(), kept.age - kept.samples.all.size)
   prove every k in jet.start..jet.end {
     any next in k + 1..jet.end + 1 { next <= k + 10 and is_jet(seen[next]) }
   } by {
     if k + 1 < first {
       prove is_jet(seen[k + 1])
     } else {
-      prove resumes(k - first, jet.end - first, kept.samples)
+      prove resumes(k - first, jet.end - first, kept.samples.all)
       resumes_in_both(jet, seen, first, k)
     }
   }
@@ -308,7 +338,7 @@ pub Record is StandIn {
 
     KeptRecord {
       age: @age,
-      samples: @samples,
+      samples: KeptSamples { all: @samples },
       eruptions: @eruptions,
       is_jet_steam: @is_jet_steam,
       rest: @rest,
@@ -322,7 +352,7 @@ pub Record is StandIn {
 
     Record {
       age: kept.age,
-      samples: kept.samples,
+      samples: kept.samples.all,
       eruptions: kept.eruptions,
       is_jet_steam: kept.is_jet_steam,
       rest: kept.rest,
@@ -335,13 +365,13 @@ pub Record is StandIn {
 // plainest that agree with the rest of the record.
 spec fn KeptRecord.history(self) -> List<Sample> {
   opaque
-  spec first = @age - @samples.size
-  claim result.size == @age and result[first..] == @samples
+  spec first = @age - @samples.all.size
+  claim result.size == @age and result[first..] == @samples.all
   claim every k in 0..first { result[k].height == @supposed_height(k) }
 
-  range_list(0, @age - @samples.size)
+  range_list(0, @age - @samples.all.size)
       .map(k => Sample { activity: :dry, height: @supposed_height(k) })
-    + @samples
+    + @samples.all
 }
 
 spec fn KeptRecord.supposed_height(self, k: Int) -> Int {

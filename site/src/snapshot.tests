@@ -147,12 +147,12 @@ pub fn with_extra_gram(world: World) -> Text {
 
 expect Snapshot.unpack(with_extra_gram(geyser_at(5))) is none
 
-// As many vents as there's room for over a cave, with fifty strokes that each changed every cell.
-pub fn largest_park(seconds: Int, strokes: Int = 50) -> World {
+test "a cave with 66 vents, and fifty strokes that each changed every cell, takes under a megabyte" {
+  set_time_limit(5m)
   var world = World(:untouched)
   for column in 0..grid.columns by 2 { drag(edit world, :throat, (column, 0), (column, 3)) }
   for row in 5..grid.rows by 4 { drag(edit world, :chamber, (0, row), (131, row)) }
-  for k in 0..strokes {
+  for k in 0..50 {
     world.grant(:pick_up(if k % 2 == 0 { :gravel } else { :heat }))
     world.grant(:press(Spot { column: 0, row: 0 }))
     for row in 0..=grid.rows by 3 {
@@ -162,6 +162,21 @@ pub fn largest_park(seconds: Int, strokes: Int = 50) -> World {
     world.grant(:lift)
   }
 
-  run(edit world, seconds * 3)
-  world
+  run(edit world, 30)
+  expect packed(world).size < 1_000_000
+  expect_alike(reloaded(world), world)
+}
+
+test "a park with any byte changed under a true checksum is refused, or runs with all its water" {
+  set_time_limit(5m)
+  written = bytes.encode(geyser_at(45).snapshot(:normal))
+  for at in 0..written.size by 7 {
+    var changed = copy written
+    changed[at] ^= u8(1) << (at % 8)
+    var world = World.resume(Snapshot.unpack(packing.pack(changed)) else continue)
+    world.advance(0.2, :normal)
+    world.grant(:undo)
+    waters = world.park.ground.waters
+    expect waters.cells.sum(cell => cell.mass()) + waters.air + waters.aquifer == 100_000_000_000
+  }
 }

@@ -46,11 +46,14 @@ fn radii_of(vent: Vent) -> Vec2 {
 
 // About how many meters up the picture any mouth reaches at this x.
 pub fn reach_at(x: F32, vents: [Vent]) -> F32 {
-  vents.map(vent => {
-    radii = radii_of(vent)
-    across = (x - F32(vent.center())) / radii.x
-    radii.y * sqrt(saturate(1 - across * across))
-  }).max() else 0
+  vents
+      .map(vent => {
+        radii = radii_of(vent)
+        across = (x - F32(vent.center())) / radii.x
+        radii.y * sqrt(saturate(1 - across * across))
+      })
+      .max()
+    else 0
 }
 
 // Averaging over the record makes the water and the mats come and go gradually.

@@ -49,6 +49,12 @@ pub fn may_hold(character: Character, absence: Int, record: Record) -> Bool {
   }
 }
 
+pub fn may_be_called(character: Character, name: Str) -> Bool {
+  claim result == naming.is_name_for(name, character)
+
+  character.epithets.any(epithet => name.starts_with("{epithet} {character.noun}"))
+}
+
 fn has_jet(sample: Sample) -> Bool { sample.height >= least_eruption_height }
 
 fn had_earned(character: Character, record: Record, ago: Size) -> Bool {

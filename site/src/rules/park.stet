@@ -1,9 +1,9 @@
 // The whole simulation, with nothing about how it's drawn.
-import bytes { Bytes }
 import ./cracks { Cracks, Stroke }
 import ./fracture { Fracture }
 import ./grid
 import ./ground { Ground }
+import ./openings
 import ./rock { Rock }
 import ./terraces { Terraces }
 import ./vents { Vents, watch_over }
@@ -17,7 +17,31 @@ pub type Park {
 }
   claim watch_over(@vents.all, @ground.rock)
 
-pub Park is Bytes
+pub data KeptPark {
+  ground: Ground,
+  vents: Vents,
+  terraces: Terraces,
+  fracture: Fracture,
+  cracks: Cracks,
+}
+
+pub Park is StandIn {
+  fn stand_in(self) -> KeptPark {
+    KeptPark {
+      ground: @ground,
+      vents: @vents,
+      terraces: @terraces,
+      fracture: @fracture,
+      cracks: @cracks,
+    }
+  }
+
+  fn from_stand_in(take kept: KeptPark) -> Park? {
+    KeptPark { ground, vents, terraces, fracture, cracks } = take kept
+    if vents.all.map(vent => (vent.first, vent.last)) != openings.find(ground.rock) { return none }
+    Park { ground, vents, terraces, fracture, cracks }
+  }
+}
 
 pub fn Park.new(take rock: Rock) -> Park { Park { vents: Vents(rock), ground: Ground(rock) } }
 

@@ -329,3 +329,9 @@ test "wherever a running crack is filled, it only grows while it's joined to its
     }
   }
 }
+
+test "a kept park whose vents aren't those of its rock is refused" {
+  kept = Park(Scene.twins.rock()).stand_in()
+  expect Park.from_stand_in(kept) is not none
+  expect Park.from_stand_in(KeptPark { ..kept, vents: Vents(Scene.giant.rock()) }) is none
+}

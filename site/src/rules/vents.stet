@@ -92,7 +92,7 @@ pub type Vent {
     @record.age <= 200 or lately(@record.seen, 20).any(is_jet)
   }
 
-pub type KeptVent {
+pub data KeptVent {
   id: Int,
   first: Column,
   last: Column,
@@ -105,7 +105,6 @@ pub type KeptVent {
   unrecorded: Discharge,
   absence: Int,
 }
-  claim @name.is_empty() or is_name_for(@name, @character)
 
 pub KeptVent is Bytes
 
@@ -114,6 +113,7 @@ pub Vent is StandIn {
   fn stand_in(self) -> KeptVent {
     // No true vent is refused.
     claim hindsight.suits(result.character, result.absence, result.record)
+    claim result.name.is_empty() or is_name_for(result.name, result.character)
 
     Vent {
       id,
@@ -159,6 +159,7 @@ pub Vent is StandIn {
       absence,
     } = take kept
 
+    if not name.is_empty() and not hindsight.may_be_called(character, name) { return none }
     if not hindsight.may_hold(character, absence, record) { return none }
     Vent { id, first, last, record, character, name, outflow, outlets, throat, unrecorded, absence }
   }

@@ -143,6 +143,10 @@ pub fn Waters.kept(self) -> KeptWaters {
 
   var cells = Map<Place, Cell>()
   for place in 0..cell_count {
+    invariant every k in 0..cell_count {
+      (cells.get(k) else empty) == if k < place { @cells[k] } else { empty }
+    }
+
     if @cells[place] != empty { cells[place] = @cells[place] }
   }
 

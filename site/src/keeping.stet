@@ -2,6 +2,7 @@
 // where the visitor last acted, or once that has gone, the next to begin with what it left.
 import browser
 import page
+import storage
 import widgets/toasts
 import ./snapshot { Snapshot }
 
@@ -13,6 +14,9 @@ var last_seen: Text? = none
 
 var is_keeper = false
 var has_warned = false
+
+// A hidden tab keeps nothing, so it wouldn't otherwise learn that it should give up the lock.
+live other_tabs = storage.watch(storage_key, on.outside_change: step_down_if_superseded())
 
 // Returns the park that was kept, if there is one and it can be read.
 pub fn arrive() -> Snapshot? {
@@ -42,6 +46,10 @@ fn is_superseded() -> Bool {
   Storage.get(:local, storage_key) is some(text) and text != @last_seen
 }
 
+fn step_down_if_superseded() {
+  if is_superseded() { @is_keeper = false }
+}
+
 // The keeper holds a lock, which the browser passes on when its tab closes or crashes.
 action hold_lock(is_taking_over: Bool = false) {
   overlap if running
@@ -60,7 +68,7 @@ action hold_lock(is_taking_over: Bool = false) {
 
 // This does nothing unless this tab is the keeper.
 pub fn keep(snapshot: Snapshot) {
-  if is_superseded() { @is_keeper = false }
+  step_down_if_superseded()
   if not @is_keeper { return }
   text = "{page.uuid()} {snapshot.pack()}"
   if Storage.set(:local, storage_key, text) {
@@ -68,7 +76,7 @@ pub fn keep(snapshot: Snapshot) {
   } else if not @has_warned {
     @has_warned = true
     toasts.show(
-      "This browser won't keep your park, so it will be lost when you leave.",
+      "The park can't be kept in this browser, so changes will be lost when you leave.",
       kind: :warning,
       duration: 0s,
     )

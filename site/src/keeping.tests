@@ -104,7 +104,7 @@ test "a kept park with a gram too many gives way to Three neighbors" {
 
 test "a browser that won't keep the park is mentioned once, and the park runs on" {
   set_time_limit(10m)
-  warning = "This browser won't keep your park, so it will be lost when you leave."
+  warning = "The park can't be kept in this browser, so changes will be lost when you leave."
   tab = open_unseen_ground()
   expect tab.count(css(".toast")) == 0
   tab.set_storage_full(true)
@@ -175,4 +175,13 @@ test "a new visit goes on keeping the park, though an older tab is still open" {
   wait(6s)
   idle.close()
   expect age_of(kept_in(next)) >= was + 24
+}
+
+test "a hidden keeper makes way once it hears that its park has been replaced" {
+  set_time_limit(10m)
+  hidden = open_unseen_ground()
+  hidden.hide()
+  next = open_kept(geyser_at(5))
+  wait(6s)
+  expect age_of(kept_in(next)) > 25
 }

@@ -42,7 +42,9 @@ stet prove    # proves the claims
 ## Limits
 
 - Carving and the gauge need a pointer.
-- Undo doesn't turn back time. It restores no terraces, nor the record of a vent that was filled or joined to another.
+- Undo doesn't turn back time, as a shelved park does. It restores no terraces, nor the record of a vent that was filled or joined to another.
+- Parks are only as safe as the browser's storage. Clearing the site's data erases them, and a browser that's killed may lose the last minute of the kept one.
+- Keeping takes about 4 ms for a scene, on the page's own thread. For a whole-grid cave with 66 vents it takes about 30 ms, which can cost a frame or two.
 - A vent that always rests for four minutes or more is only ever "seen once".
 - A geyser whose jets barely reach 3 m can outlast its wait and be announced again.
 - An irregular geyser may go between steady and fitful names, and one that erupts in bursts is waited for through its rest.
@@ -93,6 +95,13 @@ These are **proved** of the vents:
 - **No two vents share a name, and each name goes with its vent's character,** such as a hot pool or a fitful geyser. A name changes only when the character does. The lane that's made for the page has its vent's own name and kind.
 - **A vent builds terraces only while water is leaving one of its columns,** and that column's latest sample is 80 °C or more. Each column is given just what left the ground there.
 
+These are **proved** of links and kept parks:
+
+- **The part of a link after its "#" gives exactly the rock that it was made from,** and is always 2,125 characters. If it's cut short, or any one character is changed, it gives no rock.
+- **All the rules above hold of any park that's read back,** because they're checked on every read, and a park that breaks one is refused. A record keeps its last 250 seconds of samples, which is enough to check its vent's kind. Older eruptions are taken on trust, and the proofs suppose older samples that agree with them.
+- **Those checks never refuse true water, a true record or a name that was earned.** Every cell's water, steam and heat is restored from its kept form just as it was.
+- **Given what's on the shelf, a title has room just if it's new and there are under twelve,** and counts as taken just if a park has its key. A new save is listed ahead of all the rest. No park is deleted without a yes to a question.
+
 The proofs stop short of these, which are **only tested**:
 
 - The cells' pressures add up, so that the pressure in still water is the weight above it. It builds evenly in a sealed chamber, though a running crack can knock it to about 50 bar for a moment. Up to 40 bar, the boiling points are within about four degrees of a steam table's.
@@ -100,6 +109,7 @@ The proofs stop short of these, which are **only tested**:
 - Which open column a jet is reported at, how fast it is, and how much of it is steam. So is turning that into a sample's height, activity and temperature, where it's only proved that a vent with nothing coming out has no jet or steam. Every proof about kinds starts from those samples.
 - Which character a vent has within its kind, such as a hot or a warm pool, and which name it gets where several are earned. So is the rest of "How a vent is named", including that a settled vent keeps its name, that a new cycle gets another, and which part of a vent that's narrowed or cut in two keeps its record.
 - Carving, and cracks, which stop if they're filled in. The proof of Undo starts from a note of the cells that each crack has run through, and from the stroke that it's handed. Keeping those up to date is only tested.
+- That a kept or shelved park goes on exactly as it would have, which takes in writing it as bytes, its currents, terraces, cracks and strokes. So is when it's kept, which tab keeps it, reading and writing the shelf, which titles are allowed or share a key, asking before one is replaced, and getting a link into and out of the address. These have only been run in Chromium.
 - That eruptions do build terraces, where they grow and their colors. All that the page draws and says, and that it asks before starting over. The shaders have only been run on a software GPU.
 
 A proof covers only the calls that return. Where an index or an overflow isn't ruled out, it's **checked at run time**, and would stop the park with a panic.
@@ -110,9 +120,10 @@ It's a toy, and not a forecast. Gravity is tripled, heat and groundwater move ve
 
 It's all in site/src.
 
-- **rules/** is the simulation. Start with cell.stet and waters.stet, which hold the proofs about water. flow.stet and exchange.stet decide what should move, but only `Waters` can move it, so they only have to prove that it goes to an open cell, and that what leaves is reported. record.stet, naming.stet and vents.stet watch and name the vents. Their claims use the words in history.stet, which repeats the rules on purpose and is never run. cracks.stet tells the cracks from the carving, for Undo. park.stet ties it all together.
+- **rules/** is the simulation. Start with cell.stet and waters.stet, which hold the proofs about water. flow.stet and exchange.stet decide what should move, but only `Waters` can move it, so they only have to prove that it goes to an open cell, and that what leaves is reported. record.stet, naming.stet and vents.stet watch and name the vents. Their claims use the words in history.stet, which repeats the rules on purpose. hindsight.stet checks a kept vent against its record. cracks.stet tells the cracks from the carving, for Undo. park.stet ties it all together. link.stet and shelf.stet have the rules for links and the shelf.
 - **draw/** has the shaders and the things that are only seen. picture.stet draws a frame.
-- **views/** has the controls, the signs and the traces, which are HTML and SVG.
+- **views/** has the controls, the shelf, the signs and the traces, which are HTML and SVG.
 - world.stet runs the park and the visitor's hand, and visit.stet connects that to the page.
+- snapshot.stet is all of a park as text, with each type's kept form beside that type. keeping.stet, shelving.stet and sharing.stet deal with the browser's storage, its files and its address. saved/ records those forms, so run `stet accept` after changing one.
 
-The page uses Stet's look, icons, menus, dialog, toasts, tooltips, shortcuts and undo. It leaves out extra/data_table, since the traces are charts with nothing to sort or filter. It also leaves out extra/zoomable and extra/gestures, since they pan on a drag, and here a drag carves. A narrow window gets a slider instead.
+The page uses Stet's look, icons, menus, dialog, toasts, tooltips and shortcuts. It leaves out extra/undo, whose history can't be kept. It leaves out extra/data_table, since the traces are charts and the shelf is a short list in one order, with nothing to sort or filter. It leaves out `storage.slot`, which would show one tab's park in all of them, and `storage.records`, which lists a save before it's known to have worked. It also leaves out extra/zoomable and extra/gestures, since they pan on a drag, and here a drag carves. A narrow window gets a slider instead.

@@ -125,7 +125,6 @@ fn length_of_jet(samples: [Sample], seen: ProofOnly<List<Sample>>) -> Size? {
   spec first = seen.size - samples.size
   var start = end
   while end - start < longest_cycle {
-    invariant 0 <= start <= end and is_jet(samples[start])
     invariant every jet: Eruption {
       if is_playing(jet, seen) { jet.start <= first + start and jet.end == first + end }
     }

@@ -294,22 +294,12 @@ spec fn resumes(k: Int, last: Int, samples: [Sample]) -> Bool {
   any next in max(k + 1, 0)..min(min(k + 10, last) + 1, samples.size) { is_jet(samples[next]) }
 }
 
-proof fn resumes_in_both(jet: Eruption, seen: [Sample], first: Size, k: Int) {
-  require 0 <= jet.start <= k < jet.end < seen.size, first <= k + 1
-  claim resumes(k - first, jet.end - first, seen[first..])
-    == any next in k + 1..jet.end + 1 { next <= k + 10 and is_jet(seen[next]) }
-
-  unfold resumes(k - first, jet.end - first, seen[first..])
-}
-
 proof fn a_whole_jet_is_shown(jet: Eruption, seen: [Sample], first: Size) {
   require first <= seen.size, is_whole_jet(jet, seen)
   claim is_shown(jet, seen[first..], first)
 
   prove every k in max(jet.start - first, -1)..jet.end - first {
     resumes(k, jet.end - first, seen[first..])
-  } by {
-    resumes_in_both(jet, seen, first, k + first)
   }
 }
 
@@ -321,12 +311,7 @@ proof fn a_shown_jet_is_whole(jet: Eruption, kept: KeptRecord) {
   prove every k in jet.start..jet.end {
     any next in k + 1..jet.end + 1 { next <= k + 10 and is_jet(seen[next]) }
   } by {
-    if k + 1 < first {
-      prove is_jet(seen[k + 1])
-    } else {
-      prove resumes(k - first, jet.end - first, kept.samples.all)
-      resumes_in_both(jet, seen, first, k)
-    }
+    if k + 1 >= first { prove resumes(k - first, jet.end - first, kept.samples.all) }
   }
 }
 

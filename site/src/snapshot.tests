@@ -136,6 +136,7 @@ test "a kept park that's cut short or changed can't be read" {
 data Forged is Bytes { ground: KeptGround }
 
 // A geyser with a gram more in its chamber, which is otherwise written just as a true park is.
+// The first three bytes of a `Forged` only name its field.
 pub fn with_extra_gram(world: World) -> Text {
   var ground = world.park.ground.stand_in()
   true_ground = bytes.encode(Forged { ground })[3..]

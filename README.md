@@ -5,6 +5,7 @@ A slice through a geyser basin, written in Stet and drawn in the browser by WebG
 - **Drag** to carve a throat or a chamber, to fill one in, or to lay hot rock or wet gravel.
 - **Point** at water to read its temperature, its pressure and its boiling point.
 - **Watch** eruptions build mineral terraces, and read each vent's rhythm in the traces along the bottom. A vent is named as a geyser, a perpetual spouter, a steam vent, a quiet pool or a dry hole.
+- **Name** a vent in your own words, by choosing its name beside its trace.
 - **Try** joining two vents, widening a geyser's throat, or sealing a chamber a few meters above the hot rock. One that's cut into the hot rock may boil dry and stay sealed. There are five scenes to start from, and a field guide that lists the keys.
 - **Keep** a park between visits, put it on a shelf to come back to, or share its rock as a link. There's no server and no account.
 
@@ -18,12 +19,12 @@ stet prove    # proves the claims
 
 - **Undo takes back the latest stroke alone,** up to fifty times. A crack stays open, even where it has run through that stroke, and a running one runs on.
 - **A crack closes when an Undo closes the cell where it began.** All of it closes, and so does any crack that began in it. A passage that it ran through is left as it was carved.
-- **Choosing a scene asks first once the visitor has changed the rock in this one,** even if they've undone it since. "Keep carving", or Escape, leaves the park and its Undo as they were. The park runs on while it asks.
+- **Choosing a scene asks first once the visitor has changed the rock or a vent's words in this one,** even if they've undone it since. "Keep carving", or Escape, leaves the park and its Undo as they were. The park runs on while it asks.
 
 ## Keeping, shelving and sharing
 
-- **The park is kept in this browser** after each stroke, Undo or newly opened park, every five seconds while it runs, and when it's paused, goes on or is hidden. The next visit has the same rock, water, heat, terraces, mats, vents' records and names, running crack and Undo, and is paused if it was. No time has passed, and Start over asks just when it would have. Spray, clouds, daylight, onlookers, the tool and fast forward begin afresh.
-- **With several tabs, the kept park is that of the tab where the visitor last carved, undid or opened one.** A new visit begins with the kept park, and goes on keeping it only if no other tab is doing so. Otherwise it's a copy, which isn't kept until the visitor carves, undoes or opens a park there.
+- **The park is kept in this browser** after each stroke, Undo, change of a vent's words or newly opened park, every five seconds while it runs, and when it's paused, goes on or is hidden. The next visit has the same rock, water, heat, terraces, mats, vents' records, names and words, running crack and Undo, and is paused if it was. No time has passed, and Start over asks just when it would have. Spray, clouds, daylight, onlookers, the tool and fast forward begin afresh.
+- **With several tabs, the kept park is that of the tab where the visitor last carved, undid, named a vent or opened a park.** A new visit begins with the kept park, and goes on keeping it only if no other tab is doing so. Otherwise it's a copy, which isn't kept until the visitor does one of those there.
 - **"My parks" is a shelf of up to twelve,** the same in every tab, with the latest saved first. A title has 1 to 40 characters as a reader would count them, apart from spaces at its ends. One that's taken, whatever its case, asks before replacing that park. A thirteenth is refused, and nothing is dropped for it.
 - **A shelved park is all that a kept one is,** as it was when "Save this park" was pressed. So it opens paused if it was saved paused, and with its own Undo. Opening one asks just when Start over would, and doesn't change the shelf. Deleting one asks first.
 - **"Share" copies a link,** or shows it if the browser won't copy. It holds the rock, with its cracks, and nothing else. The same rock always gives the same link, of under 3,000 characters.
@@ -31,6 +32,16 @@ stet prove    # proves the claims
 - **A link whose rock is cut short or has a character changed is "damaged",** and the visitor's own park goes on.
 - **A kept or shelved park that can't be read, or whose water doesn't add up, is never run.** The page says so, and opens Three neighbors in place of a kept one. A shelved one keeps its place until it's deleted or replaced.
 - **If the browser won't keep the park, the page says so once a visit,** and runs on. A save that fails says so, and leaves the shelf as it was.
+
+## Your own words on a vent
+
+- **Choosing a vent's name beside its trace opens "Name this vent",** with any words that it was given before. The park runs on meanwhile, and Escape changes nothing.
+- **The words have 1 to 24 characters,** trimmed and counted as a title's are. Longer ones are refused, and an empty box hands the naming back to the rangers, who pick a name afresh.
+- **The name is those words and the rangers' Geyser, Spouter, Vent, Pool or Hole,** which goes on following what the vent does. It shows at once, even while paused, and announcements and later saves use it.
+- **No two vents share a name, even so.** If another vent already has it, this one gets a number, as in "Mabel's Geyser 2", and keeps that until its character or its words change. The other is left alone, and the rangers pass over a name that a visitor has taken.
+- **The words go with the vent's record,** as its mouth is reshaped, and are lost with it. If the record is lost or another park opens while the box is open, nothing is named, and the page says so.
+- **Changing the words counts as carving,** for keeping the park and for asking before it's discarded. Giving the same ones again is no change. It isn't a stroke, so Undo passes over it.
+- **Kept and shelved parks hold the words, and a link doesn't.** Parks that were put away before there were words still open.
 
 ## Jets and terraces
 
@@ -51,7 +62,7 @@ stet prove    # proves the claims
 
 ## How a vent is named
 
-A name comes only from what the vent has been seen to do. A jet counts once it's three meters high, and has stopped once it has been gone for two seconds. A vent's temperature is that of the hottest part of its mouth.
+Apart from a visitor's words, a name comes only from what the vent has been seen to do. A jet counts once it's three meters high, and has stopped once it has been gone for two seconds. A vent's temperature is that of the hottest part of its mouth.
 
 - **A vent is a geyser once an eruption has ended.** It stays one through a later jet, until that jet has lasted both more than 40 seconds and more than twice as long as the longest finished eruption in its record. Then it's a steam vent or a perpetual spouter. A former geyser is one again as soon as a new jet begins, unless it has rested for four minutes.
 - **Four minutes without a jet wipe out a vent's earlier eruptions.** It's no geyser, whatever its wait would have been, and its next jet is a first jet.

@@ -64,6 +64,19 @@ test "a geyser that's kept at 190 seconds has its next jets when it would have" 
   expect reloaded(restored).must_ask(:open(:scene(:twins)))
 }
 
+// The geyser at 45 seconds, as it was kept before a vent could be given words.
+const before_words: [u8] = embed "before_words.park"
+
+test "a park that was put away before vents had words still opens, and goes on as it would have" {
+  set_time_limit(120s)
+  var world = geyser_at(45)
+  var restored = World.resume(Snapshot.unpack(before_words) else panic("it can be read"))
+  expect lanes(restored).map(lane => lane.name) == ["Surprise Geyser"]
+  run(edit world, 20)
+  run(edit restored, 20)
+  expect_alike(restored, world)
+}
+
 test "a crack that's kept partway up runs on, and closes with its chamber" {
   set_time_limit(120s)
   var world = World(:untouched)

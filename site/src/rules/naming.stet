@@ -1,4 +1,6 @@
-// Names a vent from its record. Nothing here can see the shape of the plumbing.
+// Names a vent from its record, and from any words that the visitor has put on it. Nothing here can
+// see the shape of the plumbing.
+import unicode
 import ./history { earns, is_geyser }
 import ./record {
   Activity, Eruption, Record, intervals_of, least_eruption_height, longest_cycle, longest_pause,
@@ -30,6 +32,9 @@ pub table Character | kind: Kind  | noun: Str | epithets: [Str; 3] {
   ebbing_pool       | :pool       | "Pool"    | ["Ebbing", "Tidal", "Breathing"]
   hole              | :hole       | "Hole"    | ["Thirsty", "Echo", "Dusty"]
 }
+
+// In characters, as a reader would count them.
+pub const longest_words = 24
 
 // Until a vent has erupted twice, nobody knows how long to wait for it.
 const guessed_interval = 50 * samples_per_second
@@ -221,8 +226,14 @@ fn highest_lately(record: Record) -> Int {
   record.latest(watch_seconds).map(sample => sample.height).max() else 0
 }
 
-// Whether a name begins with one of this character's epithets, and then the noun for its kind.
-pub spec fn is_name_for(name: Str, character: Character) -> Bool {
+// This is none if they're too long. Empty words leave the naming to the rangers.
+pub fn words_from(typed: Str) -> Text? {
+  words = unicode.trim(typed)
+  if unicode.grapheme_count(words) <= longest_words { words } else { none }
+}
+
+// Some words, and then the noun for this character's kind.
+pub spec fn plain_name(words: Str, character: Character) -> Str {
   noun = match character.kind {
     :geyser => "Geyser"
     :spouter => "Spouter"
@@ -231,17 +242,29 @@ pub spec fn is_name_for(name: Str, character: Character) -> Bool {
     :steam_vent | :unknown => "Vent"
   }
 
-  any epithet in character.epithets { name.starts_with("{epithet} {noun}") }
+  "{words} {noun}"
 }
 
-// The first name for this character that no other vent has.
-pub fn name_for(character: Character, taken: [Text]) -> Text {
+// Whether a name begins with the visitor's words, or with one of this character's epithets if there
+// are none, and then the noun for its kind.
+pub spec fn is_name_for(name: Str, character: Character, words: Str) -> Bool {
+  if not words.is_empty() { return name.starts_with(plain_name(words, character)) }
+  any epithet in character.epithets { name.starts_with(plain_name(epithet, character)) }
+}
+
+// What a name may begin with.
+pub fn epithets_for(character: Character, words: Str) -> List<Text> {
+  if words.is_empty() { character.epithets.map(epithet => "{epithet}") } else { [words] }
+}
+
+// The first name for this character and these words that no other vent has.
+pub fn name_for(character: Character, words: Str, taken: [Text]) -> Text {
   claim not taken.has(result)
-  claim is_name_for(result, character) and not result.is_empty()
+  claim is_name_for(result, character, words) and not result.is_empty()
 
   var round = 1
   loop {
-    for epithet in character.epithets {
+    for epithet in epithets_for(character, words) {
       name = "{epithet} {character.noun}" + (if round == 1 { "" } else { " {round}" })
       if not taken.has(name) { return name }
     }

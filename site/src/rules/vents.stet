@@ -43,7 +43,8 @@ pub fn Outlet.center(self) -> F64 { F64(@column) + 0.5 }
 // A vent is a run of open cells in the top row, from column `first` to column `last`. `outflow` is
 // what left it in the latest tick, and `unrecorded` is all that has left since the latest sample.
 // `absence` counts the samples since it last looked like its `character`. `throat` is the column
-// that its record stays with if it's cut in two.
+// that its record stays with if it's cut in two. `words` are the visitor's, and begin its `name`
+// unless they're empty.
 pub type Vent {
   pub readonly id: Int,
   pub readonly first: Column,
@@ -51,13 +52,14 @@ pub type Vent {
   pub readonly record: Record = Record(),
   pub readonly character: Character = :unknown,
   pub readonly name: Text = "",
+  pub readonly words: Text = "",
   pub readonly outflow: Discharge = Discharge {},
   pub readonly outlets: List<Outlet>,
   throat: Column,
   unrecorded: Discharge = Discharge {},
   absence: Int = 0,
 }
-  claim @name.is_empty() or is_name_for(@name, @character)
+  claim @name.is_empty() or is_name_for(@name, @character, @words)
   // It's a geyser just when its eruptions make it one, and `Record` ties those to its samples.
   claim (@character.kind == :geyser) == is_geyser(@record.eruptions, @record.seen)
   // However long a name is kept, no sign says geyser until a jet has stopped within three minutes.
@@ -99,6 +101,7 @@ pub data KeptVent {
   record: Record,
   character: Character,
   name: Text,
+  words: Text = "",
   outflow: Discharge,
   outlets: List<Outlet>,
   throat: Column,
@@ -113,7 +116,7 @@ pub Vent is StandIn {
   fn stand_in(self) -> KeptVent {
     // No true vent is refused.
     claim hindsight.suits(result.character, result.absence, result.record)
-    claim result.name.is_empty() or is_name_for(result.name, result.character)
+    claim result.name.is_empty() or is_name_for(result.name, result.character, result.words)
 
     Vent {
       id,
@@ -122,6 +125,7 @@ pub Vent is StandIn {
       record,
       character,
       name,
+      words,
       outflow,
       outlets,
       throat,
@@ -136,6 +140,7 @@ pub Vent is StandIn {
       record,
       character,
       name,
+      words,
       outflow,
       outlets,
       throat,
@@ -152,6 +157,7 @@ pub Vent is StandIn {
       record,
       character,
       name,
+      words,
       outflow,
       outlets,
       throat,
@@ -159,9 +165,22 @@ pub Vent is StandIn {
       absence,
     } = take kept
 
-    if not name.is_empty() and not hindsight.may_be_called(character, name) { return none }
+    if not name.is_empty() and not hindsight.may_be_called(character, words, name) { return none }
     if not hindsight.may_hold(character, absence, record) { return none }
-    Vent { id, first, last, record, character, name, outflow, outlets, throat, unrecorded, absence }
+    Vent {
+      id,
+      first,
+      last,
+      record,
+      character,
+      name,
+      words,
+      outflow,
+      outlets,
+      throat,
+      unrecorded,
+      absence,
+    }
   }
 }
 
@@ -314,9 +333,9 @@ fn Vent.note(edit self, sample: Sample) {
 
 // `all` runs from left to right.
 pub type Vents { pub readonly all: List<Vent> = [], next_id: Int = 0, ticks: Int = 0 }
-  // Every vent has a name that goes with its character, and no two have the same one.
+  // Every vent has a name that goes with its character and its words, and no two have the same one.
   claim every vent in @all {
-    not vent.name.is_empty() and is_name_for(vent.name, vent.character)
+    not vent.name.is_empty() and is_name_for(vent.name, vent.character, vent.words)
   }
   // allow(slow-guard): there are at most 66 vents.
   claim names_differ(@all)
@@ -539,6 +558,15 @@ pub fn Vents.watch(edit self, discharges: [Discharge], cells: [Cell]) {
   rename(edit @all)
 }
 
+// Puts the visitor's words on a vent, or with none hands it back to the rangers. Returns false if
+// it already has those words, or if it has gone.
+pub fn Vents.give_words(edit self, id: Int, words: Str) -> Bool {
+  k = @all.find_where(vent => vent.id == id and vent.words != words) else return false
+  (@all[k].words, @all[k].name) = (words, "")
+  rename(edit @all)
+  true
+}
+
 // Names the vents that have no name.
 fn rename(edit vents: List<Vent>) {
   spec before = old vents
@@ -554,6 +582,7 @@ fn rename(edit vents: List<Vent>) {
 
   for k in 0..vents.size {
     if not vents[k].name.is_empty() { continue }
-    vents[k].name = naming.name_for(vents[k].character, vents.map(vent => vent.name))
+    vents[k].name =
+      naming.name_for(vents[k].character, vents[k].words, vents.map(vent => vent.name))
   }
 }

@@ -296,6 +296,55 @@ test "a new vent doesn't take the name of one on either side" {
     == ["Nameless Vent", "New Vent 2", "New Vent", "Untried Vent"]
 }
 
+fn three_vents() -> Vents {
+  var rock = Rock()
+  for column in [10, 20, 30] { rock.trace(:throat, [(column, 0), (column, 1)]) }
+  Vents(rock)
+}
+
+fn names(vents: Vents) -> List<Text> { vents.all.map(vent => vent.name) }
+
+test "words stay as the noun follows the vent, until they're taken off" {
+  var vents = lone_vent()
+  expect vents.give_words(0, "Mabel's") and names(vents) == ["Mabel's Vent"]
+  for (parts, noun) in [
+    ([(dry, 60), (dry, 1)], "Hole"),
+    ([(calm, 30), (calm, 1)], "Pool"),
+    ([(water, 5), (calm, 5)], "Geyser"),
+    ([(water, 60), (water, 1)], "Spouter"),
+    ([(steam, 180), (steam, 1)], "Vent"),
+  ] {
+    _ = vents.play(parts)
+    expect names(vents) == ["Mabel's {noun}"]
+  }
+
+  expect vents.give_words(0, "") and names(vents) == ["Roaring Vent"]
+}
+
+test "the words that a vent already has are no change, and nor are any for a vent that has gone" {
+  var vents = three_vents()
+  expect vents.give_words(0, "Mine")
+  expect not vents.give_words(0, "Mine") and not vents.give_words(1, "")
+  expect not vents.give_words(3, "Other")
+  expect names(vents) == ["Mine Vent", "Nameless Vent", "Untried Vent"]
+}
+
+test "a name that another vent has is given with a number, until its character changes" {
+  var vents = three_vents()
+  for id in [2, 0, 1] { expect vents.give_words(id, "Twin") }
+  expect names(vents) == ["Twin Vent 2", "Twin Vent 3", "Twin Vent"]
+  _ = vents.play([(calm, 30)])
+  expect names(vents) == ["Twin Pool", "Twin Vent 3", "Twin Vent"]
+}
+
+test "the visitor and the rangers never take each other's names" {
+  var vents = three_vents()
+  expect vents.give_words(1, "New") and vents.give_words(2, "Nameless")
+  expect names(vents) == ["New Vent", "New Vent 2", "Nameless Vent"]
+  expect vents.give_words(1, "")
+  expect names(vents) == ["New Vent", "Untried Vent", "Nameless Vent"]
+}
+
 test "a vent that's widened and then narrowed keeps its record and its name" {
   var vents = lone_vent()
   _ = vents.play([(calm, 30)])
@@ -417,7 +466,7 @@ test "a kept vent can't be given a character that its record hasn't earned" {
   _ = vents.play([(calm, 300)])
   var kept = vents.all[0].stand_in()
   (kept.character, kept.absence) = (each(Character.all), each(0, 599))
-  kept.name = naming.name_for(kept.character, [])
+  kept.name = naming.name_for(kept.character, "", [])
   is_full_pool = kept.character is :hot_pool | :warm_pool | :cold_pool
   expect (reread(kept) is not none) == is_full_pool
 }
@@ -425,5 +474,14 @@ test "a kept vent can't be given a character that its record hasn't earned" {
 test "a kept vent can't be given another character's name" {
   var kept = lone_vent().all[0].stand_in()
   kept.name = "Clockwork Geyser"
+  expect reread(kept) is none
+}
+
+test "a kept vent's name has to begin with its words" {
+  var vents = lone_vent()
+  expect vents.give_words(0, "Mine")
+  var kept = vents.all[0].stand_in()
+  expect reread(kept) is some(vent) and (vent.words, vent.name) == ("Mine", "Mine Vent")
+  kept.words = each("", "Yours")
   expect reread(kept) is none
 }

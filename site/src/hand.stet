@@ -9,8 +9,8 @@ const strokes_remembered = 50
 // A stroke is only `:carving`, and so worth undoing, once it has changed something.
 type Grip = lifted | pressed | carving
 
-// `strokes` has the latest last. `has_carved` stays true through any
-// Undo, which may leave cracks and older strokes behind.
+// `strokes` has the latest last. `has_carved` stays true through any Undo, which may leave cracks
+// and older strokes behind. Changing a vent's words sets it too.
 pub type Hand {
   pub tool: Tool = :throat,
   pub readonly spot: Spot? = none,
@@ -52,6 +52,13 @@ pub fn Hand.move(edit self, to: Spot, edit park: Park) {
 pub fn Hand.lift(edit self) { @grip = :lifted }
 
 pub fn Hand.withdraw(edit self) { (@spot, @grip) = (none, :lifted) }
+
+// Returns true if that changed the vent's words. It counts as carving, but isn't a stroke.
+pub fn Hand.give_words(edit self, id: Int, words: Str, edit park: Park) -> Bool {
+  if not park.give_words(id, words) { return false }
+  @has_carved = true
+  true
+}
 
 pub fn Hand.is_carving(self) -> Bool { @grip == :carving }
 

@@ -19,6 +19,7 @@ pub const trace_height = 110
 pub data Lane {
   key id: Int,
   name: Text,
+  words: Text,
   kind: Kind,
   evidence: Text,
   right: Int,
@@ -42,6 +43,7 @@ pub fn lanes(vents: [Vent]) -> List<Lane> {
     Lane {
       id: vent.id,
       name: vent.name,
+      words: vent.words,
       kind: vent.character.kind,
       evidence: naming.evidence(vent.character.kind, vent.record),
       right: vent.last + 1,

@@ -25,11 +25,11 @@ pub fn geyser_at(seconds: Int) -> World {
 
 fn packed(world: World) -> Text { world.snapshot(:normal).pack() }
 
-fn reloaded(world: World) -> World {
+pub fn reloaded(world: World) -> World {
   World.resume(Snapshot.unpack(packed(world)) else panic("a kept park can be read"))
 }
 
-fn lanes(world: World) -> List<report.Lane> { report.lanes(world.park.vents.all) }
+pub fn lanes(world: World) -> List<report.Lane> { report.lanes(world.park.vents.all) }
 
 // This doesn't go by what's kept, so it would notice something that was left out.
 fn expect_alike(left: World, right: World) {

@@ -17,6 +17,10 @@ const most_ticks_per_frame = 20
 // A park that can take the place of this one.
 pub type Opening = scene(Scene) | link(Rock) | shelved(title: Text, snapshot: Snapshot)
 
+// Each park numbers its own vents, so an id alone could pick out one in a park that has opened
+// since.
+pub data VentKey { parks_opened: Int, id: Int }
+
 pub type Request =
   | pick_up(Tool)
   | press(Spot)
@@ -24,6 +28,7 @@ pub type Request =
   | lift
   | withdraw
   | undo
+  | give_words(vent: VentKey, words: Text)
   | open(Opening)
   | discard_for(Opening)
 
@@ -42,6 +47,7 @@ pub type World {
   pub readonly motes: Motes = Motes(),
   pub readonly onlookers: Onlookers = Onlookers(),
   pub readonly seconds: F64 = 0.0,
+  pub readonly parks_opened: Int = 0,
   owed_ticks: F64 = 0.0,
   head_start: Int,
 }
@@ -69,7 +75,11 @@ pub fn World.resume(take snapshot: Snapshot) -> World {
 // Whether a request would throw away the visitor's carving without their consent.
 pub fn World.must_ask(self, request: Request) -> Bool { request is :open(_) and @hand.has_carved }
 
-// Returns true if that finished a stroke, undid one or opened a park.
+pub fn World.has_vent(self, key: VentKey) -> Bool {
+  key.parks_opened == @parks_opened and @park.vents.all.any(vent => vent.id == key.id)
+}
+
+// Returns true if that finished a stroke, undid one, changed a vent's words or opened a park.
 pub fn World.grant(edit self, request: Request) -> ignorable Bool {
   if @must_ask(request) { return false }
   (was_carving, could_undo) = (@hand.is_carving(), @hand.can_undo())
@@ -80,6 +90,9 @@ pub fn World.grant(edit self, request: Request) -> ignorable Bool {
     :lift => @hand.lift()
     :withdraw => @hand.withdraw()
     :undo => @hand.undo(edit @park)
+    :give_words(vent, words) => {
+      if not (@has_vent(vent) and @hand.give_words(vent.id, words, edit @park)) { return false }
+    }
     :open(opening) | :discard_for(opening) => @open(opening)
   }
 
@@ -87,19 +100,19 @@ pub fn World.grant(edit self, request: Request) -> ignorable Bool {
     :pick_up(_) | :move(_) => false
     :press(_) | :lift | :withdraw => was_carving
     :undo => could_undo
-    :open(_) | :discard_for(_) => true
+    :give_words(_, _) | :open(_) | :discard_for(_) => true
   }
 }
 
 fn World.open(edit self, opening: Opening) {
-  tool = @hand.tool
+  (tool, parks_opened) = (@hand.tool, @parks_opened)
   self = match opening {
     :scene(scene) => World(scene)
     :link(rock) => World { park: Park(rock), head_start: 0 }
     :shelved(_, snapshot) => World.resume(snapshot)
   }
 
-  @hand.tool = tool
+  (@hand.tool, @parks_opened) = (tool, parks_opened + 1)
 }
 
 // Moves the world on by one frame.

@@ -1,5 +1,6 @@
+import ./report { Lane }
 import ./rules/link
-import ./snapshot { drag, geyser_at, run }
+import ./snapshot { drag, geyser_at, lanes, reloaded, run }
 
 // Opens a vent, lets a second go by at this many frames a second, and returns its samples.
 fn samples_in_a_second(pace: Pace, frames: Int) -> Int {
@@ -96,4 +97,113 @@ test "a link has the cracks too" {
   world.grant(:discard_for(:link(rock)))
   expect world.park.vents.all.map(vent => (vent.first, vent.last, vent.name))
     == [(47, 48, "New Vent")]
+}
+
+fn key_of(world: World, k: Int) -> VentKey {
+  VentKey { parks_opened: world.parks_opened, id: world.park.vents.all[k].id }
+}
+
+// Gives words to a vent, counting from the left.
+pub fn give(edit world: World, k: Int, words: Str) -> ignorable Bool {
+  world.grant(:give_words(key_of(world, k), words))
+}
+
+fn names(world: World) -> List<Text> { lanes(world).map(lane => lane.name) }
+
+test "Mabel's Vent is announced as Mabel's Geyser, and erupts as it would with no words" {
+  set_time_limit(120s)
+  var world = geyser_at(10), unnamed = copy world
+  expect give(edit world, 0, "Mabel's") and names(world) == ["Mabel's Vent"]
+  run(edit world, 30)
+  before = lanes(world)
+  run(edit world, 2)
+  expect report.discovery(before, lanes(world))
+    == "Vent 1 is a geyser. The rangers call it Mabel's Geyser."
+
+  run(edit world, 148)
+  expect lanes(world) is [lane]
+    and (lane.name, lane.evidence) == ("Mabel's Geyser", "Geyser, 21 m, every 28 s")
+
+  run(edit world, 70)
+  run(edit unnamed, 250)
+  starts = world.park.vents.all[0].record.eruptions.map(jet => (jet.start + 3) / 5)
+  expect starts[starts.size - 3..] == [201, 230, 258]
+  expect world.park.ground.waters.cells == unnamed.park.ground.waters.cells
+  expect world.park.terraces == unnamed.park.terraces
+  expect lanes(unnamed) == [Lane { ..lanes(world)[0], name: "Clockwork Geyser", words: "" }]
+}
+
+test "a quenched geyser is Mabel's Pool, until it's handed back to the rangers" {
+  set_time_limit(120s)
+  var world = geyser_at(0)
+  give(edit world, 0, "Mabel's")
+  run(edit world, 200)
+  drag(edit world, :gravel, (60, 28), (72, 28))
+  run(edit world, 70)
+  expect lanes(world) is [lane] and (lane.name, lane.words) == ("Mabel's Pool", "Mabel's")
+  expect give(edit world, 0, "") and names(world) == ["Shiver Pool"]
+}
+
+test "where a mouth is cut in two, the words stay over the throat" {
+  set_time_limit(120s)
+  var world = geyser_at(0)
+  give(edit world, 0, "Mabel's")
+  run(edit world, 60)
+  drag(edit world, :throat, (66, 0), (76, 0))
+  run(edit world, 40)
+  drag(edit world, :fill, (71, 0), (71, 0))
+  expect world.park.vents.all.map(vent => (vent.first, vent.last, vent.name))
+    == [(66, 69, "Mabel's Geyser"), (73, 76, "New Vent")]
+}
+
+test "words are lost with their record, and Undo doesn't bring them back" {
+  set_time_limit(120s)
+  var world = geyser_at(50)
+  drag(edit world, :throat, (76, 0), (76, 5))
+  puddle = key_of(world, 1)
+  give(edit world, 1, "Puddle")
+  run(edit world, 35)
+  expect names(world) == ["Clockwork Geyser", "Puddle Pool"]
+  run(edit world, 15)
+  drag(edit world, :throat, (66, 0), (76, 0))
+  expect lanes(world) is [lane] and (lane.name, lane.words) == ("Clockwork Geyser", "")
+
+  world.grant(:undo)
+  expect not world.grant(:give_words(puddle, "Late"))
+  expect names(world) == ["Clockwork Geyser", "New Vent"]
+}
+
+test "words are kept with the park, aren't in its link, and are passed over by Undo" {
+  set_time_limit(120s)
+  var world = geyser_at(100)
+  fragment = link.fragment_of(world.park.ground.rock)
+  give(edit world, 0, "Mabel's")
+  world = reloaded(world)
+  expect link.fragment_of(world.park.ground.rock) == fragment
+  world.grant(:undo)
+  expect world.park.ground.hollows.size == 29
+  expect lanes(world) is [lane] and (lane.name, lane.words) == ("Mabel's Geyser", "Mabel's")
+}
+
+test "a change of words counts as carving, with nothing to undo" {
+  set_time_limit(120s)
+  var world = World(:neighbors)
+  run(edit world, 24)
+  expect names(world) == ["Emerald Pool", "Clockwork Geyser", "Roaring Vent"]
+  expect not give(edit world, 0, "") and not world.must_ask(:open(:scene(:twins)))
+  expect give(edit world, 0, "Teacup") and not give(edit world, 0, "Teacup")
+  expect names(world) == ["Teacup Pool", "Clockwork Geyser", "Roaring Vent"]
+  expect not world.hand.can_undo() and reloaded(world).must_ask(:open(:scene(:twins)))
+}
+
+test "words that were meant for one park's vent aren't given to the next park's" {
+  var world = World(:twins)
+  rock = copy world.park.ground.rock
+  for opening in [Opening.scene(:twins), :link(rock), :shelved("Same", world.snapshot(:normal))] {
+    key = key_of(world, 0)
+    expect world.grant(:open(opening)) and not world.grant(:give_words(key, "Stray"))
+    expect names(world) == ["New Vent", "Nameless Vent"]
+  }
+
+  expect give(edit world, 0, "Meant")
 }

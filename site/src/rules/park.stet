@@ -63,6 +63,9 @@ pub fn Park.take_back(edit self, stroke: Stroke) {
   @reshape(@cracks.take_back(stroke, @ground.rock))
 }
 
+// Returns true if that changed the vent's words.
+pub fn Park.give_words(edit self, id: Int, words: Str) -> Bool { @vents.give_words(id, words) }
+
 pub fn Park.tick(edit self) {
   // The vents see each tick once, just as the ground reported it.
   claim Ground.tick.calls.size == 1 and Vents.watch.calls.size == 1

@@ -24,6 +24,7 @@ main { display: flex; flex-direction: column; height: 100dvh; background: #17111
 .toasts { --toasts-inset: 1rem 1rem auto auto; }
 .walk { flex: 1; min-width: 0; }
 
+.words { width: 22rem; }
 .shelf { width: 30rem; }
 .shelf form { display: flex; flex-direction: row; gap: 0.5rem; }
 .shelf form label { flex: 1; min-width: 0; }
@@ -48,7 +49,7 @@ main { display: flex; flex-direction: column; height: 100dvh; background: #17111
 .traces > p { place-self: center; text-align: center; }
 .lane { display: grid; grid-template: minmax(0, 1fr) / 1.65rem calc(var(--names) - 1.65rem) 1fr; align-items: center; }
 .lane > div { display: flex; flex-wrap: wrap; align-items: baseline; column-gap: 0.5rem; line-height: 1.15; }
-.lane strong { font-family: var(--font-heading); color: var(--kind); }
+.lane strong { font-family: var(--font-heading); color: var(--kind); text-decoration: underline dotted; text-underline-offset: 0.15em; }
 .lane svg { width: 100%; height: 100%; border-radius: 3px; background: #ffffff0a; }
 .lane path { fill: currentColor; }
 .lane .heat { fill: none; stroke: currentColor; vector-effect: non-scaling-stroke; }

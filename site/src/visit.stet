@@ -17,7 +17,7 @@ import ./rules/scenes { Scene }
 import ./sharing
 import ./shelving
 import ./snapshot { Snapshot }
-import ./world { Opening, Pace, Request, World }
+import ./world { Opening, Pace, Request, VentKey, World }
 
 // Every pixel runs a long shader, so a very dense screen is drawn a little softer.
 const most_pixels = 2_400_000
@@ -40,6 +40,9 @@ pub var shown = camera.fit(2, camera.middle)
 // The column that a narrow window is centered on. It begins at the first scene's geyser.
 pub var focus = 50
 
+// The world's count, as of when `lanes` was published.
+var parks_opened = 0
+
 var screen: HTMLCanvasElement? = none
 var requests: List<Request> = []
 var errands: List<Errand> = []
@@ -60,6 +63,9 @@ pub fn undo() { @requests.push(:undo) }
 pub fn open(scene: Scene) { @requests.push(:open(:scene(scene))) }
 pub fn share() { @errands.push(:share) }
 pub fn save(title: Str) { @errands.push(:save(title)) }
+
+pub fn key_of(lane: Lane) -> VentKey { VentKey { parks_opened: @parks_opened, id: lane.id } }
+pub fn give_words(vent: VentKey, words: Str) { @requests.push(:give_words(vent, words)) }
 
 pub fn open_shelved(title: Str, snapshot: Snapshot) {
   @requests.push(:open(:shelved(title, snapshot)))
@@ -85,7 +91,7 @@ action ask_to_open(opening: Opening) {
 
   is_agreed = await dialog.confirm(
     "Start over with {title_of(opening)}?",
-    detail: "All that you've carved here will be lost, and Undo can't bring it back.",
+    detail: "All that you've carved or named here will be lost, and Undo can't bring it back.",
     accept: "Discard my carving",
     decline: "Keep carving",
     is_destructive: true,
@@ -208,6 +214,8 @@ fn grant_requests(edit world: World) {
     match request {
       :open(opening) if world.must_ask(request) => ask_to_open(opening)
       :open(:link(_)) => sharing.forget_link()
+      :give_words(vent, _) if not world.has_vent(vent) =>
+        toasts.show("That vent has gone, so nothing was named.", kind: :warning)
       else => {}
     }
 
@@ -218,7 +226,9 @@ fn grant_requests(edit world: World) {
     }
   }
 
-  if has_acted { keep(world, has_acted: true) }
+  if not has_acted { return }
+  keep(world, has_acted: true)
+  publish_vents(world)
 }
 
 fn keep(world: World, has_acted: Bool = false) {
@@ -239,7 +249,7 @@ fn publish(world: World) {
 fn publish_vents(world: World) {
   latest = report.lanes(world.park.vents.all)
   if world.hand.can_undo() and report.discovery(@lanes, latest) is some(news) { toasts.show(news) }
-  @lanes = latest
+  (@lanes, @parks_opened) = (latest, world.parks_opened)
 }
 
 fn draw(world: World, canvas: HTMLCanvasElement) {

@@ -1,0 +1,161 @@
+import test_tabs { BrowserTab, becomes_true, css, role, wait }
+import ../looking { choose, drag, kept_in, names, open_kept, open_unseen, reload }
+import ../rules/link
+import ../snapshot { geyser_at, run }
+import ../world { World, give }
+
+with test_tabs
+
+const gone = "That vent has gone, so nothing was named."
+
+fn click(tab: BrowserTab, label: Str) {
+  tab.click(role(:button, label))
+  wait(300ms)
+}
+
+fn submit(tab: BrowserTab, typed: Str) {
+  tab.type("Your words", typed)
+  tab.press("enter")
+  wait(100ms)
+}
+
+fn rename(tab: BrowserTab, name: Str, typed: Str) {
+  click(tab, name)
+  submit(tab, typed)
+}
+
+fn signs(tab: BrowserTab) -> List<Text> { tab.texts(css(".sign span")) }
+
+test "the park runs on behind the box, and announces the vent by the visitor's words" {
+  set_time_limit(10m)
+  tab = open_kept(geyser_at(35))
+  rename(tab, "New Vent", "Mabel's")
+  expect names(tab) == ["Mabel's Vent"] and signs(tab) == names(tab)
+
+  click(tab, "Mabel's Vent")
+  expect tab.texts(css("dialog h2")) == ["Name this vent"] and tab.value("Your words") == "Mabel's"
+  tab.type("Your words", "Half typed")
+  news = "Vent 1 is a geyser. The rangers call it Mabel's Geyser."
+  expect becomes_true(8s, () => tab.texts(css(".toast")).any(toast => toast.contains(news)))
+  expect names(tab) == ["Mabel's Geyser"] and tab.value("Your words") == "Half typed"
+
+  submit(tab, " ")
+  expect names(tab) == ["Surprise Geyser"] and signs(tab) == names(tab)
+}
+
+test "a paused geyser is named by keyboard alone, but not by 25 letters or after Escape" {
+  set_time_limit(10m)
+  tab = open_kept(geyser_at(100), pace: :paused)
+  tab.focus("Field guide")
+  for key in ["tab", "tab", "enter"] { tab.press(key) }
+  expect tab.is_focused("Your words") and tab.value("Your words") == ""
+  submit(tab, "x".repeat(25))
+  expect tab.texts(css("dialog [role=alert]")) == ["That's too long. Use up to 24 characters."]
+  expect names(tab) == ["Clockwork Geyser"]
+
+  // Its p, f and 3 are shortcuts anywhere else.
+  tab.type("Your words", " O")
+  for key in "l d space p u f f space 3 space enter".split(' ') { tab.press(key) }
+  wait(100ms)
+  expect names(tab) == ["Old puff 3 Geyser"] and signs(tab) == names(tab)
+  expect tab.attribute("Pause", "aria-pressed") == "true"
+  expect tab.attribute("Throat", "aria-pressed") == "true"
+
+  tab.press("enter")
+  expect tab.value("Your words") == "Old puff 3"
+  tab.type("Your words", "Other")
+  tab.press("escape")
+  wait(300ms)
+  expect names(tab) == ["Old puff 3 Geyser"] and tab.count(css("dialog[open]")) == 0
+  expect tab.is_focused(role(:button, "Old puff 3 Geyser"))
+}
+
+test "words outlast a reload and an Undo, and go on the shelf but not in a link" {
+  set_time_limit(10m)
+  tab = open_kept(geyser_at(100), pace: :paused)
+  click(tab, "Share")
+  shared = tab.copied() else panic("it was copied")
+  rename(tab, "Clockwork Geyser", "Mabel's")
+  expect kept_in(tab).park.vents.all[0].words == "Mabel's"
+  reload(tab)
+  expect names(tab) == ["Mabel's Geyser"]
+
+  click(tab, "My parks")
+  tab.type("Title", "Mine")
+  click(tab, "Save this park")
+  wait(300ms)
+  expect tab.texts(css(".shelf li div > *")) == ["Mine", "Mabel's Geyser"]
+  click(tab, "Close")
+  click(tab, "Share")
+  expect tab.is_visible("A link to this rock has been copied.") and tab.copied() == shared
+
+  click(tab, "Undo")
+  expect kept_in(tab).park.ground.hollows.size == 29 and names(tab) == ["Mabel's Geyser"]
+
+  rename(tab, "Mabel's Geyser", "Later")
+  for label in ["My parks", "Open Mine", "Discard my carving"] {
+    click(tab, label)
+    wait(300ms)
+  }
+
+  rename(tab, "Mabel's Geyser", "Reopened")
+  expect names(tab) == ["Reopened Geyser"]
+}
+
+fn three_neighbors() -> World {
+  var world = World(:neighbors)
+  run(edit world, 24)
+  world
+}
+
+test "naming a scene's vent leaves nothing to undo, and has Start over ask first" {
+  set_time_limit(10m)
+  tab = open_kept(three_neighbors(), pace: :paused)
+  rename(tab, "Emerald Pool", "Teacup")
+  expect names(tab) == ["Teacup Pool", "Clockwork Geyser", "Roaring Vent"]
+  expect tab.is_disabled("Undo")
+  choose(tab, "Organ pipes")
+  expect tab.is_visible("Start over with Organ pipes?")
+}
+
+test "the kept park is that of the tab where a vent's words last changed" {
+  set_time_limit(10m)
+  first = open_kept(geyser_at(5), pace: :paused)
+  second = open_unseen()
+  for tab in [first, second] { click(tab, "New Vent") }
+  submit(first, "First")
+  submit(second, "Second")
+  rename(first, "First Vent", " First")
+  first.close()
+  expect names(open_unseen()) == ["Second Vent"]
+}
+
+test "a vent that a crack joins to an older one while its box is open isn't named" {
+  set_time_limit(10m)
+  var world = World(:untouched)
+  snapshot.drag(edit world, :chamber, (40, 28), (46, 28))
+  snapshot.drag(edit world, :throat, (44, 0), (46, 0))
+  run(edit world, 44)
+  snapshot.drag(edit world, :throat, (49, 0), (51, 0))
+  give(edit world, 1, "Young")
+  tab = open_kept(world)
+  click(tab, "Young Vent")
+  expect becomes_true(6s, () => names(tab).size == 1)
+  submit(tab, "Late")
+  expect tab.is_visible(gone)
+  click(tab, names(tab)[0])
+  expect tab.value("Your words") == ""
+}
+
+test "nothing is named in a park that a link opens while the box is open" {
+  set_time_limit(10m)
+  tab = open_unseen()
+  tab.click(css(".lane:first-child button"))
+  tab.visit("/#{link.fragment_of(geyser_at(0).park.ground.rock)}")
+  wait(300ms)
+  submit(tab, "Stray")
+  expect tab.is_visible(gone) and names(tab) == ["New Vent"]
+
+  rename(tab, "New Vent", "Meant")
+  expect names(tab) == ["Meant Vent"]
+}

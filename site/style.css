@@ -39,18 +39,21 @@ main { display: flex; flex-direction: column; height: 100dvh; background: #17111
 .kind-pool { --kind: #52d6d0; }
 .marker { flex: none; display: grid; place-items: center; width: 1.15rem; height: 1.15rem; border-radius: 50%; font-size: 0.7rem; line-height: 1; color: #17111a; background: var(--kind); }
 
-.sign { display: flex; align-items: center; translate: 0.8rem 0; border-radius: 1rem; font: 0.8rem/1 var(--font-heading); white-space: nowrap; background: #17111acc; }
+.sign { display: flex; align-items: center; left: var(--across); max-width: calc(var(--room) - 1rem); translate: 0.8rem 0; border-radius: 1rem; font: 0.8rem/1 var(--font-heading); white-space: nowrap; background: #17111acc; }
 .sign span { padding: 0 0.55rem 0 0.35rem; overflow: hidden; text-overflow: ellipsis; line-height: 1.15rem; }
+/* A visitor's words may be long, so they wrap short of the next vent, and of the picture's edge unless that's very near. */
+.sign.worded { align-items: start; width: max-content; max-width: calc(min(var(--room), max(100% - var(--across), 8rem)) - 1rem); border-radius: 0.575rem; white-space: normal; overflow-wrap: anywhere; }
 .gauge { display: grid; left: var(--across); translate: 3rem -110%; padding: 0.3rem 0.6rem; border-radius: 0.4rem; white-space: nowrap; font-variant-numeric: tabular-nums; background: #17111ae0; }
 .gauge.flipped { translate: calc(-100% - 2.2rem) -110%; }
 
 /* The height is fixed, so that the picture doesn't move under the pointer when a vent opens. */
-.traces { display: grid; grid-auto-rows: minmax(1.2rem, 1fr); gap: 3px; height: min(7.5rem, 20dvh); padding: 0 0.75rem; overflow-y: auto; }
+.traces { display: grid; grid-auto-rows: minmax(min-content, 1fr); gap: 3px; height: min(7.5rem, 20dvh); padding: 0 0.75rem; overflow-y: auto; }
 .traces > p { place-self: center; text-align: center; }
-.lane { display: grid; grid-template: minmax(0, 1fr) / 1.65rem calc(var(--names) - 1.65rem) 1fr; align-items: center; }
+.lane { display: grid; grid-template: minmax(0, 1fr) / 1.65rem calc(var(--names) - 1.65rem) 1fr; align-items: center; min-height: 1.2rem; }
 .lane > div { display: flex; flex-wrap: wrap; align-items: baseline; column-gap: 0.5rem; line-height: 1.15; }
+.lane button { max-width: calc(100% - 0.25rem); overflow-wrap: anywhere; }
 .lane strong { font-family: var(--font-heading); color: var(--kind); text-decoration: underline dotted; text-underline-offset: 0.15em; }
-.lane svg { width: 100%; height: 100%; border-radius: 3px; background: #ffffff0a; }
+.lane svg { contain: size; width: 100%; height: 100%; border-radius: 3px; background: #ffffff0a; }
 .lane path { fill: currentColor; }
 .lane .heat { fill: none; stroke: currentColor; vector-effect: non-scaling-stroke; }
 .water { color: #35b6e0; }
@@ -81,7 +84,7 @@ main { display: flex; flex-direction: column; height: 100dvh; background: #17111
   :root { --names: 11.5rem; }
   .tool-name, .axis > :first-child, .axis > :last-child { display: none; }
   .axis { justify-content: end; padding: 0; }
-  .traces { grid-auto-rows: minmax(2.1rem, 1fr); }
+  .lane { min-height: 2.1rem; }
   .lane > div { flex-direction: column; }
   .park h1 { font-size: 1.3rem; }
 

@@ -16,8 +16,9 @@ pub view Signs() {
     room = percent_of(lane.right + lane.room, 1).x - at.x
     <p
       class="sign kind-{lane.kind.name}"
-      style.max-width="calc({F64(room)}% - 1rem)"
-      style.left="{F64(at.x)}%"
+      class.worded={not lane.words.is_empty()}
+      style.--across="{F64(at.x)}%"
+      style.--room="{F64(room)}%"
       style.top="{F64(at.y)}%"
     >
       <b class="marker">"{k + 1}"</b>

@@ -159,3 +159,33 @@ test "nothing is named in a park that a link opens while the box is open" {
   rename(tab, "New Vent", "Meant")
   expect names(tab) == ["Meant Vent"]
 }
+
+test "the longest names fit on their signs and in their lanes, and so does the box, on a phone too" {
+  set_time_limit(10m)
+  var world = three_neighbors()
+  for k, words in ["W".repeat(24), "W".repeat(24), "<b>Mabel's</b> 🌋 kettle"] {
+    give(edit world, k, words)
+  }
+
+  looking.plant(world, pace: :paused)
+  tab = looking.open_park()
+  for (width, height) in [(1280, 720), (390, 800), (320, 600)] {
+    tab.resize(width, height)
+    wait(300ms)
+    expect names(tab)[2] == "<b>Mabel's</b> 🌋 kettle Vent" and signs(tab) == names(tab)
+    expect not tab.overflows_horizontally(css("main, .traces, .lane > div, .sign span"))
+    sign = tab.bounding_box(css(".sign.kind-geyser"))
+    expect 0.0 < sign.x and sign.x + sign.width <= F64(width)
+
+    labels = tab.bounding_boxes(css(".lane > div"))
+    for k, trace in tab.bounding_boxes(css(".lane svg")) {
+      expect trace.y <= labels[k].y + 0.5 and labels[k].height <= trace.height + 0.5
+    }
+  }
+
+  tab.click(css(".kind-geyser button"))
+  submit(tab, "W".repeat(25))
+  box = tab.bounding_box(css("dialog[open]"))
+  expect 0.0 <= box.x and box.x + box.width <= 320.0 and box.y + box.height <= 600.0
+  expect not tab.overflows_horizontally(css("dialog[open]"))
+}

@@ -306,11 +306,11 @@ test "the guide says where a sealed chamber has to be" {
     == "For a surprise, leave a chamber with no way out, a few meters above the hot rock."
 }
 
-test "the guide tells of keeping, the shelf and links" {
+test "the guide tells of naming, keeping, the shelf and links" {
   set_time_limit(10m)
   tab = looking.open_unseen()
   tab.click("Field guide")
-  expect tab.texts(css("dialog p b")) == ["Your park is kept", "My parks", "Share"]
+  expect tab.texts(css("dialog p b")) == ["Name a vent", "Your park is kept", "My parks", "Share"]
 
   // It is longer than this window, and opens at its top.
   expect tab.bounding_box(css("dialog h2")).y > 0.0

@@ -1,6 +1,7 @@
 // A ranger's leaflet on what to try.
 import widgets/dialog { Dialog }
 import widgets/shortcuts
+import ../rules/naming { longest_words }
 import ./commands
 
 pub view Guide(on.close) {
@@ -31,9 +32,14 @@ pub view Guide(on.close) {
       </ul>
       <p>"A vent is named for what it has been seen to do, so give a new one a minute."</p>
       <p>
+        <b>"Name a vent "</b>
+        "by choosing its name beside its trace. Give it up to {longest_words} characters, and the "
+        "rangers add what it is, so “Mabel's” makes Mabel's Geyser. An empty box hands it back to them."
+      </p>
+      <p>
         <b>"Your park is kept "</b>
         "in this browser, and is just as you left it when you come back. With several tabs open, it's "
-        "the one where you last carved, undid or opened a park."
+        "the one where you last carved, undid, named a vent or opened a park."
       </p>
       <p>
         <b>"My parks "</b>

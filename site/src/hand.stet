@@ -55,6 +55,8 @@ pub fn Hand.withdraw(edit self) { (@spot, @grip) = (none, :lifted) }
 
 // Returns true if that changed the vent's words. It counts as carving, but isn't a stroke.
 pub fn Hand.give_words(edit self, id: Int, words: Str, edit park: Park) -> Bool {
+  claim @strokes == old @strokes and @has_carved == (result or old @has_carved)
+
   if not park.give_words(id, words) { return false }
   @has_carved = true
   true

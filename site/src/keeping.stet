@@ -36,7 +36,8 @@ pub fn arrive() -> Snapshot? {
 
 pub fn read(stored: Str) -> Snapshot? { Snapshot.unpack(try stored.cut(' ').1) }
 
-// Makes this tab the keeper, since the visitor has carved, undone, named a vent or opened a park in it.
+// Makes this tab the keeper, since the visitor has carved, undone, named a vent or opened a park in
+// it.
 pub fn take_over() {
   if not @is_keeper or is_superseded() { hold_lock(is_taking_over: true) }
   (@is_keeper, @last_seen) = (true, Storage.get(:local, storage_key))

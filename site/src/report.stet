@@ -30,10 +30,13 @@ pub data Lane {
 }
 
 pub fn lanes(vents: [Vent]) -> List<Lane> {
-  // Each vent has a lane, with its own name and kind.
+  // Each vent has a lane, with its own name, words and kind.
   claim result.size == vents.size
   claim every k, lane in result {
-    lane.id == vents[k].id and lane.name == vents[k].name and lane.kind == vents[k].character.kind
+    lane.id == vents[k].id
+      and lane.name == vents[k].name
+      and lane.words == vents[k].words
+      and lane.kind == vents[k].character.kind
   }
 
   List.filled_by(vents.size, k => {

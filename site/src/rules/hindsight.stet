@@ -52,7 +52,8 @@ pub fn may_hold(character: Character, absence: Int, record: Record) -> Bool {
 pub fn may_be_called(character: Character, words: Str, name: Str) -> Bool {
   claim result == naming.is_name_for(name, character, words)
 
-  naming.epithets_for(character, words).any(epithet => name.starts_with("{epithet} {character.noun}"))
+  naming.epithets_for(character, words)
+    .any(epithet => name.starts_with("{epithet} {character.noun}"))
 }
 
 fn has_jet(sample: Sample) -> Bool { sample.height >= least_eruption_height }

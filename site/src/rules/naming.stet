@@ -262,6 +262,11 @@ pub fn name_for(character: Character, words: Str, taken: [Text]) -> Text {
   claim not taken.has(result)
   claim is_name_for(result, character, words) and not result.is_empty()
 
+  // A visitor's name is only numbered if another vent has it.
+  claim if not words.is_empty() and not taken.has(plain_name(words, character)) {
+    result == plain_name(words, character)
+  }
+
   var round = 1
   loop {
     for epithet in epithets_for(character, words) {

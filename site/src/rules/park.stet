@@ -6,7 +6,7 @@ import ./ground { Ground }
 import ./openings
 import ./rock { Rock }
 import ./terraces { Terraces }
-import ./vents { Vents, watch_over }
+import ./vents { Vents, keep_their_words, watch_over, were_given }
 
 pub type Park {
   pub readonly ground: Ground,
@@ -46,6 +46,8 @@ pub Park is StandIn {
 pub fn Park.new(take rock: Rock) -> Park { Park { vents: Vents(rock), ground: Ground(rock) } }
 
 pub fn Park.reshape(edit self, take rock: Rock) {
+  claim keep_their_words(old @vents.all, @vents.all)
+
   if rock == @ground.rock { return }
   @vents.follow(rock)
   @terraces.undermine(rock)
@@ -64,7 +66,14 @@ pub fn Park.take_back(edit self, stroke: Stroke) {
 }
 
 // Returns true if that changed the vent's words.
-pub fn Park.give_words(edit self, id: Int, words: Str) -> Bool { @vents.give_words(id, words) }
+pub fn Park.give_words(edit self, id: Int, words: Str) -> Bool {
+  claim were_given(old @vents.all, @vents.all, id, words)
+
+  // Naming touches no water, rock, terrace or crack.
+  claim identical(self, Park { ..old self, vents: @vents })
+
+  @vents.give_words(id, words)
+}
 
 pub fn Park.tick(edit self) {
   // The vents see each tick once, just as the ground reported it.
@@ -73,6 +82,8 @@ pub fn Park.tick(edit self) {
     cells.size == grid.cell_count
       and any Ground.tick returned reported { identical(seen, reported[..]) }
   }
+
+  claim keep_their_words(old @vents.all, @vents.all)
 
   discharges = @ground.tick()
   @vents.watch(discharges, @ground.waters.cells)

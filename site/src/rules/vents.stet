@@ -10,7 +10,7 @@ import ./history {
   earns, ends_in_endless_jet, has_kept_on, has_lapsed, has_stopped, is_geyser, is_jet, lately,
   spent,
 }
-import ./naming { Character, is_name_for }
+import ./naming { Character, is_name_for, plain_name }
 import ./openings { is_opening }
 import ./record { Activity, Record, Sample, least_eruption_height, samples_per_second }
 import ./rock { Rock }
@@ -258,6 +258,7 @@ spec fn has_sampled(was: Vent, vent: Vent, cells: [Cell]) -> Bool {
   vent.record.seen == was.record.seen + [sample_of(was.unrecorded, cells[was.first..was.last + 1])]
     and vent.name == (if vent.character == was.character { was.name } else { "" })
     and (vent.id, vent.first, vent.last) == (was.id, was.first, was.last)
+    and vent.words == was.words
     and identical(vent.outflow, was.outflow)
     and vent.unrecorded == Discharge {}
 }
@@ -391,10 +392,11 @@ pub fn Vents.new(rock: Rock) -> Vents {
 pub fn Vents.follow(edit self, rock: Rock) {
   claim watch_over(@all, rock)
 
-  // Each vent is either one that was there before, or a new one with a blank record.
-  claim every vent in @all {
-    was_among(vent, old @all) or (vent.id >= old @next_id and vent.record.age == 0)
-  }
+  // Each vent is either one that was there before, or a new one with a blank record and no words.
+  claim every vent in @all { was_among(vent, old @all) or is_new(vent, old @next_id) }
+
+  // Words never pass to another vent, or leave one that lives on.
+  claim keep_their_words(old @all, @all)
 
   // A vent that's only widened is never swapped for one with a shorter record, whatever it meets.
   claim every was in old @all {
@@ -407,8 +409,7 @@ pub fn Vents.follow(edit self, rock: Rock) {
     invariant @all.size == done and every k in 0..done { (@all[k].first, @all[k].last) == runs[k] }
     invariant ids_differ(@all) and ids_differ(former)
     invariant every vent in @all {
-      vent.id < @next_id
-        and (was_among(vent, old @all) or (vent.id >= old @next_id and vent.record.age == 0))
+      vent.id < @next_id and (was_among(vent, old @all) or is_new(vent, old @next_id))
     }
 
     invariant every vent in former {
@@ -495,6 +496,19 @@ spec fn keeps_up_with(was: Vent, vent: Vent) -> Bool {
   if vent.first <= was.first and was.last <= vent.last { vent.record.age >= was.record.age }
 }
 
+spec fn is_new(vent: Vent, next_id: Int) -> Bool {
+  vent.id >= next_id and vent.record.age == 0 and vent.words.is_empty()
+}
+
+// Whether each vent has just the words that it had before, or none if it wasn't there.
+pub spec fn keep_their_words(before: [Vent], after: [Vent]) -> Bool {
+  every vent in after {
+    (every was in before {
+      if was.id == vent.id { was.words == vent.words }
+    }) and (vent.words.is_empty() or any was in before { was.id == vent.id })
+  }
+}
+
 // Whether a vent is one of these, and has only been widened or narrowed.
 spec fn was_among(vent: Vent, vents: [Vent]) -> Bool {
   any was in vents {
@@ -502,6 +516,7 @@ spec fn was_among(vent: Vent, vents: [Vent]) -> Bool {
       and vent.first <= was.last
       and was.id == vent.id
       and was.name == vent.name
+      and was.words == vent.words
       and was.record.seen == vent.record.seen
   }
 }
@@ -518,6 +533,7 @@ spec fn has_watched(
   require discharges.size == columns, cells.size >= columns
 
   (vent.id, vent.first, vent.last) == (was.id, was.first, was.last)
+    and vent.words == was.words
     and vent.first <= vent.last
     and is_total_of(vent.outflow, discharges[vent.first..vent.last + 1])
     and (if vent.character == was.character { vent.name == was.name })
@@ -541,6 +557,11 @@ pub fn Vents.watch(edit self, discharges: [Discharge], cells: [Cell]) {
     has_watched((old @all)[k], vent, discharges, cells, @ticks % 6 == 0)
   }
 
+  // A vent that's renamed for its new character is only numbered if its name is taken.
+  claim every k, vent in @all {
+    vent.name == (old @all)[k].name or is_plain_unless_taken(vent, @all)
+  }
+
   // Each outlet has just what left its own column, and is sampled with its own cell's heat.
   claim every vent in @all {
     every outlet in vent.outlets {
@@ -558,13 +579,40 @@ pub fn Vents.watch(edit self, discharges: [Discharge], cells: [Cell]) {
   rename(edit @all)
 }
 
+// Whether the vent with this id has been given these words, and nothing has changed but those and
+// its name. That's just the words and the noun, unless another vent has it.
+pub spec fn were_given(before: [Vent], after: [Vent], id: Int, words: Str) -> Bool {
+  after.size == before.size and every k, vent in after {
+    if before[k].id == id and before[k].words != words {
+      name = plain_name(words, vent.character)
+      vent.words == words
+        and identical(vent, Vent { ..before[k], words: vent.words, name: vent.name })
+        and (words.is_empty()
+          or vent.name == name
+          or any other in before { other.id != id and other.name == name })
+    } else {
+      identical(vent, before[k])
+    }
+  }
+}
+
 // Puts the visitor's words on a vent, or with none hands it back to the rangers. Returns false if
 // it already has those words, or if it has gone.
 pub fn Vents.give_words(edit self, id: Int, words: Str) -> Bool {
+  claim result == any vent in old @all { vent.id == id and vent.words != words }
+  claim were_given(old @all, @all, id, words)
+  claim @ticks == old @ticks and @next_id == old @next_id
+
   k = @all.find_where(vent => vent.id == id and vent.words != words) else return false
   (@all[k].words, @all[k].name) = (words, "")
   rename(edit @all)
   true
+}
+
+// Whether a vent with words is called just by those and its noun, unless another vent is.
+spec fn is_plain_unless_taken(vent: Vent, vents: [Vent]) -> Bool {
+  vent.words.is_empty()
+    or any other in vents { other.name == plain_name(vent.words, vent.character) }
 }
 
 // Names the vents that have no name.
@@ -578,6 +626,10 @@ fn rename(edit vents: List<Vent>) {
         vent,
         if before[k].name.is_empty() { Vent { ..before[k], name: vent.name } } else { before[k] },
       )
+  }
+
+  claim every k, vent in vents {
+    if before[k].name.is_empty() { is_plain_unless_taken(vent, vents) }
   }
 
   for k in 0..vents.size {

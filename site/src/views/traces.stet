@@ -14,9 +14,13 @@ pub view Traces() {
         "No vents yet. Carve a passage that reaches the surface, and its rhythm will be traced here."
       </p>
     }
-    for k, lane in visit.lanes { <Trace lane={lane} number={k + 1} on.choose={@chosen = (visit.key_of(lane), lane.words)}/> }
+    for k, lane in visit.lanes {
+      <Trace lane={lane} number={k + 1} on.choose={@chosen = (visit.key_of(lane), lane.words)}/>
+    }
   </section>
-  if @chosen is some((vent, words)) { <WordsBox vent={vent} given={words} on.close={@chosen = none}/> }
+  if @chosen is some((vent, words)) {
+    <WordsBox vent={vent} given={words} on.close={@chosen = none}/>
+  }
   <p class="axis muted">
     <span>"two minutes ago"</span>
     <span>
@@ -35,7 +39,12 @@ view Trace(lane: Lane, number: Int, on.choose) {
   <div class="lane kind-{lane.kind.name}">
     <b class="marker">"{number}"</b>
     <div>
-      <button class="plain" aria-haspopup="dialog" data-tip="Give it your own words" on.click={on.choose()}>
+      <button
+        class="plain"
+        aria-haspopup="dialog"
+        data-tip="Give it your own words"
+        on.click={on.choose()}
+      >
         <strong>{lane.name}</strong>
       </button>
       <small>{lane.evidence}</small>

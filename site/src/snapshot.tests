@@ -4,7 +4,7 @@ import ./rules/grid
 import ./rules/ground { KeptGround }
 import ./rules/rock { Spot, Tool }
 import ./rules/scenes { Scene }
-import ./world { Request, World }
+import ./world { Request, World, give }
 
 pub fn drag(edit world: World, tool: Tool, from: (Int, Int), to: (Int, Int)) {
   (start, end) = (Spot { column: from.0, row: from.1 }, Spot { column: to.0, row: to.1 })
@@ -161,7 +161,7 @@ pub fn with_extra_gram(world: World) -> Text {
 
 expect Snapshot.unpack(with_extra_gram(geyser_at(5))) is none
 
-test "a cave with 66 vents, and fifty strokes that each changed every cell, takes under a megabyte" {
+test "a cave with 66 named vents, and fifty strokes that each changed every cell, takes under a megabyte" {
   set_time_limit(5m)
   var world = World(:untouched)
   for column in 0..grid.columns by 2 { drag(edit world, :throat, (column, 0), (column, 3)) }
@@ -176,6 +176,7 @@ test "a cave with 66 vents, and fifty strokes that each changed every cell, take
     world.grant(:lift)
   }
 
+  for k in 0..66 { expect give(edit world, k, "🇮🇸".repeat(24)) }
   run(edit world, 30)
   expect packed(world).size < 1_000_000
   expect_alike(reloaded(world), world)

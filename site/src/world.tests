@@ -207,3 +207,47 @@ test "words that were meant for one park's vent aren't given to the next park's"
 
   expect give(edit world, 0, "Meant")
 }
+
+type Mouth = Int where 62 <= it <= 76
+type Wording = blank | mine | rangers
+type Turn = dig(Mouth, Mouth) | fill(Mouth) | give(u8, Wording) | wait | undo | reload
+type Turns = List<Turn> where it.size <= 12
+
+test "whatever is done, words stay with their vent, and all else is as in a park with none" (
+  turns: Turns,
+) {
+  set_time_limit(120s)
+  var plain = geyser_at(0), given = Map<Int, Text>()
+  for column in [70, 74] { drag(edit plain, :throat, (column, 0), (column, 2)) }
+  var named = copy plain
+  for turn in turns {
+    if turn is :give(choice, wording) and not lanes(named).is_empty() {
+      k = Int(choice) % lanes(named).size
+      words = ["", "Mine", "New"][Int(wording)]
+      give(edit named, k, words)
+      given[lanes(named)[k].id] = words
+    }
+
+    take_turn(edit plain, turn)
+    take_turn(edit named, turn)
+    expect lanes(named).all(lane => lane.words == (given.get(lane.id) else ""))
+    expect Set.of(names(named)).size == names(named).size
+    expect nameless(named) == nameless(plain) and named.hand.strokes == plain.hand.strokes
+    expect named.park.ground.waters.cells == plain.park.ground.waters.cells
+  }
+}
+
+fn take_turn(edit world: World, turn: Turn) {
+  match turn {
+    :dig(from, to) => drag(edit world, :throat, (from, 0), (to, 0))
+    :fill(column) => drag(edit world, :fill, (column, 0), (column, 0))
+    :give(_, _) => {}
+    :wait => run(edit world, 1)
+    :undo => world.grant(:undo)
+    :reload => world = reloaded(world)
+  }
+}
+
+fn nameless(world: World) -> List<Lane> {
+  lanes(world).map(lane => Lane { ..lane, name: "", words: "" })
+}

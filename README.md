@@ -53,6 +53,7 @@ stet prove    # proves the claims
 ## Limits
 
 - Carving and the gauge need a pointer.
+- A sign with under 14 meters to the next vent or the basin's end shows only its number, even if the vent has a visitor's words.
 - Undo doesn't turn back time, as a shelved park does. It restores no terraces, nor the record of a vent that was filled or joined to another.
 - Parks are only as safe as the browser's storage. Clearing the site's data erases them, and a browser that's killed may lose the last minute of the kept one.
 - Keeping takes about 4 ms for a scene, on the page's own thread. For a whole-grid cave with 66 vents it takes about 30 ms, which can cost a frame or two.
@@ -103,7 +104,9 @@ These are **proved** of the vents:
   - A dry hole held water for under 5% of a minute, and steamed for under 30% of 20 seconds.
 - **No vent is a quiet pool or a dry hole within 20 seconds of a jet,** or after 20 seconds of steady steam. A vent is only left undecided in its first 40 seconds, or within 20 seconds of a jet.
 - **Three minutes of one thing give a vent that kind,** unless it's a geyser whose wait hasn't run out. That covers being dry, full or steaming with no jet, and an unbroken jet of steam or of water.
-- **No two vents share a name, and each name goes with its vent's character,** such as a hot pool or a fitful geyser. A name changes only when the character does. The lane that's made for the page has its vent's own name and kind.
+- **No two vents share a name, and each name goes with its vent's character,** such as a hot pool or a fitful geyser. If the vent has a visitor's words, its name begins with those and its kind's noun instead. A name changes only when the character or the words do. The lane that's made for the page has its vent's own name, words and kind.
+- **A vent's words stay with it through every tick and every recarving,** for as long as its record lasts. They never pass to another vent, and a new vent has none.
+- **Giving words changes that vent's words and name, and nothing else in the park.** The name is just the words and the noun, unless another vent already has it. A change counts as carving, and adds no stroke.
 - **A vent builds terraces only while water is leaving one of its columns,** and that column's latest sample is 80 °C or more. Each column is given just what left the ground there.
 
 These are **proved** of links and kept parks:
@@ -119,6 +122,7 @@ The proofs stop short of these, which are **only tested**:
 - How much water and heat move, and where to. Deep water passes 100 °C and then flashes. The same chamber makes a pool, a geyser or a steam vent, depending on its depth.
 - Which open column a jet is reported at, how fast it is, and how much of it is steam. So is turning that into a sample's height, activity and temperature, where it's only proved that a vent with nothing coming out has no jet or steam. Every proof about kinds starts from those samples.
 - Which character a vent has within its kind, such as a hot or a warm pool, and which name it gets where several are earned. So is the rest of "How a vent is named", including that a settled vent keeps its name, that a new cycle gets another, and which part of a vent that's narrowed or cut in two keeps its record.
+- Which words are allowed, and that the box hands them to the vent that was chosen, and to none once it has gone. So is that a named park goes on just as an unnamed one does, that its words are kept and shelved, and that a park from before there were words opens.
 - Carving, and cracks, which stop if they're filled in. The proof of Undo starts from a note of the cells that each crack has run through, and from the stroke that it's handed. Keeping those up to date is only tested.
 - That a kept or shelved park goes on exactly as it would have, which takes in writing it as bytes, its currents, terraces, cracks and strokes. So is when it's kept, which tab keeps it, reading and writing the shelf, which titles are allowed or share a key, asking before one is replaced, and getting a link into and out of the address. These have only been run in Chromium.
 - That eruptions do build terraces, where they grow and their colors. All that the page draws and says, and that it asks before starting over. The shaders have only been run on a software GPU.
@@ -133,7 +137,7 @@ It's all in site/src.
 
 - **rules/** is the simulation. Start with cell.stet and waters.stet, which hold the proofs about water. flow.stet and exchange.stet decide what should move, but only `Waters` can move it, so they only have to prove that it goes to an open cell, and that what leaves is reported. record.stet, naming.stet and vents.stet watch and name the vents. Their claims use the words in history.stet, which repeats the rules on purpose. hindsight.stet checks a kept vent against its record. cracks.stet tells the cracks from the carving, for Undo. park.stet ties it all together. link.stet and shelf.stet have the rules for links and the shelf.
 - **draw/** has the shaders and the things that are only seen. picture.stet draws a frame.
-- **views/** has the controls, the shelf, the signs and the traces, which are HTML and SVG.
+- **views/** has the controls, the shelf, the naming box, the signs and the traces, which are HTML and SVG.
 - world.stet runs the park and the visitor's hand, and visit.stet connects that to the page.
 - snapshot.stet is all of a park as text, with each type's kept form beside that type. keeping.stet, shelving.stet and sharing.stet deal with the browser's storage, its files and its address. saved/ records those forms, so run `stet accept` after changing one.
 

@@ -106,7 +106,7 @@ These are **proved** of the vents:
 - **Three minutes of one thing give a vent that kind,** unless it's a geyser whose wait hasn't run out. That covers being dry, full or steaming with no jet, and an unbroken jet of steam or of water.
 - **No two vents share a name, and each name goes with its vent's character,** such as a hot pool or a fitful geyser. If the vent has a visitor's words, its name begins with those and its kind's noun instead. A name changes only when the character or the words do. The lane that's made for the page has its vent's own name, words and kind.
 - **A vent's words stay with it through every tick and every recarving,** for as long as its record lasts. They never pass to another vent, and a new vent has none.
-- **Giving words changes that vent's words and name, and nothing else in the park.** The name is just the words and the noun, unless another vent already has it. A change counts as carving, and adds no stroke.
+- **Giving words changes that vent's words and name, and nothing else in the park.** The name is just the words and the noun, unless another vent already has it. A change marks the park as carved, and adds no stroke.
 - **A vent builds terraces only while water is leaving one of its columns,** and that column's latest sample is 80 °C or more. Each column is given just what left the ground there.
 
 These are **proved** of links and kept parks:

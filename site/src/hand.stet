@@ -55,6 +55,7 @@ pub fn Hand.withdraw(edit self) { (@spot, @grip) = (none, :lifted) }
 
 // Returns true if that changed the vent's words. It counts as carving, but isn't a stroke.
 pub fn Hand.give_words(edit self, id: Int, words: Str, edit park: Park) -> Bool {
+  claim result == any vent in old park.vents.all { vent.id == id and vent.words != words }
   claim @strokes == old @strokes and @has_carved == (result or old @has_carved)
 
   if not park.give_words(id, words) { return false }

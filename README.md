@@ -78,54 +78,58 @@ Apart from a visitor's words, a name comes only from what the vent has been seen
 
 ## The rules
 
-Masses are whole grams, and heat is whole calories. These are **proved** of the water:
+Masses are whole grams, and heat is whole calories. The park moves on in ticks, thirty to a second. These are **proved** of the water:
 
 - **Water and steam keep an exact total,** counting the passages, the aquifer and what has gone into the air.
 - **Solid rock holds no water or steam,** however it's recarved.
-- **Boiling a gram takes 540 calories, and condensing it returns 540.** The cells' heat, with their steam's latent heat, always equals a running account of what has come in and gone out. Boiling, flowing and conducting never write in that account.
+- **Boiling a gram takes 540 calories, and condensing it returns 540.** The cells' heat, with their steam's latent heat, always equals a running account of what has come in and gone out. Neither boiling nor moving water or heat between cells ever changes that account.
 - **A cell boils only above the boiling point for its pressure,** and condenses only below it. Three degrees past that point, it always does so if it has any water or steam to change. That holds for every cell at each of a tick's eight steps, and nothing else makes or condenses steam.
 - **A cell's temperature is its heat shared among its water, steam and walls. Its pressure is half its own water's weight, plus the push of any overfilling,** by the formula in cell.stet. More water or steam never lowers it.
 - **More pressure never lowers the boiling point,** which is 100 °C in the open air.
 
-This is **proved** of Undo:
+This is **proved** of the rock that Undo works out:
 
-- **It changes no cell but those that the stroke changed, and those of a crack whose beginning it closes.** The stroke's cells go back as they were, unless a crack holds them open. The water's totals hold through it, as through any recarving.
+- **Only the stroke's cells change, and those of any crack whose beginning is closed.** The stroke's cells go back as they were, unless a crack holds them open. The water's totals hold through Undo, as through any recarving.
 
-These are **proved** of the vents:
+These are **proved** of the vents. A vent's record is made of samples, five to a second, and these rules take the samples as true. A vent "holds water" while the middle of its mouth is over a quarter full, with no jet or steam.
 
-- **Each opening at the surface is one vent, and all that erupts is recorded.** Whatever goes into the air is reported at an open column, unless a fill squeezed it out. Each vent adds up all its columns, at every tick, and makes one sample of every six ticks. A vent's record is never given to one that didn't overlap it, and widening a vent never leaves it with a shorter one.
-- **Each eruption in a record is a jet that its samples show,** with its true start, end and height. No jet is missed. One is forgotten only by the rule for jets of over three minutes, after four minutes without a jet, or once it's over four minutes old and not among the last six.
-- **A vent is a geyser just when "How a vent is named" says so:** from the end of a jet of three minutes or less, until its wait runs out, and during any later jet that isn't endless, even one that comes after that wait. An endless jet is a steam vent or a spouter at once.
+- **Each opening at the surface is one vent, and all that erupts is recorded.** Whatever goes into the air is counted at some open column, unless a fill squeezed it out. Each sample is made from all that was counted at the vent's columns.
+- **A vent's record never goes to one that didn't overlap it,** and widening a vent never leaves it with a shorter record.
+- **Each eruption in a record is a jet that its samples show,** with its true start, end and height. No jet is missed. An eruption is forgotten only after a jet of over three minutes, after four minutes without a jet, or once it's over four minutes old and not among the last six.
+- **A vent is a geyser just when "How a vent is named" says so.** That's from the end of a jet of three minutes or less until its wait runs out, and again during any later jet. A jet that passes both 40 seconds and twice the longest earlier eruption makes it a steam vent or a spouter at once.
 - **No vent is a geyser after four minutes without a jet,** and its record then has no eruptions.
 - **Any other kind has been earned within the last two minutes.**
-  - A spouter had a jet of over 40 seconds that was steam for under 53% of a stretch, which covers from half to all of that jet's last two minutes.
+  - A spouter had a jet of over 40 seconds that was steam for under 53% of the time. That's measured over the latest part of the jet: from half to all of its last two minutes.
   - A steam vent had such a jet with 47% or more, or steamed for a fifth of 20 seconds.
-  - A quiet pool was full for 70% of 20 seconds, or if it ebbs, held water within a minute.
+  - A quiet pool held water for 70% of 20 seconds, or if it ebbs, at some time in a minute.
   - A dry hole held water for under 5% of a minute, and steamed for under 30% of 20 seconds.
 - **No vent is a quiet pool or a dry hole within 20 seconds of a jet,** or after 20 seconds of steady steam. A vent is only left undecided in its first 40 seconds, or within 20 seconds of a jet.
-- **Three minutes of one thing give a vent that kind,** unless it's a geyser whose wait hasn't run out. That covers being dry, full or steaming with no jet, and an unbroken jet of steam or of water.
-- **No two vents share a name, and each name goes with its vent's character,** such as a hot pool or a fitful geyser. If the vent has a visitor's words, its name begins with those and its kind's noun instead. A name changes only when the character or the words do. The lane that's made for the page has its vent's own name, words and kind.
-- **A vent's words stay with it through every tick and every recarving,** for as long as its record lasts. They never pass to another vent, and a new vent has none.
+- **Three minutes of one thing give a vent that kind,** unless it's a geyser whose wait hasn't run out. That covers being dry, holding water or steaming with no jet, and an unbroken jet of steam or of water.
+- **No two vents share a name, and each name goes with its vent's character,** such as a hot pool or a fitful geyser. If the vent has a visitor's words, its name begins with those and its kind's noun instead. A name changes only when the character or the words do. The page is handed each vent's own name, words and kind.
+- **A vent's words stay with its record,** through every tick and every recarving, and are lost with it. A new vent has none. That a mouth keeps its record when it's narrowed or cut in two is only tested, and the wrong part can get it (REVIEWS.md).
 - **Giving words changes that vent's words and name, and nothing else in the park.** The name is just the words and the noun, unless another vent already has it. A change marks the park as carved, and adds no stroke.
-- **A vent builds terraces only while water is leaving one of its columns,** and that column's latest sample is 80 °C or more. Each column is given just what left the ground there.
+- **A vent builds terraces only while water is leaving one of its columns,** and that column's latest sample is 80 °C or more.
 
-These are **proved** of links and kept parks:
+These are **proved** of links, kept parks and the shelf:
 
 - **The part of a link after its "#" gives exactly the rock that it was made from,** and is always 2,125 characters. If it's cut short, or any one character is changed, it gives no rock.
-- **All the rules above hold of any park that's read back,** because they're checked on every read, and a park that breaks one is refused. A record keeps its last 250 seconds of samples, which is enough to check its vent's kind. Older eruptions are taken on trust, and the proofs suppose older samples that agree with them.
+- **A park that's read back keeps the rules for its water and its vents.** They're checked on every read, and a park that breaks one is refused. Each vent is checked against its last 250 seconds of samples. Older eruptions are taken on trust, as are the terraces, the cracks and what Undo remembers.
 - **Those checks never refuse true water, a true record or a name that was earned.** Every cell's water, steam and heat is restored from its kept form just as it was.
-- **Given what's on the shelf, a title has room just if it's new and there are under twelve,** and counts as taken just if a park has its key. A new save is listed ahead of all the rest. No park is deleted without a yes to a question.
+- **A title is given a free place only if it's new and there are under twelve parks.** It counts as taken just if a shelved park's title matches it. Sorting the shelf loses no park.
+- **Delete removes a park only after a yes to a question.** The proof doesn't cover which park was asked about, or one that's lost when another is saved.
 
 The proofs stop short of these, which are **only tested**:
 
 - The cells' pressures add up, so that the pressure in still water is the weight above it. It builds evenly in a sealed chamber, though a running crack can knock it to about 50 bar for a moment. Up to 40 bar, the boiling points are within about four degrees of a steam table's.
 - How much water and heat move, and where to. Deep water passes 100 °C and then flashes. The same chamber makes a pool, a geyser or a steam vent, depending on its depth.
-- Which open column a jet is reported at, how fast it is, and how much of it is steam. So is turning that into a sample's height, activity and temperature, where it's only proved that a vent with nothing coming out has no jet or steam. Every proof about kinds starts from those samples.
-- Which character a vent has within its kind, such as a hot or a warm pool, and which name it gets where several are earned. So is the rest of "How a vent is named", including that a settled vent keeps its name, that a new cycle gets another, and which part of a vent that's narrowed or cut in two keeps its record.
-- Which words are allowed, and that the box hands them to the vent that was chosen, and to none once it has gone. So is that a named park goes on just as an unnamed one does, that its words are kept and shelved, and that a park from before there were words opens.
-- Carving, and cracks, which stop if they're filled in. The proof of Undo starts from a note of the cells that each crack has run through, and from the stroke that it's handed. Keeping those up to date is only tested.
-- That a kept or shelved park goes on exactly as it would have, which takes in writing it as bytes, its currents, terraces, cracks and strokes. So is when it's kept, which tab keeps it, reading and writing the shelf, which titles are allowed or share a key, asking before one is replaced, and getting a link into and out of the address. These have only been run in Chromium.
-- That eruptions do build terraces, where they grow and their colors. All that the page draws and says, and that it asks before starting over. The shaders have only been run on a software GPU.
+- That a sample is true to the water: which column a jet is counted at, how high it goes, how much of it is steam, and how hot it is. It's proved that a vent with nothing coming out has no jet or steam.
+- Which character a vent has within its kind, such as a hot or a warm pool, and which name it gets where several are earned. The rest of "How a vent is named", including that a settled vent keeps its name, and that a new cycle gets another.
+- Which words are allowed, and that the box hands them to the vent that was chosen, and to none once it has gone. That a named park goes on just as an unnamed one does, that its words are kept and shelved, and that a park from before there were words opens.
+- Carving, and cracks, which stop if they're filled in. For Undo, remembering the strokes and where each crack has run, picking the latest stroke, and putting the rock that it works out into the park.
+- That a kept or shelved park opens again, and goes on exactly as it would have.
+- All that deals with the browser, which has only been run in Chromium. That's when a park is kept and by which tab, and getting a link into and out of the address. It's also reading and writing the shelf, which titles are allowed or match, that a new save comes first, and that it replaces no park unasked.
+- That eruptions do build terraces, where they grow and their colors. All that the page draws and says. The shaders have only been run on a software GPU.
+- That the page asks before it discards carving. An older tab doesn't ask about carving that another tab has kept since (REVIEWS.md).
 
 A proof covers only the calls that return. Where an index or an overflow isn't ruled out, it's **checked at run time**, and would stop the park with a panic.
 

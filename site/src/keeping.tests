@@ -3,6 +3,7 @@ import ./looking {
   carve_geyser, choose, drag, kept_in, names, open_kept, open_unseen, open_unseen_ground, point,
   reload,
 }
+import ./rules/link
 import ./rules/scenes { Scene }
 import ./snapshot { geyser_at, run }
 import ./world { World }
@@ -184,4 +185,52 @@ test "a hidden keeper makes way once it hears that its park has been replaced" {
   next = open_kept(geyser_at(5))
   wait(6s)
   expect age_of(kept_in(next)) > 25
+}
+
+fn organ_link() -> Text { "/#{link.fragment_of(Scene.organ.rock())}" }
+
+// Returns a tab on Three neighbors, since when another has carved and named the geyser, and closed.
+fn left_behind() -> BrowserTab {
+  (older, newer) = (open_unseen(), open_unseen_ground())
+  carve_geyser(newer)
+  newer.click(css(".lane button"))
+  newer.type("Your words", "Mabel's")
+  newer.press("enter")
+  wait(300ms)
+  newer.close()
+  older
+}
+
+test "an older tab asks before a link or a scene replaces the carving that another has kept" {
+  set_time_limit(10m)
+  older = left_behind()
+  older.visit(organ_link())
+  wait(300ms)
+  expect older.is_visible("Start over with the shared park?")
+  older.click("Keep carving")
+  choose(older, "Organ pipes")
+  older.click("Keep carving")
+  wait(10s)
+  expect names(older).size == 3 and older.address() == "/"
+
+  next = open_unseen()
+  expect names(next) == ["Mabel's Vent"] and kept_in(next).strokes.size == 2
+}
+
+test "an older tab replaces that carving once it's told to" {
+  set_time_limit(10m)
+  older = left_behind()
+  choose(older, "Organ pipes")
+  older.click("Discard my carving")
+  wait(300ms)
+  expect names(older).size == 5 and names(open_unseen()).size == 5
+}
+
+test "an older tab doesn't ask if another has only chosen a scene" {
+  set_time_limit(10m)
+  older = open_unseen()
+  open_unseen_ground().close()
+  older.visit(organ_link())
+  wait(300ms)
+  expect names(older).size == 5 and kept_in(older).park.ground.rock == Scene.organ.rock()
 }

@@ -6,7 +6,7 @@ import ./looking {
 import ./rules/link
 import ./rules/scenes { Scene }
 import ./snapshot { geyser_at, run }
-import ./world { World }
+import ./world { World, give }
 
 with test_tabs
 
@@ -233,4 +233,60 @@ test "an older tab doesn't ask if another has only chosen a scene" {
   older.visit(organ_link())
   wait(300ms)
   expect names(older).size == 5 and kept_in(older).park.ground.rock == Scene.organ.rock()
+}
+
+type Way = scene | link | shelf
+
+// Each of these opens Untouched ground.
+fn open_by(tab: BrowserTab, way: Way) {
+  match way {
+    :scene => choose(tab, "Untouched ground")
+    :link => tab.visit("/#{link.fragment_of(Scene.untouched.rock())}")
+    :shelf => {
+      tab.click("My parks")
+      wait(300ms)
+      tab.click("Open Bare")
+    }
+  }
+
+  wait(300ms)
+}
+
+// Parks that another tab might keep, and whether the visitor has had a hand in each.
+fn other_parks() -> List<(World, Bool)> {
+  var undone = geyser_at(0), named = World(:twins)
+  for _ in 0..2 { undone.grant(:undo) }
+  give(edit named, 0, "Mine")
+  [(geyser_at(0), true), (undone, true), (named, true), (World(:twins), false)]
+}
+
+test "however a park is opened, kept carving stays until the visitor agrees to lose it" {
+  set_time_limit(10m)
+  tab = open_unseen_ground()
+  tab.click("My parks")
+  tab.type("Title", "Bare")
+  tab.press("enter")
+  wait(600ms)
+  tab.click("Close")
+
+  for way in Way.all {
+    for (other, has_carving) in other_parks() {
+      for is_heard in [false, true] {
+        text = "stamp {other.snapshot(:normal).pack()}"
+        tab.store(:local, storage_key, text, is_heard: is_heard)
+        open_by(tab, way)
+        expect tab.is_visible("Keep carving") == has_carving
+        if has_carving {
+          tab.click("Keep carving")
+          wait(6s)
+          open_by(tab, way)
+          expect tab.stored(:local, storage_key) == text
+          tab.click("Discard my carving")
+          wait(300ms)
+        }
+
+        expect kept_in(tab).park.vents.all.is_empty() and not kept_in(tab).has_carved
+      }
+    }
+  }
 }

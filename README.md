@@ -25,6 +25,7 @@ stet prove    # proves the claims
 
 - **The park is kept in this browser** after each stroke, Undo, change of a vent's words or newly opened park, every five seconds while it runs, and when it's paused, goes on or is hidden. The next visit has the same rock, water, heat, terraces, mats, vents' records, names and words, running crack and Undo, and is paused if it was. No time has passed, and Start over asks just when it would have. Spray, clouds, daylight, onlookers, the tool and fast forward begin afresh.
 - **With several tabs, the kept park is that of the tab where the visitor last carved, undid, named a vent or opened a park.** A new visit begins with the kept park, and goes on keeping it only if no other tab is doing so. Otherwise it's a copy, which isn't kept until the visitor does one of those there.
+- **Opening a scene, a link or a shelved park asks first if it would replace kept carving,** whichever tab kept it. Declining leaves the kept park alone. If another tab keeps some while the question is only about this one's, a yes asks again. Carving, undoing or naming in an older tab takes over with no question.
 - **"My parks" is a shelf of up to twelve,** the same in every tab, with the latest saved first. A title has 1 to 40 characters as a reader would count them, apart from spaces at its ends. One that's taken, whatever its case, asks before replacing that park. A thirteenth is refused, and nothing is dropped for it.
 - **A shelved park is all that a kept one is,** as it was when "Save this park" was pressed. So it opens paused if it was saved paused, and with its own Undo. Opening one asks just when Start over would, and doesn't change the shelf. Deleting one asks first.
 - **"Share" copies a link,** or shows it if the browser won't copy. It holds the rock, with its cracks, and nothing else. The same rock always gives the same link, of under 3,000 characters.
@@ -129,7 +130,7 @@ The proofs stop short of these, which are **only tested**:
 - That a kept or shelved park opens again, and goes on exactly as it would have.
 - All that deals with the browser, which has only been run in Chromium. That's when a park is kept and by which tab, and getting a link into and out of the address. It's also reading and writing the shelf, which titles are allowed or match, that a new save comes first, and that it replaces no park unasked.
 - That eruptions do build terraces, where they grow and their colors. All that the page draws and says. The shaders have only been run on a software GPU.
-- That the page asks before it discards carving. An older tab doesn't ask about carving that another tab has kept since (REVIEWS.md).
+- That the page asks before a park that's opened discards carving, in this tab or kept by another.
 
 A proof covers only the calls that return. Where an index or an overflow isn't ruled out, it's **checked at run time**, and would stop the park with a panic.
 

@@ -36,6 +36,12 @@ pub fn arrive() -> Snapshot? {
 
 pub fn read(stored: Str) -> Snapshot? { Snapshot.unpack(try stored.cut(' ').1) }
 
+// Whether another tab has since kept a park with carving, which taking over would discard.
+pub fn is_carved_elsewhere() -> Bool {
+  stored = Storage.get(:local, storage_key) else return false
+  stored != @last_seen and read(stored)?.has_carved == true
+}
+
 // Makes this tab the keeper, since the visitor has carved, undone, named a vent or opened a park in
 // it.
 pub fn take_over() {

@@ -235,6 +235,21 @@ test "an older tab doesn't ask if another has only chosen a scene" {
   expect names(older).size == 5 and kept_in(older).park.ground.rock == Scene.organ.rock()
 }
 
+test "a yes about this tab's carving doesn't discard what another kept while it was asked" {
+  set_time_limit(10m)
+  tab = open_kept(geyser_at(5))
+  choose(tab, "Organ pipes")
+  expect tab.screen().contains("All that you've carved or named here will be lost")
+  text = "stamp {geyser_at(1).snapshot(:normal).pack()}"
+  tab.store(:local, storage_key, text)
+  tab.click("Discard my carving")
+  wait(300ms)
+  expect tab.screen().contains("here, or in the park that another tab has kept, will be lost")
+  tab.click("Keep carving")
+  wait(6s)
+  expect names(tab).size == 1 and tab.stored(:local, storage_key) == text
+}
+
 type Way = scene | link | shelf
 
 // Each of these opens Untouched ground.

@@ -89,15 +89,25 @@ fn title_of(opening: Opening) -> Text {
 action ask_to_open(opening: Opening) {
   restart if running
 
-  is_agreed = await dialog.confirm(
-    "Start over with {title_of(opening)}?",
-    detail: "All that you've carved or named here will be lost, and Undo can't bring it back.",
-    accept: "Discard my carving",
-    decline: "Keep carving",
-    is_destructive: true,
-  )
+  is_agreed = await agrees_to_discard(opening)
   if opening is :link(_) { sharing.forget_link() }
   if is_agreed { @requests.push(:discard_for(opening)) }
+}
+
+// A yes about this tab's carving doesn't cover any that another has kept meanwhile.
+fn agrees_to_discard(opening: Opening) -> Bool {
+  loop {
+    is_elsewhere = keeping.is_carved_elsewhere()
+    place = if is_elsewhere { "here, or in the park that another tab has kept," } else { "here" }
+    is_agreed = await dialog.confirm(
+      "Start over with {title_of(opening)}?",
+      detail: "All that you've carved or named {place} will be lost, and Undo can't bring it back.",
+      accept: "Discard my carving",
+      decline: "Keep carving",
+      is_destructive: true,
+    )
+    if not is_agreed or is_elsewhere or not keeping.is_carved_elsewhere() { return is_agreed }
+  }
 }
 
 pub fn toggle(chosen: Pace) {
@@ -212,7 +222,10 @@ fn grant_requests(edit world: World) {
   var has_acted = false
   for request in replace(edit @requests, []) {
     match request {
-      :open(opening) if world.must_ask(request) => ask_to_open(opening)
+      :open(opening) if world.must_ask(request) or keeping.is_carved_elsewhere() => {
+        ask_to_open(opening)
+        continue
+      }
       :open(:link(_)) => sharing.forget_link()
       :give_words(vent, _) if not world.has_vent(vent) =>
         toasts.show("That vent has gone, so nothing was named.", kind: :warning)

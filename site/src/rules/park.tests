@@ -335,3 +335,38 @@ test "a kept park whose vents aren't those of its rock is refused" {
   expect Park.from_stand_in(kept) is not none
   expect Park.from_stand_in(KeptPark { ..kept, vents: Vents(Scene.giant.rock()) }) is none
 }
+
+// A passage straight down, over one dab of hot rock.
+fn park_over_dab(tool: Tool, depth: Int, dab: Int) -> Park {
+  var park = Park(Scene.untouched.rock())
+  park.drag(tool, (66, 0), (66, depth))
+  park.drag(:heat, (66, dab), (66, dab))
+  park
+}
+
+// Runs on, and expects no part of a mouth to be held down for ten seconds on end. With no jet,
+// that's to be over 1.5 bar, or to be water at 104 °C from which no steam gets out.
+fn Park.expect_open_mouths(edit self, seconds: Int) {
+  var pressed = List.filled(grid.columns, 0), unboiled = List.filled(grid.columns, 0)
+  for _ in 0..seconds * ticks_per_second {
+    @tick()
+    for vent in @vents.all {
+      for outlet in vent.outlets {
+        (k, cell) = (outlet.column, @ground.waters.cells[outlet.column])
+        is_pressed = cell.pressure() > bar / 2 and outlet.latest.height < 30
+        is_unboiled =
+          cell.water > 500_000 and cell.temperature() > 104_000 and outlet.outflow.steam == 0
+        pressed[k] = if is_pressed { pressed[k] + 1 } else { 0 }
+        unboiled[k] = if is_unboiled { unboiled[k] + 1 } else { 0 }
+        expect pressed[k] < 10 * ticks_per_second and unboiled[k] < 10 * ticks_per_second
+      }
+    }
+  }
+}
+
+test "water on top of a throat full of steam is near one bar, and boils" {
+  set_time_limit(120s)
+  (tool, depth, dab) = each((Tool.throat, 10, 18), (Tool.throat, 4, 13), (Tool.chamber, 12, 18))
+  var park = park_over_dab(tool, depth, dab)
+  park.expect_open_mouths(600)
+}

@@ -99,6 +99,10 @@ pub spec fn is_phase_step(before: Cell, after: Cell) -> Bool {
 pub fn Cell.change_phase(edit self) {
   claim is_phase_step(old self, self)
 
+  // Losing steam lowers the pressure, but never so far that the cell ought to be boiling, unless a
+  // single gram does it.
+  claim if @steam < old @steam - 1 { @temperature() <= boiling_point(@pressure()) }
+
   superheat = @temperature() - boiling_point(@pressure())
   spare_heat = superheat * @heat_capacity() / degree
   boiled = (spare_heat / (latent_heat * settling_steps)).clamp(-@steam, @water)

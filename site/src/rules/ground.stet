@@ -74,6 +74,9 @@ pub fn Ground.tick(edit self) -> List<Discharge> {
   claim Ground.change_phases.calls.size == 8
   claim never uses Waters.change_phase except [Ground.change_phases]
 
+  // A cell is only seen once what flowed into it has had that turn, which is how the flow sees it.
+  claim after Flow.step returned _ { Ground.change_phases called }
+
   var discharges = List.filled(columns, Discharge {})
   exchange.step(@hollows, edit @waters)
   for _ in 0..exchange.steps_between {

@@ -370,3 +370,19 @@ test "water on top of a throat full of steam is near one bar, and boils" {
   var park = park_over_dab(tool, depth, dab)
   park.expect_open_mouths(600)
 }
+
+type Depth = Int where 2 <= it <= 14
+type Gap = Int where 4 <= it <= 10
+type Ditch = Int where 0 <= it <= 5
+
+test "however steam comes up under a mouth, its water isn't held down" (
+  is_wide: Bool,
+  depth: Depth,
+  gap: Gap,
+  ditch: Ditch,
+) {
+  set_time_limit(120s)
+  var park = park_over_dab(if is_wide { :chamber } else { :throat }, depth, depth + gap)
+  park.drag(:throat, (66, 0), (66 + ditch, 0))
+  park.expect_open_mouths(70)
+}

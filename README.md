@@ -85,6 +85,7 @@ Masses are whole grams, and heat is whole calories. The park moves on in ticks, 
 - **Solid rock holds no water or steam,** however it's recarved.
 - **Boiling a gram takes 540 calories, and condensing it returns 540.** The cells' heat, with their steam's latent heat, always equals a running account of what has come in and gone out. Neither boiling nor moving water or heat between cells ever changes that account.
 - **A cell boils only above the boiling point for its pressure,** and condenses only below it. Three degrees past that point, it always does so if it has any water or steam to change. That holds for every cell at each of a tick's eight steps, and nothing else makes or condenses steam.
+- **Condensing never overshoots,** to leave a cell above its boiling point, unless a single gram does it. And a tick never ends between water's moving and its turn to boil or condense.
 - **A cell's temperature is its heat shared among its water, steam and walls. Its pressure is half its own water's weight, plus the push of any overfilling,** by the formula in cell.stet. More water or steam never lowers it.
 - **More pressure never lowers the boiling point,** which is 100 °C in the open air.
 
@@ -122,6 +123,7 @@ These are **proved** of links, kept parks and the shelf:
 The proofs stop short of these, which are **only tested**:
 
 - The cells' pressures add up, so that the pressure in still water is the weight above it. It builds evenly in a sealed chamber, though a running crack can knock it to about 50 bar for a moment. Up to 40 bar, the boiling points are within about four degrees of a steam table's.
+- A mouth with no jet never stays above 1.5 bar for ten seconds, and water that's too hot for the open air boils there.
 - How much water and heat move, and where to. Deep water passes 100 °C and then flashes. The same chamber makes a pool, a geyser or a steam vent, depending on its depth.
 - That a sample is true to the water: which column a jet is counted at, how high it goes, how much of it is steam, and how hot it is. It's proved that a vent with nothing coming out has no jet or steam.
 - Which character a vent has within its kind, such as a hot or a warm pool, and which name it gets where several are earned. The rest of "How a vent is named", including that a settled vent keeps its name, and that a new cycle gets another.

@@ -74,7 +74,13 @@ test "a park that was put away before vents had words still opens, and goes on a
   expect lanes(restored).map(lane => lane.name) == ["Surprise Geyser"]
   run(edit world, 20)
   run(edit restored, 20)
-  expect_alike(restored, world)
+
+  // Its first 45 seconds were run by an older program, so its water isn't the same to the gram.
+  expect restored.park.ground.rock == world.park.ground.rock
+  expect restored.hand.strokes == world.hand.strokes and restored.hand.has_carved
+  expect restored.park.vents.all[0].record.eruptions == world.park.vents.all[0].record.eruptions
+  expect lanes(restored).map(lane => (lane.name, lane.evidence))
+    == lanes(world).map(lane => (lane.name, lane.evidence))
 }
 
 test "a crack that's kept partway up runs on, and closes with its chamber" {

@@ -21,7 +21,7 @@ pub const lining = 30_000
 const give = 20_000
 
 // Each step closes this fraction of the gap to the boiling point. Any faster, and the new steam's
-// own pressure would overshoot it.
+// own pressure would overshoot it by more at each step.
 const settling_steps = 150
 
 // `heat` is what a thermometer feels, counted from freezing. It leaves out the steam's latent heat.
@@ -103,12 +103,19 @@ pub fn Cell.change_phase(edit self) {
   // single gram does it.
   claim if @steam < old @steam - 1 { @temperature() <= boiling_point(@pressure()) }
 
-  superheat = @temperature() - boiling_point(@pressure())
-  spare_heat = superheat * @heat_capacity() / degree
-  boiled = (spare_heat / (latent_heat * settling_steps)).clamp(-@steam, @water)
-  @water -= boiled
-  @steam += boiled
-  @heat -= boiled * latent_heat
+  spare_heat = @superheat() * @heat_capacity() / degree
+  var boiled = (spare_heat / (latent_heat * settling_steps)).clamp(-@steam, @water)
+
+  // In a full cell, a few grams of steam make all the pressure that's condensing them.
+  while boiled < -1 and @after_boiling(boiled).superheat() > 0 { boiled /= 2 }
+  self = @after_boiling(boiled)
+}
+
+fn Cell.superheat(self) -> Int { @temperature() - boiling_point(@pressure()) }
+
+// A negative number of grams condenses them.
+fn Cell.after_boiling(self, grams: Int) -> Cell {
+  Cell { water: @water - grams, steam: @steam + grams, heat: @heat - grams * latent_heat }
 }
 
 // Removes this much water and steam, or all that there is, along with their share of the heat.

@@ -78,10 +78,10 @@ pub fn Ground.tick(edit self) -> List<Discharge> {
   claim after Flow.step returned _ { Ground.change_phases called }
 
   var discharges = List.filled(columns, Discharge {})
-  exchange.step(@hollows, edit @waters)
-  for _ in 0..exchange.steps_between {
-    @change_phases()
+  for step in 0..exchange.steps_between {
     @flow.step(@hollows, edit @waters, edit discharges)
+    if step == 0 { exchange.step(@hollows, edit @waters) }
+    @change_phases()
   }
 
   @waters.soak_in(@waters.air / (20 * ticks_per_second))

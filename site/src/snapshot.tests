@@ -83,6 +83,21 @@ test "a park that was put away before vents had words still opens, and goes on a
     == lanes(world).map(lane => (lane.name, lane.evidence))
 }
 
+// A throat that sprays nearly two meters, as it was kept when that could be called a dry hole.
+const thirsty_hole: [u8] = embed "thirsty_hole.park"
+
+test "a pouring vent that was put away as a dry hole still opens, and is soon a spouter" {
+  set_time_limit(120s)
+  var world = World.resume(Snapshot.unpack(thirsty_hole) else panic("it can be read"))
+  expect lanes(world).map(lane => lane.name) == ["Thirsty Hole"]
+  for _ in 0..240 {
+    run(edit world, 1)
+    expect lanes(world).map(lane => lane.name) == ["Tireless Spouter"]
+  }
+
+  expect lanes(reloaded(world))[0].evidence == "Perpetual spouter, 1 m"
+}
+
 test "a crack that's kept partway up runs on, and closes with its chamber" {
   set_time_limit(120s)
   var world = World(:untouched)

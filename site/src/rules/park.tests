@@ -1,4 +1,5 @@
 import ./boiling { bar }
+import ./flow
 import ./grid { Place }
 import ./ground { ticks_per_second }
 import ./naming { Kind }
@@ -385,4 +386,29 @@ test "however steam comes up under a mouth, its water isn't held down" (
   var park = park_over_dab(if is_wide { :chamber } else { :throat }, depth, depth + gap)
   park.drag(:throat, (66, 0), (66 + ditch, 0))
   park.expect_open_mouths(70)
+}
+
+test "a throat that sprays under three meters is a spouter for good, and never a dry hole" {
+  set_time_limit(120s)
+  (depth, dab) = each((14, 19), (6, 12))
+  var park = park_over_dab(:throat, depth, dab)
+  expect not park.names_until(240).any(name => name.ends_with("Hole"))
+  expect park.names_until(600) == ["Tireless Spouter"]
+}
+
+test "a shaft that pours out its water with under a meter of spray is a pool" {
+  set_time_limit(120s)
+  var park = park_over_dab(:chamber, 10, 12)
+  expect not park.names_until(240).any(name => name.ends_with("Hole"))
+  expect park.names_until(600) == ["Sapphire Pool"]
+}
+
+test "a throat whose water is all drawn off by its neighbor is a dry hole" {
+  set_time_limit(120s)
+  var park = park_with_throat(30)
+  park.drag(:throat, (50, 0), (50, 20))
+  park.drag(:throat, (50, 20), (66, 30))
+  park.run_until(300)
+  expect park.vents.all[0].outflow == flow.Discharge {}
+  expect park.vents.all.map(vent => vent.name) == ["Thirsty Hole", "Tireless Spouter"]
 }

@@ -1,7 +1,7 @@
 // Words for claims about what a vent has done. `seen` is every sample since it opened, at five a
 // second. These follow README.md, in plain numbers, and share nothing with the code that they
 // check.
-import ./naming { Character }
+import ./naming { Character, Kind }
 import ./record { Activity, Eruption, Sample }
 
 // A jet counts once it's three meters high.
@@ -86,6 +86,22 @@ pub spec fn has_long_jet(seen: [Sample], is_steam: Bool) -> Bool {
       and jet.end - jet.start > 200
       and passes_for(is_steam, jet, seen)
   }
+}
+
+// Whether each sample of the last 40 seconds has had spray a meter high.
+pub spec fn has_sprayed(seen: [Sample]) -> Bool {
+  seen.size >= 200 and every sample in lately(seen, 40) { sample.height >= 10 }
+}
+
+// Whether anything has risen out of a vent in the last minute, however low.
+pub spec fn has_poured(seen: [Sample]) -> Bool {
+  any sample in lately(seen, 60) { sample.height > 0 }
+}
+
+// A vent isn't dry while water comes out of it, nor a pool or undecided while it goes on spraying.
+pub spec fn is_true_to_outflow(kind: Kind, seen: [Sample]) -> Bool {
+  (if has_poured(seen) { kind != :hole })
+    and (if has_sprayed(seen) { kind is :spouter | :steam_vent | :geyser })
 }
 
 // The least that a vent has to be doing to be given a character, or to renew it. A geyser's rule is

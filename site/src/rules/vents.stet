@@ -7,8 +7,8 @@ import ./grid { Column, columns }
 import ./ground { ticks_per_second }
 import ./hindsight
 import ./history {
-  earns, ends_in_endless_jet, has_kept_on, has_lapsed, has_stopped, is_geyser, is_jet, lately,
-  spent,
+  earns, ends_in_endless_jet, has_kept_on, has_lapsed, has_stopped, is_geyser, is_jet,
+  is_true_to_outflow, lately, spent,
 }
 import ./naming { Character, is_name_for, plain_name }
 import ./openings { is_opening }
@@ -258,6 +258,7 @@ spec fn has_sampled(was: Vent, vent: Vent, cells: [Cell]) -> Bool {
   vent.record.seen == was.record.seen + [sample_of(was.unrecorded, cells[was.first..was.last + 1])]
     and vent.name == (if vent.character == was.character { was.name } else { "" })
     and (vent.id, vent.first, vent.last) == (was.id, was.first, was.last)
+    and is_true_to_outflow(vent.character.kind, vent.record.seen)
     and vent.words == was.words
     and identical(vent.outflow, was.outflow)
     and vent.unrecorded == Discharge {}
@@ -282,6 +283,9 @@ fn sample_of(out: Discharge, mouth: [Cell]) -> Sample {
   require not mouth.is_empty()
 
   claim if mouth is [cell] { result.celsius == cell.temperature() / 1000 }
+
+  // No water leaves unnoticed.
+  claim if out.water > 0 { result.height > 0 and result.activity != :dry }
 
   // Heat alone is never taken for a jet or for steam.
   claim if out.water == 0 and out.steam == 0 {
@@ -312,6 +316,9 @@ fn sample_of(out: Discharge, mouth: [Cell]) -> Sample {
 fn Vent.note(edit self, sample: Sample) {
   claim @record.seen == old @record.seen + [sample]
   claim @name == if @character == old @character { old @name } else { "" }
+
+  // This isn't a claim of the type, since a park that an older program kept may not meet it yet.
+  claim is_true_to_outflow(@character.kind, @record.seen)
 
   // A geyser stays one through a later jet, until that's endless.
   claim if old @character.kind == :geyser
@@ -522,7 +529,8 @@ spec fn was_among(vent: Vent, vents: [Vent]) -> Bool {
 }
 
 // Whether a vent has taken in all that left each of its columns. On every sixth tick, that and what
-// it was holding become a sample. Its name changes only if its character does.
+// it was holding become a sample, which its kind is then true to. Its name changes only if its
+// character does.
 spec fn has_watched(
   was: Vent,
   vent: Vent,
@@ -538,11 +546,13 @@ spec fn has_watched(
     and is_total_of(vent.outflow, discharges[vent.first..vent.last + 1])
     and (if vent.character == was.character { vent.name == was.name })
     and if is_sampled {
-      vent.unrecorded == Discharge {} and any out: Discharge {
-        is_total_of(out, [was.unrecorded, vent.outflow])
-          and vent.record.seen
-            == was.record.seen + [sample_of(out, cells[vent.first..vent.last + 1])]
-      }
+      is_true_to_outflow(vent.character.kind, vent.record.seen)
+        and vent.unrecorded == Discharge {}
+        and any out: Discharge {
+          is_total_of(out, [was.unrecorded, vent.outflow])
+            and vent.record.seen
+              == was.record.seen + [sample_of(out, cells[vent.first..vent.last + 1])]
+        }
     } else {
       is_total_of(vent.unrecorded, [was.unrecorded, vent.outflow])
         and vent.record.seen == was.record.seen

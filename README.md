@@ -71,9 +71,11 @@ Apart from a visitor's words, a name comes only from what the vent has been seen
 - **Nobody can tell whether a first jet will stop.** During that one, a vent may be called a steam vent after about 20 seconds of steam, and is called a steam vent or a spouter after 40 seconds, even if it turns out to be a geyser.
 - **A jet that played for more than three minutes isn't an eruption.** It doesn't make the vent a geyser, or count as its longest. If it had turned a geyser into a steam vent or a spouter, the next jet is a first jet again.
 - **A jet that never stops is a steam vent if it's steam for most of the time,** and otherwise a spouter. Between 47 and 53 percent, it keeps the name that it has.
+- **Spray that's a meter high or more for 40 unbroken seconds makes a spouter,** or a steam vent if it's steam for half of the last 20, unless the vent is a geyser. It needn't be three meters high, since it's no eruption. A spouter keeps that name down to 0.8 m, and a steam vent while it steams for a fifth of the time.
+- **Any water that comes out counts as water in the mouth,** so a vent that only pours is a pool. No vent is a dry hole within a minute of any water or spray coming out.
 - **A vent that has gone on in the same way for four minutes has one name, and keeps it.** That covers any cycle of two minutes or less, and a cycle that earns several names by turns keeps one of them. It also covers hovering about a line between two names: within 2 °C, five percent of the time, or about a second or a meter of an eruption. A geyser's four minutes run from the first whole eruption of its rhythm.
 - **A lasting change earns a new name,** within three minutes for a pool, a steam vent, a spouter or a dry hole. A pool loses its name at once to a jet, and after about 20 seconds of steady steam. In a vent's first two minutes, while it fills and warms, its name follows it closely.
-- **A steam vent reads "stopped" after 20 seconds with neither a jet nor steam,** and a spouter after 20 with no jet. Each keeps its name until it has earned another.
+- **A steam vent reads "stopped" after 20 seconds with neither a jet nor steam,** and a spouter after 20 with no spray of 0.8 m. Each keeps its name until it has earned another.
 - **A geyser that falls quiet is waited for** twice as long as the longest of its last five intervals, or 100 seconds if it has erupted only once. The wait is at least 20 seconds, and at least any interval in the two minutes up to its last eruption, but never more than four minutes. This wait, and the time that a geyser's jet is given to stop, can outlast the three and four minutes above.
 - **A vent keeps its record as its mouth is reshaped.** Where two mouths are joined, the one that has been watched longer is kept, or the left one if they're as old. Where one is cut in two, the part over its throat is kept, and the other is a new vent.
 
@@ -93,7 +95,7 @@ This is **proved** of the rock that Undo works out:
 
 - **Only the stroke's cells change, and those of any crack whose beginning is closed.** The stroke's cells go back as they were, unless a crack holds them open. The water's totals hold through Undo, as through any recarving.
 
-These are **proved** of the vents. A vent's record is made of samples, five to a second, and these rules take the samples as true. A vent "holds water" while the middle of its mouth is over a quarter full, with no jet or steam.
+These are **proved** of the vents. A vent's record is made of samples, five to a second, and these rules take the samples as true. A vent "holds water" while the middle of its mouth is over a quarter full or any water is leaving it, with no jet or steam.
 
 - **Each opening at the surface is one vent, and all that erupts is recorded.** Whatever goes into the air is counted at some open column, unless a fill squeezed it out. Each sample is made from all that was counted at the vent's columns.
 - **A vent's record never goes to one that didn't overlap it,** and widening a vent never leaves it with a shorter record.
@@ -101,12 +103,13 @@ These are **proved** of the vents. A vent's record is made of samples, five to a
 - **A vent is a geyser just when "How a vent is named" says so.** That's from the end of a jet of three minutes or less until its wait runs out, and again during any later jet. A jet that passes both 40 seconds and twice the longest earlier eruption makes it a steam vent or a spouter at once.
 - **No vent is a geyser after four minutes without a jet,** and its record then has no eruptions.
 - **Any other kind has been earned within the last two minutes.**
-  - A spouter had a jet of over 40 seconds that was steam for under 53% of the time. That's measured over the latest part of the jet: from half to all of its last two minutes.
+  - A spouter had a jet of over 40 seconds that was steam for under 53% of the time. That's measured over the latest part of the jet: from half to all of its last two minutes. Or it sprayed 0.8 m for 40 seconds, and was steam for under 55% of the last 20.
   - A steam vent had such a jet with 47% or more, or steamed for a fifth of 20 seconds.
-  - A quiet pool held water for 70% of 20 seconds, or if it ebbs, at some time in a minute.
+  - A quiet pool held water for 70% of 20 seconds. If it ebbs, it held some or had something come out at some time in a minute.
   - A dry hole held water for under 5% of a minute, and steamed for under 30% of 20 seconds.
 - **No vent is a quiet pool or a dry hole within 20 seconds of a jet,** or after 20 seconds of steady steam. A vent is only left undecided in its first 40 seconds, or within 20 seconds of a jet.
-- **Three minutes of one thing give a vent that kind,** unless it's a geyser whose wait hasn't run out. That covers being dry, holding water or steaming with no jet, and an unbroken jet of steam or of water.
+- **No vent is a dry hole within a minute of water leaving it, and one that has sprayed a meter for 40 seconds is a spouter, a steam vent or a geyser.** That holds after every sample, so a park that an older program kept meets it a fifth of a second after it goes on.
+- **Three minutes of one thing give a vent that kind,** unless it's a geyser whose wait hasn't run out. That covers being dry with nothing coming out, holding water with under 0.8 m of spray, steaming with no jet, and an unbroken jet of steam or of water.
 - **No two vents share a name, and each name goes with its vent's character,** such as a hot pool or a fitful geyser. If the vent has a visitor's words, its name begins with those and its kind's noun instead. A name changes only when the character or the words do. The page is handed each vent's own name, words and kind.
 - **A vent's words stay with its record,** through every tick and every recarving, and are lost with it. A new vent has none. That a mouth keeps its record when it's narrowed or cut in two is only tested, and the wrong part can get it (REVIEWS.md).
 - **Giving words changes that vent's words and name, and nothing else in the park.** The name is just the words and the noun, unless another vent already has it. A change marks the park as carved, and adds no stroke.

@@ -65,11 +65,13 @@ fn had_earned(character: Character, record: Record, ago: Size) -> Bool {
   samples = record.samples[..record.samples.size - ago]
   (brimming, steaming) = (count(samples, :brimming, 20), count(samples, :steaming, 20))
   match character {
-    :spouter => had_long_jet(record, ago, false)
-    :loud_steam => had_long_jet(record, ago, true) or steaming >= 90
+    :spouter =>
+      had_long_jet(record, ago, false) or (naming.is_spraying(samples, margin: 2) and steaming < 55)
+    :loud_steam => had_long_jet(record, ago, true)
+      or steaming >= (if naming.is_spraying(samples) { 50 } else { 90 })
     :soft_steam => steaming >= 20
     :hot_pool | :warm_pool | :cold_pool => brimming >= 70
-    :ebbing_pool => count(samples, :brimming, 60) > 0 and brimming < 80 and steaming < 30
+    :ebbing_pool => naming.has_had_water(samples) and brimming < 80 and steaming < 30
     :hole => record.age - ago > 200 and count(samples, :brimming, 60) < 15 and steaming < 30
     else => true
   }

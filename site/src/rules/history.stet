@@ -88,9 +88,9 @@ pub spec fn has_long_jet(seen: [Sample], is_steam: Bool) -> Bool {
   }
 }
 
-// Whether each sample of the last 40 seconds has had spray a meter high.
-pub spec fn has_sprayed(seen: [Sample]) -> Bool {
-  seen.size >= 200 and every sample in lately(seen, 40) { sample.height >= 10 }
+// Whether each sample of the last 40 seconds has had spray this many decimeters high.
+pub spec fn has_sprayed(seen: [Sample], height: Int) -> Bool {
+  seen.size >= 200 and every sample in lately(seen, 40) { sample.height >= height }
 }
 
 // Whether anything has risen out of a vent in the last minute, however low.
@@ -101,7 +101,7 @@ pub spec fn has_poured(seen: [Sample]) -> Bool {
 // A vent isn't dry while water comes out of it, nor a pool or undecided while it goes on spraying.
 pub spec fn is_true_to_outflow(kind: Kind, seen: [Sample]) -> Bool {
   (if has_poured(seen) { kind != :hole })
-    and (if has_sprayed(seen) { kind is :spouter | :steam_vent | :geyser })
+    and (if has_sprayed(seen, 10) { kind is :spouter | :steam_vent | :geyser })
 }
 
 // The least that a vent has to be doing to be given a character, or to renew it. A geyser's rule is
@@ -111,11 +111,13 @@ pub spec fn earns(character: Character, seen: [Sample]) -> Bool {
 
   (brimming, steaming) = (spent(seen, :brimming, 20), spent(seen, :steaming, 20))
   match character {
-    :spouter => has_long_jet(seen, false)
-    :loud_steam => has_long_jet(seen, true) or steaming >= 90
+    :spouter => has_long_jet(seen, false) or (has_sprayed(seen, 8) and steaming < 55)
+    :loud_steam =>
+      has_long_jet(seen, true) or steaming >= (if has_sprayed(seen, 10) { 50 } else { 90 })
     :soft_steam => steaming >= 20
     :hot_pool | :warm_pool | :cold_pool => brimming >= 70
-    :ebbing_pool => spent(seen, :brimming, 60) > 0 and brimming < 80 and steaming < 30
+    :ebbing_pool =>
+      (spent(seen, :brimming, 60) > 0 or has_poured(seen)) and brimming < 80 and steaming < 30
     :hole => seen.size > 200 and spent(seen, :brimming, 60) < 15 and steaming < 30
     else => true
   }
@@ -126,4 +128,9 @@ pub spec fn has_kept_on(seen: [Sample], activity: Activity, has_jet: Bool) -> Bo
   seen.size >= 900 and every k in seen.size - 900..seen.size {
     seen[k].activity == activity and is_jet(seen[k]) == has_jet
   }
+}
+
+// Whether nothing has risen this many decimeters in the last three minutes.
+pub spec fn has_kept_under(seen: [Sample], height: Int) -> Bool {
+  every k in max(seen.size - 900, 0)..seen.size { seen[k].height < height }
 }

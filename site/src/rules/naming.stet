@@ -1,10 +1,10 @@
 // Names a vent from its record, and from any words that the visitor has put on it. Nothing here can
 // see the shape of the plumbing.
 import unicode
-import ./history { earns, is_geyser }
+import ./history { earns, has_poured, has_sprayed, is_geyser, is_true_to_outflow, spent }
 import ./record {
-  Activity, Eruption, Record, intervals_of, least_eruption_height, longest_cycle, longest_pause,
-  samples_per_second, watch_seconds,
+  Activity, Eruption, Record, Sample, intervals_of, least_eruption_height, least_spray_height,
+  longest_cycle, longest_pause, samples_per_second, watch_seconds,
 }
 
 pub table Kind | label: Str {
@@ -41,21 +41,25 @@ const guessed_interval = 50 * samples_per_second
 
 // The lines between characters. A share is a percentage of the time.
 const steady_steam_share = 90
+const steamy_spray_share = 50
 const soft_steam_share = 25
 const pool_share = 75
 const hot_celsius = 60
 const warm_celsius = 25
 const ebb_seconds = 60
+const spray_seconds = 40
 const quick_interval = 16 * samples_per_second
 
 // A vent that's no further than this past a line is only hovering about it.
 const celsius_margin = 2
 const share_margin = 5
+const spray_margin = 2
 
 // How a vent looks just now. Its name is slower to change, as `keeps` decides.
 pub fn character_of(record: Record) -> Character {
   claim (result.kind == :geyser) == is_geyser(record.eruptions, record.seen)
   claim if not record.has_endless_jet() { earns(result, record.seen) }
+  claim is_true_to_outflow(result.kind, record.seen)
 
   // Nothing is called a geyser until a jet has been seen to stop within three minutes.
   claim if result.kind == :geyser {
@@ -76,10 +80,13 @@ pub fn character_of(record: Record) -> Character {
   }
 
   if geyser_character(record) is some(geyser) { return geyser }
-  if record.share_of(:steaming) >= steady_steam_share {
+  has_spray = is_spraying(record.samples)
+  least_steam = if has_spray { steamy_spray_share } else { steady_steam_share }
+  if record.share_of(:steaming) >= least_steam {
     return if highest_lately(record) >= 100 { :loud_steam } else { :soft_steam }
   }
 
+  if has_spray { return :spouter }
   if has_jetted(record) { :unknown } else { quiet_character(record) }
 }
 
@@ -128,7 +135,7 @@ fn quiet_character(record: Record) -> Character {
   may_be_filling = record.age <= 2 * watch_seconds * samples_per_second
   if may_be_filling { return :unknown }
   if record.share_of(:steaming) >= soft_steam_share { return :soft_steam }
-  if has_held_water(record) { :ebbing_pool } else { :hole }
+  if has_had_water(record.samples) { :ebbing_pool } else { :hole }
 }
 
 // Whether a vent keeps the character that it has `held`, though it's now `seen` to have another.
@@ -151,12 +158,15 @@ pub fn keeps(held: Character, seen: Character, absence: Int, record: Record) -> 
 // Whether a character has to go at once, from a vent that's neither a geyser nor an endless jet.
 // Only livelier behavior refutes one, so that two can't refute each other by turns.
 fn is_refuted(held: Character, record: Record) -> Bool {
-  is_lively = has_jetted(record) or record.share_of(:steaming) >= steady_steam_share
+  has_spray = is_spraying(record.samples)
+  is_lively = has_spray or has_jetted(record) or record.share_of(:steaming) >= steady_steam_share
   match held.kind {
     :unknown | :geyser => true
-    :spouter | :steam_vent => held == :soft_steam and has_jetted(record)
+    :spouter => false
+    :steam_vent => (held == :soft_steam and has_jetted(record))
+      or (has_spray and not nearly_suits(:soft_steam, record))
     :pool => is_lively
-    :hole => is_lively or record.share_of(:brimming) >= pool_share
+    :hole => is_lively or record.share_of(:brimming) >= pool_share or has_risen(record.samples)
   }
 }
 
@@ -173,8 +183,11 @@ pub fn nearly_suits(held: Character, record: Record, degrees: Int = 0) -> Bool {
     :hot_pool => may_be_full and high >= hot_celsius
     :warm_pool => may_be_full and high >= warm_celsius and low < hot_celsius
     :cold_pool => may_be_full and low < warm_celsius
+    :spouter => is_spraying(record.samples, margin: spray_margin)
+      and steaming < steamy_spray_share + share_margin
     :soft_steam => steaming >= soft_steam_share - share_margin
-    :ebbing_pool => may_be_calm and brimming < pool_share + share_margin and has_held_water(record)
+    :ebbing_pool =>
+      may_be_calm and brimming < pool_share + share_margin and has_had_water(record.samples)
     :hole => may_be_calm and record.share_of(:brimming, seconds: ebb_seconds) < share_margin
     else => false
   }
@@ -218,8 +231,25 @@ fn has_jetted(record: Record) -> Bool {
   record.latest(watch_seconds).any(sample => sample.height >= least_eruption_height)
 }
 
-fn has_held_water(record: Record) -> Bool {
-  record.latest(ebb_seconds).any(sample => sample.activity == :brimming)
+// Whether these samples end in unbroken spray. `margin` lowers the line by that many decimeters.
+pub fn is_spraying(samples: [Sample], margin: Int = 0) -> Bool {
+  claim result == has_sprayed(samples, 10 - margin)
+
+  first = samples.size - spray_seconds * samples_per_second
+  first >= 0 and samples[first..].all(sample => sample.height >= least_spray_height - margin)
+}
+
+// Whether water has stood in the mouth, or anything has risen from it, in their last minute.
+pub fn has_had_water(samples: [Sample]) -> Bool {
+  claim result == (spent(samples, :brimming, 60) > 0 or has_poured(samples))
+
+  last_minute(samples).any(sample => sample.activity == :brimming) or has_risen(samples)
+}
+
+fn has_risen(samples: [Sample]) -> Bool { last_minute(samples).any(sample => sample.height > 0) }
+
+fn last_minute(samples: [Sample]) -> [Sample] {
+  samples[max(samples.size - ebb_seconds * samples_per_second, 0)..]
 }
 
 fn highest_lately(record: Record) -> Int {
@@ -287,8 +317,9 @@ pub fn evidence(kind: Kind, record: Record) -> Text {
         intervals_of(record.eruptions).last() else return "{kind.label}, {meters} m, seen once"
       "{kind.label}, {meters} m, every {interval / samples_per_second} s"
     }
-    :spouter if not has_jetted(record) => "{kind.label}, stopped"
-    :spouter => "{kind.label}, {highest_lately(record) / 10} m"
+    :spouter if highest_lately(record) < least_spray_height - spray_margin =>
+      "{kind.label}, stopped"
+    :spouter => "{kind.label}, {max(highest_lately(record) / 10, 1)} m"
     :steam_vent if not has_jetted(record) and record.share_of(:steaming) == 0 =>
       "{kind.label}, stopped"
     :steam_vent | :pool => "{kind.label}, {record.mean_celsius(watch_seconds)} °C"

@@ -2,6 +2,7 @@ import ./record { Sample, samples_kept }
 import ./shelf
 
 const jet = Sample { activity: :spouting, height: 125, celsius: 99 }
+const spray = Sample { activity: :brimming, height: 10, celsius: 99 }
 const calm = Sample { activity: :brimming, celsius: 70 }
 
 // Each part is a sample, and the seconds that it lasts.
@@ -37,6 +38,16 @@ test judge {
   [(jet, 100), (calm, 1), (jet, 100), (calm, 20)] => :hot_pool
   [(jet, 170), (calm, 9), (jet, 170), (calm, 9), (jet, 190), (calm, 9), (jet, 339)] => :fitful_geyser
   [(jet, 170), (calm, 9), (jet, 170), (calm, 9), (jet, 190), (calm, 9), (jet, 341)] => :spouter
+  [(spray, 39)]                              => :hot_pool
+  [(spray, 40)]                              => :spouter
+  [(Sample { ..spray, height: 9 }, 200)]     => :hot_pool
+  [(spray, 100), (calm, 1), (spray, 39)]     => :hot_pool
+  [(spray, 31), (Sample { ..spray, activity: :steaming }, 9)] => :spouter
+  [(spray, 30), (Sample { ..spray, activity: :steaming }, 10)] => :soft_steam
+  [(spray, 200), (jet, 5)]                   => :spouter
+  [(jet, 5), (spray, 60)]                    => :young_geyser
+  [(Sample { activity: :steaming, height: 1 }, 1), (Sample { activity: :dry }, 59)] => :ebbing_pool
+  [(Sample { activity: :steaming, height: 1 }, 1), (Sample { activity: :dry }, 60)] => :hole
   [(jet, 45)]                                => :spouter
   [(jet, 5), (calm, 20)]                     => :young_geyser
   [(jet, 5), (calm, 1), (jet, 5), (calm, 20)] => :young_geyser
@@ -120,19 +131,24 @@ test "only a recent jet leaves an old vent undecided" (parts: List<(Activity, Bo
   expect character_of(record) != :unknown or record.latest(20).any(sample => sample.height > 0)
 }
 
-test "a steam vent or a spouter has stopped just when 20 seconds have shown nothing of it" (
-  parts: List<(Activity, Bool, Seconds)>,
-) {
-  var record = record_of([(calm, 20)]), since_jet = 20, since_steam = 20
-  for (activity, has_jet, seconds) in parts {
-    for _ in 0..seconds {
-      for _ in 0..5 {
-        record.add(Sample { activity, height: if has_jet { 30 } else { 29 } })
-      }
+table Rise   | height: Int {
+  trickle    | 7
+  low_spray  | 8
+  high_spray | 29
+  eruption   | 30
+}
 
-      since_jet = if has_jet { 0 } else { since_jet + 1 }
+test "a steam vent or a spouter has stopped just when 20 seconds have shown nothing of it" (
+  parts: List<(Activity, Rise, Seconds)>,
+) {
+  var record = record_of([(calm, 20)]), since_spray = 20, since_jet = 20, since_steam = 20
+  for (activity, rise, seconds) in parts {
+    for _ in 0..seconds {
+      for _ in 0..5 { record.add(Sample { activity, height: rise.height }) }
+      since_spray = if rise == :trickle { since_spray + 1 } else { 0 }
+      since_jet = if rise == :eruption { 0 } else { since_jet + 1 }
       since_steam = if activity == :steaming { 0 } else { since_steam + 1 }
-      expect (evidence(:spouter, record) == "Perpetual spouter, stopped") == (since_jet >= 20)
+      expect (evidence(:spouter, record) == "Perpetual spouter, stopped") == (since_spray >= 20)
       expect evidence(:steam_vent, record)
         == if min(since_jet, since_steam) >= 20 {
           "Steam vent, stopped"

@@ -23,6 +23,9 @@ pub const watch_seconds = 20
 // A jet has to reach this many decimeters to count as an eruption.
 pub const least_eruption_height = 30
 
+// Spray is a jet of any height from this many decimeters, so it needn't be an eruption.
+pub const least_spray_height = 10
+
 // A jet that comes back within this many samples is still the same eruption.
 pub const longest_pause = 2 * samples_per_second
 
@@ -41,7 +44,7 @@ const jet_margin = 3
 // Kept parks hold these by their positions.
 pub type Activity = dry | brimming | steaming | spouting
 
-// `height` is the jet's, in decimeters.
+// `height` is the jet's, in decimeters. Water that only runs over the rim gives it 1.
 pub data Sample { activity: Activity, height: Int = 0, celsius: Int = 0 }
 
 // `start` and `end` count samples from when the vent opened.

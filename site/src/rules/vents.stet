@@ -7,8 +7,8 @@ import ./grid { Column, columns }
 import ./ground { ticks_per_second }
 import ./hindsight
 import ./history {
-  earns, ends_in_endless_jet, has_kept_on, has_lapsed, has_stopped, is_geyser, is_jet,
-  is_true_to_outflow, lately, spent,
+  earns, ends_in_endless_jet, has_kept_on, has_kept_under, has_lapsed, has_stopped, is_geyser,
+  is_jet, is_true_to_outflow, lately, spent,
 }
 import ./naming { Character, is_name_for, plain_name }
 import ./openings { is_opening }
@@ -189,8 +189,11 @@ pub Vent is StandIn {
 pub proof fn a_lasting_change_is_named(vent: Vent) {
   spec kind = vent.character.kind
   spec seen = vent.record.seen
-  claim if has_kept_on(seen, :dry, false) { kind is :hole | :geyser }
-  claim if has_kept_on(seen, :brimming, false) { kind is :pool | :geyser }
+  claim if has_kept_on(seen, :dry, false) and has_kept_under(seen, 1) { kind is :hole | :geyser }
+  claim if has_kept_on(seen, :brimming, false) and has_kept_under(seen, 8) {
+    kind is :pool | :geyser
+  }
+
   claim if has_kept_on(seen, :steaming, false) { kind is :steam_vent | :geyser }
   claim if has_kept_on(seen, :steaming, true) { kind is :steam_vent | :geyser }
   claim if has_kept_on(seen, :spouting, true) { kind is :spouter | :geyser }
@@ -296,12 +299,13 @@ fn sample_of(out: Discharge, mouth: [Cell]) -> Sample {
 
   middle = mouth[(mouth.size - 1) / 2]
   has_jet = out.water + out.steam * expansion > full / 5
-  height = if has_jet { (jet_meters(out.speed) * 10.0).to_int_clamped() } else { 0 }
+  thrown = if has_jet { (jet_meters(out.speed) * 10.0).to_int_clamped() } else { 0 }
+  height = if out.water > 0 { max(thrown, 1) } else { thrown }
   activity: Activity = if out.steam > least_steam and out.steam * 5 > out.water {
     :steaming
   } else if height >= least_eruption_height {
     :spouting
-  } else if middle.water > full / 4 {
+  } else if middle.water > full / 4 or out.water > 0 {
     :brimming
   } else {
     :dry

@@ -24,6 +24,7 @@ test "a vent keeps its identity as it's widened, merged and split" {
 const water = Sample { activity: :spouting, height: 125, celsius: 99 }
 const steam = Sample { ..water, activity: :steaming }
 const calm = Sample { activity: :brimming, celsius: 70 }
+const spray = Sample { ..calm, height: 18 }
 const wisp = Sample { activity: :steaming, celsius: 97 }
 const dry = Sample { activity: :dry }
 
@@ -134,16 +135,27 @@ fn Vents.grace(self, has_jet: Bool) -> Int {
   2 * (spans.max() else 0).ceil_div(samples_per_second) + (if has_jet { 2 } else { 120 })
 }
 
-const mixes_of_heights: List<List<Int>> = [[0], [0, 29], [0, 0, 29, 30, 180, 210], [30, 210]]
+const mixes_of_heights: List<List<Int>> = [
+  [0],
+  [0, 29],
+  [0, 0, 29, 30, 180, 210],
+  [30, 210],
+  [0, 0, 1],
+  [7, 9, 10, 10, 29],
+  [10, 29],
+]
+
+fn draw_heights(edit rng: Rng) -> List<Int> { mixes_of_heights[rng.below(mixes_of_heights.size)] }
 
 test "whatever went before, four minutes of any short cycle settle the name" (seed: u64) {
   var rng = random.new(seed), vents = lone_vent()
-  _ = vents.play(draw_parts(edit rng, rng.below(400), mixes_of_heights[rng.below(4)]) + [(calm, 2)])
+  (heights_before, heights) = (draw_heights(edit rng), draw_heights(edit rng))
+  _ = vents.play(draw_parts(edit rng, rng.below(400), heights_before) + [(calm, 2)])
 
   period = [1 + rng.below(120), 120 - rng.below(20)][rng.below(2)]
-  cycle = draw_parts(edit rng, period, mixes_of_heights[rng.below(4)])
+  cycle = draw_parts(edit rng, period, heights)
     .flat_map(((sample, seconds)) => List.filled(seconds, sample))
-  seconds = List.filled_by(720, k => (cycle[k % period], 1))
+  seconds = List.filled_by(max(720, vents.grace(false) + 120), k => (cycle[k % period], 1))
 
   // A geyser's rhythm begins with the first of its eruptions that's seen whole.
   is_jet = seconds.map(part => part.0.height >= 30)
@@ -209,8 +221,12 @@ test "a vent that drifts slowly to and fro across a line keeps its name" {
 // This only holds one way, since an ebbing pool that's quite dry for five minutes has changed.
 expect rides_out([(dry, 1)], [(dry, 49), (calm, 1)])
 
+// So does this, since a pool is renamed once its spray has been a meter high for 40 seconds.
+expect rides_out([(Sample { ..spray, height: 10 }, 1)], [(Sample { ..spray, height: 8 }, 1)])
+
 const steady_ways: List<(List<(Sample, Int)>, Character)> = [
   ([(water, 1)], :spouter),
+  ([(spray, 1)], :spouter),
   ([(steam, 1)], :loud_steam),
   ([(wisp, 1)], :soft_steam),
   ([(Sample { ..calm, celsius: 63 }, 1)], :hot_pool),
@@ -253,6 +269,7 @@ fn soon_after(before: Sample, seconds: Int, after: Sample) -> List<Character> {
 
 test soon_after {
   dry, 200, Sample { ..calm, celsius: 10 }  => [:cold_pool]
+  dry, 200, Sample { ..calm, height: 1 }    => [:ebbing_pool]
   dry, 200, wisp                            => [:soft_steam]
   dry, 200, water                           => [:unknown]
   calm, 200, wisp                           => [:soft_steam]
@@ -393,7 +410,8 @@ fn sampled(grams: Int, steam_grams: Int, speed: F64, standing: Size) -> (Activit
 test sampled {
   0, 0, 0.0, 250_000     => (:dry, 0)
   0, 0, 0.0, 250_001     => (:brimming, 0)
-  200_000, 0, 40.0, 0    => (:dry, 0)
+  1, 0, 0.1, 0           => (:brimming, 1)
+  200_000, 0, 40.0, 0    => (:brimming, 1)
   200_001, 0, 40.0, 0    => (:spouting, 140)
   900_000, 0, 8.5, full  => (:brimming, 29)
   900_000, 0, 8.6, full  => (:spouting, 30)
@@ -434,7 +452,7 @@ test "a wide vent's sample adds up all its columns and all six ticks, and none o
 
 fn reread(kept: KeptVent) -> Vent? { bytes.try_decode<Vent>(bytes.encode(kept)) }
 
-type Doing = water | steam | calm | wisp | dry
+type Doing = water | steam | spray | calm | wisp | dry
 type Spell = Int where 1 <= it <= 200
 type Spells = List<(Doing, Spell)> where it.size <= 5
 
@@ -442,7 +460,7 @@ test "a vent that's kept between any two spells is named as one that wasn't" (sp
   set_time_limit(120s)
   var vents = lone_vent(), restored = lone_vent()
   for (doing, seconds) in spells {
-    parts = [([water, steam, calm, wisp, dry][Int(doing)], Int(seconds))]
+    parts = [([water, steam, spray, calm, wisp, dry][Int(doing)], Int(seconds))]
     expect restored.play(parts) == vents.play(parts)
     restored = bytes.try_decode<Vents>(bytes.encode(restored)) else panic("it can be read")
     expect bytes.encode(restored) == bytes.encode(vents)

@@ -251,3 +251,48 @@ fn take_turn(edit world: World, turn: Turn) {
 fn nameless(world: World) -> List<Lane> {
   lanes(world).map(lane => Lane { ..lane, name: "", words: "" })
 }
+
+fn mouths(world: World) -> List<(Int, Int, Text)> {
+  world.park.vents.all.map(vent => (Int(vent.first), Int(vent.last), vent.name))
+}
+
+// Carves the geyser down from whatever is there, and gives it its words after so many seconds.
+fn add_mabel(edit world: World, seconds: Int) {
+  drag(edit world, :throat, (66, 0), (66, 28))
+  drag(edit world, :chamber, (63, 28), (69, 28))
+  run(edit world, seconds)
+  give(edit world, 0, "Mabel's")
+}
+
+test "a geyser that's walled off from an older pond keeps its words and its trace" {
+  set_time_limit(120s)
+  var world = World(:untouched)
+  drag(edit world, :chamber, (56, 0), (67, 0))
+  add_mabel(edit world, 150)
+  trace = copy lanes(world)[0].water_trace
+  world = reloaded(world)
+  drag(edit world, :fill, (61, 0), (61, 2))
+  expect mouths(world) == [(54, 59, "New Vent"), (63, 69, "Mabel's Geyser")]
+  expect lanes(world)[1].water_trace == trace
+  run(edit world, 60)
+  expect names(world) == ["Shiver Pool", "Mabel's Geyser"]
+}
+
+test "a geyser that's walled off from a pond on its right keeps its words" {
+  set_time_limit(120s)
+  var world = World(:untouched)
+  drag(edit world, :chamber, (65, 0), (76, 0))
+  add_mabel(edit world, 150)
+  drag(edit world, :fill, (71, 0), (71, 2))
+  expect mouths(world) == [(63, 69, "Mabel's Geyser"), (73, 78, "New Vent")]
+}
+
+test "a geyser that's walled off from a ditch to an older pond keeps its words" {
+  set_time_limit(120s)
+  var world = World(:untouched)
+  drag(edit world, :chamber, (54, 0), (54, 0))
+  drag(edit world, :throat, (54, 0), (66, 0))
+  add_mabel(edit world, 100)
+  drag(edit world, :fill, (61, 0), (61, 0))
+  expect mouths(world) == [(52, 59, "New Vent"), (63, 66, "Mabel's Geyser")]
+}

@@ -77,7 +77,8 @@ Apart from a visitor's words, a name comes only from what the vent has been seen
 - **A lasting change earns a new name,** within three minutes for a pool, a steam vent, a spouter or a dry hole. A pool loses its name at once to a jet, and after about 20 seconds of steady steam. In a vent's first two minutes, while it fills and warms, its name follows it closely.
 - **A steam vent reads "stopped" after 20 seconds with neither a jet nor steam,** and a spouter after 20 with no spray of 0.8 m. Each keeps its name until it has earned another.
 - **A geyser that falls quiet is waited for** twice as long as the longest of its last five intervals, or 100 seconds if it has erupted only once. The wait is at least 20 seconds, and at least any interval in the two minutes up to its last eruption, but never more than four minutes. This wait, and the time that a geyser's jet is given to stop, can outlast the three and four minutes above.
-- **A vent keeps its record as its mouth is reshaped.** Where two mouths are joined, the one that has been watched longer is kept, or the left one if they're as old. Where one is cut in two, the part over its throat is kept, and the other is a new vent.
+- **A vent keeps its record as its mouth is reshaped.** Where two mouths are joined, the one that has been watched longer is kept, or the left one if they're as old.
+- **Where a mouth is cut in two, its record and words go with the part that erupted last,** and the other is a new vent. If it hasn't erupted in four minutes, a meter of spray counts instead. Where that doesn't settle it, they go with the part that has the shortest way to the deepest passage, or the left one if that's a tie.
 
 ## The rules
 
@@ -111,7 +112,7 @@ These are **proved** of the vents. A vent's record is made of samples, five to a
 - **No vent is a dry hole within a minute of water leaving it, and one that has sprayed a meter for 40 seconds is a spouter, a steam vent or a geyser.** That holds after every sample, so a park that an older program kept meets it a fifth of a second after it goes on.
 - **Three minutes of one thing give a vent that kind,** unless it's a geyser whose wait hasn't run out. That covers being dry with nothing coming out, holding water with under 0.8 m of spray, steaming with no jet, and an unbroken jet of steam or of water.
 - **No two vents share a name, and each name goes with its vent's character,** such as a hot pool or a fitful geyser. If the vent has a visitor's words, its name begins with those and its kind's noun instead. A name changes only when the character or the words do. The page is handed each vent's own name, words and kind.
-- **A vent's words stay with its record,** through every tick and every recarving, and are lost with it. A new vent has none. That a mouth keeps its record when it's narrowed or cut in two is only tested, and the wrong part can get it (REVIEWS.md).
+- **A vent's words stay with its record,** through every tick and every recarving, and are lost with it. A new vent has none. A record never goes to one part of a mouth if another that's still open has been noted as erupting since. Noting that, choosing by depth, and that a mouth keeps its record at all when it's narrowed or cut in two, are only tested.
 - **Giving words changes that vent's words and name, and nothing else in the park.** The name is just the words and the noun, unless another vent already has it. A change marks the park as carved, and adds no stroke.
 - **A vent builds terraces only while water is leaving one of its columns,** and that column's latest sample is 80 °C or more.
 

@@ -1,5 +1,5 @@
 // The runs of open cells in the top row, each of which is a vent's mouth.
-import ./grid { Column, columns }
+import ./grid { Column, Place, cell_count, columns, rows }
 import ./rock { Rock }
 
 // Whether these columns are open at the surface, and have rock or the edge of the grid on each
@@ -42,4 +42,29 @@ pub fn find(rock: Rock) -> List<(Column, Column)> {
   }
 
   runs
+}
+
+// The deepest row that a cell's passages lead to, and the fewest steps that it takes to get there.
+// Solid rock leads to row -1.
+pub data Sounding { row: Int, steps: Int } where row >= -1
+
+pub type Soundings = List<Sounding> where it.size == columns
+
+// One for each column of the surface.
+pub fn soundings(rock: Rock) -> Soundings {
+  var found = List.filled(cell_count, Sounding { row: -1, steps: 0 })
+  for row in reverse 0..rows {
+    var waiting = Deque<(Place, Int)>()
+    for column in 0..columns { waiting.push_back((Place(row * columns + column), 0)) }
+    while waiting.pop_front() is some((place, steps)) {
+      if not rock.is_open(place) or found[place].row >= 0 { continue }
+      found[place] = Sounding { row, steps }
+      for neighbor in grid.neighbors(place) {
+        if neighbor is some(next) { waiting.push_back((next, steps + 1)) }
+      }
+    }
+  }
+
+  found.truncate(columns)
+  found
 }

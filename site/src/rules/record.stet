@@ -36,7 +36,7 @@ const least_time_to_stop = 40 * samples_per_second
 const longest_eruption = 180 * samples_per_second
 
 // Once a vent has gone this many samples without a jet, its eruptions no longer count.
-const longest_rest = 240 * samples_per_second
+pub const longest_rest = 240 * samples_per_second
 
 // A jet that's steam for within this percentage of half the time can be called steam or water.
 const jet_margin = 3

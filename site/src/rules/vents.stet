@@ -11,8 +11,11 @@ import ./history {
   is_jet, is_true_to_outflow, lately, spent,
 }
 import ./naming { Character, is_name_for, plain_name }
-import ./openings { is_opening }
-import ./record { Activity, Record, Sample, least_eruption_height, samples_per_second }
+import ./openings { Soundings, is_opening }
+import ./record {
+  Activity, Record, Sample, least_eruption_height, least_spray_height, longest_rest,
+  samples_per_second,
+}
 import ./rock { Rock }
 
 const ticks_per_sample = ticks_per_second / samples_per_second
@@ -22,14 +25,18 @@ const least_steam = 1500
 
 const temperatures_kept = 30 * samples_per_second
 
+type Rest = Int where 0 <= it <= longest_rest
+
 // One column of a vent's mouth. It's watched as if it were a vent by itself, since a wide mouth may
-// boil over in one place and be cold and still in the rest.
+// boil over in one place and be cold and still in the rest. `rest` counts the samples since it last
+// erupted, up to four minutes. While its vent has no eruptions, any spray counts as one.
 pub type Outlet {
   pub readonly column: Column,
   pub readonly outflow: Discharge = Discharge {},
   pub readonly latest: Sample = Sample { activity: :dry },
   unrecorded: Discharge = Discharge {},
   temperatures: List<Int> = [],
+  rest: Rest = longest_rest,
 }
 
 pub Outlet is Bytes
@@ -42,9 +49,8 @@ pub fn Outlet.center(self) -> F64 { F64(@column) + 0.5 }
 
 // A vent is a run of open cells in the top row, from column `first` to column `last`. `outflow` is
 // what left it in the latest tick, and `unrecorded` is all that has left since the latest sample.
-// `absence` counts the samples since it last looked like its `character`. `throat` is the column
-// that its record stays with if it's cut in two. `words` are the visitor's, and begin its `name`
-// unless they're empty.
+// `absence` counts the samples since it last looked like its `character`. `words` are the
+// visitor's, and begin its `name` unless they're empty.
 pub type Vent {
   pub readonly id: Int,
   pub readonly first: Column,
@@ -55,7 +61,6 @@ pub type Vent {
   pub readonly words: Text = "",
   pub readonly outflow: Discharge = Discharge {},
   pub readonly outlets: List<Outlet>,
-  throat: Column,
   unrecorded: Discharge = Discharge {},
   absence: Int = 0,
 }
@@ -104,12 +109,11 @@ pub data KeptVent {
   words: Text = "",
   outflow: Discharge,
   outlets: List<Outlet>,
-  throat: Column,
   unrecorded: Discharge,
   absence: Int,
 }
 
-pub KeptVent is Bytes
+pub KeptVent is Bytes { removed = ["throat"] }
 
 // A vent is only read back if its own record has earned its name.
 pub Vent is StandIn {
@@ -128,7 +132,6 @@ pub Vent is StandIn {
       words,
       outflow,
       outlets,
-      throat,
       unrecorded,
       absence,
     } = self
@@ -143,7 +146,6 @@ pub Vent is StandIn {
       words,
       outflow,
       outlets,
-      throat,
       unrecorded,
       absence,
     }
@@ -160,27 +162,13 @@ pub Vent is StandIn {
       words,
       outflow,
       outlets,
-      throat,
       unrecorded,
       absence,
     } = take kept
 
     if not name.is_empty() and not hindsight.may_be_called(character, words, name) { return none }
     if not hindsight.may_hold(character, absence, record) { return none }
-    Vent {
-      id,
-      first,
-      last,
-      record,
-      character,
-      name,
-      words,
-      outflow,
-      outlets,
-      throat,
-      unrecorded,
-      absence,
-    }
+    Vent { id, first, last, record, character, name, words, outflow, outlets, unrecorded, absence }
   }
 }
 
@@ -273,8 +261,12 @@ fn Vent.take_sample(edit self, cells: [Cell]) {
   claim every outlet in @outlets { outlet.is_as_hot_as(cells) }
 
   @note(sample_of(replace(edit @unrecorded, Discharge {}), cells[@first..@last + 1]))
+  has_eruptions = not @record.eruptions.is_empty()
+  least_height = if has_eruptions { least_eruption_height } else { least_spray_height }
   for edit outlet in @outlets {
     outlet.latest = sample_of(replace(edit outlet.unrecorded, Discharge {}), [cells[outlet.column]])
+    outlet.rest = min(outlet.rest + 1, longest_rest)
+    if outlet.latest.height >= least_height { outlet.rest = 0 }
     outlet.temperatures.push(outlet.latest.celsius)
     if outlet.temperatures.size > temperatures_kept { outlet.temperatures.remove(0) }
   }
@@ -351,7 +343,7 @@ pub type Vents { pub readonly all: List<Vent> = [], next_id: Int = 0, ticks: Int
   }
   // allow(slow-guard): there are at most 66 vents.
   claim names_differ(@all)
-  claim every vent in @all { vent.first <= vent.throat <= vent.last }
+  claim every vent in @all { vent.first <= vent.last }
   claim every vent in @all { are_across(vent.outlets, vent.first, vent.last) }
   // The page tells vents apart by their ids.
   // allow(slow-guard): there are at most 66 vents.
@@ -406,6 +398,11 @@ pub fn Vents.follow(edit self, rock: Rock) {
   // Each vent is either one that was there before, or a new one with a blank record and no words.
   claim every vent in @all { was_among(vent, old @all) or is_new(vent, old @next_id) }
 
+  // A record never goes to one part of a mouth if another that's still open has erupted since.
+  claim every was in old @all {
+    every vent in @all { follows_eruptions(was, vent, rock) }
+  }
+
   // Words never pass to another vent, or leave one that lives on.
   claim keep_their_words(old @all, @all)
 
@@ -414,8 +411,8 @@ pub fn Vents.follow(edit self, rock: Rock) {
     every vent in @all { keeps_up_with(was, vent) }
   }
 
+  (runs, soundings) = (openings.find(rock), openings.soundings(rock))
   var former = replace(edit @all, [])
-  runs = openings.find(rock)
   for done, (first, last) in runs {
     invariant @all.size == done and every k in 0..done { (@all[k].first, @all[k].last) == runs[k] }
     invariant ids_differ(@all) and ids_differ(former)
@@ -439,15 +436,17 @@ pub fn Vents.follow(edit self, rock: Rock) {
       every vent in @all { keeps_up_with(was, vent) }
     }
 
-    if eldest_in(first, last, former, rock) is some(same) {
+    invariant every was in old @all {
+      every vent in @all { follows_eruptions(was, vent, rock) }
+    }
+
+    if eldest_in(first, last, former, rock, soundings) is some(same) {
       was = former.remove(same)
-      throat = throat_near(was.throat, first, last, rock)
       outlets = outlets_across(first, last, was.outlets)
-      @all.push(Vent { ..was, first, last, throat, outlets })
+      @all.push(Vent { ..was, first, last, outlets })
     } else {
-      throat = throat_near((first + last) / 2, first, last, rock)
       outlets = outlets_across(first, last, [])
-      @all.push(Vent { id: @next_id, first, last, throat, outlets })
+      @all.push(Vent { id: @next_id, first, last, outlets })
       @next_id += 1
     }
   }
@@ -466,13 +465,13 @@ fn outlets_across(first: Column, last: Column, former: [Outlet]) -> List<Outlet>
   })
 }
 
-// Of the vents that live on in this opening, finds the one with the longest record.
-fn eldest_in(first: Column, last: Column, vents: [Vent], rock: Rock) -> Int? {
-  claim is_eldest(result, first, last, vents, rock)
+// Of the vents whose throats are in this opening, finds the one with the longest record.
+fn eldest_in(first: Column, last: Column, vents: [Vent], rock: Rock, soundings: Soundings) -> Int? {
+  claim is_eldest(result, first, last, vents, rock, soundings)
 
   var eldest: Int? = none
   for k, vent in vents {
-    if not vent.lives_on_in(first, last, rock) { continue }
+    if not vent.lives_on_in(first, last, rock, soundings) { continue }
     if eldest is some(best) and vents[best].record.age >= vent.record.age { continue }
     eldest = k
   }
@@ -480,27 +479,51 @@ fn eldest_in(first: Column, last: Column, vents: [Vent], rock: Rock) -> Int? {
   eldest
 }
 
-spec fn is_eldest(found: Int?, first: Column, last: Column, vents: [Vent], rock: Rock) -> Bool {
-  k = found else return every vent in vents { not vent.lives_on_in(first, last, rock) }
-  0 <= k < vents.size and vents[k].lives_on_in(first, last, rock) and every vent in vents {
-    if vent.lives_on_in(first, last, rock) { vent.record.age <= vents[k].record.age }
+spec fn is_eldest(
+  found: Int?,
+  first: Column,
+  last: Column,
+  vents: [Vent],
+  rock: Rock,
+  soundings: Soundings,
+) -> Bool {
+  k = found else return every vent in vents { not vent.lives_on_in(first, last, rock, soundings) }
+  0 <= k < vents.size
+    and vents[k].lives_on_in(first, last, rock, soundings)
+    and every vent in vents {
+      if vent.lives_on_in(first, last, rock, soundings) { vent.record.age <= vents[k].record.age }
+    }
+}
+
+fn Vent.lives_on_in(self, first: Column, last: Column, rock: Rock, soundings: Soundings) -> Bool {
+  @throat_in(rock, soundings) is some(throat) and first <= throat <= last
+}
+
+// The column that a vent's record goes with. Of those that are still open, it's the last to have
+// erupted, and then the one with the shortest way to the deepest passage.
+fn Vent.throat_in(self, rock: Rock, soundings: Soundings) -> Column? {
+  claim (result is none) == @outlets.is_empty()
+  claim if result is some(throat) { erupted_last_at(self, throat, rock) }
+
+  @outlets.min_by(outlet => {
+    sounding = soundings[outlet.column]
+    (not rock.blocks[outlet.column].is_open, outlet.rest, -sounding.row, sounding.steps)
+  })?.column
+}
+
+// Whether this is one of a vent's columns, and no other that's open has erupted since.
+spec fn erupted_last_at(vent: Vent, column: Int, rock: Rock) -> Bool {
+  any own in vent.outlets {
+    own.column == column and every other in vent.outlets {
+      if rock.blocks[other.column].is_open { own.rest <= other.rest }
+    }
   }
 }
 
-// A vent goes with its throat, or with any part that's left of it once that has been filled.
-fn Vent.lives_on_in(self, first: Column, last: Column, rock: Rock) -> Bool {
-  if rock.is_open(@throat) { first <= @throat <= last } else { @first <= last and first <= @last }
-}
-
-// An opening's nearest column that leads down, or just its nearest if it's only a ditch.
-fn throat_near(column: Column, first: Column, last: Column, rock: Rock) -> Column {
-  require first <= last
-  claim first <= result <= last
-
-  List
-      .filled_by(last - first + 1, k => Column(first + k))
-      .min_by(other => (not rock.is_open(grid.below(other)), (other - column).abs()))
-    else panic("an opening has a column")
+spec fn follows_eruptions(was: Vent, vent: Vent, rock: Rock) -> Bool {
+  if vent.id == was.id {
+    any column in vent.first..vent.last + 1 { erupted_last_at(was, column, rock) }
+  }
 }
 
 spec fn keeps_up_with(was: Vent, vent: Vent) -> Bool {

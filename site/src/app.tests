@@ -1,4 +1,4 @@
-import test_tabs { BrowserTab, TestColor, becomes_true, css, wait }
+import test_tabs { BrowserTab, TestColor, becomes_true, css, open_blank_tab, wait }
 import ./draw/plumes { run_until, world_with_ditch }
 import ./looking {
   plant, choose, color, colors_along, drag, is_blue, is_dark, is_red, is_rusty, is_white,
@@ -128,6 +128,50 @@ test "a phone shows part of the basin, and can walk along it" {
   wait(300ms)
   expect tab.bounding_boxes(css(".sign")).map(sign => 50.0 < sign.x < 390.0) == [false, false, true]
   expect not tab.overflows_horizontally(css("main"))
+}
+
+// Three neighbors, paused so that it's quick to resize.
+fn open_on_touch_screen() -> BrowserTab {
+  tab = open_blank_tab()
+  tab.add_touch_screen()
+  tab.add_gpu()
+  tab.set_frame_rate(10)
+  tab.set_gpu_drawing(false)
+  tab.visit("/")
+  tab.click("Pause")
+  tab
+}
+
+// A sign hangs a meter below the surface, and the widest mouth is drawn 2.5 meters above it. The
+// picture is at least 66.5 meters high.
+fn expect_clear_surface(tab: BrowserTab, width: Int, height: Int) {
+  tab.resize(width, height)
+  wait(200ms)
+  meter = tab.bounding_box(css("canvas")).height / 66.5
+  top_of_mouths = tab.bounding_boxes(css(".sign"))[0].y - 3.5 * meter
+  for words in tab.bounding_boxes(css("hgroup > *")) {
+    is_in_view = words.x >= 0.0 and words.y >= 0.0 and words.x + words.width <= F64(width)
+    expect (width, height, is_in_view, words.y + words.height <= top_of_mouths)
+      == (width, height, true, true)
+  }
+
+  expect tab.is_visible(css("hgroup p")) and not tab.overflows_horizontally(css("hgroup p"))
+}
+
+test "on a phone that's held sideways, the hint leaves the surface clear" {
+  set_time_limit(10m)
+  tab = open_on_touch_screen()
+  for (width, height) in [(667, 375), (844, 390)] { expect_clear_surface(tab, width, height) }
+}
+
+test "where there's room, the hint is on a plate under the title" {
+  set_time_limit(10m)
+  tab = open_on_touch_screen()
+  for (width, height) in [(390, 780), (1280, 800)] {
+    expect_clear_surface(tab, width, height)
+    (title, hint) = (tab.bounding_box(css("h1")), tab.bounding_box(css("hgroup p")))
+    expect hint.x == title.x and hint.y >= title.y + title.height and hint.width == 320.0
+  }
 }
 
 test "all of the gauge is on the screen, wherever a visitor points" {

@@ -164,6 +164,16 @@ test "on a phone that's held sideways, the hint leaves the surface clear" {
   for (width, height) in [(667, 375), (844, 390)] { expect_clear_surface(tab, width, height) }
 }
 
+test "in a window of any shape, the title and the hint leave the surface clear" {
+  set_time_limit(10m)
+  tab = open_on_touch_screen()
+  for width in [320, 390, 568, 700, 701, 932, 1400] {
+    for height in (if width < 568 { 460 } else { 320 })..600 by 20 {
+      expect_clear_surface(tab, width, height)
+    }
+  }
+}
+
 test "where there's room, the hint is on a plate under the title" {
   set_time_limit(10m)
   tab = open_on_touch_screen()

@@ -135,7 +135,7 @@ The proofs stop short of these, which are **only tested**:
 - Carving, and cracks, which stop if they're filled in. For Undo, remembering the strokes and where each crack has run, picking the latest stroke, and putting the rock that it works out into the park.
 - That a kept or shelved park opens again, and goes on exactly as it would have.
 - All that deals with the browser, which has only been run in Chromium. That's when a park is kept and by which tab, and getting a link into and out of the address. It's also reading and writing the shelf, which titles are allowed or match, that a new save comes first, and that it replaces no park unasked.
-- That eruptions do build terraces, where they grow and their colors. All that the page draws and says. The shaders have only been run on a software GPU.
+- That eruptions do build terraces, where they grow and their colors. All that the page draws and says, including that the hint stays above the surface in a low window. The shaders have only been run on a software GPU.
 - That the page asks before a park that's opened discards carving, in this tab or kept by another.
 
 A proof covers only the calls that return. Where an index or an overflow isn't ruled out, it's **checked at run time**, and would stop the park with a panic.

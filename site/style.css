@@ -6,7 +6,7 @@
 html, body { margin: 0; height: 100%; overflow: hidden; }
 main { display: flex; flex-direction: column; height: 100dvh; background: #17111a; }
 
-.park { position: relative; flex: 1; min-height: 0; overflow: hidden; user-select: none; }
+.park { container-type: size; position: relative; flex: 1; min-height: 0; overflow: hidden; user-select: none; }
 .park > * { position: absolute; margin: 0; pointer-events: none; }
 .park canvas { width: 100%; height: 100%; pointer-events: auto; touch-action: none; cursor: crosshair; }
 .park hgroup { top: 0.9rem; left: 1.1rem; max-width: 20rem; text-shadow: 0 1px 6px #0a1c40, 0 0 2px #0a1c40; }
@@ -90,4 +90,11 @@ main { display: flex; flex-direction: column; height: 100dvh; background: #17111
 
   /* There's no room beside the pointer, so it goes above, and slides to stay in the picture. */
   .gauge, .gauge.flipped { translate: calc(-1 * var(--across)) calc(-100% - 2rem); }
+}
+
+/* The surface can be two fifths of the way down, so in a low picture the title and the hint share a strip of sky. */
+@container (max-height: 17rem) {
+  .park hgroup { display: flex; align-items: center; gap: 0.6rem; inset: 0.25rem 0.5rem auto; max-width: none; }
+  .park h1 { font-size: 1rem; }
+  .park hgroup p { margin: 0; padding: 0.15rem 0.4rem; font-size: 0.75rem; line-height: 1.2; }
 }

@@ -38,6 +38,12 @@ test "the other scenes show what their titles promise" {
   expect kinds_made_by(Scene.untouched.rock()) == []
 }
 
+test "Organ pipes still has three geysers, a spouter and a steam vent at five minutes" {
+  set_time_limit(120s)
+  var park = Park(Scene.organ.rock())
+  expect park.kinds_after(300) == [:geyser, :geyser, :geyser, :spouter, :steam_vent]
+}
+
 test "the same chamber is a pool, a geyser or a steam vent, by how near it is to hot rock" {
   expect kinds_made_by(throat_and_chamber(12)) == [:pool]
   expect kinds_made_by(throat_and_chamber(28)) == [:geyser]

@@ -55,8 +55,15 @@ stet prove    # proves the claims
 
 - Carving and the gauge need a pointer.
 - A sign with under 14 meters to the next vent or the basin's end shows only its number, even if the vent has a visitor's words.
+- On a phone that's held sideways, a sign with a visitor's words wraps badly where the vents are close, as in Organ pipes.
+- Visitors may stand in one jet to watch another.
+- Of two vents that earn their names together, only one is announced.
+- Sealed passages that are recarved can go well past 50 bar, and sometimes past 100.
 - Undo doesn't turn back time, as a shelved park does. It restores no terraces, nor the record of a vent that was filled or joined to another.
 - Parks are only as safe as the browser's storage. Clearing the site's data erases them, and a browser that's killed may lose the last minute of the kept one.
+- A stroke that ends just as another window keeps its park can be lost.
+- A kept park that can't be read is written over.
+- "Delete it" removes whichever park has that title by then, even one that another tab has saved since the question was asked.
 - Keeping takes about 4 ms for a scene, on the page's own thread. For a whole-grid cave with 66 vents it takes about 30 ms, which can cost a frame or two.
 - A vent that always rests for four minutes or more is only ever "seen once".
 - A geyser whose jets barely reach 3 m can outlast its wait and be announced again.
@@ -126,7 +133,7 @@ These are **proved** of links, kept parks and the shelf:
 
 The proofs stop short of these, which are **only tested**:
 
-- The cells' pressures add up, so that the pressure in still water is the weight above it. It builds evenly in a sealed chamber, though a running crack can knock it to about 50 bar for a moment. Up to 40 bar, the boiling points are within about four degrees of a steam table's.
+- The cells' pressures add up, so that the pressure in still water is the weight above it. It builds evenly in a sealed chamber, though a running crack or a recarving can knock it far higher. Up to 40 bar, the boiling points are within about four degrees of a steam table's.
 - A mouth with no jet never stays above 1.5 bar for ten seconds, and water that's too hot for the open air boils there.
 - How much water and heat move, and where to. Deep water passes 100 °C and then flashes. The same chamber makes a pool, a geyser or a steam vent, depending on its depth.
 - That a sample is true to the water: which column a jet is counted at, how high it goes, how much of it is steam, and how hot it is. It's proved that a vent with nothing coming out has no jet or steam.

@@ -80,6 +80,8 @@ pub fn Ground.tick(edit self) -> List<Discharge> {
   var discharges = List.filled(columns, Discharge {})
   for step in 0..exchange.steps_between {
     @flow.step(@hollows, edit @waters, edit discharges)
+
+    // This comes before the boiling too, so that the flow never feels what's about to condense.
     if step == 0 { exchange.step(@hollows, edit @waters) }
     @change_phases()
   }

@@ -64,8 +64,30 @@ test "a geyser that's kept at 190 seconds has its next jets when it would have" 
   expect reloaded(restored).must_ask(:open(:scene(:twins)))
 }
 
+// The geyser at 45 seconds, with the words "Mabel's", as it was kept in January 2027. Keeping it
+// afresh would only compare this program with itself.
+const mabels_geyser: [u8] = embed "old_parks/mabels_geyser.park"
+
+test "a park that an earlier program kept goes on to the gram as one that was never put away" {
+  set_time_limit(120s)
+  var world = geyser_at(0)
+  give(edit world, 0, "Mabel's")
+  var restored = World.resume(Snapshot.unpack(mabels_geyser) else panic("it can be read"))
+  expect lanes(restored).map(lane => lane.name) == ["Mabel's Geyser"]
+  expect restored.hand.strokes.size == 2
+
+  run(edit world, 260)
+  run(edit restored, 260 - 45)
+  expect_alike(restored, world)
+  expect packed(restored) == packed(world)
+
+  // Sample 0 is taken at 0.2 seconds.
+  starts = restored.park.vents.all[0].record.eruptions.map(jet => F64(jet.start + 1) / 5.0)
+  expect starts[starts.size - 3..] == [201.0, 229.6, 258.2]
+}
+
 // The geyser at 45 seconds, as it was kept before a vent could be given words.
-const before_words: [u8] = embed "before_words.park"
+const before_words: [u8] = embed "old_parks/before_words.park"
 
 test "a park that was put away before vents had words still opens, and goes on as it would have" {
   set_time_limit(120s)
@@ -84,7 +106,7 @@ test "a park that was put away before vents had words still opens, and goes on a
 }
 
 // A throat that sprays nearly two meters, as it was kept when that could be called a dry hole.
-const thirsty_hole: [u8] = embed "thirsty_hole.park"
+const thirsty_hole: [u8] = embed "old_parks/thirsty_hole.park"
 
 test "a pouring vent that was put away as a dry hole still opens, and is soon a spouter" {
   set_time_limit(120s)

@@ -1,5 +1,5 @@
 import test_tabs { BrowserTab, TestColor, becomes_true, css, open_blank_tab, wait }
-import ./draw/plumes { run_until, world_with_ditch }
+import ./helpers/playing { run_until, world_with_ditch }
 import ./looking {
   plant, choose, color, colors_along, drag, is_blue, is_dark, is_red, is_rusty, is_white,
   is_white_over, is_yellow, look, open_park, open_untouched_ground, pixel_of, point,
@@ -294,7 +294,7 @@ fn is_mat(color: TestColor) -> Bool { color.r > color.b + 60 }
 test "a ditch beside a geyser is drawn as cold water, with mats only near the throat" {
   set_time_limit(20m)
   var world = world_with_ditch([66])
-  run_until(edit world, 138.0)
+  run_until(edit world, 138)
   plant(world, pace: :paused)
   tab = open_park()
   look(tab, () => {

@@ -1,7 +1,8 @@
+import ./helpers/playing { carve_geyser, drag, run_until, tick, undo }
 import ./rules/grid { Place, cell_count }
 import ./rules/rock { Block, Rock }
 import ./rules/scenes { Scene }
-import ./visiting { Visit }
+import ./world { World }
 
 fn spot(column: Int, row: Int) -> Spot { Spot { column, row } }
 
@@ -30,57 +31,57 @@ expect spot_at(shading.vec2(3.9, -0.1)) == spot(3, -1)
 
 test "undoing a far throat leaves a geyser that cracked its own way up" {
   set_time_limit(120s)
-  var visit = Visit()
-  visit.drag(:chamber, (40, 28), (46, 28))
-  visit.run_until(20)
-  visit.drag(:throat, (100, 0), (100, 5))
-  visit.run_until(300)
-  was = copy visit.park
+  var world = World(:untouched)
+  drag(edit world, :chamber, (40, 28), (46, 28))
+  run_until(edit world, 20)
+  drag(edit world, :throat, (100, 0), (100, 5))
+  run_until(edit world, 300)
+  was = copy world.park
   expect was.vents.all.map(vent => (vent.first, vent.last)) == [(47, 48), (100, 100)]
 
-  visit.undo()
-  expect visit.park.vents.all is [geyser]
+  undo(edit world)
+  expect world.park.vents.all is [geyser]
     and geyser.name == "Clockwork Geyser"
     and geyser.record.samples == was.vents.all[0].record.samples
   var rock = was.ground.rock
   rock.trace(:fill, [(100, 0), (100, 5)])
-  expect visit.park.ground.rock == rock
-  expect visit.park.terraces == was.terraces
+  expect world.park.ground.rock == rock
+  expect world.park.terraces == was.terraces
     and was.terraces.stacks.any(stack => not stack.is_empty())
 
-  visit.undo()
-  expect visit.park.ground.rock == Scene.untouched.rock() and visit.park.vents.all.is_empty()
+  undo(edit world)
+  expect world.park.ground.rock == Scene.untouched.rock() and world.park.vents.all.is_empty()
 }
 
 test "undoing a plug leaves the crack that went around it, and both vents' records" {
   set_time_limit(120s)
-  var visit = Visit()
-  visit.carve_geyser()
-  visit.run_until(200)
-  visit.drag(:fill, (66, 10), (66, 10))
-  visit.run_until(400)
-  was = copy visit.park
+  var world = World(:untouched)
+  carve_geyser(edit world)
+  run_until(edit world, 200)
+  drag(edit world, :fill, (66, 10), (66, 10))
+  run_until(edit world, 400)
+  was = copy world.park
   expect was.vents.all.map(vent => vent.first) == [62, 66]
 
-  visit.undo()
-  expect visit.park.vents.all.map(vent => (vent.id, vent.record.age))
+  undo(edit world)
+  expect world.park.vents.all.map(vent => (vent.id, vent.record.age))
     == was.vents.all.map(vent => (vent.id, vent.record.age))
   var rock = was.ground.rock
   rock.trace(:throat, [(66, 9), (66, 11)])
-  expect visit.park.ground.rock == rock
+  expect world.park.ground.rock == rock
 }
 
 test "a running crack runs on, just as it would have, when a far stroke is undone" {
-  var visit = Visit()
-  visit.drag(:chamber, (40, 28), (46, 28))
-  visit.drag(:throat, (100, 10), (100, 15))
-  while not visit.park.ground.hollows.any(hollow => grid.row_of(hollow.place) == 20) {
-    visit.tick()
+  var world = World(:untouched)
+  drag(edit world, :chamber, (40, 28), (46, 28))
+  drag(edit world, :throat, (100, 10), (100, 15))
+  while not world.park.ground.hollows.any(hollow => grid.row_of(hollow.place) == 20) {
+    tick(edit world)
   }
 
-  visit.undo()
-  for _ in 0..2 * 20 { visit.tick() }
-  expect visit.park.vents.all.map(vent => (vent.first, vent.last)) == [(47, 48)]
+  undo(edit world)
+  for _ in 0..2 * 20 { tick(edit world) }
+  expect world.park.vents.all.map(vent => (vent.first, vent.last)) == [(47, 48)]
 }
 
 fn differences(before: Rock, after: Rock) -> List<Place> {
@@ -92,10 +93,10 @@ data Watched { before: Map<Place, Block>, cracked: Set<Place> = Set() }
 
 // Undoes a stroke. Unless that closes a cell just under one that has cracked, where a crack may
 // have begun, it has to take back that stroke and no more.
-fn check_undo(edit visit: Visit, stroke: Watched, cracked: Set<Place>) {
-  was = copy visit.park.ground.rock
-  visit.undo()
-  rock = visit.park.ground.rock
+fn check_undo(edit world: World, stroke: Watched, cracked: Set<Place>) {
+  was = copy world.park.ground.rock
+  undo(edit world)
+  rock = world.park.ground.rock
   changed = differences(was, rock)
   expect changed.all(place => stroke.before.has(place) or cracked.has(place))
   expect stroke.before.all((place, block) => rock.blocks[place].material == block.material)
@@ -118,31 +119,31 @@ test "whatever is done around a running crack, each Undo takes back just its str
   steps: Steps,
 ) {
   set_time_limit(120s)
-  var visit = Visit(), strokes = List<Watched>(), cracked = Set<Place>()
-  visit.drag(:chamber, (50, 29), (52, 29))
-  chamber = copy visit.park.ground.rock
-  while visit.park.ground.rock == chamber { visit.tick() }
-  cracked.extend(differences(chamber, visit.park.ground.rock))
+  var world = World(:untouched), strokes = List<Watched>(), cracked = Set<Place>()
+  drag(edit world, :chamber, (50, 29), (52, 29))
+  chamber = copy world.park.ground.rock
+  while world.park.ground.rock == chamber { tick(edit world) }
+  cracked.extend(differences(chamber, world.park.ground.rock))
 
   for step in steps + List.filled(steps.size, Step.undo) {
-    was = copy visit.park.ground.rock
+    was = copy world.park.ground.rock
     match step {
       :drag(tool, from, to, row) => {
-        visit.drag(tool, (from, row), (to, row))
-        changed = differences(was, visit.park.ground.rock)
+        drag(edit world, tool, (from, row), (to, row))
+        changed = differences(was, world.park.ground.rock)
         if changed.is_empty() { continue }
         strokes.push(Watched { before: Map.of(changed, place => (place, was.blocks[place])) })
       }
       :wait(ticks) => {
-        for _ in 0..ticks { visit.tick() }
-        opened = differences(was, visit.park.ground.rock)
+        for _ in 0..ticks { tick(edit world) }
+        opened = differences(was, world.park.ground.rock)
         cracked.extend(opened)
         for edit stroke in strokes { stroke.cracked.extend(opened) }
       }
-      :undo => if strokes.pop() is some(stroke) { check_undo(edit visit, stroke, cracked) }
+      :undo => if strokes.pop() is some(stroke) { check_undo(edit world, stroke, cracked) }
     }
   }
 
-  visit.undo()
-  expect differences(Scene.untouched.rock(), visit.park.ground.rock) == []
+  undo(edit world)
+  expect differences(Scene.untouched.rock(), world.park.ground.rock) == []
 }

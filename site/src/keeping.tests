@@ -1,12 +1,13 @@
 import test_tabs { BrowserTab, becomes_true, css, open_blank_tab, wait }
+import ./helpers/playing { geyser_at, give, packed, run, undo }
 import ./looking {
   carve_geyser, choose, drag, kept_in, names, open_kept, open_unseen, open_unseen_ground, point,
   reload,
 }
 import ./rules/link
 import ./rules/scenes { Scene }
-import ./snapshot { geyser_at, run }
-import ./world { World, give }
+import ./snapshot { with_extra_gram }
+import ./world { World }
 
 with test_tabs
 
@@ -52,7 +53,7 @@ test "a paused geyser is just the same an hour later, with its Undo" {
 test "a crack that's paused partway up runs on after a reload, and can be undone after another" {
   set_time_limit(10m)
   var world = World(:untouched)
-  snapshot.drag(edit world, :chamber, (40, 28), (46, 28))
+  playing.drag(edit world, :chamber, (40, 28), (46, 28))
   run(edit world, 46)
   tab = open_kept(world, pace: :paused)
   reload(tab)
@@ -95,7 +96,7 @@ const unopened = "Your kept park couldn't be opened, so here is Three neighbors.
 
 test "a kept park with a gram too many gives way to Three neighbors" {
   set_time_limit(10m)
-  for text in [snapshot.with_extra_gram(geyser_at(5)), "nonsense"] {
+  for text in [with_extra_gram(geyser_at(5)), "nonsense"] {
     open_blank_tab().store(:local, storage_key, "stamp {text}")
     tab = open_unseen()
     expect tab.is_visible(unopened) and names(tab).size == 3 and tab.is_disabled("Undo")
@@ -240,7 +241,7 @@ test "a yes about this tab's carving doesn't discard what another kept while it 
   tab = open_kept(geyser_at(5))
   choose(tab, "Organ pipes")
   expect tab.screen().contains("All that you've carved or named here will be lost")
-  text = "stamp {geyser_at(1).snapshot(:normal).pack()}"
+  text = "stamp {packed(geyser_at(1))}"
   tab.store(:local, storage_key, text)
   tab.click("Discard my carving")
   wait(300ms)
@@ -270,7 +271,7 @@ fn open_by(tab: BrowserTab, way: Way) {
 // Parks that another tab might keep, and whether the visitor has had a hand in each.
 fn other_parks() -> List<(World, Bool)> {
   var undone = geyser_at(0), named = World(:twins)
-  for _ in 0..2 { undone.grant(:undo) }
+  for _ in 0..2 { undo(edit undone) }
   give(edit named, 0, "Mine")
   [(geyser_at(0), true), (undone, true), (named, true), (World(:twins), false)]
 }
@@ -287,7 +288,7 @@ test "however a park is opened, kept carving stays until the visitor agrees to l
   for way in Way.all {
     for (other, has_carving) in other_parks() {
       for is_heard in [false, true] {
-        text = "stamp {other.snapshot(:normal).pack()}"
+        text = "stamp {packed(other)}"
         tab.store(:local, storage_key, text, is_heard: is_heard)
         open_by(tab, way)
         expect tab.is_visible("Keep carving") == has_carving

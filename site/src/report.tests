@@ -1,9 +1,10 @@
+import ./helpers/playing { carve_geyser, drag, geyser_at, run_until, undo }
+import ./helpers/rocks { mouth, throat_and_chamber }
 import ./rules/flow { Discharge }
 import ./rules/ground { ticks_per_second }
 import ./rules/rock { Rock }
-import ./rules/samples { mouth, throat_and_chamber }
 import ./rules/vents { Vents }
-import ./visiting { Visit }
+import ./world { World }
 
 expect trace([]) == "M600 110H600V110"
 expect trace([0, 40, 40, 500]) == "M596 110H597V70H599V0H600V110"
@@ -78,11 +79,11 @@ test contents_of {
 }
 
 // The different captions that the only vent has from one time to another, in order.
-fn captions(edit visit: Visit, from: Int, to: Int) -> List<Text> {
+fn captions(edit world: World, from: Int, to: Int) -> List<Text> {
   var seen = List<Text>()
   for second in from..=to {
-    visit.run_until(second)
-    caption = lanes(visit.park.vents.all)[0].evidence
+    run_until(edit world, second)
+    caption = lanes(world.park.vents.all)[0].evidence
     if seen.last() != caption { seen.push(caption) }
   }
 
@@ -91,51 +92,49 @@ fn captions(edit visit: Visit, from: Int, to: Int) -> List<Text> {
 
 fn all_begin(texts: [Text], start: Str) -> Bool { texts.all(text => text.starts_with(start)) }
 
-fn quench(edit visit: Visit, at: Int) {
-  visit.run_until(at)
-  visit.drag(:gravel, (60, 28), (72, 28))
+fn quench(edit world: World, at: Int) {
+  run_until(edit world, at)
+  drag(edit world, :gravel, (60, 28), (72, 28))
 }
 
 // A geyser that was quenched at 200 seconds, and has just been let go.
-fn revived_at(seconds: Int) -> Visit {
-  var visit = Visit()
-  visit.carve_geyser()
-  quench(edit visit, 200)
-  visit.run_until(seconds)
-  visit.undo()
-  visit
+fn revived_at(seconds: Int) -> World {
+  var world = geyser_at(0)
+  quench(edit world, 200)
+  run_until(edit world, seconds)
+  undo(edit world)
+  world
 }
 
 test "a geyser that's quenched for ten minutes begins again with a first jet" {
   set_time_limit(120s)
-  var visit = revived_at(800)
-  expect captions(edit visit, 820, 820) == ["Being watched"]
-  expect captions(edit visit, 835, 835) == ["Geyser, 21 m, seen once"]
-  expect captions(edit visit, 860, 860) == ["Geyser, 21 m, every 28 s"]
-  quench(edit visit, 860)
-  expect all_begin(captions(edit visit, 920, 1200), "Quiet pool")
+  var world = revived_at(800)
+  expect captions(edit world, 820, 820) == ["Being watched"]
+  expect captions(edit world, 835, 835) == ["Geyser, 21 m, seen once"]
+  expect captions(edit world, 860, 860) == ["Geyser, 21 m, every 28 s"]
+  quench(edit world, 860)
+  expect all_begin(captions(edit world, 920, 1200), "Quiet pool")
 }
 
 test "a geyser remembers a rest of under four minutes, and is waited for four minutes at most" {
   set_time_limit(120s)
-  var visit = revived_at(400)
-  expect all_begin(captions(edit visit, 420, 460), "Geyser")
-  quench(edit visit, 460)
-  expect all_begin(captions(edit visit, 460, 685), "Geyser")
-  expect all_begin(captions(edit visit, 700, 900), "Quiet pool")
+  var world = revived_at(400)
+  expect all_begin(captions(edit world, 420, 460), "Geyser")
+  quench(edit world, 460)
+  expect all_begin(captions(edit world, 460, 685), "Geyser")
+  expect all_begin(captions(edit world, 700, 900), "Quiet pool")
 }
 
 test "a steam vent that's switched off says that it has stopped, until it's a pool" {
   set_time_limit(120s)
-  var visit = Visit()
-  visit.drag(:throat, (66, 0), (66, 12))
-  visit.drag(:chamber, (63, 12), (69, 12))
-  visit.drag(:heat, (63, 15), (69, 15))
-  expect captions(edit visit, 290, 290) is [caption]
+  var world = World(:untouched)
+  carve_geyser(edit world, depth: 12)
+  drag(edit world, :heat, (63, 15), (69, 15))
+  expect captions(edit world, 290, 290) is [caption]
     and caption.starts_with("Steam vent, ")
     and caption.ends_with(" °C")
-  visit.run_until(300)
-  visit.undo()
-  expect captions(edit visit, 330, 420) == ["Steam vent, stopped"]
-  expect all_begin(captions(edit visit, 430, 430), "Quiet pool")
+  run_until(edit world, 300)
+  undo(edit world)
+  expect captions(edit world, 330, 420) == ["Steam vent, stopped"]
+  expect all_begin(captions(edit world, 430, 430), "Quiet pool")
 }

@@ -1,6 +1,7 @@
 import test_tabs { BrowserTab, css, wait }
+import ./helpers/playing { geyser_at }
 import ./looking { drag, kept_in, names, open_kept, open_unseen, open_unseen_ground, reload }
-import ./snapshot { geyser_at, with_extra_gram }
+import ./snapshot { with_extra_gram }
 
 with test_tabs
 

@@ -1,35 +1,12 @@
-import ./report
+import ./helpers/playing {
+  drag, geyser_at, give, lanes, names, packed, reloaded, run, undo, unpacked,
+}
 import ./rules/cell { Cell }
 import ./rules/grid
 import ./rules/ground { KeptGround }
 import ./rules/rock { Spot, Tool }
 import ./rules/scenes { Scene }
-import ./world { Request, World, give }
-
-pub fn drag(edit world: World, tool: Tool, from: (Int, Int), to: (Int, Int)) {
-  (start, end) = (Spot { column: from.0, row: from.1 }, Spot { column: to.0, row: to.1 })
-  for request in [Request.pick_up(tool), :press(start), :move(end), :lift] { world.grant(request) }
-}
-
-pub fn run(edit world: World, seconds: Int) {
-  for _ in 0..seconds * 10 { world.advance(0.1, :normal) }
-}
-
-pub fn geyser_at(seconds: Int) -> World {
-  var world = World(:untouched)
-  drag(edit world, :throat, (66, 0), (66, 28))
-  drag(edit world, :chamber, (63, 28), (69, 28))
-  run(edit world, seconds)
-  world
-}
-
-fn packed(world: World) -> Text { world.snapshot(:normal).pack() }
-
-pub fn reloaded(world: World) -> World {
-  World.resume(Snapshot.unpack(packed(world)) else panic("a kept park can be read"))
-}
-
-pub fn lanes(world: World) -> List<report.Lane> { report.lanes(world.park.vents.all) }
+import ./world { World }
 
 // This doesn't go by what's kept, so it would notice something that was left out.
 fn expect_alike(left: World, right: World) {
@@ -57,9 +34,9 @@ test "a geyser that's kept at 190 seconds has its next jets when it would have" 
   expect starts[starts.size - 3..] == [201, 230, 258]
 
   expect restored.must_ask(:open(:scene(:twins)))
-  restored.grant(:undo)
+  undo(edit restored)
   expect restored.park.ground.hollows.size == 29
-  restored.grant(:undo)
+  undo(edit restored)
   expect restored.park.ground.rock == Scene.untouched.rock() and not restored.hand.can_undo()
   expect reloaded(restored).must_ask(:open(:scene(:twins)))
 }
@@ -72,8 +49,8 @@ test "a park that an earlier program kept goes on to the gram as one that was ne
   set_time_limit(120s)
   var world = geyser_at(0)
   give(edit world, 0, "Mabel's")
-  var restored = World.resume(Snapshot.unpack(mabels_geyser) else panic("it can be read"))
-  expect lanes(restored).map(lane => lane.name) == ["Mabel's Geyser"]
+  var restored = unpacked(mabels_geyser)
+  expect names(restored) == ["Mabel's Geyser"]
   expect restored.hand.strokes.size == 2
 
   run(edit world, 260)
@@ -92,8 +69,8 @@ const before_words: [u8] = embed "old_parks/before_words.park"
 test "a park that was put away before vents had words still opens, and goes on as it would have" {
   set_time_limit(120s)
   var world = geyser_at(45)
-  var restored = World.resume(Snapshot.unpack(before_words) else panic("it can be read"))
-  expect lanes(restored).map(lane => lane.name) == ["Surprise Geyser"]
+  var restored = unpacked(before_words)
+  expect names(restored) == ["Surprise Geyser"]
   run(edit world, 20)
   run(edit restored, 20)
 
@@ -110,11 +87,11 @@ const thirsty_hole: [u8] = embed "old_parks/thirsty_hole.park"
 
 test "a pouring vent that was put away as a dry hole still opens, and is soon a spouter" {
   set_time_limit(120s)
-  var world = World.resume(Snapshot.unpack(thirsty_hole) else panic("it can be read"))
-  expect lanes(world).map(lane => lane.name) == ["Thirsty Hole"]
+  var world = unpacked(thirsty_hole)
+  expect names(world) == ["Thirsty Hole"]
   for _ in 0..240 {
     run(edit world, 1)
-    expect lanes(world).map(lane => lane.name) == ["Tireless Spouter"]
+    expect names(world) == ["Tireless Spouter"]
   }
 
   expect lanes(reloaded(world))[0].evidence == "Perpetual spouter, 1 m"
@@ -135,7 +112,7 @@ test "a crack that's kept partway up runs on, and closes with its chamber" {
   expect lanes(world)[0].name == "Clockwork Geyser"
 
   world = reloaded(world)
-  world.grant(:undo)
+  undo(edit world)
   expect world.park.ground.rock == Scene.untouched.rock() and lanes(world).is_empty()
 }
 
@@ -159,7 +136,7 @@ fn take_step(edit world: World, step: Step) {
   match step {
     :drag(tool, from, to, row) => drag(edit world, tool, (from, row), (to, row))
     :wait(frames) => for _ in 0..frames { world.advance(0.021, :normal) }
-    :undo => world.grant(:undo)
+    :undo => undo(edit world)
   }
 }
 
@@ -233,7 +210,7 @@ test "a park with any byte changed under a true checksum is refused, or runs wit
     changed[at] ^= u8(1) << (at % 8)
     var world = World.resume(Snapshot.unpack(packing.pack(changed)) else continue)
     world.advance(0.2, :normal)
-    world.grant(:undo)
+    undo(edit world)
     waters = world.park.ground.waters
     expect waters.cells.sum(cell => cell.mass()) + waters.air + waters.aquifer == 100_000_000_000
   }

@@ -1,6 +1,8 @@
+import ./helpers/playing {
+  carve_geyser, drag, geyser_at, give, key_of, lanes, mouths, names, reloaded, run, undo,
+}
 import ./report { Lane }
 import ./rules/link
-import ./snapshot { drag, geyser_at, lanes, reloaded, run }
 
 // Opens a vent, lets a second go by at this many frames a second, and returns its samples.
 fn samples_in_a_second(pace: Pace, frames: Int) -> Int {
@@ -52,7 +54,7 @@ test "a scene opens at once just until the visitor has changed the rock" (deeds:
         world.grant(:withdraw)
         if world.park.ground.rock != rock { has_changed = true }
       }
-      :undo => world.grant(:undo)
+      :undo => undo(edit world)
       :open(scene) => {
         world.grant(:open(:scene(scene)))
         expect world.park.ground.rock == if has_changed { rock } else { scene.rock() }
@@ -65,7 +67,7 @@ test "a scene opens at once just until the visitor has changed the rock" (deeds:
 test "carving that's too old to undo isn't discarded either" {
   var world = World(:untouched)
   for column in 0..51 { world.grant(:press(Spot { column: 2 * column, row: 9 })) }
-  for _ in 0..51 { world.grant(:undo) }
+  for _ in 0..51 { undo(edit world) }
   world.grant(:open(:scene(:twins)))
   expect world.park.ground.hollows.size == 1 and not world.hand.can_undo()
 }
@@ -95,20 +97,8 @@ test "a link has the cracks too" {
   run(edit world, 80)
   rock = link.rock_in(link.fragment_of(world.park.ground.rock)) else panic("it isn't damaged")
   world.grant(:discard_for(:link(rock)))
-  expect world.park.vents.all.map(vent => (vent.first, vent.last, vent.name))
-    == [(47, 48, "New Vent")]
+  expect mouths(world) == [(47, 48, "New Vent")]
 }
-
-fn key_of(world: World, k: Int) -> VentKey {
-  VentKey { parks_opened: world.parks_opened, id: world.park.vents.all[k].id }
-}
-
-// Gives words to a vent, counting from the left.
-pub fn give(edit world: World, k: Int, words: Str) -> ignorable Bool {
-  world.grant(:give_words(key_of(world, k), words))
-}
-
-fn names(world: World) -> List<Text> { lanes(world).map(lane => lane.name) }
 
 test "Mabel's Vent is announced as Mabel's Geyser, and erupts as it would with no words" {
   set_time_limit(120s)
@@ -152,8 +142,7 @@ test "where a mouth is cut in two, the words stay over the throat" {
   drag(edit world, :throat, (66, 0), (76, 0))
   run(edit world, 40)
   drag(edit world, :fill, (71, 0), (71, 0))
-  expect world.park.vents.all.map(vent => (vent.first, vent.last, vent.name))
-    == [(66, 69, "Mabel's Geyser"), (73, 76, "New Vent")]
+  expect mouths(world) == [(66, 69, "Mabel's Geyser"), (73, 76, "New Vent")]
 }
 
 test "words are lost with their record, and Undo doesn't bring them back" {
@@ -168,7 +157,7 @@ test "words are lost with their record, and Undo doesn't bring them back" {
   drag(edit world, :throat, (66, 0), (76, 0))
   expect lanes(world) is [lane] and (lane.name, lane.words) == ("Clockwork Geyser", "")
 
-  world.grant(:undo)
+  undo(edit world)
   expect not world.grant(:give_words(puddle, "Late"))
   expect names(world) == ["Clockwork Geyser", "New Vent"]
 }
@@ -180,7 +169,7 @@ test "words are kept with the park, aren't in its link, and are passed over by U
   give(edit world, 0, "Mabel's")
   world = reloaded(world)
   expect link.fragment_of(world.park.ground.rock) == fragment
-  world.grant(:undo)
+  undo(edit world)
   expect world.park.ground.hollows.size == 29
   expect lanes(world) is [lane] and (lane.name, lane.words) == ("Mabel's Geyser", "Mabel's")
 }
@@ -243,7 +232,7 @@ fn take_turn(edit world: World, turn: Turn) {
     :fill(column) => drag(edit world, :fill, (column, 0), (column, 0))
     :give(_, _) => {}
     :wait => run(edit world, 1)
-    :undo => world.grant(:undo)
+    :undo => undo(edit world)
     :reload => world = reloaded(world)
   }
 }
@@ -252,14 +241,9 @@ fn nameless(world: World) -> List<Lane> {
   lanes(world).map(lane => Lane { ..lane, name: "", words: "" })
 }
 
-fn mouths(world: World) -> List<(Int, Int, Text)> {
-  world.park.vents.all.map(vent => (Int(vent.first), Int(vent.last), vent.name))
-}
-
 // Carves the geyser down from whatever is there, and gives it its words after so many seconds.
 fn add_mabel(edit world: World, seconds: Int) {
-  drag(edit world, :throat, (66, 0), (66, 28))
-  drag(edit world, :chamber, (63, 28), (69, 28))
+  carve_geyser(edit world)
   run(edit world, seconds)
   give(edit world, 0, "Mabel's")
 }

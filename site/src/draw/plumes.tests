@@ -1,25 +1,8 @@
+import ../helpers/playing { run_until, world_with_ditch }
 import ../rules/cell { Cell, lining }
 import ../rules/grid { columns }
 import ../rules/rock { Rock }
 import ../rules/vents { Vents }
-import ../snapshot { drag }
-import ../world { World }
-
-// Geysers at these columns, which share a ditch from column 66 to 96.
-pub fn world_with_ditch(geysers: [Int]) -> World {
-  var world = World(:untouched)
-  for column in geysers {
-    drag(edit world, :throat, (column, 0), (column, 28))
-    drag(edit world, :chamber, (column - 3, 28), (column + 3, 28))
-  }
-
-  drag(edit world, :throat, (66, 0), (96, 0))
-  world
-}
-
-pub fn run_until(edit world: World, seconds: F64) {
-  while world.seconds < seconds { world.advance(0.1, :normal) }
-}
 
 // How high the rising spray and steam reach over these columns, in meters. Wisps drift more slowly.
 fn jet_over(plumes: Plumes, first: F32, last: F32) -> F32 {
@@ -31,7 +14,7 @@ fn jet_over(plumes: Plumes, first: F32, last: F32) -> F32 {
 test "a geyser's jet stands over its throat, and not over the ditch beside it" {
   set_time_limit(120s)
   var world = world_with_ditch([66])
-  run_until(edit world, 138.0)
+  run_until(edit world, 138)
   expect jet_over(world.plumes, 75, 96) < 1
   expect jet_over(world.plumes, 66, 67) > 10
 }
@@ -40,7 +23,7 @@ test "two throats in one mouth are one vent with two jets" {
   set_time_limit(120s)
   var world = world_with_ditch([66, 96]), left: F32 = 0, right: F32 = 0
   for second in 100..160 {
-    run_until(edit world, F64(second))
+    run_until(edit world, second)
     expect jet_over(world.plumes, 75, 87) < 1
     left = max(left, jet_over(world.plumes, 66, 67))
     right = max(right, jet_over(world.plumes, 95, 96))

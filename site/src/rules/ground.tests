@@ -1,8 +1,8 @@
+import ../helpers/rocks { hot_bedrock, mouth, throat_and_chamber, wide_shaft }
 import ./boiling { bar, degree, meter_of_water }
 import ./cell { Cell, expansion, full }
 import ./grid { Place }
 import ./rock { Tool }
-import ./samples { hot_bedrock, mouth, throat_and_chamber, wide_shaft }
 import ./waters { total_water }
 
 fn under_mouth(depth: Int) -> Place { depth * columns + mouth }

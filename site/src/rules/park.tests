@@ -5,7 +5,7 @@ import ./ground { ticks_per_second }
 import ./naming { Kind }
 import ./record { samples_per_second }
 import ./rock { Tool }
-import ./samples { hot_bedrock, mouth, throat_and_chamber }
+import ../helpers/rocks { hot_bedrock, mouth, throat_and_chamber }
 import ./scenes { Scene }
 
 fn Park.kinds_after(edit self, seconds: Int) -> List<Kind> {

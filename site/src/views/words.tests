@@ -1,8 +1,8 @@
 import test_tabs { BrowserTab, becomes_true, css, role, wait }
+import ../helpers/playing { geyser_at, give, run }
 import ../looking { choose, drag, kept_in, names, open_kept, open_unseen, reload }
 import ../rules/link
-import ../snapshot { geyser_at, run }
-import ../world { World, give }
+import ../world { World }
 
 with test_tabs
 
@@ -133,10 +133,10 @@ test "the kept park is that of the tab where a vent's words last changed" {
 test "a vent that a crack joins to an older one while its box is open isn't named" {
   set_time_limit(10m)
   var world = World(:untouched)
-  snapshot.drag(edit world, :chamber, (40, 28), (46, 28))
-  snapshot.drag(edit world, :throat, (44, 0), (46, 0))
+  playing.drag(edit world, :chamber, (40, 28), (46, 28))
+  playing.drag(edit world, :throat, (44, 0), (46, 0))
   run(edit world, 44)
-  snapshot.drag(edit world, :throat, (49, 0), (51, 0))
+  playing.drag(edit world, :throat, (49, 0), (51, 0))
   give(edit world, 1, "Young")
   tab = open_kept(world)
   click(tab, "Young Vent")

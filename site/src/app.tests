@@ -1,9 +1,11 @@
 import test_tabs { BrowserTab, TestColor, becomes_true, css, open_blank_tab, wait }
-import ./helpers/playing { run_until, world_with_ditch }
-import ./looking {
-  plant, choose, color, colors_along, drag, is_blue, is_dark, is_red, is_rusty, is_white,
-  is_white_over, is_yellow, look, open_park, open_untouched_ground, pixel_of, point,
+import ./helpers/browsing {
+  carve_geyser, choose, drag, open_park, open_unseen, open_untouched_ground, pixel_of, plant, point,
 }
+import ./helpers/looking {
+  color, colors_along, is_blue, is_dark, is_red, is_rusty, is_white, is_white_over, is_yellow, look,
+}
+import ./helpers/playing { run_until, world_with_ditch }
 
 with test_tabs
 
@@ -228,7 +230,7 @@ test "at any width, the toolbar is as high with the slider as without it" {
 
 test "the toolbar is one row, unless the window is narrow" {
   set_time_limit(10m)
-  tab = looking.open_unseen()
+  tab = open_unseen()
   for width in 741..1500 by 10 {
     tab.resize(width, 700)
     expect (width, tab.bounding_box(css(".toolbar")).height < 60.0) == (width, true)
@@ -252,8 +254,7 @@ test "signs and traces keep their names, and a switched-off steam vent isn't hai
   set_time_limit(40m)
   tab = open_untouched_ground()
   drag(tab, "Throat", (26.5, 0.5), (26.5, 25.5))
-  drag(tab, "Throat", (66.5, 0.5), (66.5, 12.5))
-  drag(tab, "Chamber", (63.5, 12.5), (69.5, 12.5))
+  carve_geyser(tab, depth: 12)
   drag(tab, "Hot rock", (63.5, 15.5), (69.5, 15.5))
   tab.click("Fast forward")
   wait(48s)
@@ -272,8 +273,7 @@ test "signs and traces keep their names, and a switched-off steam vent isn't hai
 test "a geyser's jet is drawn over its throat, with clear air over the ditch beside it" {
   set_time_limit(20m)
   tab = open_untouched_ground()
-  drag(tab, "Throat", (66.5, 0.5), (66.5, 28.5))
-  drag(tab, "Chamber", (63.5, 28.5), (69.5, 28.5))
+  carve_geyser(tab)
   drag(tab, "Throat", (66.5, 0.5), (96.5, 0.5))
   tab.click("Fast forward")
   expect becomes_true(
@@ -362,7 +362,7 @@ test "the guide says where a sealed chamber has to be" {
 
 test "the guide tells of naming, keeping, the shelf and links" {
   set_time_limit(10m)
-  tab = looking.open_unseen()
+  tab = open_unseen()
   tab.click("Field guide")
   expect tab.texts(css("dialog p b")) == ["Name a vent", "Your park is kept", "My parks", "Share"]
 

@@ -1,9 +1,9 @@
 import test_tabs { BrowserTab, becomes_true, css, open_blank_tab, wait }
-import ./helpers/playing { geyser_at, give, packed, run, undo }
-import ./looking {
-  carve_geyser, choose, drag, kept_in, names, open_kept, open_unseen, open_unseen_ground, point,
-  reload,
+import ./helpers/browsing {
+  carve_geyser, choose, click, drag, give_words, kept_in, names, open_kept, open_unseen,
+  open_unseen_ground, point, reload, save_as,
 }
+import ./helpers/playing { geyser_at, give, packed, run, undo }
 import ./rules/link
 import ./rules/scenes { Scene }
 import ./snapshot { with_extra_gram }
@@ -194,10 +194,7 @@ fn organ_link() -> Text { "/#{link.fragment_of(Scene.organ.rock())}" }
 fn left_behind() -> BrowserTab {
   (older, newer) = (open_unseen(), open_unseen_ground())
   carve_geyser(newer)
-  newer.click(css(".lane button"))
-  newer.type("Your words", "Mabel's")
-  newer.press("enter")
-  wait(300ms)
+  give_words(newer, "New Vent", "Mabel's")
   newer.close()
   older
 }
@@ -259,8 +256,7 @@ fn open_by(tab: BrowserTab, way: Way) {
     :scene => choose(tab, "Untouched ground")
     :link => tab.visit("/#{link.fragment_of(Scene.untouched.rock())}")
     :shelf => {
-      tab.click("My parks")
-      wait(300ms)
+      click(tab, "My parks")
       tab.click("Open Bare")
     }
   }
@@ -280,9 +276,7 @@ test "however a park is opened, kept carving stays until the visitor agrees to l
   set_time_limit(10m)
   tab = open_unseen_ground()
   tab.click("My parks")
-  tab.type("Title", "Bare")
-  tab.press("enter")
-  wait(600ms)
+  save_as(tab, "Bare")
   tab.click("Close")
 
   for way in Way.all {

@@ -1,8 +1,8 @@
 import test_tabs { BrowserTab, css, wait }
-import ./helpers/playing { geyser_at }
-import ./looking {
+import ./helpers/browsing {
   carve_geyser, drag, kept_in, names, open_kept, open_unseen, open_unseen_ground, reload,
 }
+import ./helpers/playing { geyser_at }
 
 with test_tabs
 

@@ -1,22 +1,13 @@
 import test_tabs { BrowserTab, css, wait }
+import ./helpers/browsing {
+  choose, click, drag, kept_in, names, open_kept, open_unseen, open_unseen_ground, reload, save_as,
+}
 import ./helpers/playing { geyser_at }
-import ./looking { drag, kept_in, names, open_kept, open_unseen, open_unseen_ground, reload }
 import ./snapshot { with_extra_gram }
 
 with test_tabs
 
 fn titles(tab: BrowserTab) -> List<Text> { tab.texts(css(".shelf li strong")) }
-
-fn click(tab: BrowserTab, target: Str) {
-  tab.click(target)
-  wait(600ms)
-}
-
-fn save_as(tab: BrowserTab, title: Str) {
-  tab.type("Title", title)
-  tab.press("enter")
-  wait(600ms)
-}
 
 test "a shelved geyser comes back as it was saved, each time that it's opened" {
   set_time_limit(10m)
@@ -60,7 +51,7 @@ test "a park that was saved running goes on, and doesn't ask if nothing was carv
   click(tab, "My parks")
   save_as(tab, "Three")
   click(tab, "Close")
-  looking.choose(tab, "Untouched ground")
+  choose(tab, "Untouched ground")
   tab.click("Pause")
   click(tab, "My parks")
   click(tab, "Open Three")

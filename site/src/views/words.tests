@@ -1,6 +1,9 @@
-import test_tabs { BrowserTab, becomes_true, css, role, wait }
-import ../helpers/playing { geyser_at, give, run }
-import ../looking { choose, drag, kept_in, names, open_kept, open_unseen, reload }
+import test_tabs { becomes_true, css, role, wait }
+import ../helpers/browsing {
+  choose, click, give_words, kept_in, names, open_kept, open_park, open_unseen, plant, reload,
+  signs, submit_words,
+}
+import ../helpers/playing { drag, geyser_at, give, run }
 import ../rules/link
 import ../world { World }
 
@@ -8,28 +11,10 @@ with test_tabs
 
 const gone = "That vent has gone, so nothing was named."
 
-fn click(tab: BrowserTab, label: Str) {
-  tab.click(role(:button, label))
-  wait(300ms)
-}
-
-fn submit(tab: BrowserTab, typed: Str) {
-  tab.type("Your words", typed)
-  tab.press("enter")
-  wait(100ms)
-}
-
-fn rename(tab: BrowserTab, name: Str, typed: Str) {
-  click(tab, name)
-  submit(tab, typed)
-}
-
-fn signs(tab: BrowserTab) -> List<Text> { tab.texts(css(".sign span")) }
-
 test "the park runs on behind the box, and announces the vent by the visitor's words" {
   set_time_limit(10m)
   tab = open_kept(geyser_at(35))
-  rename(tab, "New Vent", "Mabel's")
+  give_words(tab, "New Vent", "Mabel's")
   expect names(tab) == ["Mabel's Vent"] and signs(tab) == names(tab)
 
   click(tab, "Mabel's Vent")
@@ -39,7 +24,7 @@ test "the park runs on behind the box, and announces the vent by the visitor's w
   expect becomes_true(8s, () => tab.texts(css(".toast")).any(toast => toast.contains(news)))
   expect names(tab) == ["Mabel's Geyser"] and tab.value("Your words") == "Half typed"
 
-  submit(tab, " ")
+  submit_words(tab, " ")
   expect names(tab) == ["Surprise Geyser"] and signs(tab) == names(tab)
 }
 
@@ -49,7 +34,7 @@ test "a paused geyser is named by keyboard alone, but not by 25 letters or after
   tab.focus("Field guide")
   for key in ["tab", "tab", "enter"] { tab.press(key) }
   expect tab.is_focused("Your words") and tab.value("Your words") == ""
-  submit(tab, "x".repeat(25))
+  submit_words(tab, "x".repeat(25))
   expect tab.texts(css("dialog [role=alert]")) == ["That's too long. Use up to 24 characters."]
   expect names(tab) == ["Clockwork Geyser"]
 
@@ -75,7 +60,7 @@ test "words outlast a reload and an Undo, and go on the shelf but not in a link"
   tab = open_kept(geyser_at(100), pace: :paused)
   click(tab, "Share")
   shared = tab.copied() else panic("it was copied")
-  rename(tab, "Clockwork Geyser", "Mabel's")
+  give_words(tab, "Clockwork Geyser", "Mabel's")
   expect kept_in(tab).park.vents.all[0].words == "Mabel's"
   reload(tab)
   expect names(tab) == ["Mabel's Geyser"]
@@ -83,7 +68,6 @@ test "words outlast a reload and an Undo, and go on the shelf but not in a link"
   click(tab, "My parks")
   tab.type("Title", "Mine")
   click(tab, "Save this park")
-  wait(300ms)
   expect tab.texts(css(".shelf li div > *")) == ["Mine", "Mabel's Geyser"]
   click(tab, "Close")
   click(tab, "Share")
@@ -92,13 +76,10 @@ test "words outlast a reload and an Undo, and go on the shelf but not in a link"
   click(tab, "Undo")
   expect kept_in(tab).park.ground.hollows.size == 29 and names(tab) == ["Mabel's Geyser"]
 
-  rename(tab, "Mabel's Geyser", "Later")
-  for label in ["My parks", "Open Mine", "Discard my carving"] {
-    click(tab, label)
-    wait(300ms)
-  }
+  give_words(tab, "Mabel's Geyser", "Later")
+  for label in ["My parks", "Open Mine", "Discard my carving"] { click(tab, label) }
 
-  rename(tab, "Mabel's Geyser", "Reopened")
+  give_words(tab, "Mabel's Geyser", "Reopened")
   expect names(tab) == ["Reopened Geyser"]
 }
 
@@ -111,7 +92,7 @@ fn three_neighbors() -> World {
 test "naming a scene's vent leaves nothing to undo, and has Start over ask first" {
   set_time_limit(10m)
   tab = open_kept(three_neighbors(), pace: :paused)
-  rename(tab, "Emerald Pool", "Teacup")
+  give_words(tab, "Emerald Pool", "Teacup")
   expect names(tab) == ["Teacup Pool", "Clockwork Geyser", "Roaring Vent"]
   expect tab.is_disabled("Undo")
   choose(tab, "Organ pipes")
@@ -123,9 +104,9 @@ test "the kept park is that of the tab where a vent's words last changed" {
   first = open_kept(geyser_at(5), pace: :paused)
   second = open_unseen()
   for tab in [first, second] { click(tab, "New Vent") }
-  submit(first, "First")
-  submit(second, "Second")
-  rename(first, "First Vent", " First")
+  submit_words(first, "First")
+  submit_words(second, "Second")
+  give_words(first, "First Vent", " First")
   first.close()
   expect names(open_unseen()) == ["Second Vent"]
 }
@@ -133,15 +114,15 @@ test "the kept park is that of the tab where a vent's words last changed" {
 test "a vent that a crack joins to an older one while its box is open isn't named" {
   set_time_limit(10m)
   var world = World(:untouched)
-  playing.drag(edit world, :chamber, (40, 28), (46, 28))
-  playing.drag(edit world, :throat, (44, 0), (46, 0))
+  drag(edit world, :chamber, (40, 28), (46, 28))
+  drag(edit world, :throat, (44, 0), (46, 0))
   run(edit world, 44)
-  playing.drag(edit world, :throat, (49, 0), (51, 0))
+  drag(edit world, :throat, (49, 0), (51, 0))
   give(edit world, 1, "Young")
   tab = open_kept(world)
   click(tab, "Young Vent")
   expect becomes_true(6s, () => names(tab).size == 1)
-  submit(tab, "Late")
+  submit_words(tab, "Late")
   expect tab.is_visible(gone)
   click(tab, names(tab)[0])
   expect tab.value("Your words") == ""
@@ -153,10 +134,10 @@ test "nothing is named in a park that a link opens while the box is open" {
   tab.click(css(".lane:first-child button"))
   tab.visit("/#{link.fragment_of(geyser_at(0).park.ground.rock)}")
   wait(300ms)
-  submit(tab, "Stray")
+  submit_words(tab, "Stray")
   expect tab.is_visible(gone) and names(tab) == ["New Vent"]
 
-  rename(tab, "New Vent", "Meant")
+  give_words(tab, "New Vent", "Meant")
   expect names(tab) == ["Meant Vent"]
 }
 
@@ -167,8 +148,8 @@ test "the longest names fit on their signs and in their lanes, and so does the b
     give(edit world, k, words)
   }
 
-  looking.plant(world, pace: :paused)
-  tab = looking.open_park()
+  plant(world, pace: :paused)
+  tab = open_park()
   for (width, height) in [(1280, 720), (390, 800), (320, 600)] {
     tab.resize(width, height)
     wait(300ms)
@@ -184,7 +165,7 @@ test "the longest names fit on their signs and in their lanes, and so does the b
   }
 
   tab.click(css(".kind-geyser button"))
-  submit(tab, "W".repeat(25))
+  submit_words(tab, "W".repeat(25))
   box = tab.bounding_box(css("dialog[open]"))
   expect 0.0 <= box.x and box.x + box.width <= 320.0 and box.y + box.height <= 600.0
   expect not tab.overflows_horizontally(css("dialog[open]"))

@@ -1,85 +1,74 @@
+import ../helpers/samples { calm, dry, record_of, water }
 import ./record { Sample, samples_kept }
 import ./shelf
 
-const jet = Sample { activity: :spouting, height: 125, celsius: 99 }
-const spray = Sample { activity: :brimming, height: 10, celsius: 99 }
-const calm = Sample { activity: :brimming, celsius: 70 }
-
-// Each part is a sample, and the seconds that it lasts.
-fn record_of(parts: [(Sample, Int)]) -> Record {
-  var record = Record()
-  for (sample, seconds) in parts {
-    for _ in 0..seconds * samples_per_second { record.add(sample) }
-  }
-
-  record
-}
+const least_spray = Sample { activity: :brimming, height: 10, celsius: 99 }
 
 fn judge(parts: [(Sample, Int)]) -> Character { character_of(record_of(parts)) }
 
 test judge {
-  []                                         => :unknown
-  [(calm, 10)]                               => :unknown
-  [(calm, 20)]                               => :hot_pool
-  [(Sample { ..calm, celsius: 40 }, 20)]     => :warm_pool
-  [(Sample { ..calm, celsius: 12 }, 20)]     => :cold_pool
+  []                                     => :unknown
+  [(calm, 10)]                           => :unknown
+  [(calm, 20)]                           => :hot_pool
+  [(Sample { ..calm, celsius: 40 }, 20)] => :warm_pool
+  [(Sample { ..calm, celsius: 12 }, 20)] => :cold_pool
   [(Sample { ..calm, celsius: 12 }, 10), (calm, 10)] => :warm_pool
   [(Sample { activity: :steaming, height: 100 }, 19), (Sample { activity: :steaming }, 1)] => :loud_steam
-  [(Sample { activity: :dry }, 30)]          => :unknown
-  [(Sample { activity: :dry }, 50)]          => :hole
-  [(Sample { activity: :steaming }, 20)]     => :soft_steam
-  [(jet, 3), (Sample { activity: :steaming, height: 200 }, 20)] => :loud_steam
-  [(calm, 20), (jet, 5)]                     => :unknown
-  [(jet, 5), (calm, 20), (Sample { activity: :steaming, height: 200 }, 25)] => :steady_geyser
-  [(calm, 40), (Sample { activity: :dry }, 10)] => :ebbing_pool
-  [(Sample { activity: :dry }, 40), (Sample { activity: :steaming }, 10)] => :soft_steam
-  [(jet, 180), (calm, 20)]                   => :young_geyser
-  [(jet, 181), (calm, 20)]                   => :hot_pool
-  [(jet, 100), (calm, 1), (jet, 100), (calm, 20)] => :hot_pool
-  [(jet, 170), (calm, 9), (jet, 170), (calm, 9), (jet, 190), (calm, 9), (jet, 339)] => :fitful_geyser
-  [(jet, 170), (calm, 9), (jet, 170), (calm, 9), (jet, 190), (calm, 9), (jet, 341)] => :spouter
-  [(spray, 39)]                              => :hot_pool
-  [(spray, 40)]                              => :spouter
-  [(Sample { ..spray, height: 9 }, 200)]     => :hot_pool
-  [(spray, 100), (calm, 1), (spray, 39)]     => :hot_pool
-  [(spray, 31), (Sample { ..spray, activity: :steaming }, 9)] => :spouter
-  [(spray, 30), (Sample { ..spray, activity: :steaming }, 10)] => :soft_steam
-  [(spray, 200), (jet, 5)]                   => :spouter
-  [(jet, 5), (spray, 60)]                    => :young_geyser
-  [(Sample { activity: :steaming, height: 1 }, 1), (Sample { activity: :dry }, 59)] => :ebbing_pool
-  [(Sample { activity: :steaming, height: 1 }, 1), (Sample { activity: :dry }, 60)] => :hole
-  [(jet, 45)]                                => :spouter
-  [(jet, 5), (calm, 20)]                     => :young_geyser
-  [(jet, 5), (calm, 1), (jet, 5), (calm, 20)] => :young_geyser
-  [(jet, 5), (calm, 20), (jet, 5), (calm, 21), (jet, 1)] => :steady_geyser
-  [(jet, 5), (calm, 20), (jet, 5), (calm, 45), (jet, 1)] => :fitful_geyser
-  [(jet, 3), (calm, 8), (jet, 3), (calm, 8)] => :quick_geyser
-  [(jet, 5), (calm, 40), (Sample { ..jet, height: 200 }, 20), (calm, 5)] => :giant_geyser
-  [(jet, 5), (calm, 20), (jet, 5), (calm, 60)] => :hot_pool
-  [(jet, 5), (calm, 239), (jet, 5), (calm, 239)] => :steady_geyser
-  [(jet, 5), (calm, 239), (jet, 5), (calm, 240)] => :hot_pool
-  [(jet, 5), (calm, 240), (jet, 5), (calm, 20)] => :young_geyser
-  [(jet, 5), (calm, 300), (jet, 5), (calm, 300)] => :hot_pool
-  [(jet, 170), (calm, 9), (jet, 190), (calm, 200), (jet, 1)] => :steady_geyser
+  [(dry, 30)]                            => :unknown
+  [(dry, 50)]                            => :hole
+  [(Sample { activity: :steaming }, 20)] => :soft_steam
+  [(water, 3), (Sample { activity: :steaming, height: 200 }, 20)] => :loud_steam
+  [(calm, 20), (water, 5)]               => :unknown
+  [(water, 5), (calm, 20), (Sample { activity: :steaming, height: 200 }, 25)] => :steady_geyser
+  [(calm, 40), (dry, 10)]                => :ebbing_pool
+  [(dry, 40), (Sample { activity: :steaming }, 10)] => :soft_steam
+  [(water, 180), (calm, 20)]             => :young_geyser
+  [(water, 181), (calm, 20)]             => :hot_pool
+  [(water, 100), (calm, 1), (water, 100), (calm, 20)] => :hot_pool
+  [(water, 170), (calm, 9), (water, 170), (calm, 9), (water, 190), (calm, 9), (water, 339)] => :fitful_geyser
+  [(water, 170), (calm, 9), (water, 170), (calm, 9), (water, 190), (calm, 9), (water, 341)] => :spouter
+  [(least_spray, 39)]                    => :hot_pool
+  [(least_spray, 40)]                    => :spouter
+  [(Sample { ..least_spray, height: 9 }, 200)] => :hot_pool
+  [(least_spray, 100), (calm, 1), (least_spray, 39)] => :hot_pool
+  [(least_spray, 31), (Sample { ..least_spray, activity: :steaming }, 9)] => :spouter
+  [(least_spray, 30), (Sample { ..least_spray, activity: :steaming }, 10)] => :soft_steam
+  [(least_spray, 200), (water, 5)]       => :spouter
+  [(water, 5), (least_spray, 60)]        => :young_geyser
+  [(Sample { activity: :steaming, height: 1 }, 1), (dry, 59)] => :ebbing_pool
+  [(Sample { activity: :steaming, height: 1 }, 1), (dry, 60)] => :hole
+  [(water, 45)]                          => :spouter
+  [(water, 5), (calm, 20)]               => :young_geyser
+  [(water, 5), (calm, 1), (water, 5), (calm, 20)] => :young_geyser
+  [(water, 5), (calm, 20), (water, 5), (calm, 21), (water, 1)] => :steady_geyser
+  [(water, 5), (calm, 20), (water, 5), (calm, 45), (water, 1)] => :fitful_geyser
+  [(water, 3), (calm, 8), (water, 3), (calm, 8)] => :quick_geyser
+  [(water, 5), (calm, 40), (Sample { ..water, height: 200 }, 20), (calm, 5)] => :giant_geyser
+  [(water, 5), (calm, 20), (water, 5), (calm, 60)] => :hot_pool
+  [(water, 5), (calm, 239), (water, 5), (calm, 239)] => :steady_geyser
+  [(water, 5), (calm, 239), (water, 5), (calm, 240)] => :hot_pool
+  [(water, 5), (calm, 240), (water, 5), (calm, 20)] => :young_geyser
+  [(water, 5), (calm, 300), (water, 5), (calm, 300)] => :hot_pool
+  [(water, 170), (calm, 9), (water, 190), (calm, 200), (water, 1)] => :steady_geyser
 }
 
 test "the evidence gives the height and the interval, or the temperature" {
-  expect evidence(:geyser, record_of([(jet, 5), (calm, 20)])) == "Geyser, 12 m, seen once"
-  expect evidence(:geyser, record_of([(jet, 5), (calm, 20), (jet, 5)]))
+  expect evidence(:geyser, record_of([(water, 5), (calm, 20)])) == "Geyser, 12 m, seen once"
+  expect evidence(:geyser, record_of([(water, 5), (calm, 20), (water, 5)]))
     == "Geyser, 12 m, every 25 s"
   expect evidence(:geyser, record_of([
-    (jet, 5),
+    (water, 5),
     (calm, 20),
-    (Sample { ..jet, height: 70 }, 5),
+    (Sample { ..water, height: 70 }, 5),
     (calm, 35),
-    (jet, 1),
+    (water, 1),
   ])) == "Geyser, 7 m, every 40 s"
-  expect evidence(:spouter, record_of([(jet, 50), (Sample { ..jet, height: 40 }, 5)]))
+  expect evidence(:spouter, record_of([(water, 50), (Sample { ..water, height: 40 }, 5)]))
     == "Perpetual spouter, 12 m"
-  expect evidence(:spouter, record_of([(jet, 50)])) == "Perpetual spouter, 12 m"
-  expect evidence(:spouter, record_of([(jet, 200), (calm, 30)])) == "Perpetual spouter, stopped"
+  expect evidence(:spouter, record_of([(water, 50)])) == "Perpetual spouter, 12 m"
+  expect evidence(:spouter, record_of([(water, 200), (calm, 30)])) == "Perpetual spouter, stopped"
   expect evidence(:pool, record_of([(calm, 30)])) == "Quiet pool, 70 °C"
-  expect evidence(:steam_vent, record_of([(calm, 30), (jet, 5)])) == "Steam vent, 77 °C"
+  expect evidence(:steam_vent, record_of([(calm, 30), (water, 5)])) == "Steam vent, 77 °C"
   expect evidence(:hole, Record()) == "Dry hole"
   expect evidence(:unknown, Record()) == "Being watched"
 }
@@ -111,9 +100,9 @@ test "words have up to 24 characters, which are counted as a title's are" {
 }
 
 test "a record doesn't grow without limit" {
-  record = record_of(List.filled_by(100, k => (if k % 2 == 0 { jet } else { calm }, 5)))
+  record = record_of(List.filled_by(100, k => (if k % 2 == 0 { water } else { calm }, 5)))
   expect record.samples.size == samples_kept and record.eruptions.size == 25
-  slow = record_of(List.filled_by(20, k => if k % 2 == 0 { (jet, 5) } else { (calm, 95) }))
+  slow = record_of(List.filled_by(20, k => if k % 2 == 0 { (water, 5) } else { (calm, 95) }))
   expect slow.eruptions.size == 6
 }
 

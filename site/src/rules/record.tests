@@ -1,6 +1,11 @@
+import ../helpers/samples { record_of, steam }
+
+fn steam_at(height: Int) -> Sample { Sample { ..steam, height } }
+
 // Each part is a jet's height, and the number of samples that it lasts.
 fn eruptions_in(parts: [(Int, Int)]) -> List<(Int, Int, Int)> {
-  record_with(parts).eruptions.map(eruption => (eruption.start, eruption.end, eruption.height))
+  record = record_of(parts.map(((height, count)) => (steam_at(height), count)), unit: 1)
+  record.eruptions.map(eruption => (eruption.start, eruption.end, eruption.height))
 }
 
 test eruptions_in {
@@ -13,31 +18,22 @@ test eruptions_in {
   [(40, 902), (0, 10)]                 => []
 }
 
-fn record_with(parts: [(Int, Int)]) -> Record {
-  var record = Record()
-  for (height, count) in parts {
-    for _ in 0..count {
-      record.add(Sample { activity: :steaming, height, celsius: 120 })
-    }
-  }
-
-  record
-}
-
 type Height = Int where 28 <= it <= 32
 type Length = Int where 1 <= it <= 1400
 type Parts = List<(Height, Length)> where it.size <= 6
 
 test "any record reads back, however old its jets are" (parts: Parts) {
   set_time_limit(120s)
-  written = bytes.encode(record_with(parts.map(((height, count)) => (Int(height), Int(count)))))
+  samples = parts.map(((height, count)) => (steam_at(height), Int(count)))
+  written = bytes.encode(record_of(samples, unit: 1))
   expect bytes.try_decode<Record>(written) is some(record) and bytes.encode(record) == written
 }
 
 type Forgery = invented | taller | longer | hidden | rested | younger
 
 test "a record whose eruptions aren't those of its samples is refused" {
-  var kept = record_with([(0, 20), (40, 5), (0, 20), (50, 5)]).stand_in()
+  var kept =
+    record_of([(steam_at(0), 4), (steam_at(40), 1), (steam_at(0), 4), (steam_at(50), 1)]).stand_in()
   expect bytes.try_decode<Record>(bytes.encode(kept)) is not none
   match each(Forgery.all) {
     :invented => kept.eruptions.insert(0, Eruption { start: 0, end: 4, height: 40 })

@@ -1,4 +1,5 @@
 import random { Rng }
+import ../helpers/samples { calm, dry, spray, steam, water, wisp }
 import ./rock { Tool }
 
 fn spans(vents: Vents) -> List<(Int, Int, Int)> {
@@ -21,13 +22,6 @@ test "a vent keeps its identity as it's widened, merged and split" {
   vents.follow(rock)
   expect spans(vents) == [(0, 0, 7), (2, 11, columns - 1)]
 }
-
-const water = Sample { activity: :spouting, height: 125, celsius: 99 }
-const steam = Sample { ..water, activity: :steaming }
-const calm = Sample { activity: :brimming, celsius: 70 }
-const spray = Sample { ..calm, height: 18 }
-const wisp = Sample { activity: :steaming, celsius: 97 }
-const dry = Sample { activity: :dry }
 
 fn lone_vent() -> Vents {
   var rock = Rock()

@@ -1,6 +1,7 @@
 // Carves, names and waits as a visitor would, but with no page. A spot is a column and a row.
 import ../report { Lane }
 import ../rules/ground { ticks_per_second }
+import ../rules/naming { Kind }
 import ../rules/rock { Rock, Spot, Tool }
 import ../snapshot { Snapshot }
 import ../world { Request, VentKey, World }
@@ -60,6 +61,17 @@ pub fn run(edit world: World, seconds: Int) {
 // The seconds count from when this world was opened or reloaded.
 pub fn run_until(edit world: World, seconds: Int) {
   run(edit world, seconds - world.seconds.round().to_int_clamped())
+}
+
+// Runs on for so many seconds, and returns each vent's kind.
+pub fn kinds_after(edit world: World, seconds: Int) -> List<Kind> {
+  run(edit world, seconds)
+  world.park.vents.all.map(vent => vent.character.kind)
+}
+
+pub fn kinds_made_by(rock: Rock) -> List<Kind> {
+  var world = world_of(rock)
+  kinds_after(edit world, 100)
 }
 
 pub fn packed(world: World) -> Text { world.snapshot(:normal).pack() }

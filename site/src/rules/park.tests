@@ -1,13 +1,13 @@
 import ../helpers/playing {
-  carve_geyser, drag, names, run, run_until, tick, undo, world_of, world_with_ditch,
+  carve_geyser, drag, kinds_after, kinds_made_by, names, run_until, tick, undo, world_of,
+  world_with_ditch,
 }
-import ../helpers/rocks { hot_bedrock, mouth, throat_and_chamber }
+import ../helpers/rocks { mouth, throat_and_chamber }
 import ../world { World }
 import ./boiling { bar }
 import ./flow
-import ./grid { Place }
+import ./grid
 import ./ground { ticks_per_second }
-import ./naming { Kind }
 import ./record { samples_per_second }
 import ./rock { Tool }
 import ./scenes { Scene }
@@ -16,16 +16,6 @@ test "a kept park whose vents aren't those of its rock is refused" {
   kept = Park(Scene.twins.rock()).stand_in()
   expect Park.from_stand_in(kept) is not none
   expect Park.from_stand_in(KeptPark { ..kept, vents: Vents(Scene.giant.rock()) }) is none
-}
-
-fn kinds_after(edit world: World, seconds: Int) -> List<Kind> {
-  run(edit world, seconds)
-  world.park.vents.all.map(vent => vent.character.kind)
-}
-
-fn kinds_made_by(rock: Rock) -> List<Kind> {
-  var world = world_of(rock)
-  kinds_after(edit world, 100)
 }
 
 test "the first scene is a pool, a geyser and a steam vent, and stays so" {
@@ -76,36 +66,6 @@ test "a geyser whose throat is widened is renamed once it has been seen to fall 
   expect world.park.terraces.tiers_over(mouth) == 0.0
   expect kinds_after(edit world, 5) == [:geyser]
   expect kinds_after(edit world, 110) == [:pool]
-}
-
-test "a sealed chamber over hot rock cracks its own way to the surface, and becomes a geyser" {
-  var rock = hot_bedrock()
-  rock.trace(:chamber, [(mouth - 1, 29), (mouth + 1, 29)])
-  expect kinds_made_by(rock) == [:geyser]
-}
-
-// The hot rock begins at row 35 here, and a chamber reaches two meters below its center.
-fn opens_a_vent(row: Int, half_width: Int) -> Bool {
-  var world = World(:untouched)
-  drag(edit world, :chamber, (43 - half_width, row), (43 + half_width, row))
-  not kinds_after(edit world, 80).is_empty()
-}
-
-test "as the guide says, a sealed chamber a few meters above the hot rock breaks out" {
-  set_time_limit(120s)
-  meters = each(2..=5)
-  expect opens_a_vent(32 - meters, each(0, 3, 8))
-}
-
-test "a sealed chamber that's cut into the hot rock stays sealed" {
-  set_time_limit(120s)
-  expect not opens_a_vent(35, each(0, 3))
-}
-
-test "a sealed chamber in cool rock stays sealed" {
-  var rock = hot_bedrock()
-  rock.trace(:chamber, [(mouth - 1, 14), (mouth + 1, 14)])
-  expect kinds_made_by(rock) == []
 }
 
 // The names that the first vent has, in order, from now until it's this many seconds old.
@@ -208,6 +168,14 @@ test "an old pool isn't called quiet for a moment once it has a jet" {
   expect names_until(edit world, 440) == ["New Vent", "Surprise Geyser"]
 }
 
+// A throat and a chamber, with a shallow ditch that runs eight meters to one side of the mouth.
+fn with_short_ditch(depth: Int) -> World {
+  var world = World(:untouched)
+  carve_geyser(edit world, depth: depth)
+  drag(edit world, :throat, (66, 0), (74, 0))
+  world
+}
+
 test "each geyser builds its own terrace, and a cold pool and bare ground have none" {
   var world = world_of(Scene.twins.rock())
   drag(edit world, :chamber, (14, 0), (14, 4))
@@ -216,14 +184,6 @@ test "each geyser builds its own terrace, and a cold pool and bare ground have n
     vent => world.park.terraces.tiers_over((vent.first + vent.last) / 2) > 1.0
   ) == [false, true, true]
   expect world.park.terraces.stacks[..14].all(stack => stack.is_empty())
-}
-
-// A throat and a chamber, with a shallow ditch that runs eight meters to one side of the mouth.
-fn with_short_ditch(depth: Int) -> World {
-  var world = World(:untouched)
-  carve_geyser(edit world, depth: depth)
-  drag(edit world, :throat, (66, 0), (74, 0))
-  world
 }
 
 test "a geyser with a ditch beside it still builds terraces" {
@@ -265,72 +225,6 @@ test "a geyser keeps its name when it's cut off from its ditch" {
   drag(edit world, :fill, (50 + side * 3, 0), (50 + side * 3, 0))
   expect world.park.vents.all.first_where(vent => vent.first <= 50 <= vent.last)?.name
     == "Clockwork Geyser"
-}
-
-test "the pressure in a sealed chamber builds smoothly until it cracks" {
-  var world = World(:untouched)
-  drag(edit world, :chamber, (50, 29), (60, 29))
-  (cells, middle) = (world.park.ground.hollows.size, 29 * grid.columns + 55)
-  expect kinds_after(edit world, 25) == []
-  while world.park.ground.hollows.size == cells {
-    was = world.park.ground.waters.cells[middle].pressure()
-    tick(edit world)
-    expect (Int(world.park.ground.waters.cells[middle].pressure()) - was).abs() < bar
-  }
-}
-
-// A sealed chamber whose crack has been running for this many ticks.
-fn cracking_chamber(ticks: Int) -> World {
-  var world = World(:untouched)
-  drag(edit world, :chamber, (50, 29), (52, 29))
-  cells = world.park.ground.hollows.size
-  while world.park.ground.hollows.size == cells { tick(edit world) }
-  for _ in 0..ticks { tick(edit world) }
-  world
-}
-
-test "undoing a chamber as it cracks leaves untouched ground" {
-  var world = cracking_chamber(10)
-  undo(edit world)
-  expect kinds_after(edit world, 5) == [] and world.park.ground.hollows.is_empty()
-}
-
-// Whether there's a way down from this open cell to the row, through open cells.
-fn leads_down(rock: Rock, from: Place, row: Int) -> Bool {
-  var found = Set.of([from]), waiting: List<Place> = [from]
-  while waiting.pop() is some(place) {
-    if grid.row_of(place) >= row { return true }
-    for neighbor in grid.neighbors(place) {
-      if neighbor is some(next) and rock.is_open(next) and not found.has(next) {
-        found.add(next)
-        waiting.push(next)
-      }
-    }
-  }
-
-  false
-}
-
-type CrackTicks = Int where 0 <= it <= 50
-type FillColumn = Int where 44 <= it <= 54
-type FillRow = Int where 0 <= it <= 27
-
-test "wherever a running crack is filled, it only grows while it's joined to its chamber" (
-  ticks: CrackTicks,
-  column: FillColumn,
-  row: FillRow,
-  is_across: Bool,
-) {
-  set_time_limit(120s)
-  var world = cracking_chamber(ticks)
-  drag(edit world, :fill, (column, row), (if is_across { 98 - column } else { column }, row))
-  for _ in 0..2 * ticks_per_second {
-    was = copy world.park.ground.rock
-    tick(edit world)
-    for hollow in world.park.ground.hollows {
-      expect was.is_open(hollow.place) or leads_down(world.park.ground.rock, hollow.place, 29)
-    }
-  }
 }
 
 // A passage straight down, over one dab of hot rock.

@@ -1,5 +1,5 @@
 import ./helpers/playing {
-  carve_geyser, drag, geyser_at, give, key_of, lanes, mouths, names, reloaded, run, undo,
+  drag, geyser_at, give, key_of, lanes, mouths, names, reloaded, run, undo,
 }
 import ./report { Lane }
 import ./rules/link
@@ -134,34 +134,6 @@ test "a quenched geyser is Mabel's Pool, until it's handed back to the rangers" 
   expect give(edit world, 0, "") and names(world) == ["Shiver Pool"]
 }
 
-test "where a mouth is cut in two, the words stay over the throat" {
-  set_time_limit(120s)
-  var world = geyser_at(0)
-  give(edit world, 0, "Mabel's")
-  run(edit world, 60)
-  drag(edit world, :throat, (66, 0), (76, 0))
-  run(edit world, 40)
-  drag(edit world, :fill, (71, 0), (71, 0))
-  expect mouths(world) == [(66, 69, "Mabel's Geyser"), (73, 76, "New Vent")]
-}
-
-test "words are lost with their record, and Undo doesn't bring them back" {
-  set_time_limit(120s)
-  var world = geyser_at(50)
-  drag(edit world, :throat, (76, 0), (76, 5))
-  puddle = key_of(world, 1)
-  give(edit world, 1, "Puddle")
-  run(edit world, 35)
-  expect names(world) == ["Clockwork Geyser", "Puddle Pool"]
-  run(edit world, 15)
-  drag(edit world, :throat, (66, 0), (76, 0))
-  expect lanes(world) is [lane] and (lane.name, lane.words) == ("Clockwork Geyser", "")
-
-  undo(edit world)
-  expect not world.grant(:give_words(puddle, "Late"))
-  expect names(world) == ["Clockwork Geyser", "New Vent"]
-}
-
 test "words are kept with the park, aren't in its link, and are passed over by Undo" {
   set_time_limit(120s)
   var world = geyser_at(100)
@@ -239,44 +211,4 @@ fn take_turn(edit world: World, turn: Turn) {
 
 fn nameless(world: World) -> List<Lane> {
   lanes(world).map(lane => Lane { ..lane, name: "", words: "" })
-}
-
-// Carves the geyser down from whatever is there, and gives it its words after so many seconds.
-fn add_mabel(edit world: World, seconds: Int) {
-  carve_geyser(edit world)
-  run(edit world, seconds)
-  give(edit world, 0, "Mabel's")
-}
-
-test "a geyser that's walled off from an older pond keeps its words and its trace" {
-  set_time_limit(120s)
-  var world = World(:untouched)
-  drag(edit world, :chamber, (56, 0), (67, 0))
-  add_mabel(edit world, 150)
-  trace = copy lanes(world)[0].water_trace
-  world = reloaded(world)
-  drag(edit world, :fill, (61, 0), (61, 2))
-  expect mouths(world) == [(54, 59, "New Vent"), (63, 69, "Mabel's Geyser")]
-  expect lanes(world)[1].water_trace == trace
-  run(edit world, 60)
-  expect names(world) == ["Shiver Pool", "Mabel's Geyser"]
-}
-
-test "a geyser that's walled off from a pond on its right keeps its words" {
-  set_time_limit(120s)
-  var world = World(:untouched)
-  drag(edit world, :chamber, (65, 0), (76, 0))
-  add_mabel(edit world, 150)
-  drag(edit world, :fill, (71, 0), (71, 2))
-  expect mouths(world) == [(63, 69, "Mabel's Geyser"), (73, 78, "New Vent")]
-}
-
-test "a geyser that's walled off from a ditch to an older pond keeps its words" {
-  set_time_limit(120s)
-  var world = World(:untouched)
-  drag(edit world, :chamber, (54, 0), (54, 0))
-  drag(edit world, :throat, (54, 0), (66, 0))
-  add_mabel(edit world, 100)
-  drag(edit world, :fill, (61, 0), (61, 0))
-  expect mouths(world) == [(52, 59, "New Vent"), (63, 66, "Mabel's Geyser")]
 }

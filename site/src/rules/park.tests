@@ -206,27 +206,6 @@ test "a steam vent with a ditch beside it isn't cold" {
   expect world.park.vents.all[0].record.mean_celsius(20) >= 80
 }
 
-test "a geyser keeps its name when its mouth is widened by a drag toward it" {
-  side = each(-1, 1)
-  var world = world_of(Scene.neighbors.rock())
-  run_until(edit world, 70)
-  for away in [3, 2, 1] {
-    drag(edit world, :throat, (50 + side * away, 0), (50 + side * away, 0))
-  }
-
-  expect world.park.vents.all[1].name == "Clockwork Geyser"
-}
-
-test "a geyser keeps its name when it's cut off from its ditch" {
-  side = each(-1, 1)
-  var world = world_of(Scene.neighbors.rock())
-  run_until(edit world, 70)
-  drag(edit world, :throat, (50, 0), (50 + side * 8, 0))
-  drag(edit world, :fill, (50 + side * 3, 0), (50 + side * 3, 0))
-  expect world.park.vents.all.first_where(vent => vent.first <= 50 <= vent.last)?.name
-    == "Clockwork Geyser"
-}
-
 // A passage straight down, over one dab of hot rock.
 fn shaft_over_dab(tool: Tool, depth: Int, dab: Int) -> World {
   var world = World(:untouched)

@@ -1,6 +1,7 @@
 import test_tabs { BrowserTab, TestColor, becomes_true, css, open_blank_tab, wait }
 import ./helpers/browsing {
-  carve_geyser, choose, drag, open_park, open_unseen, open_untouched_ground, pixel_of, plant, point,
+  carve_geyser, choose, click, drag, is_on, kept_in, names, open_park, open_unseen,
+  open_unseen_ground, open_untouched_ground, pixel_of, plant, point, signs,
 }
 import ./helpers/looking {
   color, colors_along, is_blue, is_dark, is_red, is_rusty, is_white, is_white_over, is_yellow, look,
@@ -118,6 +119,16 @@ test "hot rock, gravel and fill appear where they're painted" {
     expect gravel.b > gravel.r
     expect is_red(color(tab, 17.0, 10.5))
   })
+}
+
+test "a sign with under 14 meters beside it shows only its number" {
+  set_time_limit(10m)
+  tab = open_unseen_ground()
+  for x in [40.5, 54.5, 69.5, 118.5] { drag(tab, "Throat", (x, 0.5), (x, 5.5)) }
+  wait(300ms)
+  expect names(tab) == ["New Vent", "Nameless Vent", "Untried Vent", "New Vent 2"]
+  expect signs(tab) == ["Nameless Vent", "Untried Vent"]
+  expect tab.texts(css(".sign .marker")) == ["1", "2", "3", "4"]
 }
 
 test "a phone shows part of the basin, and can walk along it" {
@@ -339,7 +350,7 @@ test "keys choose a tool and pause, and the guide lists them" {
   tab = open_park()
   tab.press("4")
   tab.press("p")
-  expect tab.attribute("Hot rock", "aria-pressed") == "true"
+  expect is_on(tab, "Hot rock")
   wait(200ms)
   trace = tab.attribute(css(".lane:first-child .heat"), "d")
   wait(1s)
@@ -350,6 +361,26 @@ test "keys choose a tool and pause, and the guide lists them" {
 
   tab.click("Field guide")
   expect tab.is_visible("Lay hot rock")
+}
+
+test "keys undo, hurry and pause, and a scene that's chosen while paused opens so" {
+  set_time_limit(10m)
+  tab = open_unseen_ground()
+  carve_geyser(tab)
+  tab.press("ctrl+z")
+  wait(200ms)
+  expect kept_in(tab).strokes.size == 1
+
+  for (key, is_fast, is_paused) in [("f", true, false), ("p", false, true), ("p", false, false)] {
+    tab.press(key)
+    expect (is_on(tab, "Fast forward"), is_on(tab, "Pause")) == (is_fast, is_paused)
+  }
+
+  tab.click("Pause")
+  choose(tab, "Organ pipes")
+  click(tab, "Discard my carving")
+  expect names(tab).size == 5 and is_on(tab, "Pause")
+  expect kept_in(tab).park.vents.all.size == 5 and kept_in(tab).is_paused
 }
 
 test "the guide says where a sealed chamber has to be" {

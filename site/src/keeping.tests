@@ -1,6 +1,6 @@
 import test_tabs { BrowserTab, becomes_true, css, open_blank_tab, wait }
 import ./helpers/browsing {
-  carve_geyser, choose, click, drag, give_words, kept_in, names, open_kept, open_unseen,
+  carve_geyser, choose, click, drag, give_words, is_on, kept_in, names, open_kept, open_unseen,
   open_unseen_ground, point, reload, save_as,
 }
 import ./helpers/playing { geyser_at, give, packed, run, undo }
@@ -34,7 +34,7 @@ test "a paused geyser is just the same an hour later, with its Undo" {
   wait(1h)
 
   later = open_unseen()
-  expect readings(later) == before and later.attribute("Pause", "aria-pressed") == "true"
+  expect readings(later) == before and is_on(later, "Pause")
   expect not later.screen().contains("The rangers call it")
   later.hide()
   expect kept_in(later).pack() == kept.pack()
@@ -132,7 +132,7 @@ test "the kept park is that of the tab where the visitor carved, whichever close
   second.close()
 
   next = open_unseen()
-  expect names(next) == ["New Vent"] and next.attribute("Pause", "aria-pressed") == "false"
+  expect names(next) == ["New Vent"] and not is_on(next, "Pause")
 }
 
 test "a tab that only watches never replaces the kept park, and one that acts always does" {

@@ -1,8 +1,10 @@
 import test_tabs { BrowserTab, css, wait }
 import ./helpers/browsing {
-  carve_geyser, drag, kept_in, names, open_kept, open_unseen, open_unseen_ground, reload,
+  carve_geyser, choose, click, drag, kept_in, names, open_kept, open_unseen, open_unseen_ground,
+  reload,
 }
 import ./helpers/playing { geyser_at }
+import ./rules/scenes { Scene }
 
 with test_tabs
 
@@ -73,6 +75,20 @@ test "a link that's pasted into an open tab is followed, each time" {
     wait(300ms)
     expect mouths(tab) == [66] and tab.address() == "/"
   }
+}
+
+test "a link that's pasted while a scene is asked about takes that question's place" {
+  set_time_limit(10m)
+  tab = open_unseen_ground()
+  carve_geyser(tab)
+  choose(tab, "Organ pipes")
+  expect tab.is_visible("Start over with Organ pipes?")
+  tab.visit("/#{link.fragment_of(Scene.twins.rock())}")
+  wait(300ms)
+  expect tab.is_visible("Start over with the shared park?")
+  expect not tab.is_visible("Start over with Organ pipes?")
+  click(tab, "Discard my carving")
+  expect names(tab).size == 2 and tab.count(css("dialog[open]")) == 0 and tab.address() == "/"
 }
 
 test "Share works when storage is full" {

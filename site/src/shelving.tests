@@ -1,6 +1,7 @@
 import test_tabs { BrowserTab, css, wait }
 import ./helpers/browsing {
-  choose, click, drag, kept_in, names, open_kept, open_unseen, open_unseen_ground, reload, save_as,
+  choose, click, drag, is_on, kept_in, names, open_kept, open_unseen, open_unseen_ground, reload,
+  save_as,
 }
 import ./helpers/playing { geyser_at }
 import ./snapshot { with_extra_gram }
@@ -55,8 +56,23 @@ test "a park that was saved running goes on, and doesn't ask if nothing was carv
   tab.click("Pause")
   click(tab, "My parks")
   click(tab, "Open Three")
-  expect names(tab).size == 3 and tab.attribute("Pause", "aria-pressed") == "false"
+  expect names(tab).size == 3 and not is_on(tab, "Pause")
   expect tab.is_focused("My parks")
+}
+
+test "fast forward outlasts opening a shelved park, but neither it nor the tool outlasts a reload" {
+  set_time_limit(10m)
+  tab = open_unseen_ground()
+  tab.click("Fast forward")
+  click(tab, "My parks")
+  save_as(tab, "Quick")
+  click(tab, "Open Quick")
+  expect tab.count(css("dialog[open]")) == 0 and is_on(tab, "Fast forward")
+
+  tab.click("Hot rock")
+  reload(tab)
+  expect ["Fast forward", "Pause", "Hot rock", "Throat"].filter(label => is_on(tab, label))
+    == ["Throat"]
 }
 
 test "the shelf holds twelve, under titles that differ, and is the same in every tab" {

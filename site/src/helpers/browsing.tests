@@ -120,6 +120,12 @@ pub fn carve_geyser(tab: BrowserTab, depth: Int = 28) {
 
 fn middle_of(spot: (Int, Int)) -> (F64, F64) { (F64(spot.0) + 0.5, F64(spot.1) + 0.5) }
 
+pub fn is_on(tab: BrowserTab, label: Str) -> Bool {
+  pressed = tab.attribute(label, "aria-pressed")
+  expect pressed is some("true" | "false")
+  pressed == "true"
+}
+
 pub fn names(tab: BrowserTab) -> List<Text> { tab.texts(css(".lane strong")) }
 
 // The park that the next visit would begin with.

@@ -1,7 +1,7 @@
 import test_tabs { becomes_true, css, role, wait }
 import ../helpers/browsing {
-  choose, click, give_words, kept_in, names, open_kept, open_park, open_unseen, plant, reload,
-  signs, submit_words,
+  choose, click, give_words, is_on, kept_in, names, open_kept, open_park, open_unseen, plant,
+  reload, signs, submit_words,
 }
 import ../helpers/playing { drag, geyser_at, give, run }
 import ../rules/link
@@ -43,8 +43,8 @@ test "a paused geyser is named by keyboard alone, but not by 25 letters or after
   for key in "l d space p u f f space 3 space enter".split(' ') { tab.press(key) }
   wait(100ms)
   expect names(tab) == ["Old puff 3 Geyser"] and signs(tab) == names(tab)
-  expect tab.attribute("Pause", "aria-pressed") == "true"
-  expect tab.attribute("Throat", "aria-pressed") == "true"
+  expect is_on(tab, "Pause")
+  expect is_on(tab, "Throat")
 
   tab.press("enter")
   expect tab.value("Your words") == "Old puff 3"

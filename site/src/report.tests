@@ -1,8 +1,8 @@
 import ./helpers/playing { carve_geyser, drag, geyser_at, run_until, undo }
 import ./helpers/rocks { mouth, throat_and_chamber }
 import ./rules/flow { Discharge }
-import ./rules/ground { ticks_per_second }
 import ./rules/rock { Rock }
+import ./rules/timing { ticks_per_second }
 import ./rules/vents { Vents }
 import ./world { World }
 

@@ -3,10 +3,10 @@ import ./draw/motes { Motes }
 import ./draw/onlookers { Onlookers }
 import ./draw/plumes { Plumes }
 import ./hand { Hand }
-import ./rules/ground { ticks_per_second }
 import ./rules/park { Park }
 import ./rules/rock { Rock, Spot, Tool }
 import ./rules/scenes { Scene }
+import ./rules/timing { ticks_per_second }
 import ./snapshot { Snapshot }
 
 // A frame ticks no more than this many cells, so that a park that's all cave runs slowly and the

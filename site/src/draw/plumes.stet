@@ -5,8 +5,8 @@ import graphics { Fragment, RenderPass }
 import shading { Quad, Rgb, Rgba, Vec2, exp, noise, rgb, saturate, smoothstep, sqrt, vec2, white }
 import ../rules/cell { full }
 import ../rules/flow { Discharge }
-import ../rules/ground { ticks_per_second }
 import ../rules/terraces { Terraces }
+import ../rules/timing { ticks_per_second }
 import ../rules/vents { Outlet, Vent, jet_meters }
 import ./dice { Dice }
 import ./ledges

@@ -1,8 +1,8 @@
 // Carves, names and waits as a visitor would, but with no page. A spot is a column and a row.
 import ../report { Lane }
-import ../rules/ground { ticks_per_second }
 import ../rules/naming { Kind }
 import ../rules/rock { Rock, Spot, Tool }
+import ../rules/timing { ticks_per_second }
 import ../snapshot { Snapshot }
 import ../world { Request, VentKey, World }
 import ./rocks { geyser_strokes }

@@ -1,14 +1,10 @@
 // What a cell trades with the rock, the air and its neighbors: heat and groundwater.
 import ./boiling { degree, meter_of_water }
 import ./cell { full }
-import ./flow { steps_per_second }
 import ./grid { Place }
 import ./hollows { Hollow }
+import ./timing { ticks_per_second }
 import ./waters { Waters }
-
-// These change slowly, so they're only worked out on every few steps of the flow.
-pub const steps_between = 8
-const turns_per_second = steps_per_second / steps_between
 
 const air_celsius = 10
 
@@ -22,7 +18,8 @@ const by_overturning = 12_000_000
 // The grams that seep into an empty cell of cold stone each second.
 const seepage = 80_000
 
-pub fn step(hollows: [Hollow], edit waters: Waters) {
+// These change slowly, so they're worked out once in a tick, and not at each step of the flow.
+pub fn tick(hollows: [Hollow], edit waters: Waters) {
   proved require every hollow in hollows { hollow.is_in(waters.rock) }
   claim waters.rock == old waters.rock and waters.air == old waters.air
 
@@ -40,7 +37,7 @@ pub fn step(hollows: [Hollow], edit waters: Waters) {
 }
 
 fn calories(conductance: Int, difference: Int) -> Int {
-  conductance * difference / (degree * turns_per_second)
+  conductance * difference / (degree * ticks_per_second)
 }
 
 fn touch_walls(hollow: Hollow, edit waters: Waters) {
@@ -56,7 +53,7 @@ fn seep(hollow: Hollow, edit waters: Waters) {
 
   aquifer_pressure = (90 * grid.row_of(hollow.place) + 80) * meter_of_water / 100
   shortfall = max(aquifer_pressure - waters.cells[hollow.place].pressure(), 0)
-  most = seepage * hollow.surroundings.wetness / (100 * turns_per_second)
+  most = seepage * hollow.surroundings.wetness / (100 * ticks_per_second)
   waters.seep(hollow.place, most * shortfall / aquifer_pressure)
 }
 

@@ -4,9 +4,9 @@ import ./boiling { degree, meter_of_water }
 import ./cell { Cell, expansion, full }
 import ./grid { Place, cell_count }
 import ./hollows { Hollow }
+import ./timing { steps_per_second }
 import ./waters { Waters }
 
-pub const steps_per_second = 240
 const step_seconds = 1.0 / F64(steps_per_second)
 
 // Speeds are in meters a second. Gravity is three times the Earth's, so that things move briskly.

@@ -3,8 +3,9 @@ import bytes { Bytes }
 import ./boiling { bar, boiling_point, meter_of_water }
 import ./cracks { Cracks }
 import ./grid { Place }
-import ./ground { Ground, ticks_per_second }
+import ./ground { Ground }
 import ./rock { Rock, Spot }
+import ./timing { ticks_per_second }
 
 const ticks_per_meter = 2
 

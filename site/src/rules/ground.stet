@@ -1,14 +1,13 @@
 // Everything under the surface: the rock, and the water that moves through it.
 import ./cell { is_phase_step }
 import ./exchange
-import ./flow { Current, Discharge, Flow, grams_in, steps_per_second }
+import ./flow { Current, Discharge, Flow, grams_in }
 import ./geotherm { Surroundings }
 import ./grid { Place, cell_count, columns }
 import ./hollows { Hollow }
 import ./rock { Rock }
+import ./timing { steps_per_tick, ticks_per_second }
 import ./waters { KeptWaters, Waters }
-
-pub const ticks_per_second = steps_per_second / exchange.steps_between
 
 pub type Ground {
   pub readonly rock: Rock,
@@ -78,11 +77,11 @@ pub fn Ground.tick(edit self) -> List<Discharge> {
   claim after Flow.step returned _ { Ground.change_phases called }
 
   var discharges = List.filled(columns, Discharge {})
-  for step in 0..exchange.steps_between {
+  for step in 0..steps_per_tick {
     @flow.step(@hollows, edit @waters, edit discharges)
 
     // This comes before the boiling too, so that the flow never feels what's about to condense.
-    if step == 0 { exchange.step(@hollows, edit @waters) }
+    if step == 0 { exchange.tick(@hollows, edit @waters) }
     @change_phases()
   }
 

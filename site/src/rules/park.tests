@@ -7,10 +7,10 @@ import ../world { World }
 import ./boiling { bar }
 import ./flow
 import ./grid
-import ./ground { ticks_per_second }
 import ./record { samples_per_second }
 import ./rock { Tool }
 import ./scenes { Scene }
+import ./timing { ticks_per_second }
 
 test "a kept park whose vents aren't those of its rock is refused" {
   kept = Park(Scene.twins.rock()).stand_in()

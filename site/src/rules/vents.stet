@@ -4,7 +4,6 @@ import ./boiling { degree }
 import ./cell { Cell, expansion, full }
 import ./flow { Discharge, is_total_of }
 import ./grid { Column, columns }
-import ./ground { ticks_per_second }
 import ./hindsight
 import ./history {
   earns, ends_in_endless_jet, has_kept_on, has_kept_under, has_lapsed, has_stopped, is_geyser,
@@ -17,6 +16,7 @@ import ./record {
   samples_per_second,
 }
 import ./rock { Rock }
+import ./timing { ticks_per_second }
 
 const ticks_per_sample = ticks_per_second / samples_per_second
 

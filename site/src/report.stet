@@ -1,9 +1,10 @@
 // Puts the park into the words and lines that the page shows.
 import ./rules/boiling { bar, boiling_point, degree }
+import ./rules/captions { caption_for }
 import ./rules/cell { Cell, expansion, full }
+import ./rules/characters { Kind }
 import ./rules/grid
 import ./rules/ground { Ground }
-import ./rules/naming { Kind }
 import ./rules/record { Sample, samples_per_second }
 import ./rules/rock { Material, Spot }
 import ./rules/vents { Vent }
@@ -21,7 +22,7 @@ pub data Lane {
   name: Text,
   words: Text,
   kind: Kind,
-  evidence: Text,
+  caption: Text,
   right: Int,
   room: Int,
   water_trace: Text,
@@ -48,7 +49,7 @@ pub fn lanes(vents: [Vent]) -> List<Lane> {
       name: vent.name,
       words: vent.words,
       kind: vent.character.kind,
-      evidence: naming.evidence(vent.character.kind, vent.record),
+      caption: caption_for(vent.character.kind, vent.record),
       right: vent.last + 1,
       room: next - vent.last - 1,
       water_trace: trace(samples.map(water_level)),

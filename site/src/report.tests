@@ -83,7 +83,7 @@ fn captions(edit world: World, from: Int, to: Int) -> List<Text> {
   var seen = List<Text>()
   for second in from..=to {
     run_until(edit world, second)
-    caption = lanes(world.park.vents.all)[0].evidence
+    caption = lanes(world.park.vents.all)[0].caption
     if seen.last() != caption { seen.push(caption) }
   }
 

@@ -23,7 +23,7 @@ test "a geyser that's kept at 190 seconds has its next jets when it would have" 
   var world = geyser_at(190), restored = reloaded(world)
   expect_alike(restored, world)
   expect lanes(restored) is [lane]
-    and (lane.name, lane.evidence) == ("Clockwork Geyser", "Geyser, 21 m, every 28 s")
+    and (lane.name, lane.caption) == ("Clockwork Geyser", "Geyser, 21 m, every 28 s")
 
   run(edit world, 70)
   run(edit restored, 70)
@@ -78,8 +78,8 @@ test "a park that was put away before vents had words still opens, and goes on a
   expect restored.park.ground.rock == world.park.ground.rock
   expect restored.hand.strokes == world.hand.strokes and restored.hand.has_carved
   expect restored.park.vents.all[0].record.eruptions == world.park.vents.all[0].record.eruptions
-  expect lanes(restored).map(lane => (lane.name, lane.evidence))
-    == lanes(world).map(lane => (lane.name, lane.evidence))
+  expect lanes(restored).map(lane => (lane.name, lane.caption))
+    == lanes(world).map(lane => (lane.name, lane.caption))
 }
 
 // A throat that sprays nearly two meters, as it was kept when that could be called a dry hole.
@@ -94,7 +94,7 @@ test "a pouring vent that was put away as a dry hole still opens, and is soon a 
     expect names(world) == ["Tireless Spouter"]
   }
 
-  expect lanes(reloaded(world))[0].evidence == "Perpetual spouter, 1 m"
+  expect lanes(reloaded(world))[0].caption == "Perpetual spouter, 1 m"
 }
 
 test "a crack that's kept partway up runs on, and closes with its chamber" {

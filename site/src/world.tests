@@ -112,7 +112,7 @@ test "Mabel's Vent is announced as Mabel's Geyser, and erupts as it would with n
 
   run(edit world, 148)
   expect lanes(world) is [lane]
-    and (lane.name, lane.evidence) == ("Mabel's Geyser", "Geyser, 21 m, every 28 s")
+    and (lane.name, lane.caption) == ("Mabel's Geyser", "Geyser, 21 m, every 28 s")
 
   run(edit world, 70)
   run(edit unnamed, 250)

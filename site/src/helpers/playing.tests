@@ -1,6 +1,6 @@
 // Carves, names and waits as a visitor would, but with no page. A spot is a column and a row.
 import ../report { Lane }
-import ../rules/naming { Kind }
+import ../rules/characters { Kind }
 import ../rules/rock { Rock, Spot, Tool }
 import ../rules/timing { ticks_per_second }
 import ../snapshot { Snapshot }

@@ -1,10 +1,12 @@
 // Checks a kept vent's character against its record. Nobody saw that being earned in this visit, so
 // this looks back through the samples for it.
+import ./characters { Character }
 import ./history {
   earns, ends_in_endless_jet, has_long_jet, is_geyser, is_jet, is_whole_jet, lately, passes_for,
   spent,
 }
-import ./naming { Character }
+import ./judging
+import ./naming
 import ./record {
   Activity, Eruption, Record, Sample, least_eruption_height, longest_cycle, longest_pause,
   samples_per_second, watch_seconds,
@@ -35,7 +37,7 @@ pub fn may_hold(character: Character, absence: Int, record: Record) -> Bool {
     return false
   }
 
-  now = naming.character_of(record)
+  now = judging.character_of(record)
   if record.has_endless_jet() { return character == now and had_earned(character, record, 0) }
   if character.kind == :geyser or now.kind == :geyser { return character.kind == now.kind }
 
@@ -65,13 +67,13 @@ fn had_earned(character: Character, record: Record, ago: Size) -> Bool {
   samples = record.samples[..record.samples.size - ago]
   (brimming, steaming) = (count(samples, :brimming, 20), count(samples, :steaming, 20))
   match character {
-    :spouter =>
-      had_long_jet(record, ago, false) or (naming.is_spraying(samples, margin: 2) and steaming < 55)
+    :spouter => had_long_jet(record, ago, false)
+      or (judging.is_spraying(samples, margin: 2) and steaming < 55)
     :loud_steam => had_long_jet(record, ago, true)
-      or steaming >= (if naming.is_spraying(samples) { 50 } else { 90 })
+      or steaming >= (if judging.is_spraying(samples) { 50 } else { 90 })
     :soft_steam => steaming >= 20
     :hot_pool | :warm_pool | :cold_pool => brimming >= 70
-    :ebbing_pool => naming.has_had_water(samples) and brimming < 80 and steaming < 30
+    :ebbing_pool => judging.has_had_water(samples) and brimming < 80 and steaming < 30
     :hole => record.age - ago > 200 and count(samples, :brimming, 60) < 15 and steaming < 30
     else => true
   }

@@ -1,7 +1,7 @@
 // Words for claims about what a vent has done. `seen` is every sample since it opened, at five a
 // second. These follow README.md, in plain numbers, and share nothing with the code that they
 // check.
-import ./naming { Character, Kind }
+import ./characters { Character, Kind }
 import ./record { Activity, Eruption, Sample }
 
 // A jet counts once it's three meters high.

@@ -213,6 +213,16 @@ pub fn Record.share_of(self, activity: Activity, seconds: Size = watch_seconds) 
   matching * 100 / (seconds * samples_per_second)
 }
 
+// Whether there has been a jet in the seconds that a vent is judged by.
+pub fn Record.has_jetted(self) -> Bool {
+  @latest(watch_seconds).any(sample => sample.height >= least_eruption_height)
+}
+
+// The most decimeters that anything has risen in those seconds.
+pub fn Record.highest_lately(self) -> Int {
+  @latest(watch_seconds).map(sample => sample.height).max() else 0
+}
+
 pub fn Record.mean_celsius(self, seconds: Size) -> Int {
   samples = @latest(seconds)
   samples.sum(sample => sample.celsius) / max(samples.size, 1)

@@ -1,4 +1,4 @@
-import ../helpers/samples { record_of, steam }
+import ../helpers/samples { calm, record_of, steam, water }
 
 fn steam_at(height: Int) -> Sample { Sample { ..steam, height } }
 
@@ -16,6 +16,13 @@ test eruptions_in {
   [(40, 901), (0, 50)]                 => [(0, 900, 40)]
   [(40, 902), (0, 9)]                  => [(0, 901, 40)]
   [(40, 902), (0, 10)]                 => []
+}
+
+test "a record doesn't grow without limit" {
+  record = record_of(List.filled_by(100, k => (if k % 2 == 0 { water } else { calm }, 5)))
+  expect record.samples.size == samples_kept and record.eruptions.size == 25
+  slow = record_of(List.filled_by(20, k => if k % 2 == 0 { (water, 5) } else { (calm, 95) }))
+  expect slow.eruptions.size == 6
 }
 
 type Height = Int where 28 <= it <= 32

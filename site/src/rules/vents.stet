@@ -2,6 +2,7 @@
 import bytes { Bytes }
 import ./boiling { degree }
 import ./cell { Cell, expansion, full }
+import ./characters { Character }
 import ./flow { Discharge, is_total_of }
 import ./grid { Column, columns }
 import ./hindsight
@@ -9,7 +10,8 @@ import ./history {
   earns, ends_in_endless_jet, has_kept_on, has_kept_under, has_lapsed, has_stopped, is_geyser,
   is_jet, is_true_to_outflow, lately, spent,
 }
-import ./naming { Character, is_name_for, plain_name }
+import ./judging
+import ./naming { is_name_for, plain_name }
 import ./openings { Soundings, is_opening }
 import ./record {
   Activity, Record, Sample, least_eruption_height, least_spray_height, longest_rest,
@@ -324,14 +326,14 @@ fn Vent.note(edit self, sample: Sample) {
   }
 
   @record.add(sample)
-  seen = naming.character_of(@record)
-  @absence = if seen == @character or naming.nearly_suits(@character, @record) {
+  seen = judging.character_of(@record)
+  @absence = if seen == @character or judging.nearly_suits(@character, @record) {
     0
   } else {
     @absence + 1
   }
 
-  if seen == @character or naming.keeps(@character, seen, @absence, @record) { return }
+  if seen == @character or judging.keeps(@character, seen, @absence, @record) { return }
   (@character, @name, @absence) = (seen, "", 0)
 }
 

@@ -47,7 +47,7 @@ view Trace(lane: Lane, number: Int, on.choose) {
       >
         <strong>{lane.name}</strong>
       </button>
-      <small>{lane.evidence}</small>
+      <small>{lane.caption}</small>
     </div>
     <svg viewBox="0 0 {trace_width} {trace_height}" preserveAspectRatio="none" aria-hidden="true">
       <path class="water" d={lane.water_trace}/>

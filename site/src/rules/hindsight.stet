@@ -12,6 +12,36 @@ import ./record {
   samples_per_second, watch_seconds,
 }
 
+// These are the figures of `suits` and of history.stet, which the code below is proved to match.
+// They aren't judging.stet's constants, even where they're equal, since those only say where
+// today's program draws its lines. If these moved with them, parks that were already kept could be
+// refused. A share is a percentage of the time.
+
+// At these shares, a pool or a hole has lost its name to steam, and a hole to standing water.
+const refuting_steam_share = 90
+const refuting_water_share = 75
+
+// What each character has to have shown. Most are a line between two, with its margin for hovering.
+const loud_steam_share = 90
+const steamy_spray_share = 50
+const spouter_steam_limit = 55
+const soft_steam_share = 20
+const calm_steam_limit = 30
+const pool_share = 70
+const ebbing_water_limit = 80
+const steam_jet_share = 47
+const water_jet_limit = 53
+
+// How many decimeters a spouter's spray may have sunk below a meter.
+const spray_margin = 2
+
+// A hole has held water for fewer samples than this in a minute, which is five percent of it.
+const hole_water_samples = 3 * samples_per_second
+
+// A new vent may be filling for 40 seconds, and a jet earns no name until it has played that long.
+const filling_samples = 40 * samples_per_second
+const short_jet_samples = 40 * samples_per_second
+
 // What `Vent` claims of a character that it last showed `absence` samples ago.
 pub spec fn suits(character: Character, absence: Int, record: Record) -> Bool {
   seen = record.seen
@@ -41,12 +71,11 @@ pub fn may_hold(character: Character, absence: Int, record: Record) -> Bool {
   if record.has_endless_jet() { return character == now and had_earned(character, record, 0) }
   if character.kind == :geyser or now.kind == :geyser { return character.kind == now.kind }
 
-  has_jetted = record.latest(watch_seconds).any(has_jet)
-  is_quiet = not has_jetted and record.share_of(:steaming) < 90
+  is_quiet = not record.has_jetted() and record.share_of(:steaming) < refuting_steam_share
   match character.kind {
     :pool => is_quiet
-    :hole => is_quiet and record.share_of(:brimming) < 75
-    :unknown => has_jetted or record.age <= 200
+    :hole => is_quiet and record.share_of(:brimming) < refuting_water_share
+    :unknown => record.has_jetted() or record.age <= filling_samples
     else => true
   }
 }
@@ -58,23 +87,28 @@ pub fn may_be_called(character: Character, words: Str, name: Str) -> Bool {
     .any(epithet => name.starts_with("{epithet} {character.noun}"))
 }
 
-fn has_jet(sample: Sample) -> Bool { sample.height >= least_eruption_height }
-
 fn had_earned(character: Character, record: Record, ago: Size) -> Bool {
   require ago < longest_cycle, ago <= record.age
   claim result == earns(character, record.seen[..record.age - ago])
 
   samples = record.samples[..record.samples.size - ago]
-  (brimming, steaming) = (count(samples, :brimming, 20), count(samples, :steaming, 20))
+
+  // Twenty seconds are a hundred samples, so these are shares.
+  brimming = count(samples, :brimming, watch_seconds)
+  steaming = count(samples, :steaming, watch_seconds)
+  is_calm = steaming < calm_steam_limit
   match character {
     :spouter => had_long_jet(record, ago, false)
-      or (judging.is_spraying(samples, margin: 2) and steaming < 55)
+      or (judging.is_spraying(samples, margin: spray_margin) and steaming < spouter_steam_limit)
     :loud_steam => had_long_jet(record, ago, true)
-      or steaming >= (if judging.is_spraying(samples) { 50 } else { 90 })
-    :soft_steam => steaming >= 20
-    :hot_pool | :warm_pool | :cold_pool => brimming >= 70
-    :ebbing_pool => judging.has_had_water(samples) and brimming < 80 and steaming < 30
-    :hole => record.age - ago > 200 and count(samples, :brimming, 60) < 15 and steaming < 30
+      or steaming
+        >= (if judging.is_spraying(samples) { steamy_spray_share } else { loud_steam_share })
+    :soft_steam => steaming >= soft_steam_share
+    :hot_pool | :warm_pool | :cold_pool => brimming >= pool_share
+    :ebbing_pool => judging.has_had_water(samples) and brimming < ebbing_water_limit and is_calm
+    :hole => record.age - ago > filling_samples
+      and count(samples, :brimming, 60) < hole_water_samples
+      and is_calm
     else => true
   }
 }
@@ -94,7 +128,7 @@ fn had_long_jet(record: Record, ago: Size, is_steam: Bool) -> Bool {
 
   samples = record.samples[..record.samples.size - ago]
   length = length_of_jet(samples, proof_only(record.seen[..record.age - ago])) else return false
-  length > 200 and is_mostly(is_steam, samples, length / samples_per_second)
+  length > short_jet_samples and is_mostly(is_steam, samples, length / samples_per_second)
 }
 
 fn is_mostly(is_steam: Bool, samples: [Sample], longest: Size) -> Bool {
@@ -107,7 +141,8 @@ fn is_mostly(is_steam: Bool, samples: [Sample], longest: Size) -> Bool {
   for seconds in longest / 2..=longest {
     steam = 100 * count(samples, :steaming, seconds)
     whole = seconds * samples_per_second
-    if (if is_steam { steam >= 47 * whole } else { steam < 53 * whole }) { return true }
+    if is_steam and steam >= steam_jet_share * whole { return true }
+    if not is_steam and steam < water_jet_limit * whole { return true }
   }
 
   false
@@ -158,7 +193,7 @@ fn jet_before(samples: [Sample], at: Int) -> Int? {
   }
 
   for k in reverse max(at - longest_pause, 0)..at {
-    if has_jet(samples[k]) { return k }
+    if samples[k].height >= least_eruption_height { return k }
   }
 
   none

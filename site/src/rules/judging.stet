@@ -1,6 +1,8 @@
 // Judges a vent's character from its record. Nothing here can see the shape of the plumbing.
 import ./characters { Character }
-import ./history { earns, has_poured, has_sprayed, is_geyser, is_true_to_outflow, spent }
+import ./history {
+  earns, has_poured, has_sprayed, is_geyser, is_jet, is_true_to_outflow, lately, spent,
+}
 import ./record {
   Eruption, Record, Sample, intervals_of, least_spray_height, longest_cycle, longest_pause,
   samples_per_second, watch_seconds,
@@ -19,6 +21,10 @@ const warm_celsius = 25
 const ebb_seconds = 60
 const spray_seconds = 40
 const quick_interval = 16 * samples_per_second
+
+// Steam is loud once it's thrown this many decimeters, which takes nearly 30 meters a second. A low
+// plume can count as a jet, and would hardly be said to roar. It's a steam vent either way.
+const loud_steam_height = 100
 
 // A vent that's no further than this past a line is only hovering about it.
 const celsius_margin = 2
@@ -39,11 +45,7 @@ pub fn character_of(record: Record) -> Character {
   }
 
   // Nobody is told that a pool is quiet within twenty seconds of a jet.
-  claim if result.kind == :pool {
-    every k in max(record.samples.size - 100, 0)..record.samples.size {
-      record.samples[k].height < 30
-    }
-  }
+  claim if result.kind == :pool { not lately(record.seen, 20).any(is_jet) }
 
   if record.has_endless_jet() {
     return if record.is_jet_steam { :loud_steam } else { :spouter }
@@ -51,9 +53,9 @@ pub fn character_of(record: Record) -> Character {
 
   if geyser_character(record) is some(geyser) { return geyser }
   has_spray = is_spraying(record.samples)
-  least_steam = if has_spray { steamy_spray_share } else { steady_steam_share }
-  if record.share_of(:steaming) >= least_steam {
-    return if record.highest_lately() >= 100 { :loud_steam } else { :soft_steam }
+  steam_share = if has_spray { steamy_spray_share } else { steady_steam_share }
+  if record.share_of(:steaming) >= steam_share {
+    return if record.highest_lately() >= loud_steam_height { :loud_steam } else { :soft_steam }
   }
 
   if has_spray { return :spouter }
@@ -140,7 +142,8 @@ fn is_refuted(held: Character, record: Record) -> Bool {
   }
 }
 
-// Whether a quiet vent is within a margin of having this character, give or take so many degrees.
+// Whether a vent is within a margin of having this character, give or take so many degrees. That's
+// only ever so of a pool, a hole, a spouter or soft steam. For geysers there's `suits_geyser`.
 pub fn nearly_suits(held: Character, record: Record, degrees: Int = 0) -> Bool {
   claim if result and (held != :hole or record.age > 200) { earns(held, record.seen) }
 

@@ -77,12 +77,8 @@ pub type Vent {
   }
   // No vent is a geyser after four minutes without a jet.
   claim if @character.kind == :geyser { not has_lapsed(@record.seen) }
-  // No sign says quiet pool within twenty seconds of a jet.
-  claim if @character.kind == :pool {
-    every k in max(@record.samples.size - 100, 0)..@record.samples.size {
-      @record.samples[k].height < 30
-    }
-  }
+  // No sign says quiet pool or dry hole within twenty seconds of a jet.
+  claim if @character.kind is :pool | :hole { not lately(@record.seen, 20).any(is_jet) }
   // Any other name is earned now, or was earned less than two minutes ago.
   claim 0 <= @absence <= @record.age
     and earns(@character, @record.seen[..@record.age - if @absence < 600 { @absence } else { 0 }])
@@ -91,11 +87,9 @@ pub type Vent {
     @character == if @record.is_jet_steam { :loud_steam } else { :spouter }
       and earns(@character, @record.seen)
   }
-  // A pool or a hole loses its name to steady steam, and a hole to a jet or to standing water.
+  // A pool or a hole loses its name to steady steam, and a hole to standing water.
   claim if @character.kind is :pool | :hole { spent(@record.seen, :steaming, 20) < 90 }
-  claim if @character.kind == :hole {
-    not lately(@record.seen, 20).any(is_jet) and spent(@record.seen, :brimming, 20) < 75
-  }
+  claim if @character.kind == :hole { spent(@record.seen, :brimming, 20) < 75 }
   // Only a vent that's new, or has just had a jet, is still being watched.
   claim if @character.kind == :unknown {
     @record.age <= 200 or lately(@record.seen, 20).any(is_jet)

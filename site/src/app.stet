@@ -6,14 +6,19 @@ import widgets/toasts { ToastList }
 import widgets/tooltips { Tooltips }
 import ./sharing { BrowserCopier, Copier }
 import ./shelving
+import ./starting_over
 import ./views/commands
 import ./views/overlays { Gauge, Signs }
 import ./views/toolbar { Toolbar }
 import ./views/traces { Traces }
 import ./visit
+import ./world { World }
 
 // Nothing is deleted from the shelf unasked.
 claim before shelving.delete(_) { dialog.confirm returned true }
+
+// Nothing opens a park except by the rule that protects the visitor's carving.
+claim never uses World.open except [starting_over.carry_out]
 
 with Copier = BrowserCopier {}
 

@@ -33,12 +33,12 @@ test "a geyser that's kept at 190 seconds has its next jets when it would have" 
   starts = restored.park.vents.all[0].record.eruptions.map(jet => (jet.start + 3) / 5)
   expect starts[starts.size - 3..] == [201, 230, 258]
 
-  expect restored.must_ask(:open(:scene(:twins)))
+  expect restored.hand.has_carved
   undo(edit restored)
   expect restored.park.ground.hollows.size == 29
   undo(edit restored)
   expect restored.park.ground.rock == Scene.untouched.rock() and not restored.hand.can_undo()
-  expect reloaded(restored).must_ask(:open(:scene(:twins)))
+  expect reloaded(restored).hand.has_carved
 }
 
 // The geyser at 45 seconds, with the words "Mabel's", as it was kept in January 2027. Keeping it
@@ -123,7 +123,7 @@ test "a scene that's kept in its time-lapse goes on with it" {
   run(edit world, 1)
   run(edit restored, 1)
   expect_alike(restored, world)
-  expect not restored.must_ask(:open(:scene(:giant)))
+  expect not restored.hand.has_carved
 }
 
 type NearCrack = Int where 44 <= it <= 54
@@ -187,13 +187,13 @@ test "a cave with 66 named vents, and fifty strokes that each changed every cell
   for column in 0..grid.columns by 2 { drag(edit world, :throat, (column, 0), (column, 3)) }
   for row in 5..grid.rows by 4 { drag(edit world, :chamber, (0, row), (131, row)) }
   for k in 0..50 {
-    world.grant(:pick_up(if k % 2 == 0 { :gravel } else { :heat }))
-    world.grant(:press(Spot { column: 0, row: 0 }))
+    world.perform(:pick_up(if k % 2 == 0 { :gravel } else { :heat }))
+    world.perform(:press(Spot { column: 0, row: 0 }))
     for row in 0..=grid.rows by 3 {
-      for column in [0, 131, 0] { world.grant(:move(Spot { column, row })) }
+      for column in [0, 131, 0] { world.perform(:move(Spot { column, row })) }
     }
 
-    world.grant(:lift)
+    world.perform(:lift)
   }
 
   for k in 0..66 { expect give(edit world, k, "🇮🇸".repeat(24)) }

@@ -5,7 +5,6 @@ import gpu
 import graphics
 import router
 import shading { vec2 }
-import widgets/dialog
 import widgets/toasts
 import ./draw/camera
 import ./draw/picture
@@ -13,17 +12,20 @@ import ./hand { spot_at }
 import ./keeping
 import ./report { Lane, Reading }
 import ./rules/rock { Spot, Tool }
-import ./rules/scenes { Scene }
 import ./sharing
 import ./shelving
 import ./snapshot { Snapshot }
-import ./world { Opening, Pace, Request, VentKey, World }
+import ./starting_over { Proposal }
+import ./world { Gesture, Pace, VentKey, World }
 
 // Every pixel runs a long shader, so a very dense screen is drawn a little softer.
 const most_pixels = 2_400_000
 
 const trace_milliseconds = 100.0
 const keep_milliseconds = 5000.0
+
+// These are granted in order, before the next frame or errand.
+pub type Request = gesture(Gesture) | give_words(vent: VentKey, words: Text) | open(Proposal)
 
 // Something to do with the world that can't wait for a frame, since a hidden tab gets none, and a
 // browser copies only just after a click.
@@ -51,63 +53,27 @@ var errands: List<Errand> = []
 // first.
 var carver: Int? = none
 
+pub fn request(wanted: Request) { @requests.push(wanted) }
+
 pub fn show_on(canvas: HTMLCanvasElement) { @screen = canvas }
 
 pub fn pick_up(chosen: Tool) {
   @tool = chosen
-  @requests.push(:pick_up(chosen))
+  request(:gesture(:pick_up(chosen)))
 }
 
 pub fn walk_to(column: Int) { @focus = column }
-pub fn undo() { @requests.push(:undo) }
-pub fn open(scene: Scene) { @requests.push(:open(:scene(scene))) }
+pub fn undo() { request(:gesture(:undo)) }
 pub fn share() { @errands.push(:share) }
 pub fn save(title: Str) { @errands.push(:save(title)) }
 
 pub fn key_of(lane: Lane) -> VentKey { VentKey { parks_opened: @parks_opened, id: lane.id } }
-pub fn give_words(vent: VentKey, words: Str) { @requests.push(:give_words(vent, words)) }
-
-pub fn open_shelved(title: Str, snapshot: Snapshot) {
-  @requests.push(:open(:shelved(title, snapshot)))
-}
+pub fn give_words(vent: VentKey, words: Str) { request(:give_words(vent, words)) }
 
 task follow_link {
   restart on router.fragment()
 
-  if sharing.linked_rock() is some(rock) { @requests.push(:open(:link(rock))) }
-}
-
-fn title_of(opening: Opening) -> Text {
-  match opening {
-    :scene(scene) => scene.title
-    :link(_) => "the shared park"
-    :shelved(title, _) => "“{title}”"
-  }
-}
-
-// A link may be pasted into the address while another question is open.
-action ask_to_open(opening: Opening) {
-  restart if running
-
-  is_agreed = await agrees_to_discard(opening)
-  if opening is :link(_) { sharing.forget_link() }
-  if is_agreed { @requests.push(:discard_for(opening)) }
-}
-
-// A yes about this tab's carving doesn't cover any that another has kept meanwhile.
-fn agrees_to_discard(opening: Opening) -> Bool {
-  loop {
-    is_elsewhere = keeping.is_carved_elsewhere()
-    place = if is_elsewhere { "here, or in the park that another tab has kept," } else { "here" }
-    is_agreed = await dialog.confirm(
-      "Start over with {title_of(opening)}?",
-      detail: "All that you've carved or named {place} will be lost, and Undo can't bring it back.",
-      accept: "Discard my carving",
-      decline: "Keep carving",
-      is_destructive: true,
-    )
-    if not is_agreed or is_elsewhere or not keeping.is_carved_elsewhere() { return is_agreed }
-  }
+  if sharing.linked_rock() is some(rock) { starting_over.propose(:link(rock)) }
 }
 
 pub fn toggle(chosen: Pace) {
@@ -118,17 +84,17 @@ pub fn toggle(chosen: Pace) {
 pub fn press(event: PointerEvent) {
   if event.button != 0 or is_bystander(event) { return }
   @carver = event.id
-  @requests.push(:press(spot_under(event)))
+  request(:gesture(:press(spot_under(event))))
 }
 
 pub fn move(event: PointerEvent) {
-  if not is_bystander(event) { @requests.push(:move(spot_under(event))) }
+  if not is_bystander(event) { request(:gesture(:move(spot_under(event)))) }
 }
 
 pub fn lift(event: PointerEvent, has_left: Bool) {
   if is_bystander(event) { return }
   @carver = none
-  @requests.push(if has_left { :withdraw } else { :lift })
+  request(:gesture(if has_left { :withdraw } else { :lift }))
 }
 
 fn is_bystander(event: PointerEvent) -> Bool { @carver is some(id) and id != event.id }
@@ -190,7 +156,7 @@ fn first_world() -> World {
 }
 
 // Its vents replace those that are shown, so that none of their names is announced as a discovery.
-fn go_on_from(snapshot: Snapshot) {
+pub fn go_on_from(snapshot: Snapshot) {
   if snapshot.is_paused { @pace = :paused } else if @pace == :paused { @pace = :normal }
   @lanes = report.lanes(snapshot.park.vents.all)
 }
@@ -220,28 +186,28 @@ fn next_frame(edit world: World) -> F64 {
 
 fn grant_requests(edit world: World) {
   var has_acted = false
-  for request in replace(edit @requests, []) {
-    match request {
-      :open(opening) if world.must_ask(request) or keeping.is_carved_elsewhere() => {
-        ask_to_open(opening)
-        continue
-      }
-      :open(:link(_)) => sharing.forget_link()
-      :give_words(vent, _) if not world.has_vent(vent) =>
-        toasts.show("That vent has gone, so nothing was named.", kind: :warning)
-      else => {}
-    }
-
-    if not world.grant(request) { continue }
-    has_acted = true
-    if request is :open(:shelved(_, snapshot)) | :discard_for(:shelved(_, snapshot)) {
-      go_on_from(snapshot)
-    }
+  for wanted in replace(edit @requests, []) {
+    if grant(wanted, edit world) { has_acted = true }
   }
 
   if not has_acted { return }
   keep(world, has_acted: true)
   publish_vents(world)
+}
+
+// Returns true if that finished a stroke, undid one, changed a vent's words or opened a park.
+fn grant(wanted: Request, edit world: World) -> Bool {
+  match wanted {
+    :gesture(gesture) => world.perform(gesture)
+    :give_words(vent, words) => {
+      if not world.has_vent(vent) {
+        toasts.show("That vent has gone, so nothing was named.", kind: :warning)
+      }
+
+      world.give_words(vent, words)
+    }
+    :open(proposal) => starting_over.grant(proposal, edit world)
+  }
 }
 
 fn keep(world: World, has_acted: Bool = false) {

@@ -21,16 +21,7 @@ pub type Opening = scene(Scene) | link(Rock) | shelved(title: Text, snapshot: Sn
 // since.
 pub data VentKey { parks_opened: Int, id: Int }
 
-pub type Request =
-  | pick_up(Tool)
-  | press(Spot)
-  | move(Spot)
-  | lift
-  | withdraw
-  | undo
-  | give_words(vent: VentKey, words: Text)
-  | open(Opening)
-  | discard_for(Opening)
+pub type Gesture = pick_up(Tool) | press(Spot) | move(Spot) | lift | withdraw | undo
 
 pub table Pace | rate: F64 {
   paused       | 0.0
@@ -72,39 +63,49 @@ pub fn World.resume(take snapshot: Snapshot) -> World {
   World { park, hand: Hand(strokes: strokes, has_carved: has_carved), owed_ticks, head_start }
 }
 
-// Whether a request would throw away the visitor's carving without their consent.
-pub fn World.must_ask(self, request: Request) -> Bool { request is :open(_) and @hand.has_carved }
+// Returns true if that finished a stroke or undid one.
+pub fn World.perform(edit self, gesture: Gesture) -> ignorable Bool {
+  was_carving = @hand.is_carving()
+  match gesture {
+    :pick_up(tool) => {
+      @hand.tool = tool
+      false
+    }
+    :move(spot) => {
+      @hand.move(spot, edit @park)
+      false
+    }
+    :press(spot) => {
+      @hand.press(spot, edit @park)
+      was_carving
+    }
+    :lift => {
+      @hand.lift()
+      was_carving
+    }
+    :withdraw => {
+      @hand.withdraw()
+      was_carving
+    }
+    :undo => {
+      could_undo = @hand.can_undo()
+      @hand.undo(edit @park)
+      could_undo
+    }
+  }
+}
 
 pub fn World.has_vent(self, key: VentKey) -> Bool {
   key.parks_opened == @parks_opened and @park.vents.all.any(vent => vent.id == key.id)
 }
 
-// Returns true if that finished a stroke, undid one, changed a vent's words or opened a park.
-pub fn World.grant(edit self, request: Request) -> ignorable Bool {
-  if @must_ask(request) { return false }
-  (was_carving, could_undo) = (@hand.is_carving(), @hand.can_undo())
-  match request {
-    :pick_up(tool) => @hand.tool = tool
-    :press(spot) => @hand.press(spot, edit @park)
-    :move(spot) => @hand.move(spot, edit @park)
-    :lift => @hand.lift()
-    :withdraw => @hand.withdraw()
-    :undo => @hand.undo(edit @park)
-    :give_words(vent, words) => {
-      if not (@has_vent(vent) and @hand.give_words(vent.id, words, edit @park)) { return false }
-    }
-    :open(opening) | :discard_for(opening) => @open(opening)
-  }
-
-  match request {
-    :pick_up(_) | :move(_) => false
-    :press(_) | :lift | :withdraw => was_carving
-    :undo => could_undo
-    :give_words(_, _) | :open(_) | :discard_for(_) => true
-  }
+// Returns true if that changed the vent's words.
+pub fn World.give_words(edit self, vent: VentKey, words: Str) -> Bool {
+  @has_vent(vent) and @hand.give_words(vent.id, words, edit @park)
 }
 
-fn World.open(edit self, opening: Opening) {
+// This discards any carving, so the page only calls it through starting_over.stet.
+pub fn World.open(edit self, opening: Opening) {
   (tool, parks_opened) = (@hand.tool, @parks_opened)
   self = match opening {
     :scene(scene) => World(scene)

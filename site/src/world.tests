@@ -7,7 +7,7 @@ import ./rules/link
 // Opens a vent, lets a second go by at this many frames a second, and returns its samples.
 fn samples_in_a_second(pace: Pace, frames: Int) -> Int {
   var world = World(:untouched)
-  world.grant(:press(Spot { column: 9, row: 0 }))
+  world.perform(:press(Spot { column: 9, row: 0 }))
   for _ in 0..frames { world.advance(1.01 / F64(frames), pace) }
   world.park.vents.all[0].record.age
 }
@@ -27,49 +27,11 @@ test "pausing stops the opening time-lapse too" {
 
 test "discarding the carving for a scene keeps the tool, and forgets the strokes" {
   var world = World(:untouched)
-  for request in [
-    Request.pick_up(:heat),
-    :press(Spot { column: 9, row: 9 }),
-    :discard_for(:scene(:twins)),
-  ] {
-    world.grant(request)
-  }
-
+  world.perform(:pick_up(:heat))
+  world.perform(:press(Spot { column: 9, row: 9 }))
+  world.open(:scene(:twins))
   expect world.park.vents.all.size == 2 and world.hand.tool == :heat and not world.hand.can_undo()
-  expect not world.must_ask(:open(:scene(:giant)))
-}
-
-type Nearby = Int where -2 <= it <= 3
-type Deed = pick_up(Tool) | dab(Nearby, Nearby) | undo | open(Scene)
-
-test "a scene opens at once just until the visitor has changed the rock" (deeds: List<Deed>) {
-  set_time_limit(120s)
-  var world = World(:untouched), has_changed = false
-  for deed in deeds + [Deed.open(:twins)] {
-    (rock, could_undo) = (copy world.park.ground.rock, world.hand.can_undo())
-    match deed {
-      :pick_up(tool) => world.grant(:pick_up(tool))
-      :dab(column, row) => {
-        world.grant(:press(Spot { column, row }))
-        world.grant(:withdraw)
-        if world.park.ground.rock != rock { has_changed = true }
-      }
-      :undo => undo(edit world)
-      :open(scene) => {
-        world.grant(:open(:scene(scene)))
-        expect world.park.ground.rock == if has_changed { rock } else { scene.rock() }
-        expect world.hand.can_undo() == could_undo
-      }
-    }
-  }
-}
-
-test "carving that's too old to undo isn't discarded either" {
-  var world = World(:untouched)
-  for column in 0..51 { world.grant(:press(Spot { column: 2 * column, row: 9 })) }
-  for _ in 0..51 { undo(edit world) }
-  world.grant(:open(:scene(:twins)))
-  expect world.park.ground.hollows.size == 1 and not world.hand.can_undo()
+  expect not world.hand.has_carved
 }
 
 test "a link's rock opens dry, with no time-lapse, and its vent earns its names afresh" {
@@ -79,10 +41,10 @@ test "a link's rock opens dry, with no time-lapse, and its vent earns its names 
   run(edit shared, 180)
   expect link.fragment_of(shared.park.ground.rock) == fragment
 
-  world.grant(:open(:link(link.rock_in(fragment) else panic("it isn't damaged"))))
+  world.open(:link(link.rock_in(fragment) else panic("it isn't damaged")))
   expect world.park.ground.waters.cells.all(cell => cell.mass() == 0)
   expect world.park.terraces.stacks.all(stack => stack.is_empty())
-  expect not world.hand.can_undo() and not world.must_ask(:open(:scene(:twins)))
+  expect not world.hand.can_undo() and not world.hand.has_carved
   for (seconds, name) in [
     (40, "New Vent"), (2, "Surprise Geyser"), (15, "Surprise Geyser"), (2, "Clockwork Geyser"),
   ] {
@@ -96,7 +58,7 @@ test "a link has the cracks too" {
   drag(edit world, :chamber, (40, 28), (46, 28))
   run(edit world, 80)
   rock = link.rock_in(link.fragment_of(world.park.ground.rock)) else panic("it isn't damaged")
-  world.grant(:discard_for(:link(rock)))
+  world.open(:link(rock))
   expect mouths(world) == [(47, 48, "New Vent")]
 }
 
@@ -151,10 +113,10 @@ test "a change of words counts as carving, with nothing to undo" {
   var world = World(:neighbors)
   run(edit world, 24)
   expect names(world) == ["Emerald Pool", "Clockwork Geyser", "Roaring Vent"]
-  expect not give(edit world, 0, "") and not world.must_ask(:open(:scene(:twins)))
+  expect not give(edit world, 0, "") and not world.hand.has_carved
   expect give(edit world, 0, "Teacup") and not give(edit world, 0, "Teacup")
   expect names(world) == ["Teacup Pool", "Clockwork Geyser", "Roaring Vent"]
-  expect not world.hand.can_undo() and reloaded(world).must_ask(:open(:scene(:twins)))
+  expect not world.hand.can_undo() and reloaded(world).hand.has_carved
 }
 
 test "words that were meant for one park's vent aren't given to the next park's" {
@@ -162,7 +124,9 @@ test "words that were meant for one park's vent aren't given to the next park's"
   rock = copy world.park.ground.rock
   for opening in [Opening.scene(:twins), :link(rock), :shelved("Same", world.snapshot(:normal))] {
     key = key_of(world, 0)
-    expect world.grant(:open(opening)) and not world.grant(:give_words(key, "Stray"))
+    expect not world.hand.has_carved
+    world.open(opening)
+    expect not world.give_words(key, "Stray")
     expect names(world) == ["New Vent", "Nameless Vent"]
   }
 

@@ -4,13 +4,13 @@ import ../rules/characters { Kind }
 import ../rules/rock { Rock, Spot, Tool }
 import ../rules/timing { ticks_per_second }
 import ../snapshot { Snapshot }
-import ../world { Request, VentKey, World }
+import ../world { Gesture, VentKey, World }
 import ./rocks { geyser_strokes }
 
 // This has no time-lapse, even if the rock is a scene's.
 pub fn world_of(rock: Rock) -> World {
   var world = World(:untouched)
-  world.grant(:open(:link(rock)))
+  world.open(:link(rock))
   world
 }
 
@@ -31,7 +31,9 @@ pub fn world_with_ditch(geysers: [Int]) -> World {
 
 pub fn drag(edit world: World, tool: Tool, from: (Int, Int), to: (Int, Int)) {
   (start, end) = (Spot { column: from.0, row: from.1 }, Spot { column: to.0, row: to.1 })
-  for request in [Request.pick_up(tool), :press(start), :move(end), :lift] { world.grant(request) }
+  for gesture in [Gesture.pick_up(tool), :press(start), :move(end), :lift] {
+    world.perform(gesture)
+  }
 }
 
 pub fn carve_geyser(edit world: World, column: Int = 66, depth: Int = 28) {
@@ -40,7 +42,7 @@ pub fn carve_geyser(edit world: World, column: Int = 66, depth: Int = 28) {
   }
 }
 
-pub fn undo(edit world: World) { world.grant(:undo) }
+pub fn undo(edit world: World) { world.perform(:undo) }
 
 // `k` counts the vents from the left.
 pub fn key_of(world: World, k: Int) -> VentKey {
@@ -48,7 +50,7 @@ pub fn key_of(world: World, k: Int) -> VentKey {
 }
 
 pub fn give(edit world: World, k: Int, words: Str) -> ignorable Bool {
-  world.grant(:give_words(key_of(world, k), words))
+  world.give_words(key_of(world, k), words)
 }
 
 pub fn tick(edit world: World) { world.advance(1.0 / F64(ticks_per_second), :normal) }

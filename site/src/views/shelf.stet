@@ -3,6 +3,7 @@ import icons { Icon }
 import widgets/dialog { Dialog }
 import ../rules/shelf { Entry, longest_title, most_parks }
 import ../shelving
+import ../starting_over
 import ../visit
 
 pub view MyParks() {
@@ -65,7 +66,8 @@ view SaveForm() {
 
 view Shelved(entry: Entry, on.open) {
   fn open() {
-    visit.open_shelved(entry.label.title, await shelving.take_down(entry) else return)
+    snapshot = await shelving.take_down(entry) else return
+    starting_over.propose(:shelved(entry.label.title, snapshot))
     on.open()
   }
 

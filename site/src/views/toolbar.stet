@@ -5,6 +5,7 @@ import ../draw/camera
 import ../rules/grid
 import ../rules/rock { Tool }
 import ../rules/scenes { Scene }
+import ../starting_over
 import ../visit
 import ../world { Pace }
 import ./guide { Guide }
@@ -103,7 +104,7 @@ view SceneMenu() {
       <Icon name={icons.map}/><span class="tool-name">"Start over"</span>
     }
     for scene in Scene.all {
-      <MenuItem on.click={visit.open(scene)}>{scene.title}</MenuItem>
+      <MenuItem on.click={starting_over.propose(:scene(scene))}>{scene.title}</MenuItem>
     }
   </Menu>
 }

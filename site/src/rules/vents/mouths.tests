@@ -91,7 +91,7 @@ test "words are lost with their record, and Undo doesn't bring them back" {
   expect lanes(world) is [lane] and (lane.name, lane.words) == ("Clockwork Geyser", "")
 
   undo(edit world)
-  expect not world.grant(:give_words(puddle, "Late"))
+  expect not world.give_words(puddle, "Late")
   expect names(world) == ["Clockwork Geyser", "New Vent"]
 }
 

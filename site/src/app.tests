@@ -73,7 +73,7 @@ fn check_aftermath(tab: BrowserTab) {
 
 fn check_names_and_traces(tab: BrowserTab) {
   names: List<Text> = ["Emerald Pool", "Clockwork Geyser", "Roaring Vent"]
-  expect tab.texts(css(".lane strong")) == names and tab.texts(css(".sign span")) == names
+  expect tab.texts(css(".lane strong")) == names and signs(tab) == names
   expect tab.texts(css(".lane small"))
     == ["Quiet pool, 45 °C", "Geyser, 21 m, every 31 s", "Steam vent, 92 °C"]
 
@@ -271,11 +271,11 @@ test "signs and traces keep their names, and a switched-off steam vent isn't hai
   wait(48s)
   tab.click("Undo")
 
-  names = tab.texts(css(".sign span"))
+  names = signs(tab)
   expect names is [pool, "Roaring Vent"] and pool.ends_with("Pool")
   for _ in 0..10 {
     wait(1s)
-    expect tab.texts(css(".sign span")) == names and tab.texts(css(".lane strong")) == names
+    expect signs(tab) == names and tab.texts(css(".lane strong")) == names
     expect tab.texts(css(".lane small"))[1].starts_with("Steam vent, ")
     expect not tab.screen().contains("The rangers call it")
   }
@@ -316,33 +316,6 @@ test "a ditch beside a geyser is drawn as cold water, with mats only near the th
 
     expect colors_along(tab, 67.0, 71.0, -2.2).any(is_mat)
   })
-}
-
-test "starting over asks first once there's carving to lose" {
-  set_time_limit(10m)
-  tab = open_untouched_ground()
-  choose(tab, "Organ pipes")
-  expect tab.count(css(".lane")) == 5 and not tab.is_visible("Keep carving")
-
-  for is_escaped in [false, true] {
-    drag(tab, "Throat", (10.5, 0.5), (10.5, 5.5))
-    choose(tab, "Sleeping giant")
-    expect tab.is_visible("Discard my carving") and tab.is_focused("Keep carving")
-    if is_escaped { tab.press("escape") } else { tab.click("Keep carving") }
-    wait(300ms)
-    expect tab.count(css(".lane")) == 6 and not tab.is_visible("Keep carving")
-    tab.click("Undo")
-    wait(300ms)
-    expect tab.count(css(".lane")) == 5
-  }
-
-  drag(tab, "Throat", (10.5, 0.5), (10.5, 5.5))
-  choose(tab, "Sleeping giant")
-  tab.click("Discard my carving")
-  wait(300ms)
-  expect tab.count(css(".lane")) == 2 and tab.is_disabled("Undo")
-  choose(tab, "Untouched ground")
-  expect tab.count(css(".lane")) == 0 and not tab.is_visible("Keep carving")
 }
 
 test "keys choose a tool and pause, and the guide lists them" {

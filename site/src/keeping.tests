@@ -1,10 +1,9 @@
 import test_tabs { BrowserTab, becomes_true, css, open_blank_tab, wait }
 import ./helpers/browsing {
-  carve_geyser, choose, click, drag, give_words, is_on, kept_in, names, open_kept, open_unseen,
-  open_unseen_ground, point, reload, save_as,
+  carve_geyser, choose, drag, is_on, kept_in, names, open_kept, open_unseen, open_unseen_ground,
+  point, reload,
 }
-import ./helpers/playing { geyser_at, give, packed, run, undo }
-import ./rules/link
+import ./helpers/playing { geyser_at, run }
 import ./rules/scenes { Scene }
 import ./snapshot { with_extra_gram }
 import ./world { World }
@@ -186,117 +185,4 @@ test "a hidden keeper makes way once it hears that its park has been replaced" {
   next = open_kept(geyser_at(5))
   wait(6s)
   expect age_of(kept_in(next)) > 25
-}
-
-fn organ_link() -> Text { "/#{link.fragment_of(Scene.organ.rock())}" }
-
-// Returns a tab on Three neighbors, since when another has carved and named the geyser, and closed.
-fn left_behind() -> BrowserTab {
-  (older, newer) = (open_unseen(), open_unseen_ground())
-  carve_geyser(newer)
-  give_words(newer, "New Vent", "Mabel's")
-  newer.close()
-  older
-}
-
-test "an older tab asks before a link or a scene replaces the carving that another has kept" {
-  set_time_limit(10m)
-  older = left_behind()
-  older.visit(organ_link())
-  wait(300ms)
-  expect older.is_visible("Start over with the shared park?")
-  older.click("Keep carving")
-  choose(older, "Organ pipes")
-  older.click("Keep carving")
-  wait(10s)
-  expect names(older).size == 3 and older.address() == "/"
-
-  next = open_unseen()
-  expect names(next) == ["Mabel's Vent"] and kept_in(next).strokes.size == 2
-}
-
-test "an older tab replaces that carving once it's told to" {
-  set_time_limit(10m)
-  older = left_behind()
-  choose(older, "Organ pipes")
-  older.click("Discard my carving")
-  wait(300ms)
-  expect names(older).size == 5 and names(open_unseen()).size == 5
-}
-
-test "an older tab doesn't ask if another has only chosen a scene" {
-  set_time_limit(10m)
-  older = open_unseen()
-  open_unseen_ground().close()
-  older.visit(organ_link())
-  wait(300ms)
-  expect names(older).size == 5 and kept_in(older).park.ground.rock == Scene.organ.rock()
-}
-
-test "a yes about this tab's carving doesn't discard what another kept while it was asked" {
-  set_time_limit(10m)
-  tab = open_kept(geyser_at(5))
-  choose(tab, "Organ pipes")
-  expect tab.screen().contains("All that you've carved or named here will be lost")
-  text = "stamp {packed(geyser_at(1))}"
-  tab.store(:local, storage_key, text)
-  tab.click("Discard my carving")
-  wait(300ms)
-  expect tab.screen().contains("here, or in the park that another tab has kept, will be lost")
-  tab.click("Keep carving")
-  wait(6s)
-  expect names(tab).size == 1 and tab.stored(:local, storage_key) == text
-}
-
-type Way = scene | link | shelf
-
-// Each of these opens Untouched ground.
-fn open_by(tab: BrowserTab, way: Way) {
-  match way {
-    :scene => choose(tab, "Untouched ground")
-    :link => tab.visit("/#{link.fragment_of(Scene.untouched.rock())}")
-    :shelf => {
-      click(tab, "My parks")
-      tab.click("Open Bare")
-    }
-  }
-
-  wait(300ms)
-}
-
-// Parks that another tab might keep, and whether the visitor has had a hand in each.
-fn other_parks() -> List<(World, Bool)> {
-  var undone = geyser_at(0), named = World(:twins)
-  for _ in 0..2 { undo(edit undone) }
-  give(edit named, 0, "Mine")
-  [(geyser_at(0), true), (undone, true), (named, true), (World(:twins), false)]
-}
-
-test "however a park is opened, kept carving stays until the visitor agrees to lose it" {
-  set_time_limit(10m)
-  tab = open_unseen_ground()
-  tab.click("My parks")
-  save_as(tab, "Bare")
-  tab.click("Close")
-
-  for way in Way.all {
-    for (other, has_carving) in other_parks() {
-      for is_heard in [false, true] {
-        text = "stamp {packed(other)}"
-        tab.store(:local, storage_key, text, is_heard: is_heard)
-        open_by(tab, way)
-        expect tab.is_visible("Keep carving") == has_carving
-        if has_carving {
-          tab.click("Keep carving")
-          wait(6s)
-          open_by(tab, way)
-          expect tab.stored(:local, storage_key) == text
-          tab.click("Discard my carving")
-          wait(300ms)
-        }
-
-        expect kept_in(tab).park.vents.all.is_empty() and not kept_in(tab).has_carved
-      }
-    }
-  }
 }

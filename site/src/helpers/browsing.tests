@@ -2,6 +2,7 @@
 // meters.
 import test_tabs { BrowserTab, css, open_blank_tab, role, wait }
 import ../keeping { storage_key }
+import ../rules/link
 import ../snapshot { Snapshot }
 import ../views/toolbar { tag_of }
 import ../world { Pace, World }
@@ -47,6 +48,8 @@ pub fn open_kept(world: World, pace: Pace = :normal) -> BrowserTab {
   plant(world, pace: pace)
   open_unseen()
 }
+
+pub fn link_to(world: World) -> Text { "/#{link.fragment_of(world.park.ground.rock)}" }
 
 pub fn reload(tab: BrowserTab) {
   tab.reload()
@@ -128,10 +131,15 @@ pub fn is_on(tab: BrowserTab, label: Str) -> Bool {
 
 pub fn names(tab: BrowserTab) -> List<Text> { tab.texts(css(".lane strong")) }
 
+pub fn signs(tab: BrowserTab) -> List<Text> { tab.texts(css(".sign span")) }
+
 // The park that the next visit would begin with.
 pub fn kept_in(tab: BrowserTab) -> Snapshot {
   text = tab.stored(:local, storage_key) else panic("a park is kept")
   keeping.read(text) else panic("the kept park can be read")
 }
 
-pub fn signs(tab: BrowserTab) -> List<Text> { tab.texts(css(".sign span")) }
+// The first column of each vent in that park.
+pub fn kept_mouths(tab: BrowserTab) -> List<Int> {
+  kept_in(tab).park.vents.all.map(vent => Int(vent.first))
+}

@@ -1,10 +1,9 @@
 import test_tabs { becomes_true, css, role, wait }
 import ../helpers/browsing {
-  choose, click, give_words, is_on, kept_in, names, open_kept, open_park, open_unseen, plant,
-  reload, signs, submit_words,
+  choose, click, give_words, is_on, kept_in, link_to, names, open_kept, open_park, open_unseen,
+  plant, reload, signs, submit_words,
 }
 import ../helpers/playing { drag, geyser_at, give, run }
-import ../rules/link
 import ../world { World }
 
 with test_tabs
@@ -132,7 +131,7 @@ test "nothing is named in a park that a link opens while the box is open" {
   set_time_limit(10m)
   tab = open_unseen()
   tab.click(css(".lane:first-child button"))
-  tab.visit("/#{link.fragment_of(geyser_at(0).park.ground.rock)}")
+  tab.visit(link_to(geyser_at(0)))
   wait(300ms)
   submit_words(tab, "Stray")
   expect tab.is_visible(gone) and names(tab) == ["New Vent"]

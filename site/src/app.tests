@@ -261,6 +261,29 @@ test "a visitor who follows the hint makes a geyser, and is told so" {
   )
 }
 
+test "README.md's first geyser does what it says, when it says" {
+  set_time_limit(20m)
+  tab = open_unseen_ground()
+  tab.click("Pause")
+  point(tab, 66.5, 28.5)
+  wait(200ms)
+  expect tab.texts(css(".gauge small")) == ["28 m down"]
+  carve_geyser(tab)
+  tab.click("Pause")
+
+  point(tab, 66.5, 28.5)
+  wait(23s)
+  expect tab.texts(css(".gauge > *")) == ["Water, 110 °C", "3.7 bar, boils at 139 °C"]
+  for (seconds, name) in [
+    (16, "New Vent"), (3, "Surprise Geyser"), (14, "Surprise Geyser"), (3, "Clockwork Geyser"),
+  ] {
+    wait(1s * seconds)
+    expect names(tab) == [name]
+  }
+
+  expect tab.texts(css(".lane small")) == ["Geyser, 21 m, every 28 s"]
+}
+
 test "signs and traces keep their names, and a switched-off steam vent isn't hailed as a geyser" {
   set_time_limit(40m)
   tab = open_untouched_ground()
